@@ -1,0 +1,88 @@
+// The player's buttons, and the routes that they take to a recording.
+//
+// The player starts on the first entry of the top folder. Next moves on by one entry. Enter plays a
+// recording, or opens a folder at its first entry. Back only undoes an enter, so no route needs it.
+
+// The position to choose in each folder from the top down, counting from 0. So [2, 0] is the first
+// entry of the top folder's third entry.
+pub type Route = List<Size>
+
+// Each position takes that many presses of next, and one of enter.
+pub fn presses(route: [Size]) -> Int {
+  claim result == route.sum() + route.size
+
+  var total = route.size
+  for position in route { total += position }
+  total
+}
+
+// Words a route so that it's short to hear from a screen reader, as in "next 2 times, enter".
+pub fn buttons(route: [Size]) -> Text {
+  route
+    .map(position => match position {
+      0 => "enter"
+      1 => "next, enter"
+      else => "next {position} times, enter"
+    })
+    .join(", ")
+}
+
+// The routes part in some folder, where `first` takes an earlier entry. So they lead to different
+// places, and neither goes through the other's recording.
+pub spec fn comes_before(first: [Size], second: [Size]) -> Bool {
+  any level in 0..min(first.size, second.size) { parts_at(first, second, level) }
+}
+
+spec fn parts_at(first: [Size], second: [Size], level: Int) -> Bool {
+  0 <= level < min(first.size, second.size)
+    and first[level] < second[level]
+    and every above in 0..level { first[above] == second[above] }
+}
+
+pub spec fn is_in_order(routes: [Route]) -> Bool {
+  every later in 0..routes.size {
+    every earlier in 0..later { comes_before(routes[earlier], routes[later]) }
+  }
+}
+
+// Whether folders can give recordings these routes, in this order, with no position left empty.
+pub fn is_nesting(routes: [Route]) -> Bool {
+  claim if result { is_in_order(routes) }
+
+  first = routes.first() else return true
+  if first.is_empty() or first.any(position => position != 0) { return false }
+  for index in 1..routes.size {
+    invariant is_in_order(routes[..index])
+
+    if not directly_follows(routes[index - 1], routes[index]) { return false }
+    prove every earlier in 0..index - 1 { comes_before(routes[earlier], routes[index]) } by {
+      order_is_transitive(routes[earlier], routes[index - 1], routes[index])
+    }
+  }
+
+  true
+}
+
+// Whether `route` takes the next entry in one of `previous`'s folders, and first entries after it.
+fn directly_follows(previous: [Size], route: [Size]) -> Bool {
+  claim if result { comes_before(previous, route) }
+
+  level = route.find_last_where(position => position != 0) else return false
+  if level >= previous.size or route[level] != previous[level] + 1 { return false }
+  if route[..level] != previous[..level] { return false }
+  prove parts_at(previous, route, level)
+  true
+}
+
+proof fn order_is_transitive(first: [Size], second: [Size], third: [Size]) {
+  require comes_before(first, second), comes_before(second, third)
+  claim comes_before(first, third)
+
+  prove every a in 0..second.size {
+    every b in 0..second.size {
+      if parts_at(first, second, a) and parts_at(second, third, b) {
+        parts_at(first, third, min(a, b))
+      }
+    }
+  }
+}
