@@ -1,0 +1,77 @@
+// Reads a card as the player shows it.
+import error
+import io
+import ./names
+import ./routes { Route }
+
+// `path` is relative to the top folder.
+pub data Recording { name: Text, path: Text, route: Route }
+
+pub data Contents {
+  recordings: List<Recording> = [],  // in the player's order
+  folders: List<Text> = [],          // each one before the folders that it holds
+}
+
+// Fails if it's unclear what the player would show, since the routes would then be guesses.
+pub fn read(top: io.Folder) -> Contents {
+  var contents = Contents {}
+  contents.add_folder(top, "", [])
+
+  var paths = Map<Text, Text>()
+  for recording in contents.recordings {
+    if paths.get(recording.name) is some(other) {
+      fail error.other("{other} and {recording.path} need different names")
+    }
+
+    paths[recording.name] = recording.path
+  }
+
+  contents
+}
+
+pub fn path_in(folder: Str, name: Str) -> Text {
+  if folder.is_empty() { name } else { "{folder}/{name}" }
+}
+
+fn Contents.add_folder(edit self, top: io.Folder, folder: Str, route_here: [Size]) {
+  entries = shown_entries(top, folder)
+  if entries.is_empty() { fail error.other("{top.name_of(folder)} has no recordings") }
+
+  for position, entry in entries {
+    path = path_in(folder, entry.name)
+    var route: Route = copy route_here
+    route.push(position)
+    if entry.stat.kind is :folder {
+      @folders.push(path)
+      @add_folder(top, path, route)
+    } else {
+      @recordings.push(Recording { name: names.without_number(entry.name), path, route })
+    }
+  }
+}
+
+// Returns a folder's recordings and folders, in the player's order.
+pub fn shown_entries(top: io.Folder, folder: Str) -> List<io.Entry> {
+  var entries = top.list(folder).filter(entry => is_shown(entry))
+  entries.sort_by(entry => names.sort_key(entry.name))
+
+  for index, entry in entries {
+    path = path_in(folder, entry.name)
+    if entry.stat.kind is not :file | :folder {
+      fail error.other("{path} is neither a plain file nor a folder")
+    }
+
+    if index > 0 and not names.is_plainly_before(entries[index - 1].name, entry.name) {
+      previous = path_in(folder, entries[index - 1].name)
+      fail error.other(
+        "players disagree on the order of {previous} and {path}: number them 01, 02 and so on"
+      )
+    }
+  }
+
+  entries
+}
+
+fn is_shown(entry: io.Entry) -> Bool {
+  not names.is_hidden(entry.name) and (entry.stat.kind is not :file or names.is_audio(entry.name))
+}

@@ -1,0 +1,73 @@
+// What the names on a card mean to the player.
+
+const audio_extensions: List<Text> = [
+  "3gp", "aac", "aif", "aiff", "amr", "flac", "m4a", "m4b", "mp2", "mp3", "oga", "ogg", "opus",
+  "spx", "wav", "wma",
+]
+
+// Operating systems leave these at the top of a card.
+const system_folders: List<Text> = [
+  "$recycle.bin",
+  "lost+found",
+  "lost.dir",
+  "system volume information",
+]
+
+const digits = ascii_set("0123456789")
+
+// Separates the number that keeps an entry in its place from the entry's own name.
+const number_mark = "__"
+
+pub fn is_audio(name: Str) -> Bool {
+  (_, some(extension)) = name.cut_last('.') else return false
+  audio_extensions.has(extension.lower_ascii())
+}
+
+pub fn is_hidden(name: Str) -> Bool {
+  name.starts_with(".") or system_folders.has(name.lower_ascii())
+}
+
+// A recording is known by this name wherever it's moved to.
+pub fn without_number(name: Str) -> Str {
+  number_end = name.skip(0, digits)
+  if number_end == 0 { return name }
+  name[number_end..].strip_prefix(number_mark) else name
+}
+
+// The player shows a folder's entries in the order of this key.
+pub fn sort_key(name: Str) -> Text { name.lower_ascii() }
+
+// Whether players agree that `first` comes before `second`. Some compare numbers digit by digit and
+// others by value, so they don't agree about "10.mp3" and "2.mp3".
+pub fn is_plainly_before(first: Str, second: Str) -> Bool {
+  width = max(first.size, second.size)
+  sort_key(first) < sort_key(second)
+    and with_padded_numbers(sort_key(first), width) <= with_padded_numbers(sort_key(second), width)
+}
+
+fn with_padded_numbers(name: Str, width: Size) -> List<u8> {
+  var padded = List<u8>()
+  for run in name.bytes.chunks_by(byte => byte.is_digit()) {
+    if run[0].is_digit() { padded.grow_by(width - run.size, '0') }
+    padded.extend(run)
+  }
+
+  padded
+}
+
+expect is_audio("Cupón.MP3") and not is_audio("mp3") and not is_audio("cupón.mp3.txt")
+
+test "only a number with the mark is dropped from a name" {
+  expect without_number("012__sorteo.mp3") == "sorteo.mp3"
+  expect without_number("012__2027__sorteo.mp3") == "2027__sorteo.mp3"
+  expect without_number("2027 sorteo.mp3") == "2027 sorteo.mp3"
+  expect without_number("__sorteo.mp3") == "__sorteo.mp3"
+}
+
+test "an order is plain unless it depends on case or on how numbers are compared" {
+  expect is_plainly_before("aviso.mp3", "Bote.mp3")
+  expect is_plainly_before("aviso 02.mp3", "aviso 10.mp3")
+  expect not is_plainly_before("aviso 10.mp3", "aviso 2.mp3")
+  expect not is_plainly_before("aviso 2.mp3", "aviso 10.mp3")
+  expect not is_plainly_before("Aviso.mp3", "aviso.mp3")
+}
