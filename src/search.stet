@@ -86,7 +86,7 @@ fn Search.fill_folder(
       @fill_folder(entry, entry_first, entry_end, open)
     }
 
-    open = @fill_from_scratch(Slot { route: entry, shape: :one_entry }, open)
+    open = @fill_from_scratch(Slot { route: copy entry, shape: :one_entry }, open)
     keep_cheaper(edit open, kept)
     keep_cheaper(edit closed, open)
     entry[folder.size] += 1
