@@ -50,3 +50,10 @@ test "an order that depends on the player is refused" with scenarios {
       == refusal("players disagree on the order of 10.mp3 and 2.mp3: number them 01, 02 and so on")
   })
 }
+
+test "counts prints a row to fill in for each recording" with scenarios {
+  with_card(["1__b.mp3", "more/a.mp3"], () => {
+    expect run_command("counts card")
+      == CommandResult { stdout: "recording,plays,pinned\nb.mp3,0,no\na.mp3,0,no\n" }
+  })
+}

@@ -1,0 +1,40 @@
+fn recordings_named(names: [Text]) -> List<Recording> {
+  List.filled_by(names.size, index => Recording { name: names[index], path: "", route: [index] })
+}
+
+fn problem_with(table: Str) -> Text {
+  _ = notices_for(recordings_named(["a.mp3", "b.mp3"]), table) catch e { return "{e}" }
+  "none"
+}
+
+test "rows are matched by name, however a spreadsheet saved them" {
+  table = each(
+    "recording,plays,pinned\nb.mp3,4294967295,yes\na.mp3,3,\n",
+    "\u{feff}plays;pinned;recording;note\r\n3;no;a.mp3;x, y\r\n;;;\r\n4294967295;YES;b.mp3;\r\n",
+  )
+  expect notices_for(recordings_named(["a.mp3", "b.mp3"]), table) == [
+    Notice { route: [0], plays: 3 },
+    Notice { route: [1], plays: 4_294_967_295, is_pinned: true },
+  ]
+}
+
+test "a blank table reads back, whatever the names are" (name: Text) {
+  recordings = recordings_named(["{name}.mp3", "=a;b;c;d.wav", "'-ñ, \"1\".wav"])
+  expect notices_for(recordings, blank(recordings))
+    == recordings.map(recording => Notice { route: recording.route, plays: 0 })
+}
+
+test "each recording needs exactly one row" {
+  start = "recording,plays,pinned\na.mp3,1,no\n"
+  expect problem_with(start) == `"b.mp3" has no row`
+  expect problem_with("{start}a.mp3,1,yes\n") == `"a.mp3" has two rows`
+  expect problem_with("{start}b.mp3,1,no\nc.mp3,1,no\n") == `"c.mp3" isn't on the card`
+}
+
+test "a count or a pin that's unclear is refused" {
+  start = "recording;plays;pinned\na.mp3;1;no\n"
+  plays = each("", "-1", "1,5", "1.500", "1.000", "4294967296", "many")
+  expect problem_with("{start}b.mp3;{plays};no\n").contains("plays")
+  expect problem_with("{start}b.mp3;1;maybe\n").contains("pinned")
+  expect problem_with("recording,plays,pined\na.mp3,1,no\nb.mp3,1,yes\n").contains("pinned")
+}
