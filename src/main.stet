@@ -1,17 +1,29 @@
 import cli
+import error
 import io
 import ./card
 import ./counts
+import ./plan { Plan }
 import ./report
 
 // Renests the recordings on a card, so that the most played take the fewest presses.
 data Options { command: Command }
 
 type Command =
-  | routes(card: cli.File)  // print the buttons for each recording
-  | counts(card: cli.File)  // print a table of counts to fill in
+  | routes(card: cli.File)                         // print the buttons for each recording
+  | counts(card: cli.File)                         // print a table of counts to fill in
+  | plan(card: cli.File, counts: cli.File, Terms)  // show what would change, and change nothing
+
+data Terms {
+  threshold: Size,   // rearrange only to save more presses than this, after relearning
+  relearn: u32 = 5,  // the presses that one wrong try at a changed route wastes
+}
 
 Options is cli.Cli { command as "COMMAND" }
+
+Terms is cli.Cli {
+  threshold as "--threshold PRESSES", relearn as "--relearn PRESSES"
+}
 
 fn print_routes(path: Path) {
   contents = card.read(io.Folder.open_to_read(path))
@@ -23,10 +35,33 @@ fn print_blank_counts(path: Path) {
   io.write_stdout(counts.blank(contents.recordings))
 }
 
+fn make_plan(contents: card.Contents, counts_path: Path, relearn: u32) -> Plan {
+  table = io.read_text(counts_path)
+  notices = counts.notices_for(contents.recordings, table) catch e {
+    fail error.other("in the counts, {e}")
+  }
+
+  Plan.new(notices, relearn)
+}
+
+fn preview(path: Path, counts_path: Path, terms: Terms) {
+  contents = card.read(io.Folder.open_to_read(path))
+  plan = make_plan(contents, counts_path, terms.relearn)
+  io.print_error(report.summary(plan, terms.threshold))
+  if plan.is_worthwhile(terms.threshold) {
+    io.print_error("The card would be rearranged.")
+    io.write_stdout(report.changes_table(contents.recordings, plan.new_routes))
+  } else {
+    io.print_error("The card would stay as it is.")
+    io.write_stdout(report.no_changes_table(contents.recordings))
+  }
+}
+
 fn run(command: Command) {
   match command {
     :routes(folder) => print_routes(folder.path())
     :counts(folder) => print_blank_counts(folder.path())
+    :plan(folder, table, terms) => preview(folder.path(), table.path(), terms)
   }
 }
 

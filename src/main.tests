@@ -57,3 +57,57 @@ test "counts prints a row to fill in for each recording" with scenarios {
       == CommandResult { stdout: "recording,plays,pinned\nb.mp3,0,no\na.mp3,0,no\n" }
   })
 }
+
+// Runs a scene with a flat card whose last recording is the favorite, and its counts.
+fn with_favorite_last(scene: fn()) {
+  with_card(["a.mp3", "b.mp3", "c.mp3"], () => {
+    write_file("counts", "recording,plays,pinned\na.mp3,4,\nb.mp3,0,\nc.mp3,100,\n")
+    scene()
+  })
+}
+
+const favorite_forward = """
+  recording,presses,buttons,old buttons
+  a.mp3,2,"enter, enter",enter
+  b.mp3,3,"enter, next, enter","next, enter"
+  c.mp3,2,"next, enter","next 2 times, enter"
+
+  """
+
+const favorite_left = """
+  recording,presses,buttons,old buttons
+  a.mp3,1,enter,
+  b.mp3,2,"next, enter",
+  c.mp3,3,"next 2 times, enter",
+
+  """
+
+test "plan shows the new routes only if they're worthwhile, and changes nothing" with scenarios {
+  with_favorite_last(() => {
+    before = run_command("routes card")
+    expect run_command("plan card counts --threshold 25") == CommandResult {
+      stdout: favorite_forward,
+      stderr: """
+        The counted plays take 304 presses, and the best nesting takes 208.
+        It changes 3 of 3 routes, which cost 70 presses to relearn.
+        The saving of 26 exceeds the threshold of 25.
+        The card would be rearranged.
+
+        """,
+    }
+
+    expect run_command("plan card counts --threshold 26").stdout == favorite_left
+    expect run_command("plan card counts --threshold 26 --relearn 4").stdout == favorite_forward
+    expect run_command("routes card") == before
+  })
+}
+
+test "plan needs a threshold, and counts that match the card" with scenarios {
+  with_favorite_last(() => {
+    expect run_command("plan card counts").exit_code == 2
+    expect run_command("plan card counts --threshold=-1").exit_code == 2
+    write_file("card/d.mp3", "")
+    expect run_command("plan card counts --threshold 0")
+      == refusal(`in the counts, "d.mp3" has no row`)
+  })
+}
