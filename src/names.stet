@@ -34,6 +34,19 @@ pub fn without_number(name: Str) -> Str {
   name[number_end..].strip_prefix(number_mark) else name
 }
 
+// Names the recording at `index` among `count`. A recording's number is its place on the whole
+// card, and a folder's name is the range that it holds, so any nesting sorts in the recordings'
+// order.
+pub fn for_recording(name: Str, index: Size, count: Size) -> Text {
+  "{number(index, count)}{number_mark}{name}"
+}
+
+pub fn for_folder(first: Size, last: Size, count: Size) -> Text {
+  "{number(first, count)}-{number(last, count)}"
+}
+
+fn number(index: Size, count: Size) -> Text { (index + 1).zero_pad(max("{count}".size, 3)) }
+
 // The player shows a folder's entries in the order of this key.
 pub fn sort_key(name: Str) -> Text { name.lower_ascii() }
 
@@ -70,4 +83,10 @@ test "an order is plain unless it depends on case or on how numbers are compared
   expect not is_plainly_before("aviso 10.mp3", "aviso 2.mp3")
   expect not is_plainly_before("aviso 2.mp3", "aviso 10.mp3")
   expect not is_plainly_before("Aviso.mp3", "aviso.mp3")
+}
+
+test "numbers are all as wide as the largest" {
+  expect for_recording("a.mp3", 0, 999) == "001__a.mp3"
+  expect for_recording("a.mp3", 0, 1000) == "0001__a.mp3"
+  expect for_folder(8, 999, 1000) == "0009-1000"
 }
