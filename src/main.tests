@@ -1,5 +1,5 @@
 // These tests run the real main on a simulated machine.
-import server/scenarios { CommandResult, run_command, write_file }
+import server/scenarios { CommandResult, main_host, run_command, write_file }
 
 // Runs a scene on a machine whose folder "card" has these files. Each holds its own first path.
 fn with_card(paths: [Text], scene: fn()) {
@@ -109,5 +109,64 @@ test "plan needs a threshold, and counts that match the card" with scenarios {
     write_file("card/d.mp3", "")
     expect run_command("plan card counts --threshold 0")
       == refusal(`in the counts, "d.mp3" has no row`)
+  })
+}
+
+// Lists each file on the card, with what it holds.
+fn card_files() -> List<Text> {
+  main_host()
+    .edit_disk(disk => {
+      disk.files.filter_map(
+        (path, bytes) => "{try path.strip_prefix("card/")} < {bytes.utf8_lossy()}"
+      )
+    })
+    .sorted()
+}
+
+test "apply rearranges the card only above the threshold, and only once" with scenarios {
+  with_favorite_last(() => {
+    write_file("card/read me.txt", "mine")
+    before = card_files()
+    expect run_command("apply card counts --threshold 26").stdout == favorite_left
+    expect card_files() == before
+
+    applied = run_command("apply card counts --threshold 25")
+    expect applied.exit_code == 0 and applied.stdout == favorite_forward
+    expect applied.stderr.ends_with("The card has been rearranged.\n")
+    after = card_files()
+    expect after == [
+      "001-002/001__a.mp3 < a.mp3",
+      "001-002/002__b.mp3 < b.mp3",
+      "003__c.mp3 < c.mp3",
+      "read me.txt < mine",
+    ]
+
+    expect run_command("apply card counts --threshold 0").stderr.ends_with("stays as it is.\n")
+    expect card_files() == after
+  })
+}
+
+test "a nested card is renested when the counts change" with scenarios {
+  with_card(["001-002/001__a.mp3", "001-002/002__b.mp3", "003__c.mp3"], () => {
+    write_file("counts", "recording,plays,pinned\na.mp3,500,\nb.mp3,0,\nc.mp3,0,\n")
+    expect run_command("apply card counts --threshold 0").exit_code == 0
+    expect card_files() == [
+      "001__a.mp3 < 001-002/001__a.mp3",
+      "002__b.mp3 < 001-002/002__b.mp3",
+      "003__c.mp3 < 003__c.mp3",
+    ]
+    expect run_command("routes card").exit_code == 0
+  })
+}
+
+test "a card is left as it was if another file is in the way" with scenarios {
+  (obstacle, message) =
+    each(("a/cover.jpg", "isn't a recording"), ("001-003", "The card is as it was"))
+  with_card(["a/a.mp3", "b.mp3", "c.mp3", "d.mp3", obstacle], () => {
+    write_file("counts", "recording,plays,pinned\na.mp3,500,\nb.mp3,0,\nc.mp3,0,\nd.mp3,500,\n")
+    before = card_files()
+    refused = run_command("apply card counts --threshold 0")
+    expect refused.exit_code == 1 and refused.stdout == "" and refused.stderr.contains(message)
+    expect card_files() == before
   })
 }
