@@ -16,6 +16,7 @@ type Command =
   | counts(card: cli.File)                          // print a table of counts to fill in
   | plan(card: cli.File, counts: cli.File, Terms)   // show what would change, and change nothing
   | apply(card: cli.File, counts: cli.File, Terms)  // rearrange the card, if that saves enough
+  | recover(card: cli.File)                         // finish or undo an interrupted apply
 
 data Terms {
   threshold: Size,   // rearrange only to save more presses than this, after relearning
@@ -28,13 +29,22 @@ Terms is cli.Cli {
   threshold as "--threshold PRESSES", relearn as "--relearn PRESSES"
 }
 
+fn read_card(path: Path) -> card.Contents {
+  top = io.Folder.open_to_read(path)
+  if rearrange.is_unfinished(top) {
+    fail error.other("a rearrangement was interrupted: run renest recover on this card")
+  }
+
+  card.read(top)
+}
+
 fn print_routes(path: Path) {
-  contents = card.read(io.Folder.open_to_read(path))
+  contents = read_card(path)
   io.write_stdout(report.routes_table(contents.recordings))
 }
 
 fn print_blank_counts(path: Path) {
-  contents = card.read(io.Folder.open_to_read(path))
+  contents = read_card(path)
   io.write_stdout(counts.blank(contents.recordings))
 }
 
@@ -48,7 +58,7 @@ fn make_plan(contents: card.Contents, counts_path: Path, relearn: u32) -> Plan {
 }
 
 fn preview(path: Path, counts_path: Path, terms: Terms) {
-  contents = card.read(io.Folder.open_to_read(path))
+  contents = read_card(path)
   plan = make_plan(contents, counts_path, terms.relearn)
   io.print_error(report.summary(plan, terms.threshold))
   if plan.is_worthwhile(terms.threshold) {
@@ -69,11 +79,18 @@ fn apply(path: Path, counts_path: Path, terms: Terms) {
   }
 
   top = io.Folder.open_to_edit(path)
+  recovery = rearrange.recover(top)
+  if recovery is not :not_needed { io.print_error(recovery.message) }
+
   contents = card.read(top)
   plan = make_plan(contents, counts_path, terms.relearn)
   io.print_error(report.summary(plan, terms.threshold))
   if plan.is_worthwhile(terms.threshold) {
-    rearrange.carry_out(top, contents, plan)
+    rearrange.carry_out(top, contents, plan) catch e {
+      recover_after_failure(top)
+      fail e
+    }
+
     io.print_error("The card has been rearranged.")
     io.write_stdout(report.changes_table(contents.recordings, plan.new_routes))
   } else {
@@ -82,12 +99,29 @@ fn apply(path: Path, counts_path: Path, terms: Terms) {
   }
 }
 
+fn recover_after_failure(top: io.Folder) {
+  recovery = rearrange.recover(top) catch e {
+    io.print_error(
+      "Recordings may be hidden until you run renest recover, which failed just now: {e}"
+    )
+    return
+  }
+
+  if recovery is not :not_needed { io.print_error(recovery.message) }
+}
+
+fn recover(path: Path) {
+  top = io.Folder.open_to_edit(path)
+  io.print_error(rearrange.recover(top).message)
+}
+
 fn run(command: Command) {
   match command {
     :routes(folder) => print_routes(folder.path())
     :counts(folder) => print_blank_counts(folder.path())
     :plan(folder, table, terms) => preview(folder.path(), table.path(), terms)
     :apply(folder, table, terms) => apply(folder.path(), table.path(), terms)
+    :recover(folder) => recover(folder.path())
   }
 }
 

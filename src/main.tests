@@ -1,5 +1,5 @@
 // These tests run the real main on a simulated machine.
-import server/scenarios { CommandResult, main_host, run_command, write_file }
+import server/scenarios { CommandResult, check_all_or_nothing, main_host, run_command, write_file }
 
 // Runs a scene on a machine whose folder "card" has these files. Each holds its own first path.
 fn with_card(paths: [Text], scene: fn()) {
@@ -160,13 +160,87 @@ test "a nested card is renested when the counts change" with scenarios {
 }
 
 test "a card is left as it was if another file is in the way" with scenarios {
-  (obstacle, message) =
-    each(("a/cover.jpg", "isn't a recording"), ("001-003", "The card is as it was"))
+  (obstacle, message) = each(("a/cover.jpg", "isn't a recording"), ("001-003", "has been undone"))
   with_card(["a/a.mp3", "b.mp3", "c.mp3", "d.mp3", obstacle], () => {
     write_file("counts", "recording,plays,pinned\na.mp3,500,\nb.mp3,0,\nc.mp3,0,\nd.mp3,500,\n")
     before = card_files()
     refused = run_command("apply card counts --threshold 0")
     expect refused.exit_code == 1 and refused.stdout == "" and refused.stderr.contains(message)
     expect card_files() == before
+  })
+}
+
+// Runs a scene on a disk like a card's, where the best nesting has a folder with an old one's name.
+fn with_nested_card(scene: fn()) {
+  with_card(["001-003/001-002/a.mp3", "001-003/001-002/b.mp3", "001-003/c.mp3", "d.mp3"], () => {
+    write_file("counts", "recording,plays,pinned\na.mp3,500,\nb.mp3,0,\nc.mp3,0,\nd.mp3,0,yes\n")
+    main_host().edit_disk(disk => {
+      disk.supports_links = false
+      disk.supports_swaps = false
+    })
+
+    scene()
+  })
+}
+
+const apply_any_saving = "apply card counts --threshold 0"
+
+const nested_before: List<Text> = [
+  "001-003/001-002/a.mp3 < 001-003/001-002/a.mp3",
+  "001-003/001-002/b.mp3 < 001-003/001-002/b.mp3",
+  "001-003/c.mp3 < 001-003/c.mp3",
+  "d.mp3 < d.mp3",
+]
+
+const nested_after: List<Text> = [
+  "001-003/001__a.mp3 < 001-003/001-002/a.mp3",
+  "001-003/002__b.mp3 < 001-003/001-002/b.mp3",
+  "001-003/003__c.mp3 < 001-003/c.mp3",
+  "004__d.mp3 < d.mp3",
+]
+
+test "whatever fails, the routes are the old ones or the new ones" with scenarios {
+  with_nested_card(() => check_all_or_nothing(apply_any_saving, reads: [
+    "recover card", "routes card",
+  ]))
+}
+
+test "whatever fails, no recording is lost and no wrong route is printed" with scenarios {
+  with_nested_card(() => {
+    routes_before = run_command("routes card")
+    applied = simulate(() => run_command(apply_any_saving))
+    routes_meanwhile = run_command("routes card")
+
+    expect run_command("recover card").exit_code == 0
+    files = card_files().filter(file => not file.starts_with(".renest-spares/"))
+    expect files == nested_after or (files == nested_before and applied.exit_code != 0)
+    routes_now = run_command("routes card")
+    expect routes_now.exit_code == 0 and (routes_now == routes_before) == (files == nested_before)
+    expect routes_meanwhile == routes_now
+      or routes_meanwhile
+        == refusal("a rearrangement was interrupted: run renest recover on this card")
+  })
+}
+
+test "recover deletes no recording that it can't put back" with scenarios {
+  journal = each(
+    `[{`,
+    "[]",
+    `[{"from":"a.mp3","to":"001__a.mp3"}]`,
+    `[{"from":"../a.mp3","to":"001__a.mp3"}]`,
+  )
+  with_card(["a.mp3", ".renest/draft/001__a.mp3"], () => {
+    write_file("card/.renest/moves.json", journal)
+    before = card_files()
+    expect run_command("recover card").exit_code == 1
+    expect card_files() == before
+  })
+}
+
+test "a recording that a power cut left with two names is shown once" with scenarios {
+  with_card(["a.mp3"], () => {
+    write_file("card/.renest/ready/a.mp3", "a.mp3")
+    expect run_command("recover card").exit_code == 0
+    expect card_files() == [".renest-spares/1 < a.mp3", "a.mp3 < a.mp3"]
   })
 }

@@ -1,10 +1,12 @@
 // Works out the path that gives each recording its new route.
+import json { Json }
 import ./card { Contents }
 import ./names
 import ./routes { Route }
 
 // Both paths are relative to the top folder.
 pub data Move { from: Text, to: Text }
+pub Move is Json { is_saved = true }
 
 // The first and last recordings that a folder holds.
 data Span { first: Size, last: Size }

@@ -3,35 +3,66 @@
 //
 // The recordings are first moved into a hidden draft of the new nesting. Until the draft has been
 // checked they can be put back. Renaming the draft to "ready" commits to it, and its entries then
-// move to the top.
+// move to the top. So after an interruption, a draft is undone and a ready one is finished.
 import error
 import io
+import json
 import ./card { Contents }
 import ./moves { Move }
 import ./plan { Plan }
 
 const work = ".renest"
+const journal = ".renest/moves.json"
 const draft = ".renest/draft"
 const ready = ".renest/ready"
+const spares = ".renest-spares"
 
+pub table Recovery | message: Str {
+  not_needed       | "There was nothing to recover."
+  undone           | "The unfinished rearrangement has been undone, so the card has its old routes."
+  finished         | "The unfinished rearrangement has been finished, so the card has its new routes."
+}
+
+// If this fails, call `recover`.
 pub fn carry_out(top: io.Folder, contents: Contents, plan: Plan) {
+  claim before commit(_) {
+    last is_draft_right(_, checked, chosen) returned true and checked == contents and chosen == plan
+  }
+
   check_folders_can_go(top, contents)
   planned = moves.to_routes(contents, plan.new_routes)
-
-  {
-    build_draft(top, planned, contents.folders)
-    if not is_draft_right(top, contents, plan) {
-      fail error.other("something else changed the card meanwhile")
-    }
-  } catch e {
-    put_back(top, planned)
-    top.remove(work)
-    fail error.other("{e}. The card is as it was")
+  save_journal(top, planned)
+  build_draft(top, planned, contents.folders)
+  if not is_draft_right(top, contents, plan) {
+    fail error.other("something else changed the card meanwhile")
   }
 
   commit(top)
   publish(top)
-  top.remove(work)
+  clean_up(top)
+}
+
+// While this is true, some recordings may be hidden from the player.
+pub fn is_unfinished(top: io.Folder) -> Bool { top.exists(draft) or top.exists(ready) }
+
+// Leaves the card with all of its old routes or all of its new ones. It can itself be interrupted.
+pub fn recover(top: io.Folder) -> Recovery {
+  // The last run may have been stopped between a change and its sync.
+  top.sync()
+  if not top.exists(work) { return :not_needed }
+  top.sync_tree(work)
+
+  var recovery = Recovery.not_needed
+  if top.exists(ready) {
+    publish(top)
+    recovery = :finished
+  } else if top.exists(draft) {
+    put_back(top, load_journal(top))
+    recovery = :undone
+  }
+
+  clean_up(top)
+  recovery
 }
 
 // An old folder that stayed behind would show on the player, and shift the routes after it.
@@ -44,6 +75,22 @@ fn check_folders_can_go(top: io.Folder, contents: Contents) {
         fail error.other("{path} isn't a recording: move it to the top of the card, or off it")
       }
     }
+  }
+}
+
+// The draft is made only after this, so a journal that's cut short is never read.
+fn save_journal(top: io.Folder, planned: [Move]) {
+  top.make_folders(work)
+  file = top.create_new(journal, replacing: none)
+  file.add(json.encode(planned))
+  file.sync()
+  top.sync(work)
+}
+
+fn load_journal(top: io.Folder) -> List<Move> {
+  saved = top.read(journal)
+  json.decode_saved<List<Move>>(saved) catch e {
+    fail error.other("{top.name_of(journal)} is damaged: {e}")
   }
 }
 
@@ -72,16 +119,19 @@ fn is_draft_right(top: io.Folder, contents: Contents, plan: Plan) -> Bool {
 fn commit(top: io.Folder) { top.rename_new(draft, ready) }
 
 fn publish(top: io.Folder) {
-  for name in top.list_names(ready) { top.rename_new("{ready}/{name}", name) }
+  for name in top.list_names(ready) { move_out(top, "{ready}/{name}", name) }
   remove_empty_folder(top, ready)
 }
 
 fn put_back(top: io.Folder, planned: [Move]) {
-  if not top.exists(draft) { return }
-  for move in planned {
-    if not top.exists("{draft}/{move.to}") { continue }
-    if move.from.has('/') { top.make_folders(folder_of(move.from)) }
-    top.rename_new("{draft}/{move.to}", move.from)
+  for run in planned.chunks_by(move => folder_of(move.from)) {
+    folder = folder_of(run[0].from)
+    if not folder.is_empty() { top.make_folders(folder) }
+    for move in run {
+      if top.exists("{draft}/{move.to}") { move_out(top, "{draft}/{move.to}", move.from) }
+    }
+
+    top.sync(folder)  // An earlier try may have put one back without syncing.
   }
 
   for entry in top.walk(draft, _ => true).reversed() {
@@ -89,6 +139,30 @@ fn put_back(top: io.Folder, planned: [Move]) {
   }
 
   remove_empty_folder(top, draft)
+}
+
+// Moves an entry out of the work folder. A power cut during a rename can leave a recording under
+// both names. On FAT the two then share their storage, so deleting either would damage the other.
+// The spare one is put out of the player's sight instead.
+fn move_out(top: io.Folder, from: Str, to: Str) {
+  if not has_same_contents(top, from, to) { return top.rename_new(from, to) }
+
+  top.make_folders(spares)
+  var number = 1
+  while top.exists("{spares}/{number}") { number += 1 }
+  top.rename_new(from, "{spares}/{number}")
+  Log.line("{to} had a second name, which is now {top.name_of(spares)}/{number}. Don't delete it.")
+}
+
+fn has_same_contents(top: io.Folder, first: Str, second: Str) -> Bool {
+  top.stat(first)?.kind == :file
+    and top.stat(second)?.kind == :file
+    and top.read(first) == top.read(second)
+}
+
+fn clean_up(top: io.Folder) {
+  top.remove(journal)
+  remove_empty_folder(top, work)
 }
 
 // Unlike `remove`, this can't delete a file.
