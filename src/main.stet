@@ -1,6 +1,7 @@
 import cli
 import error
 import io
+import sockets
 import ./card
 import ./counts
 import ./plan { Plan }
@@ -31,6 +32,7 @@ Terms is cli.Cli {
 
 fn read_card(path: Path) -> card.Contents {
   top = io.Folder.open_to_read(path)
+  _lock = top.lock(shared: true)
   if rearrange.is_unfinished(top) {
     fail error.other("a rearrangement was interrupted: run renest recover on this card")
   }
@@ -79,14 +81,15 @@ fn apply(path: Path, counts_path: Path, terms: Terms) {
   }
 
   top = io.Folder.open_to_edit(path)
-  recovery = rearrange.recover(top)
+  _lock = top.lock()
+  recovery = without_interruption(() => rearrange.recover(top))
   if recovery is not :not_needed { io.print_error(recovery.message) }
 
   contents = card.read(top)
   plan = make_plan(contents, counts_path, terms.relearn)
   io.print_error(report.summary(plan, terms.threshold))
   if plan.is_worthwhile(terms.threshold) {
-    rearrange.carry_out(top, contents, plan) catch e {
+    without_interruption(() => rearrange.carry_out(top, contents, plan)) catch e {
       recover_after_failure(top)
       fail e
     }
@@ -100,7 +103,7 @@ fn apply(path: Path, counts_path: Path, terms: Terms) {
 }
 
 fn recover_after_failure(top: io.Folder) {
-  recovery = rearrange.recover(top) catch e {
+  recovery = without_interruption(() => rearrange.recover(top)) catch e {
     io.print_error(
       "Recordings may be hidden until you run renest recover, which failed just now: {e}"
     )
@@ -112,7 +115,14 @@ fn recover_after_failure(top: io.Folder) {
 
 fn recover(path: Path) {
   top = io.Folder.open_to_edit(path)
-  io.print_error(rearrange.recover(top).message)
+  _lock = top.lock()
+  recovery = without_interruption(() => rearrange.recover(top))
+  io.print_error(recovery.message)
+}
+
+// Stopping halfway would leave recordings hidden, so Ctrl-C or a closed terminal mustn't do that.
+fn without_interruption<R, E>(work: fn() -> R fails E) -> R {
+  sockets.ignore_signals([:int, :term, :hup, :quit], work)
 }
 
 fn run(command: Command) {

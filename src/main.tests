@@ -1,5 +1,9 @@
 // These tests run the real main on a simulated machine.
-import server/scenarios { CommandResult, check_all_or_nothing, main_host, run_command, write_file }
+import sim
+import server/scenarios {
+  CommandResult, check_all_or_nothing, check_concurrent, start_command, main_host, run_command,
+  write_file,
+}
 
 // Runs a scene on a machine whose folder "card" has these files. Each holds its own first path.
 fn with_card(paths: [Text], scene: fn()) {
@@ -242,5 +246,49 @@ test "a recording that a power cut left with two names is shown once" with scena
     write_file("card/.renest/ready/a.mp3", "a.mp3")
     expect run_command("recover card").exit_code == 0
     expect card_files() == [".renest-spares/1 < a.mp3", "a.mp3 < a.mp3"]
+  })
+}
+
+test "two commands at once act as if one ran after the other" with scenarios {
+  set_time_limit(120s)
+  other = each(apply_any_saving, "recover card", "routes card")
+  (first, second) = each((apply_any_saving, other), (other, apply_any_saving))
+  with_nested_card(() => check_concurrent(first, second))
+}
+
+test "Ctrl-C never leaves the card half rearranged" with scenarios {
+  with_nested_card(() => {
+    process = start_command(apply_any_saving)
+    operation = 1 + 10 * each(0..=40)
+    (_, signaled) = sim.pause_at_file_operation(
+      operation,
+      1m,
+      () => process.wait_for_exit(1m),
+      _ => process.signal(:int),
+    )
+    if operation > 400 { expect signaled is none }  // So the whole run was covered.
+    expect card_files() == nested_before or card_files() == nested_after
+  })
+}
+
+test "a recording that's added during apply is neither lost nor left out of the routes"
+    with scenarios {
+  with_nested_card(() => {
+    folder = each("", "001-003/")
+    (applied, added) = sim.pause_at_file_operation(
+      1 + 5 * each(0..=80),
+      1m,
+      () => run_command(apply_any_saving),
+      _ => {
+        // Once the draft is being checked, it's too late to notice.
+        is_in_time = card_files().has("d.mp3 < d.mp3")
+        if is_in_time { write_file("card/{folder}0.mp3", "new") }
+        is_in_time
+      },
+    )
+    if added == true {
+      expect applied.exit_code == 1
+      expect card_files() == (nested_before + ["{folder}0.mp3 < new"]).sorted()
+    }
   })
 }
