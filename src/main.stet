@@ -9,6 +9,29 @@ import ./rearrange
 import ./report
 import ./saving
 
+// The only file that's ever written or deleted is the journal. Anything else is only renamed, to a
+// name that's free, and a folder is removed only once it's empty.
+claim before io.Folder.create_new(_, path, _, _, _) { path == ".renest/moves.json" }
+claim before io.Folder.remove(_, path, _) { path == ".renest/moves.json" }
+
+claim never uses files except [
+  files.read,
+  io.Folder.open_to_edit,
+  io.Folder.lock,
+  io.Folder.create_new,
+  io.File.add,
+  io.File.sync,
+  io.Folder.remove,
+  io.Folder.rename_new,
+  io.Folder.make_folders,
+  io.Folder.remove_folder_if_empty,
+  io.Folder.sync,
+  io.Folder.sync_tree,
+]
+
+// Only apply, which asks the threshold, starts a rearrangement.
+claim never uses rearrange.carry_out except [apply]
+
 // Renests the recordings on a card, so that the most played take the fewest presses.
 data Options { command: Command }
 
@@ -41,11 +64,15 @@ fn read_card(path: Path) -> card.Contents {
 }
 
 fn print_routes(path: Path) {
+  claim never uses files except [files.read, io.Folder.lock]
+
   contents = read_card(path)
   io.write_stdout(report.routes_table(contents.recordings))
 }
 
 fn print_blank_counts(path: Path) {
+  claim never uses files except [files.read, io.Folder.lock]
+
   contents = read_card(path)
   io.write_stdout(counts.blank(contents.recordings))
 }
@@ -60,6 +87,8 @@ fn make_plan(contents: card.Contents, counts_path: Path, relearn: u32) -> Plan {
 }
 
 fn preview(path: Path, counts_path: Path, terms: Terms) {
+  claim never uses files except [files.read, io.Folder.lock]
+
   contents = read_card(path)
   plan = make_plan(contents, counts_path, terms.relearn)
   io.print_error(report.summary(plan, terms.threshold))
@@ -79,6 +108,14 @@ fn apply(path: Path, counts_path: Path, terms: Terms) {
         - saving.relearning(chosen.notices, chosen.new_routes, terms.relearn)
       > terms.threshold
   }
+
+  claim never uses files except [
+    files.read,
+    io.Folder.open_to_edit,
+    io.Folder.lock,
+    rearrange.recover,
+    rearrange.carry_out,
+  ]
 
   top = io.Folder.open_to_edit(path)
   _lock = top.lock()
