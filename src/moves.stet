@@ -18,13 +18,15 @@ pub fn to_routes(contents: Contents, new_routes: [Route]) -> List<Move> {
   count = new_routes.size
 
   spans = folder_spans(new_routes)
+  titles = folder_titles(contents)
   var moves = List<Move>()
   for index, recording in contents.recordings {
     route = new_routes[index]
     var folder = ""
     for depth in 1..route.size {
       span = spans.get(route[..depth]) else panic("each folder on a route has a span")
-      folder = card.path_in(folder, names.for_folder(span.first, span.last, count))
+      title = titles.get(span) else ""
+      folder = card.path_in(folder, names.for_folder(title, span.first, span.last, count))
     }
 
     name = names.for_recording(recording.name, index, count)
@@ -32,6 +34,20 @@ pub fn to_routes(contents: Contents, new_routes: [Route]) -> List<Move> {
   }
 
   moves
+}
+
+// Finds the old folders' titles by their spans, since a title still fits a new folder that holds
+// the same recordings.
+fn folder_titles(contents: Contents) -> Map<Span, Text> {
+  var titles = Map<Span, Text>()
+  for route, span in folder_spans(contents.recordings.map(recording => recording.route)) {
+    path = contents.recordings[span.first].path
+    name = path.split('/').get(route.size - 1) else panic("a path has a name for each position")
+    title = names.folder_title(name)
+    if not title.is_empty() { titles[span] = title }
+  }
+
+  titles
 }
 
 // Finds each folder's span, by the route to that folder.

@@ -13,3 +13,19 @@ test "a recording is numbered, in folders that are named for their ranges" {
     Move { from: "3__a.mp3", to: "004__a.mp3" },
   ]
 }
+
+test "a folder keeps its title only if it holds the same recordings" {
+  recordings: List<Recording> = [
+    Recording { name: "a.mp3", path: "Cupones/a.mp3", route: [0, 0] },
+    Recording { name: "b.mp3", path: "Cupones/b.mp3", route: [0, 1] },
+    Recording { name: "c.mp3", path: "Rascas/c.mp3", route: [1, 0] },
+    Recording { name: "d.mp3", path: "Rascas/d.mp3", route: [1, 1] },
+  ]
+  planned = to_routes(Contents { recordings }, [[0, 0, 0], [0, 0, 1], [0, 1], [1]])
+  expect planned.map(move => move.to) == [
+    "001-003/001-002__Cupones/001__a.mp3",
+    "001-003/001-002__Cupones/002__b.mp3",
+    "001-003/003__c.mp3",
+    "004__d.mp3",
+  ]
+}

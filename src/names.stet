@@ -41,8 +41,17 @@ pub fn for_recording(name: Str, index: Size, count: Size) -> Text {
   "{number(index, count)}{number_mark}{name}"
 }
 
-pub fn for_folder(first: Size, last: Size, count: Size) -> Text {
-  "{number(first, count)}-{number(last, count)}"
+pub fn for_folder(title: Str, first: Size, last: Size, count: Size) -> Text {
+  range = "{number(first, count)}-{number(last, count)}"
+  if title.is_empty() { range } else { "{range}{number_mark}{title}" }
+}
+
+// The part of a folder's name that the owner chose, which may be empty.
+pub fn folder_title(name: Str) -> Str {
+  (range, title) = name.cut_text(number_mark)
+  (first, some(last)) = range.cut('-') else return name
+  if first.to_u64() is none or last.to_u64() is none { return name }
+  title else ""
 }
 
 fn number(index: Size, count: Size) -> Text { (index + 1).zero_pad(max("{count}".size, 3)) }
@@ -88,5 +97,10 @@ test "an order is plain unless it depends on case or on how numbers are compared
 test "numbers are all as wide as the largest" {
   expect for_recording("a.mp3", 0, 999) == "001__a.mp3"
   expect for_recording("a.mp3", 0, 1000) == "0001__a.mp3"
-  expect for_folder(8, 999, 1000) == "0009-1000"
+  expect for_folder("", 8, 999, 1000) == "0009-1000"
+}
+
+test "only a range is dropped from a folder's name" {
+  expect folder_title("001-004") == "" and folder_title("001-004__Cupones") == "Cupones"
+  expect folder_title("1-Cupones") == "1-Cupones" and folder_title("a__b") == "a__b"
 }
