@@ -1,0 +1,90 @@
+#!/usr/bin/env python3
+"""Runs the built program on real folders, and presses its buttons on a model of the player."""
+import csv
+import io
+import os
+import random
+import re
+import subprocess
+from pathlib import Path
+
+
+def renest(*arguments):
+    done = subprocess.run([os.environ["PROGRAM"], *arguments], capture_output=True, text=True)
+    assert done.returncode == 0, done.stderr
+    return list(csv.DictReader(io.StringIO(done.stdout)))
+
+
+def read_tree(path):
+    """A folder is a list, and a recording is the text that it holds."""
+    if path.is_file():
+        return path.read_text()
+    return [read_tree(entry) for entry in sorted(path.iterdir())]
+
+
+def press(tree, buttons):
+    """Returns what plays, and how many presses that took."""
+    chosen, position, presses = tree, 0, 0
+    for word in buttons.split(", "):
+        assert isinstance(chosen, list), "a recording played too soon"
+        if word == "enter":
+            chosen, position, presses = chosen[position], 0, presses + 1
+        else:
+            times = int(re.fullmatch(r"next(?: (\d+) times)?", word)[1] or 1)
+            position, presses = position + times, presses + times
+    return chosen, presses
+
+
+def in_order(tree):
+    return [tree] if isinstance(tree, str) else [name for entry in tree for name in in_order(entry)]
+
+
+def check_apply(card, names, rng, pin_chance, threshold):
+    plays = {name: 10_000 // rng.randint(1, 20_000) for name in names}
+    pins = {name for name in names if rng.random() < pin_chance}
+    with open("counts.csv", "w", newline="") as file:
+        rows = [(name, plays[name], "yes" if name in pins else "no") for name in names]
+        csv.writer(file).writerows([("recording", "plays", "pinned"), *rows])
+
+    old_files, old_tree = sorted(card.rglob("*")), read_tree(card)
+    old_buttons = {row["recording"]: row["buttons"] for row in renest("routes", card)}
+    rows = renest("apply", card, "counts.csv", f"--threshold={threshold}")
+    tree = read_tree(card)
+    assert in_order(tree) == names == [row["recording"] for row in rows]
+
+    saving = 0
+    for name, row in zip(names, rows):
+        assert press(tree, row["buttons"]) == (name, int(row["presses"]))
+        played, old_presses = press(old_tree, old_buttons[name])
+        assert played == name
+        if row["buttons"] == old_buttons[name]:
+            assert row["old buttons"] == ""
+        else:
+            assert name not in pins and row["old buttons"] == old_buttons[name]
+            saving += plays[name] * (old_presses - int(row["presses"])) - 5 * min(plays[name], 10)
+
+    is_rearranged = sorted(card.rglob("*")) != old_files
+    assert is_rearranged == (saving > threshold)
+    return is_rearranged
+
+
+def make_card(count):
+    card = Path(f"card of {count}")
+    card.mkdir()
+    names = [f"aviso {number:04}, cupón.mp3" for number in range(count)]
+    for name in names:
+        (card / name).write_text(name)
+    return card, names
+
+
+rng = random.Random(1)
+outcomes = set()
+for count in (1, 2, 7, 30, 120):
+    card, names = make_card(count)
+    for threshold in (0, 10**9, 0, 100, 0):
+        outcomes.add(check_apply(card, names, rng, 0.1, threshold))
+assert outcomes == {False, True}
+
+# Without pins the search has the most to try, both on a flat card and on a nested one.
+card, names = make_card(1000)
+assert check_apply(card, names, rng, 0, 0) and check_apply(card, names, rng, 0, 0)
