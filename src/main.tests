@@ -292,3 +292,14 @@ test "a recording that's added during apply is neither lost nor left out of the 
     }
   })
 }
+
+test "a name that has no room for its number leaves the card as it was" with scenarios {
+  long = "{"b".repeat(250)}.mp3"
+  with_card(["a.mp3", long, "c.mp3"], () => {
+    write_file("counts", "recording,plays,pinned\na.mp3,0,\n{long},0,\nc.mp3,100,\n")
+    before = card_files()
+    refused = run_command(apply_any_saving)
+    expect refused.exit_code == 1 and refused.stderr.contains("has been undone")
+    expect card_files() == before
+  })
+}

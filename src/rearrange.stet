@@ -124,11 +124,13 @@ fn publish(top: io.Folder) {
 }
 
 fn put_back(top: io.Folder, planned: [Move]) {
+  // A planned name may be too long for the disk, and then even asking for it fails.
+  drafted = Set.of(top.walk(draft, _ => true).map(entry => entry.name))
   for run in planned.chunks_by(move => folder_of(move.from)) {
     folder = folder_of(run[0].from)
     if not folder.is_empty() { top.make_folders(folder) }
     for move in run {
-      if top.exists("{draft}/{move.to}") { move_out(top, "{draft}/{move.to}", move.from) }
+      if drafted.has(move.to) { move_out(top, "{draft}/{move.to}", move.from) }
     }
 
     top.sync(folder)  // An earlier try may have put one back without syncing.
