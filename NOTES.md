@@ -2,7 +2,7 @@
 
 ## Open questions
 - **How do the player's buttons work?** The spec names them and no more. We assume that the player starts on the first entry of the top folder, that next moves on by one entry, and that enter plays a recording or opens a folder at its first entry. Every play is counted from the top. So back is in no sequence, and the presses that return to the top aren't counted.
-- **In what order does the player show a folder?** We assume by name, ignoring the case of A to Z. The order that the card has is taken as the proper order.
+- **In what order does the player show a folder?** We assume by name, ignoring the case of A to Z. The order that the card has is taken as the proper order. Some players go by the order in which a FAT folder's entries were made. We make them in order too, but read a card only by its names.
 - **Is the "counted saving" before or after the cost of relearning?** We take it after. That's the stricter reading, so the saving before it exceeds the threshold too.
 - **Can the player open folders at any depth?** We assume so.
 
@@ -10,6 +10,19 @@
 1. My recordings stay in their order, and each is on the card exactly once.
 2. A pinned recording keeps its exact button sequence.
 3. My card is rearranged only when the counted saving exceeds my threshold.
-4. No recording is lost, overwritten or altered, even if the card is pulled out halfway.
+4. No recording is lost, overwritten or altered, even if the program is cut off halfway.
 5. The buttons that are written out for a recording play that recording.
 6. No other nesting would save me more, once relearning is counted.
+
+## Other rules
+- A recording is a file with an audio extension (listed in src/names.stet). The player is taken to skip other files, names that start with a dot, and system folders such as System Volume Information.
+- A card is refused if it has a link, a folder without recordings, two recordings with one name, or names whose order depends on the player, such as 2.mp3 and 10.mp3.
+- What the player skips stays where it is at the top. Inside a folder it stops `apply`, since that folder couldn't be removed.
+- A rearrangement puts each recording's place on the card before its name, as in `004__rasca.mp3`. The tables leave that number out. If a name has no room for it, the rearrangement is undone.
+- A folder is named for the range that it holds, as in `002-005`. The owner's name for a folder follows that, for as long as some folder holds exactly the same recordings, and is dropped otherwise.
+- To add a recording, name it so that it sorts into its place, and give it a row. That shifts the routes after it in its folder. A pin keeps the route that the card has when the program runs.
+- The counts are UTF-8 CSV, with commas or semicolons, and have exactly one row for each recording, in any order. Plays go up to 4,294,967,295, and an empty `pinned` is no.
+- Of equally cheap nestings, the one that moves the fewest recordings wins, and then the one with the shortest routes.
+- Runs on one card take turns. Ctrl-C, and other requests to stop, are ignored while the card is changing.
+- `routes`, `counts` and `plan` refuse a card that needs `recover`.
+- If a power cut leaves a recording under two names, recovery moves one to `.renest-spares` and says so. It isn't deleted, because on FAT the two may share their storage.
