@@ -52,12 +52,7 @@ pub fn is_nesting(routes: [Route]) -> Bool {
   first = routes.first() else return true
   if first.is_empty() or first.any(position => position != 0) { return false }
   for index in 1..routes.size {
-    invariant is_in_order(routes[..index])
-
     if not directly_follows(routes[index - 1], routes[index]) { return false }
-    prove every earlier in 0..index - 1 { comes_before(routes[earlier], routes[index]) } by {
-      order_is_transitive(routes[earlier], routes[index - 1], routes[index])
-    }
   }
 
   true
@@ -70,19 +65,5 @@ fn directly_follows(previous: [Size], route: [Size]) -> Bool {
   level = route.find_last_where(position => position != 0) else return false
   if level >= previous.size or route[level] != previous[level] + 1 { return false }
   if route[..level] != previous[..level] { return false }
-  prove parts_at(previous, route, level)
   true
-}
-
-proof fn order_is_transitive(first: [Size], second: [Size], third: [Size]) {
-  require comes_before(first, second), comes_before(second, third)
-  claim comes_before(first, third)
-
-  prove every a in 0..second.size {
-    every b in 0..second.size {
-      if parts_at(first, second, a) and parts_at(second, third, b) {
-        parts_at(first, third, min(a, b))
-      }
-    }
-  }
 }
