@@ -303,3 +303,90 @@ test "a name that has no room for its number leaves the card as it was" with sce
     expect card_files() == before
   })
 }
+
+// The paths that begin the lines between the three lines of sums and the closing message.
+fn named_obstacles(refused: CommandResult) -> List<Text> {
+  lines = refused.stderr.lines().filter(line => not line.starts_with("renest: "))
+  lines[3..].map(line => copy line.cut(' ').0).sorted()
+}
+
+// Expects plan and apply to refuse alike, to name just these paths, and to leave the card alone.
+fn expect_obstacles(paths: [Text]) {
+  before = card_files()
+  planned = run_command("plan card counts --threshold 0")
+  expect planned.exit_code == 1 and planned.stdout == ""
+  expect named_obstacles(planned) == paths.sorted()
+  expect not planned.stderr.contains("rearranged")
+  expect run_command(apply_any_saving) == planned
+  expect card_files() == before
+}
+
+// Runs a scene with these other files, on a card where the best nesting saves 950 presses.
+fn with_pinned_folder(others: [Text], scene: fn()) {
+  with_card(["1/a.mp3", "1/b.mp3", "c.mp3", "d.mp3", "e.mp3"] + others, () => {
+    write_file(
+      "counts",
+      "recording,plays,pinned\na.mp3,1,yes\nb.mp3,1,yes\nc.mp3,0,\nd.mp3,0,\ne.mp3,500,\n",
+    )
+    scene()
+  })
+}
+
+test "all that the player skips in a folder is an obstacle" with scenarios {
+  skipped: List<Text> = each(["1/Thumbs.db"], ["1/._a.mp3", "1/._b.mp3"])
+  with_pinned_folder(skipped, () => expect_obstacles(skipped))
+}
+
+test "an obstacle stops nothing if the card stays as it is" with scenarios {
+  command = each("plan", "apply")
+  with_pinned_folder(["1/Thumbs.db"], () => {
+    before = card_files()
+    done = run_command("{command} card counts --threshold 950")
+    expect done.exit_code == 0 and card_files() == before
+    expect done.stdout == """
+      recording,presses,buttons,old buttons
+      a.mp3,2,"enter, enter",
+      b.mp3,3,"enter, next, enter",
+      c.mp3,2,"next, enter",
+      d.mp3,3,"next 2 times, enter",
+      e.mp3,4,"next 3 times, enter",
+
+      """
+  })
+}
+
+test "what the player skips at the top is no obstacle, if its name isn't needed" with scenarios {
+  command = each("plan", "apply")
+  with_pinned_folder(["Thumbs.db"], () => {
+    done = run_command("{command} card counts --threshold 949")
+    expect done.exit_code == 0 and card_files().has("Thumbs.db < Thumbs.db")
+    expect done.stdout == """
+      recording,presses,buttons,old buttons
+      a.mp3,2,"enter, enter",
+      b.mp3,3,"enter, next, enter",
+      c.mp3,4,"enter, next 2 times, enter","next, enter"
+      d.mp3,5,"enter, next 3 times, enter","next 2 times, enter"
+      e.mp3,2,"next, enter","next 3 times, enter"
+
+      """
+  })
+}
+
+test "a file at the top with a new folder's name is an obstacle" with scenarios {
+  with_favorite_last(() => {
+    write_file("card/001-002", "mine")
+    expect_obstacles(["001-002"])
+  })
+}
+
+test "a recording's new name may have 255 bytes, and no more" with scenarios {
+  size = each(250, 251)
+  long = "{"b".repeat(size - 4)}.mp3"
+  with_card(["a.mp3", long, "c.mp3"], () => {
+    write_file("counts", "recording,plays,pinned\na.mp3,0,\n{long},0,\nc.mp3,100,\n")
+    if size == 251 { return expect_obstacles([long]) }
+
+    applied = run_command(apply_any_saving)
+    expect applied.exit_code == 0 and applied.stdout == favorite_forward.replace("b.mp3", long)
+  })
+}
