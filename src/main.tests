@@ -390,3 +390,134 @@ test "a recording's new name may have 255 bytes, and no more" with scenarios {
     expect applied.exit_code == 0 and applied.stdout == favorite_forward.replace("b.mp3", long)
   })
 }
+
+// A drawn card has four recordings, a.mp3 to d.mp3. A folder is named for its first one, as in B.
+type Index = Int where 0 <= it <= 3
+data DrawnRecording { leaves_folder: Bool, opens_folder: Bool, is_popular: Bool, pin: Index }
+
+// Each may or may not be an obstacle. That depends on the nesting that's chosen.
+type Oddity =
+  | litter_beside(Index, Litter)
+  | long_name(Index, fits: Bool)
+  | long_title(Index, fits: Bool)
+  | range_names_at_top(Index)
+
+type Oddities = List<Oddity> where it.size <= 4
+
+table Litter | entry: Str  | file: Str {
+  picture    | "cover.jpg" | "cover.jpg"
+  hidden     | "._x.mp3"   | "._x.mp3"
+  trash      | ".Trashes"  | ".Trashes/501/x.mp3"
+}
+
+const letters = ["a", "b", "c", "d"]
+
+fn drawn_paths(drawn: [DrawnRecording; 4]) -> List<Text> {
+  var folders = List<Text>(), paths = List<Text>()
+  for index, recording in drawn {
+    if recording.leaves_folder { _ = folders.pop() }
+    if recording.opens_folder { folders.push(letters[index].upper_ascii()) }
+    paths.push((folders + ["{letters[index]}.mp3"]).join("/"))
+  }
+
+  paths
+}
+
+fn drawn_counts(drawn: [DrawnRecording; 4], paths: [Text]) -> Text {
+  var table = "recording,plays,pinned\n"
+  for index, recording in drawn {
+    name = paths[index].split('/').last() else panic("a path has a name")
+    plays = if recording.is_popular { 500 } else { 0 }
+    table.add("{name},{plays},{if recording.pin == 3 { "yes" } else { "no" }}\n")
+  }
+
+  table
+}
+
+// Lengthens a name to `size` bytes, with letters that take two.
+fn lengthened(name: Str, size: Int) -> Text {
+  added = size - name.size
+  "{name[..1]}{"ó".repeat(added / 2)}{"x".repeat(added % 2)}{name[1..]}"
+}
+
+// A card with oddities, and which of them stand in the way of a nesting.
+data OddCard { recordings: List<Text>, others: List<Text> = [], obstacles: Set<Text> = Set() }
+
+// `nested` lists the files that the card without its oddities was rearranged into.
+fn odd_card(plain: [Text], nested: [Text], oddities: [Oddity]) -> OddCard {
+  var long_names = Map<Text, Text>(), too_long = Set<Text>()
+  for oddity in oddities {
+    (name, number, fits) = match oddity {
+      :long_name(index, fits) => ("{letters[index]}.mp3", "001__", fits)
+      :long_title(index, fits) => (letters[index].upper_ascii(), "001-002__", fits)
+      else => continue
+    }
+
+    if long_names.has(name) { continue }
+    long_names[name] = lengthened(name, (if fits { 255 } else { 256 }) - number.size)
+    if not fits and nested.any(file => file.contains("__{name}")) { too_long.add(long_names[name]) }
+  }
+
+  var odd = OddCard {
+    recordings: plain.map(
+      path => path.split('/').map(name => copy long_names.get(name) else copy name).join("/")
+    ),
+  }
+
+  for path in copy odd.recordings {
+    parts = path.split('/').list()
+    for depth, name in parts {
+      if too_long.has(name) { odd.obstacles.add(parts[..depth + 1].join("/")) }
+    }
+  }
+
+  for oddity in oddities {
+    if oddity is :litter_beside(index, litter) {
+      (folder, some(_)) = odd.recordings[index].cut_last('/') else {
+        odd.others.push(litter.file)
+        continue
+      }
+
+      odd.others.push("{folder}/{litter.file}")
+      odd.obstacles.add("{folder}/{litter.entry}")
+    } else if oddity is :range_names_at_top(first) {
+      for last in first..4 {
+        range = "00{first + 1}-00{last + 1}"
+        odd.others.push(range)
+        if nested.any(file => file.starts_with("{range}/")) { odd.obstacles.add(range) }
+      }
+    }
+  }
+
+  odd
+}
+
+test "apply gives the buttons that plan showed, or both refuse and name every obstacle" (
+  drawn: [DrawnRecording; 4],
+  oddities: Oddities,
+) with scenarios {
+  set_time_limit(120s)
+  plain = drawn_paths(drawn)
+  var nested = List<Text>(), is_worthwhile = false
+  with_card(plain, () => {
+    write_file("counts", drawn_counts(drawn, plain))
+    before = card_files()
+    expect run_command(apply_any_saving).exit_code == 0
+    nested = card_files()
+    is_worthwhile = nested != before
+  })
+
+  odd = odd_card(plain, nested, oddities)
+  with_card(odd.recordings + odd.others, () => {
+    write_file("counts", drawn_counts(drawn, odd.recordings))
+    if is_worthwhile and not odd.obstacles.is_empty() {
+      return expect_obstacles(odd.obstacles.keys())
+    }
+
+    before = card_files()
+    planned = run_command("plan card counts --threshold 0")
+    applied = run_command(apply_any_saving)
+    expect planned.exit_code == 0 and applied.exit_code == 0 and applied.stdout == planned.stdout
+    expect (card_files() != before) == is_worthwhile
+  })
+}
