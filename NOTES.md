@@ -13,12 +13,15 @@
 4. No recording is lost, overwritten or altered, even if the program is cut off halfway.
 5. The buttons that are written out for a recording play that recording.
 6. No other nesting would save me more, once relearning is counted.
+7. If nothing changes in between, and the card can be written, `apply` gives just the buttons that `plan` showed, or refuses just as `plan` did.
+8. A card that's refused for an obstacle is untouched.
 
 ## Other rules
 - A recording is a file with an audio extension (listed in src/names.stet). The player is taken to skip other files, names that start with a dot, and system folders such as System Volume Information.
 - A card is refused if it has a link, a folder without recordings, two recordings with one name, or names whose order depends on the player, such as 2.mp3 and 10.mp3.
-- What the player skips stays where it is at the top. Inside a folder it stops `apply`, since that folder couldn't be removed.
-- A rearrangement puts each recording's place on the card before its name, as in `004__rasca.mp3`. The tables leave that number out. If a name has no room for it, the rearrangement is undone.
+- What the player skips stays where it is at the top. A name there that differs from a new folder's only in case is an obstacle just if the card's file system ignores case.
+- Obstacles are listed after the sums, sorted by path. A skipped folder is one obstacle, whatever it holds. A control character in a path is escaped, as in `\x0a`.
+- A rearrangement puts each recording's place on the card before its name, as in `004__rasca.mp3`. The tables leave that number out.
 - A folder is named for the range that it holds, as in `002-005`. The owner's name for a folder follows that, for as long as some folder holds exactly the same recordings, and is dropped otherwise.
 - To add a recording, name it so that it sorts into its place, and give it a row. That shifts the routes after it in its folder. A pin keeps the route that the card has when the program runs.
 - The counts are UTF-8 CSV, with commas or semicolons, and have exactly one row for each recording, in any order. Plays go up to 4,294,967,295, and an empty `pinned` is no.

@@ -54,6 +54,22 @@ Both give the sums on standard error, and the buttons on standard output:
 The time grows with the cube of the number of recordings. It's a fraction of a second for 300, up to
 5 seconds for 1,000, and up to 3 minutes and 650 MB for 3,000, plus the card's own time to rename them.
 
+## What can stand in the way
+
+If the saving exceeds the threshold, `plan` and `apply` both refuse a card with any of these obstacles:
+
+- A folder that the player shows holds something that it skips, such as `1/Thumbs.db`.
+- A recording's or a folder's new name would be over 255 bytes. A letter such as ñ takes two. With up
+  to 999 recordings, the numbers leave 250 bytes for a recording's name and 246 for a folder's. With
+  up to 9,999, they leave 249 and 244.
+- Something that the player skips, at the top, has a name that the new nesting needs there, such as a
+  file called `001-002`.
+
+They then exit with 1, print no buttons and move nothing. Standard error names every obstacle by its
+present path on the card, one to a line:
+
+    1/Thumbs.db isn't a recording: move it to the top of the card, or off it
+
 ## How sure it is
 
 **Proved**
@@ -62,6 +78,8 @@ The time grows with the cube of the number of recordings. It's a fraction of a s
 - The only file that the program writes or deletes is its own journal. It renames other files only to
   free names, and removes only empty folders.
 - `routes`, `counts` and `plan` change nothing.
+- Above the threshold, `plan` prints buttons and `apply` starts a rearrangement only after a search for
+  obstacles has found none. That search is only tested.
 
 **Checked on every run**, with a proof that the check can't be skipped
 - The new routes give each recording one place of its own, in order, and keep every pinned route.
@@ -71,6 +89,8 @@ The time grows with the cube of the number of recordings. It's a fraction of a s
 **Only tested**
 - No nesting is cheaper. That's compared with every nesting of up to five recordings and four levels.
 - The printed buttons play the right recordings, on a model of the player with up to 1,000 of them.
+- `apply` gives the buttons that `plan` showed, or both refuse, name every obstacle and leave the card
+  untouched. That's on drawn cards of four recordings.
 - No recording is lost to a kill, a power cut, a full or failing disk, Ctrl-C or a second run at the
   same time. That's on a simulated disk.
 

@@ -4,6 +4,7 @@ import io
 import sockets
 import ./card
 import ./counts
+import ./obstacles
 import ./plan { Plan }
 import ./rearrange
 import ./report
@@ -53,14 +54,19 @@ Terms is cli.Cli {
   threshold as "--threshold PRESSES", relearn as "--relearn PRESSES"
 }
 
-fn read_card(path: Path) -> card.Contents {
-  top = io.Folder.open_to_read(path)
-  _lock = top.lock(shared: true)
+// The caller holds the card's lock.
+fn read_finished(top: io.Folder) -> card.Contents {
   if rearrange.is_unfinished(top) {
     fail error.other("a rearrangement was interrupted: run renest recover on this card")
   }
 
   card.read(top)
+}
+
+fn read_card(path: Path) -> card.Contents {
+  top = io.Folder.open_to_read(path)
+  _lock = top.lock(shared: true)
+  read_finished(top)
 }
 
 fn print_routes(path: Path) {
@@ -86,12 +92,38 @@ fn make_plan(contents: card.Contents, counts_path: Path, relearn: u32) -> Plan {
   Plan.new(notices, relearn)
 }
 
-fn preview(path: Path, counts_path: Path, terms: Terms) {
-  claim never uses files except [files.read, io.Folder.lock]
+// All that plan and apply decide is decided here, so that they can't disagree. It prints the sums,
+// and refuses a plan that's worthwhile but can't be carried out.
+fn decide(top: io.Folder, contents: card.Contents, counts_path: Path, terms: Terms) -> Plan {
+  claim never uses files except [files.read]
 
-  contents = read_card(path)
   plan = make_plan(contents, counts_path, terms.relearn)
   io.print_error(report.summary(plan, terms.threshold))
+  if not plan.is_worthwhile(terms.threshold) { return plan }
+
+  found = obstacles.find(top, contents, plan)
+  if found.is_empty() { return plan }
+  for obstacle in found { io.print_error(obstacle.line()) }
+  fail error.other("clear what's listed above, and try again")
+}
+
+fn preview(path: Path, counts_path: Path, terms: Terms) {
+  // No buttons are shown for a worthwhile plan unless nothing was found in its way.
+  claim before io.write_stdout(_) {
+    last decide(_, shown, _, _) returned chosen
+      and (not chosen.is_worthwhile(terms.threshold)
+        or (last obstacles.find(_, seen, checked) returned found
+          and found.is_empty()
+          and seen == shown
+          and checked == chosen))
+  }
+
+  claim never uses files except [files.read, io.Folder.lock]
+
+  top = io.Folder.open_to_read(path)
+  _lock = top.lock(shared: true)
+  contents = read_finished(top)
+  plan = decide(top, contents, counts_path, terms)
   if plan.is_worthwhile(terms.threshold) {
     io.print_error("The card would be rearranged.")
     io.write_stdout(report.changes_table(contents.recordings, plan.new_routes))
@@ -109,6 +141,14 @@ fn apply(path: Path, counts_path: Path, terms: Terms) {
       > terms.threshold
   }
 
+  // And only if nothing was found in that plan's way.
+  claim before rearrange.carry_out(_, moved, chosen) {
+    last obstacles.find(_, seen, checked) returned found
+      and found.is_empty()
+      and seen == moved
+      and checked == chosen
+  }
+
   claim never uses files except [
     files.read,
     io.Folder.open_to_edit,
@@ -123,8 +163,7 @@ fn apply(path: Path, counts_path: Path, terms: Terms) {
   if recovery is not :not_needed { io.print_error(recovery.message) }
 
   contents = card.read(top)
-  plan = make_plan(contents, counts_path, terms.relearn)
-  io.print_error(report.summary(plan, terms.threshold))
+  plan = decide(top, contents, counts_path, terms)
   if plan.is_worthwhile(terms.threshold) {
     without_interruption(() => rearrange.carry_out(top, contents, plan)) catch e {
       recover_after_failure(top)

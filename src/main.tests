@@ -164,13 +164,10 @@ test "a nested card is renested when the counts change" with scenarios {
 }
 
 test "a card is left as it was if another file is in the way" with scenarios {
-  (obstacle, message) = each(("a/cover.jpg", "isn't a recording"), ("001-003", "has been undone"))
+  obstacle = each("a/cover.jpg", "001-003")
   with_card(["a/a.mp3", "b.mp3", "c.mp3", "d.mp3", obstacle], () => {
     write_file("counts", "recording,plays,pinned\na.mp3,500,\nb.mp3,0,\nc.mp3,0,\nd.mp3,500,\n")
-    before = card_files()
-    refused = run_command("apply card counts --threshold 0")
-    expect refused.exit_code == 1 and refused.stdout == "" and refused.stderr.contains(message)
-    expect card_files() == before
+    expect_obstacles([obstacle])
   })
 }
 
@@ -293,14 +290,38 @@ test "a recording that's added during apply is neither lost nor left out of the 
   })
 }
 
-test "a name that has no room for its number leaves the card as it was" with scenarios {
-  long = "{"b".repeat(250)}.mp3"
-  with_card(["a.mp3", long, "c.mp3"], () => {
-    write_file("counts", "recording,plays,pinned\na.mp3,0,\n{long},0,\nc.mp3,100,\n")
+test "a file that takes a new folder's name during apply has the rearrangement undone"
+    with scenarios {
+  with_favorite_last(() => {
     before = card_files()
-    refused = run_command(apply_any_saving)
-    expect refused.exit_code == 1 and refused.stderr.contains("has been undone")
-    expect card_files() == before
+    (applied, added) = sim.pause_at_file_operation(
+      1 + 5 * each(0..=40),
+      1m,
+      () => run_command(apply_any_saving),
+      _ => {
+        is_moving = card_files().has("c.mp3 < c.mp3") and not card_files().has("a.mp3 < a.mp3")
+        if is_moving { write_file("card/001-002", "new") }
+        is_moving
+      },
+    )
+    if added == true {
+      expect applied.exit_code == 1 and applied.stdout == ""
+      expect applied.stderr.contains("has been undone")
+      expect card_files() == ["001-002 < new"] + before
+    }
+  })
+}
+
+test "recover undoes a draft that stopped at a name that's too long for the disk" with scenarios {
+  long = "{"b".repeat(250)}.mp3"
+  with_card([".renest/draft/001__a.mp3", long], () => {
+    write_file(
+      "card/.renest/moves.json",
+      `[{"from":"a.mp3","to":"001__a.mp3"},{"from":"B","to":"002__B"}]`.replace("B", long),
+    )
+    recovered = run_command("recover card")
+    expect recovered.exit_code == 0 and recovered.stderr.contains("has been undone")
+    expect card_files() == ["a.mp3 < .renest/draft/001__a.mp3", "{long} < {long}"]
   })
 }
 
@@ -388,6 +409,37 @@ test "a recording's new name may have 255 bytes, and no more" with scenarios {
 
     applied = run_command(apply_any_saving)
     expect applied.exit_code == 0 and applied.stdout == favorite_forward.replace("b.mp3", long)
+  })
+}
+
+// Runs a scene on a card whose folder keeps its title, as 001-002__TITLE, while 004-005 is made.
+fn with_kept_title(title: Str, fourth: Str, scene: fn()) {
+  with_card(["{title}/a.mp3", "{title}/b.mp3", "w.mp3", fourth, "y.mp3", "z.mp3"], () => {
+    pins = "a.mp3,0,yes\nb.mp3,0,yes\nw.mp3,0,yes\n"
+    write_file("counts", "recording,plays,pinned\n{pins}{fourth},0,\ny.mp3,0,\nz.mp3,500,\n")
+    scene()
+  })
+}
+
+test "obstacles of every kind are named together, each on a line of its own" with scenarios {
+  title = "A".repeat(247)
+  long = "{"x".repeat(247)}.mp3"
+  with_kept_title(title, long, () => {
+    write_file("card/{title}/dos\nlíneas.txt", "mine")
+    write_file("card/004-005", "mine")
+    expect_obstacles([title, "{title}/dos\\x0alíneas.txt", long, "004-005"])
+  })
+}
+
+test "a name that differs only in case is an obstacle if the disk ignores case" with scenarios {
+  ignores_case = each(true, false)
+  with_kept_title("Cupón", "x.mp3", () => {
+    main_host().edit_disk(disk => { disk.ignores_case = ignores_case })
+    write_file("card/001-002__CUPÓN", "mine")
+    if ignores_case { return expect_obstacles(["001-002__CUPÓN"]) }
+
+    expect run_command(apply_any_saving).exit_code == 0
+    expect card_files().has("001-002__Cupón/001__a.mp3 < Cupón/a.mp3")
   })
 }
 

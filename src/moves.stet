@@ -11,6 +11,9 @@ pub Move is Json { is_saved = true }
 // The first and last recordings that a folder holds.
 data Span { first: Size, last: Size }
 
+// An old folder whose name has a part that the owner chose.
+data TitledFolder { path: Text, title: Text }
+
 // Returns a move for each recording, in the player's order.
 pub fn to_routes(contents: Contents, new_routes: [Route]) -> List<Move> {
   require new_routes.size == contents.recordings.size
@@ -18,14 +21,14 @@ pub fn to_routes(contents: Contents, new_routes: [Route]) -> List<Move> {
   count = new_routes.size
 
   spans = folder_spans(new_routes)
-  titles = folder_titles(contents)
+  titled = titled_folders(contents)
   var moves = List<Move>()
   for index, recording in contents.recordings {
     route = new_routes[index]
     var folder = ""
     for depth in 1..route.size {
       span = spans.get(route[..depth]) else panic("each folder on a route has a span")
-      title = titles.get(span) else ""
+      title = titled.get(span)?.title else ""
       folder = card.path_in(folder, names.for_folder(title, span.first, span.last, count))
     }
 
@@ -36,18 +39,37 @@ pub fn to_routes(contents: Contents, new_routes: [Route]) -> List<Move> {
   moves
 }
 
-// Finds the old folders' titles by their spans, since a title still fits a new folder that holds
-// the same recordings.
-fn folder_titles(contents: Contents) -> Map<Span, Text> {
-  var titles = Map<Span, Text>()
-  for route, span in folder_spans(contents.recordings.map(recording => recording.route)) {
-    path = contents.recordings[span.first].path
-    name = path.split('/').get(route.size - 1) else panic("a path has a name for each position")
-    title = names.folder_title(name)
-    if not title.is_empty() { titles[span] = title }
+// Returns the new name of each recording, and of each folder whose title is kept, by its old path.
+pub fn new_names(contents: Contents, new_routes: [Route]) -> Map<Text, Text> {
+  count = contents.recordings.size
+  var renamed = Map<Text, Text>()
+  for index, recording in contents.recordings {
+    renamed[recording.path] = names.for_recording(recording.name, index, count)
   }
 
-  titles
+  titled = titled_folders(contents)
+  for _, span in folder_spans(new_routes) {
+    if titled.get(span) is some(folder) {
+      renamed[folder.path] = names.for_folder(folder.title, span.first, span.last, count)
+    }
+  }
+
+  renamed
+}
+
+// Finds the old folders that have titles by their spans, since a title still fits a new folder that
+// holds the same recordings.
+fn titled_folders(contents: Contents) -> Map<Span, TitledFolder> {
+  var titled = Map<Span, TitledFolder>()
+  for route, span in folder_spans(contents.recordings.map(recording => recording.route)) {
+    parts = contents.recordings[span.first].path.split('/').list()
+    title = names.folder_title(parts[route.size - 1])
+    if not title.is_empty() {
+      titled[span] = TitledFolder { path: parts[..route.size].join("/"), title }
+    }
+  }
+
+  titled
 }
 
 // Finds each folder's span, by the route to that folder.

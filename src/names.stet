@@ -1,4 +1,5 @@
 // What the names on a card mean to the player.
+import system
 
 const audio_extensions: List<Text> = [
   "3gp", "aac", "aif", "aiff", "amr", "flac", "m4a", "m4b", "mp2", "mp3", "oga", "ogg", "opus",
@@ -17,6 +18,8 @@ const digits = ascii_set("0123456789")
 
 // Separates the number that keeps an entry in its place from the entry's own name.
 const number_mark = "__"
+
+const max_name_bytes = 255
 
 pub fn is_audio(name: Str) -> Bool {
   (_, some(extension)) = name.cut_last('.') else return false
@@ -45,6 +48,9 @@ pub fn for_folder(title: Str, first: Size, last: Size, count: Size) -> Text {
   range = "{number(first, count)}-{number(last, count)}"
   if title.is_empty() { range } else { "{range}{number_mark}{title}" }
 }
+
+// Counts the bytes that the disk gets, which are fewer than the text's if the name isn't UTF-8.
+pub fn fits(name: Str) -> Bool { system.raw_name_bytes(name).size <= max_name_bytes }
 
 // The part of a folder's name that the owner chose, which may be empty.
 pub fn folder_title(name: Str) -> Str {
@@ -98,6 +104,12 @@ test "numbers are all as wide as the largest" {
   expect for_recording("a.mp3", 0, 999) == "001__a.mp3"
   expect for_recording("a.mp3", 0, 1000) == "0001__a.mp3"
   expect for_folder("", 8, 999, 1000) == "0009-1000"
+}
+
+test "a name's size is counted in the disk's bytes" {
+  expect fits("ó".repeat(127)) and not fits("ó".repeat(128))
+  expect fits(system.decode_file_name([0xf3; 255]))
+  expect not fits(system.decode_file_name([0xf3; 256]))
 }
 
 test "only a range is dropped from a folder's name" {

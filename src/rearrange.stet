@@ -23,13 +23,12 @@ pub table Recovery | message: Str {
   finished         | "The unfinished rearrangement has been finished, so the card has its new routes."
 }
 
-// If this fails, call `recover`.
+// The card should have no obstacles to the plan. If this fails, call `recover`.
 pub fn carry_out(top: io.Folder, contents: Contents, plan: Plan) {
   claim before commit(_) {
     last is_draft_right(_, checked, chosen) returned true and checked == contents and chosen == plan
   }
 
-  check_folders_can_go(top, contents)
   planned = moves.to_routes(contents, plan.new_routes)
   save_journal(top, planned)
   build_draft(top, planned, contents.folders)
@@ -63,19 +62,6 @@ pub fn recover(top: io.Folder) -> Recovery {
 
   clean_up(top)
   recovery
-}
-
-// An old folder that stayed behind would show on the player, and shift the routes after it.
-fn check_folders_can_go(top: io.Folder, contents: Contents) {
-  known = Set.of(contents.folders + contents.recordings.map(recording => recording.path))
-  for folder in contents.folders {
-    for name in top.list_names(folder) {
-      path = card.path_in(folder, name)
-      if not known.has(path) {
-        fail error.other("{path} isn't a recording: move it to the top of the card, or off it")
-      }
-    }
-  }
 }
 
 // The draft is made only after this, so a journal that's cut short is never read.

@@ -1,0 +1,63 @@
+// Finds what the owner has to clear before the card can be given a new nesting.
+import io
+import system
+import unicode
+import ./card { Contents }
+import ./moves
+import ./names
+import ./plan { Plan }
+
+pub table Reason    | advice: Str {
+  // Its folder couldn't be removed, so it would show on the player and shift the routes after it.
+  skipped_in_folder | "isn't a recording: move it to the top of the card, or off it"
+  name_too_long     | "would have a new name of over 255 bytes: shorten its name"
+  name_needed       | "has a name that the rearrangement needs: rename it, or move it off the card"
+}
+
+// `path` is where it is now, relative to the top folder.
+pub data Obstacle { path: Text, reason: Reason }
+
+// Returns every obstacle, sorted by path.
+pub fn find(top: io.Folder, contents: Contents, plan: Plan) -> List<Obstacle> {
+  planned = moves.to_routes(contents, plan.new_routes)
+  shown = Set.of(contents.folders + contents.recordings.map(recording => recording.path))
+  var found = List<Obstacle>()
+
+  for folder in contents.folders {
+    for name in top.list_names(folder) {
+      path = card.path_in(folder, name)
+      if not shown.has(path) { found.push(Obstacle { path, reason: :skipped_in_folder }) }
+    }
+  }
+
+  for path, new_name in moves.new_names(contents, plan.new_routes) {
+    if not names.fits(new_name) { found.push(Obstacle { path, reason: :name_too_long }) }
+  }
+
+  needed = Set.of(planned.map(move => copy move.to.cut('/').0))
+  for name in top.list_names() {
+    if not shown.has(name) and takes_any(top, name, needed) {
+      found.push(Obstacle { path: name, reason: :name_needed })
+    }
+  }
+
+  found.sorted_by(obstacle => obstacle.path)
+}
+
+// Whether the top's entry `name` takes one of the `needed` names. A card's file system usually
+// ignores case, and then it finds an entry by a spelling that it doesn't list.
+fn takes_any(top: io.Folder, name: Str, needed: Set<Text>) -> Bool {
+  if needed.has(name) { return true }
+
+  key = unicode.name_key(name)
+  for other in needed {
+    if unicode.name_key(other) == key and top.exists(other) and not top.list_names().has(other) {
+      return true
+    }
+  }
+
+  false
+}
+
+// A line break in the path is escaped, so that this is always one line.
+pub fn Obstacle.line(self) -> Text { "{system.unquoted_line(@path)} {@reason.advice}" }
