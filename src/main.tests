@@ -573,3 +573,51 @@ test "apply gives the buttons that plan showed, or both refuse and name every ob
     expect (card_files() != before) == is_worthwhile
   })
 }
+
+test "what else is in the work folder stays there, and stops neither command" with scenarios {
+  stray = each(".DS_Store", "notes/mine.txt")
+  (threshold, buttons) = each((25, favorite_forward), (26, favorite_left))
+  with_favorite_last(() => {
+    write_file("card/.renest/{stray}", "mine")
+    for command in ["plan", "apply"] {
+      done = run_command("{command} card counts --threshold {threshold}")
+      expect done.exit_code == 0 and done.stdout == buttons
+    }
+
+    expect card_files().has(".renest/{stray} < mine")
+  })
+}
+
+test "what has the work folder's name, or the journal's, is an obstacle" with scenarios {
+  (file, obstacle) = each((".renest", ".renest"), (".renest/moves.json/x", ".renest/moves.json"))
+  with_favorite_last(() => {
+    write_file("card/{file}", "mine")
+    expect_obstacles([obstacle])
+    for command in ["plan", "apply"] {
+      done = run_command("{command} card counts --threshold 26")
+      expect done.exit_code == 0 and done.stdout == favorite_left
+    }
+  })
+}
+
+test "a journal that was left behind is removed, unless the card is refused" with scenarios {
+  with_favorite_last(() => {
+    before = card_files()
+    write_file("card/.renest/moves.json", "[]")
+    expect run_command("apply card counts --threshold 26").exit_code == 0
+    expect card_files() == before
+
+    write_file("card/.renest/moves.json", "[]")
+    write_file("card/001-002", "mine")
+    expect_obstacles(["001-002"])
+  })
+}
+
+test "apply recovers an interrupted card before it looks for obstacles" with scenarios {
+  with_card(["a.mp3", "b.mp3", ".renest/ready/c.mp3", "001-002"], () => {
+    write_file("counts", "recording,plays,pinned\na.mp3,0,\nb.mp3,0,\nc.mp3,100,\n")
+    refused = run_command(apply_any_saving)
+    expect refused.exit_code == 1 and refused.stderr.contains("\n001-002 has a name")
+    expect card_files().has("c.mp3 < .renest/ready/c.mp3")
+  })
+}
