@@ -149,6 +149,9 @@ fn apply(path: Path, counts_path: Path, terms: Terms) {
       and checked == chosen
   }
 
+  // A card that isn't halfway through a rearrangement is untouched until it's been accepted.
+  claim before rearrange.recover(_) { rearrange.is_unfinished returned true or decide returned _ }
+
   claim never uses files except [
     files.read,
     io.Folder.open_to_edit,

@@ -453,6 +453,8 @@ type Oddity =
   | long_name(Index, fits: Bool)
   | long_title(Index, fits: Bool)
   | range_names_at_top(Index)
+  | litter_in_work_folder(Litter)
+  | leftover_journal
 
 type Oddities = List<Oddity> where it.size <= 4
 
@@ -538,6 +540,10 @@ fn odd_card(plain: [Text], nested: [Text], oddities: [Oddity]) -> OddCard {
         odd.others.push(range)
         if nested.any(file => file.starts_with("{range}/")) { odd.obstacles.add(range) }
       }
+    } else if oddity is :litter_in_work_folder(litter) {
+      odd.others.push(".renest/{litter.file}")
+    } else if oddity is :leftover_journal {
+      odd.others.push(".renest/moves.json")
     }
   }
 
@@ -570,7 +576,8 @@ test "apply gives the buttons that plan showed, or both refuse and name every ob
     planned = run_command("plan card counts --threshold 0")
     applied = run_command(apply_any_saving)
     expect planned.exit_code == 0 and applied.exit_code == 0 and applied.stdout == planned.stdout
-    expect (card_files() != before) == is_worthwhile
+    kept = before.filter(file => not file.starts_with(".renest/moves.json"))
+    expect (card_files() != kept) == is_worthwhile
   })
 }
 
