@@ -80,6 +80,8 @@ present path on the card, one to a line:
 - `routes`, `counts` and `plan` change nothing.
 - Above the threshold, `plan` prints buttons and `apply` starts a rearrangement only after a search for
   obstacles has found none. That search is only tested.
+- `apply` changes nothing on a card that it refuses for an obstacle, apart from first recovering a
+  rearrangement that was cut off.
 
 **Checked on every run**, with a proof that the check can't be skipped
 - The new routes give each recording one place of its own, in order, and keep every pinned route.

@@ -162,11 +162,16 @@ fn apply(path: Path, counts_path: Path, terms: Terms) {
 
   top = io.Folder.open_to_edit(path)
   _lock = top.lock()
-  recovery = without_interruption(() => rearrange.recover(top))
-  if recovery is not :not_needed { io.print_error(recovery.message) }
+  if rearrange.is_unfinished(top) {
+    recovery = without_interruption(() => rearrange.recover(top))
+    io.print_error(recovery.message)
+  }
 
   contents = card.read(top)
   plan = decide(top, contents, counts_path, terms)
+
+  // A run that was cut off just before or after its moves has left only its journal to clear.
+  _ = without_interruption(() => rearrange.recover(top))
   if plan.is_worthwhile(terms.threshold) {
     without_interruption(() => rearrange.carry_out(top, contents, plan)) catch e {
       recover_after_failure(top)

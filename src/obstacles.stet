@@ -6,6 +6,7 @@ import ./card { Contents }
 import ./moves
 import ./names
 import ./plan { Plan }
+import ./rearrange
 
 pub table Reason    | advice: Str {
   // Its folder couldn't be removed, so it would show on the player and shift the routes after it.
@@ -40,6 +41,8 @@ pub fn find(top: io.Folder, contents: Contents, plan: Plan) -> List<Obstacle> {
       found.push(Obstacle { path: name, reason: :name_needed })
     }
   }
+
+  if rearrange.taken_path(top) is some(path) { found.push(Obstacle { path, reason: :name_needed }) }
 
   found.sorted_by(obstacle => obstacle.path)
 }

@@ -44,11 +44,18 @@ pub fn carry_out(top: io.Folder, contents: Contents, plan: Plan) {
 // While this is true, some recordings may be hidden from the player.
 pub fn is_unfinished(top: io.Folder) -> Bool { top.exists(draft) or top.exists(ready) }
 
+// The path of the work folder or the journal, if something of the wrong kind is there.
+pub fn taken_path(top: io.Folder) -> Text? {
+  stat = try top.stat(work)
+  if stat.kind is not :folder { return work }
+  if top.stat(journal)?.kind == :folder { journal } else { none }
+}
+
 // Leaves the card with all of its old routes or all of its new ones. It can itself be interrupted.
 pub fn recover(top: io.Folder) -> Recovery {
   // The last run may have been stopped between a change and its sync.
   top.sync()
-  if not top.exists(work) { return :not_needed }
+  if top.stat(work)?.kind != :folder { return :not_needed }
   top.sync_tree(work)
 
   var recovery = Recovery.not_needed
@@ -148,9 +155,10 @@ fn has_same_contents(top: io.Folder, first: Str, second: Str) -> Bool {
     and top.read(first) == top.read(second)
 }
 
+// The player skips the work folder, so it can stay if something else has been put in it.
 fn clean_up(top: io.Folder) {
-  top.remove(journal)
-  remove_empty_folder(top, work)
+  if taken_path(top) is none { top.remove(journal) }
+  _ = top.remove_folder_if_empty(work)
 }
 
 // Unlike `remove`, this can't delete a file.
