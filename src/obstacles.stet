@@ -35,9 +35,11 @@ pub fn find(top: io.Folder, contents: Contents, plan: Plan) -> List<Obstacle> {
     if not names.fits(new_name) { found.push(Obstacle { path, reason: :name_too_long }) }
   }
 
-  needed = Set.of(planned.map(move => copy move.to.cut('/').0))
+  top_names = planned.map(move => copy move.to.cut('/').0)
+  needed = Map.of(top_names, name => (unicode.name_key(name), copy name))
   for name in top.list_names() {
-    if not shown.has(name) and takes_any(top, name, needed) {
+    if shown.has(name) { continue }
+    if needed.get(unicode.name_key(name)) is some(new_name) and takes(top, name, new_name) {
       found.push(Obstacle { path: name, reason: :name_needed })
     }
   }
@@ -47,19 +49,10 @@ pub fn find(top: io.Folder, contents: Contents, plan: Plan) -> List<Obstacle> {
   found.sorted_by(obstacle => obstacle.path)
 }
 
-// Whether the top's entry `name` takes one of the `needed` names. A card's file system usually
-// ignores case, and then it finds an entry by a spelling that it doesn't list.
-fn takes_any(top: io.Folder, name: Str, needed: Set<Text>) -> Bool {
-  if needed.has(name) { return true }
-
-  key = unicode.name_key(name)
-  for other in needed {
-    if unicode.name_key(other) == key and top.exists(other) and not top.list_names().has(other) {
-      return true
-    }
-  }
-
-  false
+// Whether the top's entry `name` takes `new_name`, which differs at most in case. A card's file
+// system usually ignores case, and then it finds an entry by a spelling that it doesn't list.
+fn takes(top: io.Folder, name: Str, new_name: Str) -> Bool {
+  name == new_name or (top.exists(new_name) and not top.list_names().has(new_name))
 }
 
 // A line break in the path is escaped, so that this is always one line.
