@@ -9,8 +9,12 @@ import subprocess
 from pathlib import Path
 
 
+def run(*arguments):
+    return subprocess.run([os.environ["PROGRAM"], *arguments], capture_output=True, text=True)
+
+
 def renest(*arguments):
-    done = subprocess.run([os.environ["PROGRAM"], *arguments], capture_output=True, text=True)
+    done = run(*arguments)
     assert done.returncode == 0, done.stderr
     return list(csv.DictReader(io.StringIO(done.stdout)))
 
@@ -48,7 +52,9 @@ def check_apply(card, names, rng, pin_chance, threshold):
 
     old_files, old_tree = sorted(card.rglob("*")), read_tree(card)
     old_buttons = {row["recording"]: row["buttons"] for row in renest("routes", card)}
+    shown = renest("plan", card, "counts.csv", f"--threshold={threshold}")
     rows = renest("apply", card, "counts.csv", f"--threshold={threshold}")
+    assert rows == shown
     tree = read_tree(card)
     assert in_order(tree) == names == [row["recording"] for row in rows]
 
@@ -66,6 +72,24 @@ def check_apply(card, names, rng, pin_chance, threshold):
     is_rearranged = sorted(card.rglob("*")) != old_files
     assert is_rearranged == (saving > threshold)
     return is_rearranged
+
+
+def check_obstacles(card, names):
+    """Gives each recording the hidden file that a Mac would, and has the last one played most."""
+    litter = [path.with_name(f"._{path.name}") for path in card.rglob("*.mp3")]
+    for path in litter:
+        path.touch()
+    rows = [(name, 10**6 if name == names[-1] else 0, "no") for name in names]
+    with open("counts.csv", "w", newline="") as file:
+        csv.writer(file).writerows([("recording", "plays", "pinned"), *rows])
+
+    old_files = sorted(card.rglob("*"))
+    obstacles = sorted(str(path.relative_to(card)) for path in litter if path.parent != card)
+    for command in ("plan", "apply"):
+        done = run(command, card, "counts.csv", "--threshold=0")
+        assert (done.returncode, done.stdout) == (1, "")
+        assert re.findall(r"^(.*) isn't a recording", done.stderr, re.MULTILINE) == obstacles
+    assert sorted(card.rglob("*")) == old_files
 
 
 def make_card(count):
@@ -88,3 +112,4 @@ assert outcomes == {False, True}
 # Without pins the search has the most to try, both on a flat card and on a nested one.
 card, names = make_card(1000)
 assert check_apply(card, names, rng, 0, 0) and check_apply(card, names, rng, 0, 0)
+check_obstacles(card, names)
