@@ -1,10 +1,7 @@
 # Notes
 
 ## Open questions
-- **How do the player's buttons work?** The spec names them and no more. We assume that the player starts on the first entry of the top folder, that next moves on by one entry, and that enter plays a recording or opens a folder at its first entry. Every play is counted from the top. So back is in no sequence, and the presses that return to the top aren't counted.
-- **In what order does the player show a folder?** We assume by name, ignoring the case of A to Z. The order that the card has is taken as the proper order. Some players go by the order in which a FAT folder's entries were made. We make them in order too, but read a card only by its names.
-- **Is the "counted saving" before or after the cost of relearning?** We take it after. That's the stricter reading, so the saving before it exceeds the threshold too.
-- **Can the player open folders at any depth?** We assume so.
+- **Should `apply` refuse an interrupted card, as `plan` does?** We have it recover the card first and then go on, since until then some recordings are hidden. That counts as a change to the card under rules 7 and 8, even if `apply` then finds an obstacle.
 
 ## Rules that always hold
 1. My recordings stay in their order, and each is on the card exactly once.
@@ -17,6 +14,10 @@
 8. A card that's refused for an obstacle is untouched.
 
 ## Other rules
+- The player starts every play on the first entry of the top folder. Next moves on by one entry, and enter plays a recording or opens a folder at its first entry. Back is in no sequence.
+- The player sorts a folder by name, ignoring the case of A to Z, and the card's present order is the proper one.
+- The player opens folders at any depth, unless the owner says otherwise.
+- The threshold is compared with the saving after relearning.
 - A recording is a file with an audio extension (listed in src/names.stet). The player is taken to skip other files, names that start with a dot, and system folders such as System Volume Information.
 - A card is refused if it has a link, a folder without recordings, two recordings with one name, or names whose order depends on the player, such as 2.mp3 and 10.mp3.
 - What the player skips stays where it is at the top. A name there that differs from a new folder's only in case is an obstacle just if the card's file system ignores case.
