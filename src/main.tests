@@ -248,7 +248,7 @@ test "a recording that a power cut left with two names is shown once" with scena
 
 test "two commands at once act as if one ran after the other" with scenarios {
   set_time_limit(120s)
-  other = each(apply_any_saving, "recover card", "routes card")
+  other = each(apply_any_saving, "plan card counts --threshold 0", "recover card", "routes card")
   (first, second) = each((apply_any_saving, other), (other, apply_any_saving))
   with_nested_card(() => check_concurrent(first, second))
 }
