@@ -18,6 +18,39 @@ test "rows are matched by name, however a spreadsheet saved them" {
   ]
 }
 
+table Pin    | cell: Str | is_pinned: Bool {
+  empty      | ""        | false
+  no         | "no"      | false
+  zero       | "0"       | false
+  yes        | "yes"     | true
+  capital    | "Yes"     | true
+  one        | "1"       | true
+  from_sheet | "TRUE"    | true
+}
+
+data DrawnRow { plays: u32, pin: Pin, place: u8 }
+
+// The claims begin where the cells have been read, so this covers the reading.
+test "each row's plays and pin reach its own recording" (drawn: List<DrawnRow>) {
+  separator = each(",", ";")
+  var lines = List<(u8, Text)>(), expected = List<Notice>()
+  for index, row in drawn {
+    lines.push((row.place, "{row.pin.cell}{separator}{index}.mp3{separator}{row.plays}\n"))
+    expected.push(Notice { route: [index], plays: row.plays, is_pinned: row.pin.is_pinned })
+  }
+
+  body = lines.sorted().map(line => line.1).join("")
+  recordings = recordings_named(List.filled_by(drawn.size, index => "{index}.mp3"))
+  expect notices_for(recordings, "pinned{separator}recording{separator}plays\n{body}") == expected
+}
+
+test "a pin in Spanish, or under a second heading, is refused and not lost" {
+  start = "recording,plays,pinned\na.mp3,1,no\n"
+  expect problem_with("{start}b.mp3,1,{each("sí", "si", "VERDADERO", "x")}\n").contains("pinned")
+  expect problem_with("{start}b.mp3,1,,yes\n") != "none"
+  expect problem_with("recording,plays,pinned,pinned\na.mp3,1,,\nb.mp3,1,,yes\n") != "none"
+}
+
 test "a blank table reads back, whatever the names are" (name: Text) {
   recordings = recordings_named(["{name}.mp3", "=a;b;c;d.wav", "'-ñ, \"1\".wav"])
   expect notices_for(recordings, blank(recordings))

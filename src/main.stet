@@ -33,6 +33,25 @@ claim never uses files except [
 // Only apply, which asks the threshold, starts a rearrangement.
 claim never uses rearrange.carry_out except [apply]
 
+// The card, the counts and the terms are the ones on the command line.
+claim before apply(path, counts_path, terms) {
+  any cli.read<Options>(_, _, _, _, _) returned options {
+    options.command is :apply(folder, table, given)
+      and path == folder.path()
+      and counts_path == table.path()
+      and terms == given
+  }
+}
+
+claim before preview(path, counts_path, terms) {
+  any cli.read<Options>(_, _, _, _, _) returned options {
+    options.command is :plan(folder, table, given)
+      and path == folder.path()
+      and counts_path == table.path()
+      and terms == given
+  }
+}
+
 // Renests the recordings on a card, so that the most played take the fewest presses.
 data Options { command: Command }
 
@@ -83,6 +102,16 @@ fn print_blank_counts(path: Path) {
   io.write_stdout(counts.blank(contents.recordings))
 }
 
+// The plan is for the card that was last read, and for the plays and pins in the owner's file.
+spec fn is_for_the_inputs(plan: Plan, contents: card.Contents, counts_path: Path) -> Bool {
+  last card.read returned found
+    and found == contents
+    and last io.read_text(path, _) returned table
+    and path == counts_path
+    and counts.are_notices_of(plan.notices, contents.recordings, table)
+    and counts.keeps_pins(plan.new_routes, contents.recordings, table)
+}
+
 fn make_plan(contents: card.Contents, counts_path: Path, relearn: u32) -> Plan {
   table = io.read_text(counts_path)
   notices = counts.notices_for(contents.recordings, table) catch e {
@@ -108,6 +137,12 @@ fn decide(top: io.Folder, contents: card.Contents, counts_path: Path, terms: Ter
 }
 
 fn preview(path: Path, counts_path: Path, terms: Terms) {
+  claim before io.write_stdout(_) {
+    last decide(_, shown, _, _) returned chosen
+      and is_for_the_inputs(chosen, shown, counts_path)
+      and chosen.relearn == terms.relearn
+  }
+
   // No buttons are shown for a worthwhile plan unless nothing was found in its way.
   claim before io.write_stdout(_) {
     last decide(_, shown, _, _) returned chosen
@@ -134,6 +169,10 @@ fn preview(path: Path, counts_path: Path, terms: Terms) {
 }
 
 fn apply(path: Path, counts_path: Path, terms: Terms) {
+  claim before rearrange.carry_out(_, moved, chosen) {
+    is_for_the_inputs(chosen, moved, counts_path)
+  }
+
   // The card is rearranged only if the saving, less the relearning, exceeds the owner's threshold.
   claim before rearrange.carry_out(_, _, chosen) {
     saving.presses_saved(chosen.notices, chosen.new_routes)
