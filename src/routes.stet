@@ -18,6 +18,8 @@ pub fn presses(route: [Size]) -> Int {
 
 // Words a route so that it's short to hear from a screen reader, as in "next 2 times, enter".
 pub fn buttons(route: [Size]) -> Text {
+  claim result == in_words(route)
+
   route
     .map(position => match position {
       0 => "enter"
@@ -25,6 +27,16 @@ pub fn buttons(route: [Size]) -> Text {
       else => "next {position} times, enter"
     })
     .join(", ")
+}
+
+// In each folder, next is pressed as many times as the position says, and then enter.
+pub spec fn in_words(route: [Size]) -> [u8] {
+  route.map(position => next_in_words(position) + "enter").join(", ")
+}
+
+spec fn next_in_words(times: Int) -> [u8] {
+  if times == 0 { return "" }
+  if times == 1 { "next, " } else { "next " + signed_decimal(times) + " times, " }
 }
 
 // The routes part in some folder, where `first` takes an earlier entry. So they lead to different

@@ -4,6 +4,27 @@ test "a route is counted and worded" {
   expect presses([12, 1]) == 15 and buttons([12, 1]) == "next 12 times, enter, next, enter"
 }
 
+// Presses what the words say, and returns the position at each enter.
+fn follow(words: Str) -> List<Int> {
+  var entered = List<Int>(), position = 0
+  for phrase in words.split(',') {
+    match phrase.words().list() {
+      ["enter"] => entered.push(replace(edit position, 0))
+      ["next"] => position += 1
+      ["next", times, "times"] => position += (times.to_int() else panic("{times} isn't a number"))
+      else => panic("there's no button for {phrase}")
+    }
+  }
+
+  expect position == 0
+  entered
+}
+
+test "someone who follows a route's words takes that route" (first: u16, rest: List<u16>) {
+  route: Route = ([first] + rest).map(position => Size(position))
+  expect follow(buttons(route)) == route.map(position => Int(position))
+}
+
 test "flat and nested folders are nestings" {
   expect is_nesting([])
   expect is_nesting([[0], [1], [2]])
