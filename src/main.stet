@@ -9,6 +9,7 @@ import ./plan { Plan }
 import ./rearrange
 import ./report
 import ./saving
+import ./search
 
 // The only file that's ever written or deleted is the journal. Anything else is only renamed, to a
 // name that's free, and a folder is removed only once it's empty.
@@ -32,6 +33,9 @@ claim never uses files except [
 
 // Only apply, which asks the threshold, starts a rearrangement.
 claim never uses rearrange.carry_out except [apply]
+
+// The claims below on `write_stdout` see all that a command prints.
+claim never uses Stdout except [io.write_stdout, cli.read, cli.report]
 
 // The card, the counts and the terms are the ones on the command line.
 claim before apply(path, counts_path, terms) {
@@ -89,6 +93,13 @@ fn read_card(path: Path) -> card.Contents {
 }
 
 fn print_routes(path: Path) {
+  claim before io.write_stdout(table) {
+    last rearrange.is_unfinished returned false
+      and last card.read returned contents
+      and report.shows_routes(table, contents.recordings)
+  }
+
+  claim if succeeds { io.write_stdout.calls.size == 1 }
   claim never uses files except [files.read, io.Folder.lock]
 
   contents = read_card(path)
@@ -102,14 +113,32 @@ fn print_blank_counts(path: Path) {
   io.write_stdout(counts.blank(contents.recordings))
 }
 
-// The plan is for the card that was last read, and for the plays and pins in the owner's file.
-spec fn is_for_the_inputs(plan: Plan, contents: card.Contents, counts_path: Path) -> Bool {
+// The plan is the search's answer for the card that was last read, and for the plays and pins in
+// the owner's file. That leaves no choice, so plan and apply get the same one from the same inputs.
+spec fn is_for_the_inputs(
+  plan: Plan,
+  contents: card.Contents,
+  counts_path: Path,
+  relearn: u32,
+) -> Bool {
   last card.read returned found
     and found == contents
     and last io.read_text(path, _) returned table
     and path == counts_path
     and counts.are_notices_of(plan.notices, contents.recordings, table)
     and counts.keeps_pins(plan.new_routes, contents.recordings, table)
+    and plan.relearn == relearn
+    and plan.new_routes == search.best_routes(plan.notices, relearn)
+}
+
+// The table gives the plan's buttons if it's worthwhile, and otherwise those that the card has.
+spec fn shows_decision(table: [u8], contents: card.Contents, plan: Plan, threshold: Size) -> Bool {
+  recordings = contents.recordings
+  if plan.is_worthwhile(threshold) {
+    report.shows_changes(table, recordings, plan.new_routes)
+  } else {
+    report.shows_changes(table, recordings, recordings.map(recording => recording.route))
+  }
 }
 
 fn make_plan(contents: card.Contents, counts_path: Path, relearn: u32) -> Plan {
@@ -137,11 +166,15 @@ fn decide(top: io.Folder, contents: card.Contents, counts_path: Path, terms: Ter
 }
 
 fn preview(path: Path, counts_path: Path, terms: Terms) {
-  claim before io.write_stdout(_) {
-    last decide(_, shown, _, _) returned chosen
-      and is_for_the_inputs(chosen, shown, counts_path)
-      and chosen.relearn == terms.relearn
+  // It prints one table, of what it decided for a card that has no recordings hidden in a draft.
+  claim before io.write_stdout(table) {
+    last rearrange.is_unfinished returned false
+      and last decide(_, shown, _, _) returned chosen
+      and is_for_the_inputs(chosen, shown, counts_path, terms.relearn)
+      and shows_decision(table, shown, chosen, terms.threshold)
   }
+
+  claim if succeeds { io.write_stdout.calls.size == 1 }
 
   // No buttons are shown for a worthwhile plan unless nothing was found in its way.
   claim before io.write_stdout(_) {
@@ -170,8 +203,24 @@ fn preview(path: Path, counts_path: Path, terms: Terms) {
 
 fn apply(path: Path, counts_path: Path, terms: Terms) {
   claim before rearrange.carry_out(_, moved, chosen) {
-    is_for_the_inputs(chosen, moved, counts_path)
+    is_for_the_inputs(chosen, moved, counts_path, terms.relearn)
   }
+
+  // It prints one table, of what it decided. New buttons wait until that plan has been carried out,
+  // and old ones are only printed if no rearrangement was started.
+  claim before io.write_stdout(table) {
+    last decide(_, shown, _, _) returned chosen
+      and shows_decision(table, shown, chosen, terms.threshold)
+      and if chosen.is_worthwhile(terms.threshold) {
+        last rearrange.carry_out(_, moved, done) returned _ and moved == shown and done == chosen
+      } else {
+        rearrange.carry_out never called
+          and is_for_the_inputs(chosen, shown, counts_path, terms.relearn)
+      }
+  }
+
+  claim if succeeds { io.write_stdout.calls.size == 1 }
+  claim before rearrange.carry_out(_, _, _) { io.write_stdout never called }
 
   // The card is rearranged only if the saving, less the relearning, exceeds the owner's threshold.
   claim before rearrange.carry_out(_, _, chosen) {

@@ -25,6 +25,7 @@ pub type Plan {
 
 pub fn Plan.new(notices: [Notice], relearn: u32) -> Plan {
   claim result.notices == notices and result.relearn == relearn
+  claim result.new_routes == search.best_routes(notices, relearn)
 
   checked(notices, search.best_routes(notices, relearn), relearn)
     else panic("the search keeps the order and the pins")
@@ -32,6 +33,7 @@ pub fn Plan.new(notices: [Notice], relearn: u32) -> Plan {
 
 fn checked(notices: [Notice], new_routes: [Route], relearn: u32) -> Plan? {
   claim if result is some(plan) { plan.notices == notices and plan.relearn == relearn }
+  claim if result is some(plan) { plan.new_routes == new_routes }
 
   if new_routes.size != notices.size or not routes.is_nesting(new_routes) { return none }
   for index, notice in notices {
