@@ -1,11 +1,16 @@
 // Reads a card as the player shows it.
 import error
 import io
+import system { FileTime }
 import ./names
 import ./routes { Route }
 
 // `path` is relative to the top folder.
-pub data Recording { name: Text, path: Text, route: Route }
+pub data Recording { name: Text, path: Text, route: Route, stamp: Stamp = Stamp {} }
+
+// What tells one file from another, whatever it's renamed to. It has no inode number, since FAT
+// stores none, and Linux may make up a new one for the same file at any time.
+pub data Stamp { size: Int = 0, modified: FileTime = FileTime.from_seconds(0) }
 
 pub data Contents {
   recordings: List<Recording> = [],  // in the player's order
@@ -45,7 +50,8 @@ fn Contents.add_folder(edit self, top: io.Folder, folder: Str, route_here: [Size
       @folders.push(path)
       @add_folder(top, path, route)
     } else {
-      @recordings.push(Recording { name: names.without_number(entry.name), path, route })
+      stamp = Stamp { size: entry.stat.size, modified: entry.stat.modified }
+      @recordings.push(Recording { name: names.without_number(entry.name), path, route, stamp })
     }
   }
 }

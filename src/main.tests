@@ -1,5 +1,6 @@
 // These tests run the real main on a simulated machine.
 import sim
+import tasks
 import server/scenarios {
   CommandResult, check_all_or_nothing, check_concurrent, start_command, main_host, run_command,
   write_file,
@@ -288,6 +289,37 @@ test "a recording that's added during apply is neither lost nor left out of the 
       expect card_files() == (nested_before + ["{folder}0.mp3 < new"]).sorted()
     }
   })
+}
+
+test "a recording that's replaced during apply has the rearrangement undone" with scenarios {
+  // One differs from the old recording only in its size, and the other only in its time.
+  (other, is_newer) = each(("another notice", false), ("e.mp3", true))
+  with_nested_card(() => {
+    (applied, replaced) = sim.pause_at_file_operation(
+      1 + 20 * each(0..=20),
+      1m,
+      () => run_command(apply_any_saving),
+      _ => {
+        files = card_files()
+        is_moving = files.has("d.mp3 < d.mp3") and files.any(file => file.starts_with(".renest/"))
+        if is_moving { replace_file("card/d.mp3", other, is_newer) }
+        is_moving
+      },
+    )
+    if replaced == true {
+      expect applied.exit_code == 1 and applied.stdout == ""
+      expect card_files() == nested_before[..3] + ["d.mp3 < {other}"]
+    }
+  })
+}
+
+fn replace_file(path: Str, contents: Str, is_newer: Bool) {
+  if not is_newer {
+    return main_host().edit_disk(disk => { disk.files[path] = copy contents.bytes })
+  }
+
+  _ = tasks.sleep(2s)
+  write_file(path, contents)
 }
 
 test "a file that takes a new folder's name during apply has the rearrangement undone"

@@ -7,9 +7,10 @@
 import error
 import io
 import json
-import ./card { Contents }
+import ./card { Contents, Recording }
 import ./moves { Move }
 import ./plan { Plan }
+import ./routes { Route }
 
 const work = ".renest"
 const journal = ".renest/moves.json"
@@ -29,6 +30,24 @@ pub fn carry_out(top: io.Folder, contents: Contents, plan: Plan) {
     last is_draft_right(_, checked, chosen) returned true and checked == contents and chosen == plan
   }
 
+  // The draft is kept only if it was read back as planned, and the top had nothing left to show.
+  claim before commit(_) {
+    last io.Folder.subfolder(_, draft) returned _
+      and last card.read returned drafted
+      and is_as_planned(drafted.recordings, contents.recordings, plan.new_routes)
+      and last card.shown_entries(_, "") returned left
+      and left.is_empty()
+  }
+
+  // No step is skipped, and none is taken before the one that makes it safe.
+  claim before build_draft(_, moving, _) {
+    last save_journal(_, saved) returned _ and saved == moving
+  }
+
+  claim before publish(_) { commit returned _ }
+  claim before clean_up(_) { publish returned _ }
+  claim if succeeds { publish returned _ }
+
   planned = moves.to_routes(contents, plan.new_routes)
   save_journal(top, planned)
   build_draft(top, planned, contents.folders)
@@ -39,6 +58,17 @@ pub fn carry_out(top: io.Folder, contents: Contents, plan: Plan) {
   commit(top)
   publish(top)
   clean_up(top)
+}
+
+// Each recording is there once, in its order, with its own name and file, and at its new route.
+spec fn is_as_planned(drafted: [Recording], recordings: [Recording], new_routes: [Route]) -> Bool {
+  drafted.size == recordings.size
+    and drafted.size == new_routes.size
+    and every index, found in drafted {
+      found.name == recordings[index].name
+        and found.stamp == recordings[index].stamp
+        and found.route == new_routes[index]
+    }
 }
 
 // While this is true, some recordings may be hidden from the player.
@@ -104,9 +134,16 @@ fn is_draft_right(top: io.Folder, contents: Contents, plan: Plan) -> Bool {
   }
 
   drafted = card.read(top.subfolder(draft)).recordings
-  drafted.map(recording => recording.name) == contents.recordings.map(recording => recording.name)
-    and drafted.map(recording => recording.route) == plan.new_routes
+  matches_plan(drafted, contents.recordings, plan.new_routes)
     and card.shown_entries(top, "").is_empty()
+}
+
+fn matches_plan(drafted: [Recording], recordings: [Recording], new_routes: [Route]) -> Bool {
+  claim result == is_as_planned(drafted, recordings, new_routes)
+
+  drafted.map(recording => recording.name) == recordings.map(recording => recording.name)
+    and drafted.map(recording => recording.stamp) == recordings.map(recording => recording.stamp)
+    and drafted.map(recording => recording.route) == new_routes
 }
 
 fn commit(top: io.Folder) { top.rename_new(draft, ready) }
