@@ -1,6 +1,6 @@
 // Works out the path that gives each recording its new route.
 import json { Json }
-import ./card { Contents }
+import ./card { Contents, Recording }
 import ./names
 import ./routes { Route }
 
@@ -17,6 +17,7 @@ data TitledFolder { path: Text, title: Text }
 // Returns a move for each recording, in the player's order.
 pub fn to_routes(contents: Contents, new_routes: [Route]) -> List<Move> {
   require new_routes.size == contents.recordings.size
+  claim keep_their_names(result, contents.recordings)
 
   count = new_routes.size
 
@@ -24,6 +25,10 @@ pub fn to_routes(contents: Contents, new_routes: [Route]) -> List<Move> {
   titled = titled_folders(contents)
   var moves = List<Move>()
   for index, recording in contents.recordings {
+    invariant moves.size == index and every done in 0..index {
+      keeps_its_name(moves[done], contents.recordings[done], done, count)
+    }
+
     route = new_routes[index]
     var folder = ""
     for depth in 1..route.size {
@@ -37,6 +42,18 @@ pub fn to_routes(contents: Contents, new_routes: [Route]) -> List<Move> {
   }
 
   moves
+}
+
+// There's one move for each recording, which takes its file to its own name and number.
+pub spec fn keep_their_names(moves: [Move], recordings: [Recording]) -> Bool {
+  moves.size == recordings.size and every index, move in moves {
+    keeps_its_name(move, recordings[index], index, recordings.size)
+  }
+}
+
+spec fn keeps_its_name(move: Move, recording: Recording, index: Int, count: Int) -> Bool {
+  name = zero_padded(index + 1, max(signed_decimal(count).size, 3)) + "__" + recording.name
+  move.from == recording.path and (move.to == name or move.to.ends_with("/" + name))
 }
 
 // Returns the new name of each recording, and of each folder whose title is kept, by its old path.

@@ -44,6 +44,12 @@ pub fn for_recording(name: Str, index: Size, count: Size) -> Text {
   "{number(index, count)}{number_mark}{name}"
 }
 
+// However often a recording is moved, it's known by the same name, and so keeps its row and its
+// pin.
+pub proof fn name_survives_a_move(name: Str, index: Size, count: Size) {
+  claim without_number(for_recording(name, index, count)) == name
+}
+
 pub fn for_folder(title: Str, first: Size, last: Size, count: Size) -> Text {
   range = "{number(first, count)}-{number(last, count)}"
   if title.is_empty() { range } else { "{range}{number_mark}{title}" }

@@ -39,6 +39,8 @@ pub fn carry_out(top: io.Folder, contents: Contents, plan: Plan) {
       and left.is_empty()
   }
 
+  claim before build_draft(_, moving, _) { moves.keep_their_names(moving, contents.recordings) }
+
   // No step is skipped, and none is taken before the one that makes it safe.
   claim before build_draft(_, moving, _) {
     last save_journal(_, saved) returned _ and saved == moving
@@ -119,6 +121,10 @@ fn load_journal(top: io.Folder) -> List<Move> {
 
 // Entries are made in their order, for the sake of players that go by a FAT folder's own order.
 fn build_draft(top: io.Folder, planned: [Move], old_folders: [Text]) {
+  claim before io.Folder.rename_new(_, from, to, _, _) {
+    any move in planned { from == move.from and to == "{draft}/{move.to}" }
+  }
+
   for run in planned.chunks_by(move => folder_of(move.to)) {
     top.make_folders(folder_of("{draft}/{run[0].to}"))
     for move in run { top.rename_new(move.from, "{draft}/{move.to}") }
