@@ -12,6 +12,9 @@ pub type Plan {
   // Each recording has one route, which is its own, and they're in the recordings' order.
   claim @new_routes.size == @notices.size and routes.is_in_order(@new_routes)
 
+  // No button is counted for an entry that won't be there.
+  claim routes.has_no_gaps(@new_routes)
+
   // A pinned recording keeps its buttons.
   claim every index in 0..min(@notices.size, @new_routes.size) {
     if @notices[index].is_pinned { @new_routes[index] == @notices[index].route }

@@ -57,13 +57,30 @@ pub spec fn is_in_order(routes: [Route]) -> Bool {
   }
 }
 
+// Each route ends with an enter, and each press of next leaves an entry that's really there. If one
+// were missing, the player would count differently, and the buttons would play something else.
+pub spec fn has_no_gaps(routes: [Route]) -> Bool {
+  every index, route in routes {
+    route.size > 0 and every level in 0..route.size {
+      route[level] == 0 or any earlier in 0..index { is_just_before(routes[earlier], route, level) }
+    }
+  }
+}
+
+spec fn is_just_before(first: [Size], second: [Size], level: Int) -> Bool {
+  parts_at(first, second, level) and first[level] + 1 == second[level]
+}
+
 // Whether folders can give recordings these routes, in this order, with no position left empty.
 pub fn is_nesting(routes: [Route]) -> Bool {
   claim if result { is_in_order(routes) }
+  claim if result { has_no_gaps(routes) }
 
   first = routes.first() else return true
   if first.is_empty() or first.any(position => position != 0) { return false }
   for index in 1..routes.size {
+    invariant has_no_gaps(routes[..index])
+
     if not directly_follows(routes[index - 1], routes[index]) { return false }
   }
 

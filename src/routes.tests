@@ -1,3 +1,5 @@
+import ./model
+
 test "a route is counted and worded" {
   expect presses([0]) == 1 and buttons([0]) == "enter"
   expect presses([1, 0]) == 3 and buttons([1, 0]) == "next, enter, enter"
@@ -29,6 +31,10 @@ test "flat and nested folders are nestings" {
   expect is_nesting([])
   expect is_nesting([[0], [1], [2]])
   expect is_nesting([[0, 0, 0], [0, 1], [1], [2, 0], [2, 1, 0], [2, 1, 1]])
+}
+
+test "every nesting of a few recordings is accepted" {
+  for nesting in model.all_nestings(each(1..=5), 4) { expect is_nesting(nesting) }
 }
 
 test "routes that are out of order, shared or have a gap are no nesting" {
