@@ -1,4 +1,5 @@
 import random
+import ./least
 import ./model { Nesting }
 
 fn flat(plays: [u32], pinned: [Size] = []) -> List<Notice> {
@@ -66,9 +67,80 @@ test "no nesting scores better, from any old one" (seed: u64) {
   for nesting in model.all_nestings(count, 4) {
     if score(notices, nesting, relearn) is some(other) { expect found <= other }
   }
+
+  expect found == least.score(notices, relearn)
 }
 
-// The model can't list the nestings of a card this large.
+// Any nesting may come of this, even one with a folder that holds only another folder.
+fn drawn_nesting(edit rng: random.Rng, count: Size) -> Nesting {
+  one_in = 2 + rng.below(8)
+  var nesting = Nesting(), route: Route = [0]
+  for _ in 0..count {
+    while rng.below(one_in + 1) == 0 { route.push(0) }
+    nesting.push(route)
+    while route.size > 1 and rng.below(one_in) == 0 { _ = route.pop() }
+    route[route.size - 1] += 1
+  }
+
+  nesting
+}
+
+type Popularity = few_favorites | even | mostly_unplayed | near_the_limit
+
+fn drawn_plays(edit rng: random.Rng, popularity: Popularity) -> u32 {
+  u32(match popularity {
+    :few_favorites => 2000 / (1 + rng.below(200))
+    :even => 8 + rng.below(5)
+    :mostly_unplayed => rng.below(4) / 2 * rng.below(4)
+    :near_the_limit => u32.max_value() - rng.below(3)
+  })
+}
+
+// Expects the search to find a nesting with the least score there is, and returns that nesting.
+fn expect_least(notices: [Notice], relearn: u32) -> Nesting {
+  best = best_routes(notices, relearn)
+  expect best.size == notices.size and routes.is_nesting(best)
+  expect score(notices, best, relearn) == least.score(notices, relearn)
+  best
+}
+
+test "no nesting of any depth scores better, from any old one of up to 80 recordings" (
+  seed: u64,
+  popularity: Popularity,
+) {
+  set_time_limit(120s)
+  var rng = random.new(seed)
+  pins_in_20 = rng.below(3).pow(2)
+  most = if rng.below(4) == 0 { 80 } else { 20 }
+  old_routes = drawn_nesting(edit rng, 1 + rng.below(most))
+  notices = old_routes.map(route => Notice {
+    route,
+    plays: drawn_plays(edit rng, popularity),
+    is_pinned: rng.below(20) < pins_in_20,
+  })
+
+  _ = expect_least(notices, u32(rng.below(4).pow(3)))
+}
+
+test "no nesting scores better for an ordinary card, at first or when its favorites change" {
+  set_time_limit(120s)
+  (count, popularity) = (each(80, 120), each(Popularity.all))
+  var rng = random.new(80)
+  var notices = flat(List.filled_by(count, _ => drawn_plays(edit rng, popularity)))
+  nested = expect_least(notices, 1)
+  expect nested.any(route => route.size >= 5)
+
+  for index, route in nested {
+    plays = if index % 25 == 12 { 5000 } else { drawn_plays(edit rng, popularity) }
+    notices[index] = Notice { route, plays, is_pinned: index == 20 }
+  }
+
+  // The hard case is where some routes are worth keeping and others aren't.
+  renested = expect_least(notices, 5)
+  kept = List.filled_by(count, index => renested[index] == nested[index]).count(is_kept => is_kept)
+  expect 1 < kept < count
+}
+
 test "a second search with the same counts moves nothing" (seed: u64) {
   var rng = random.new(seed)
   var notices = flat(List.filled_by(40, _ => u32(rng.below(10).pow(3))), pinned: [rng.below(80)])

@@ -1,0 +1,96 @@
+// The least score of any nesting, at any depth, for cards whose nestings are too many to list. It
+// calls none of the program's code, and takes none of the search's short cuts: it tries every run
+// of recordings at every place, and never packs a score into one number.
+import ./model
+import ./saving { Notice }
+
+// What the search promises to make least, in order of importance: the counted presses with the
+// relearning, the recordings that move, and the presses along the routes.
+pub type Score = (Int, Int, Int)
+
+// The least score of each run, by its first recording and its end, as the entries of a folder from
+// some place on. It's none if the run can't go there.
+type Runs = List<List<Score?>>
+
+type Card {
+  notices: [Notice],
+  relearn: Int,
+  far_runs: List<Runs>,  // by its presses, for a place that's past every old route
+}
+
+pub fn score(notices: [Notice], relearn: Int) -> Score {
+  // Past the old routes, a press that doesn't part some recordings from the others is wasted.
+  longest = notices.map(notice => model.count_presses(notice.route)).max() else return (0, 0, 0)
+  most_presses = longest + notices.size + 1
+
+  var card = Card {
+    notices,
+    relearn,
+    far_runs: List.filled(most_presses + 2, no_runs(notices.size)),
+  }
+
+  for presses in reverse 1..=most_presses {
+    further = card.far_runs[presses + 1]
+    card.far_runs[presses] =
+      best_of(notices.map(notice => moved(notice, presses, relearn)), further, further)
+  }
+
+  card.runs_at([0])[0][notices.size] else panic("the old nesting is one way")
+}
+
+fn Card.runs_at(self, place: List<Size>) -> Runs {
+  presses = model.count_presses(place)
+  if not @notices.any(notice => leads_to(place, notice.route)) { return @far_runs[presses] }
+
+  alone = @notices.map(notice => {
+    if notice.route == place {
+      some((notice.plays * presses, 0, presses))
+    } else {
+      moved(notice, presses, @relearn)
+    }
+  })
+
+  var next = copy place
+  next[place.size - 1] += 1
+  best_of(alone, @runs_at(place + [0]), @runs_at(next))
+}
+
+// Whether next and enter can go on from this place to the end of the route.
+fn leads_to(place: [Size], route: [Size]) -> Bool {
+  level = place.size - 1
+  route.size > level and route[..level] == place[..level] and route[level] >= place[level]
+}
+
+fn moved(notice: Notice, presses: Int, relearn: Int) -> Score? {
+  if notice.is_pinned { return none }
+  (notice.plays * presses + relearn * min(Int(notice.plays), 10), 1, presses)
+}
+
+// A place holds one recording `alone`, or a folder with a run `inside`. The rest come `after` it.
+fn best_of(alone: [Score?], inside: Runs, after: Runs) -> Runs {
+  count = alone.size
+  var runs = no_runs(count)
+  for first in 0..count {
+    edit row = runs[first]
+    for split in first + 1..=count {
+      var entry = inside[first][split]
+      if split == first + 1 and alone[first] is some(lone) { lower(edit entry, lone) }
+      here = entry else continue
+
+      lower(edit row[split], here)
+      for end in split + 1..=count {
+        rest = after[split][end] else continue
+        lower(edit row[end], (here.0 + rest.0, here.1 + rest.1, here.2 + rest.2))
+      }
+    }
+  }
+
+  runs
+}
+
+fn no_runs(count: Size) -> Runs { List.filled(count, List.filled(count + 1, none)) }
+
+fn lower(edit held: Score?, offered: Score) {
+  if held is some(least) and least <= offered { return }
+  held = offered
+}
