@@ -8,6 +8,8 @@ import re
 import subprocess
 from pathlib import Path
 
+SKIPPED = ("._aviso.mp3", "léeme.txt", "System Volume Information")
+
 
 def run(*arguments):
     return subprocess.run([os.environ["PROGRAM"], *arguments], capture_output=True, text=True)
@@ -23,7 +25,8 @@ def read_tree(path):
     """A folder is a list, and a recording is the text that it holds."""
     if path.is_file():
         return path.read_text()
-    return [read_tree(entry) for entry in sorted(path.iterdir())]
+    shown = [entry for entry in path.iterdir() if entry.name not in SKIPPED]
+    return [read_tree(entry) for entry in sorted(shown, key=lambda it: it.name.encode().lower())]
 
 
 def press(tree, buttons):
@@ -43,8 +46,8 @@ def in_order(tree):
     return [tree] if isinstance(tree, str) else [name for entry in tree for name in in_order(entry)]
 
 
-def check_apply(card, names, rng, pin_chance, threshold):
-    plays = {name: 10_000 // rng.randint(1, 20_000) for name in names}
+def check_apply(card, names, rng, pin_chance, threshold, most_plays=10_000):
+    plays = {name: most_plays // rng.randint(1, 20_000) for name in names}
     pins = {name for name in names if rng.random() < pin_chance}
     with open("counts.csv", "w", newline="") as file:
         rows = [(name, plays[name], "yes" if name in pins else "no") for name in names]
@@ -101,6 +104,18 @@ def make_card(count):
     return card, names
 
 
+def fill_by_hand(folder, names, rng, depth):
+    """Nests as an owner might: titles, either case, folders among recordings, lone entries."""
+    folder.mkdir()
+    for letter in sorted(rng.sample("abcdefghijklmnopqrstuvwxyz", rng.randint(1, 5))):
+        start = rng.choice((letter, letter.upper())) + rng.choice(("", "_", "__", " 2027-01 "))
+        if depth > 0 and rng.random() < 0.4:
+            fill_by_hand(folder / f"{start}Cupón", names, rng, depth - 1)
+        else:
+            names.append(f'{start}"aviso"; {len(names)}.{rng.choice(("mp3", "WAV"))}')
+            (folder / names[-1]).write_text(names[-1])
+
+
 rng = random.Random(1)
 outcomes = set()
 for count in (1, 2, 7, 30, 120):
@@ -113,3 +128,15 @@ assert outcomes == {False, True}
 card, names = make_card(1000)
 assert check_apply(card, names, rng, 0, 0) and check_apply(card, names, rng, 0, 0)
 check_obstacles(card, names)
+
+# The proofs take the program's reading of a card on trust, and so does its check of the draft.
+outcomes = set()
+for number in range(25):
+    card, names = Path(f"card by hand {number}"), []
+    fill_by_hand(card, names, rng, 4)
+    for name in SKIPPED[:2]:
+        (card / name).touch()
+    (card / SKIPPED[2]).mkdir()
+    for _ in range(2):
+        outcomes.add(check_apply(card, names, rng, 0.1, 0, most_plays=10**6))
+assert outcomes == {False, True}
