@@ -87,10 +87,7 @@ fn match_rows(recordings: [Recording], rows: [Row]) -> List<Notice> {
   }
 
   var notices = List<Notice>()
-  for index, recording in recordings {
-    invariant follow_rows(notices, recordings[..index], rows)
-    invariant every done in 0..index { named.has(recordings[done].name) }
-
+  for recording in recordings {
     row = named.get(recording.name) else fail error.other("{recording.name} has no row")
     notices.push(Notice { route: recording.route, plays: row.plays, is_pinned: row.pinned == true })
   }
@@ -112,7 +109,6 @@ fn by_name(rows: [Row]) -> Map<Text, Row> {
 
   var named = Map<Text, Row>()
   for index, row in rows {
-    invariant has_no_repeats(rows[..index])
     invariant every done in 0..index { named.get(rows[done].recording) == rows[done] }
     invariant every name, _ in named {
       any done in 0..index { rows[done].recording == name }

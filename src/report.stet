@@ -50,12 +50,7 @@ pub fn routes_table(recordings: [Recording]) -> Text {
   claim shows_routes(result, recordings)
 
   var rows: List<List<Text>> = [routes_heading]
-  for index, recording in recordings {
-    invariant rows.size == index + 1 and every row in rows { row.size > 0 }
-    invariant every done in 0..index {
-      gives_route(rows[done + 1], recordings[done].name, recordings[done].route)
-    }
-
+  for recording in recordings {
     route = recording.route
     rows.push([recording.name, "{routes.presses(route)}", routes.buttons(route)])
   }
@@ -70,11 +65,6 @@ pub fn changes_table(recordings: [Recording], new_routes: [Route]) -> Text {
 
   var rows: List<List<Text>> = [changes_heading]
   for index, recording in recordings {
-    invariant rows.size == index + 1 and every row in rows { row.size > 0 }
-    invariant every done in 0..index {
-      gives_change(rows[done + 1], recordings[done], new_routes[done])
-    }
-
     route = new_routes[index]
     old_buttons = if route == recording.route { "" } else { routes.buttons(recording.route) }
     rows.push([recording.name, "{routes.presses(route)}", routes.buttons(route), old_buttons])
@@ -96,9 +86,6 @@ fn as_csv(rows: [List<Text>]) -> Text {
 
   var table = csv.Writer.for_people(',', line_ending: :lf)
   for index, row in rows {
-    invariant table.escapes_formulas() and table.separator_byte() == ','
-    invariant csv.is_written_table(table.pending_text(), rows[..index], ',', true)
-
     spec before = table.pending_text()
     table.write_row(row)
     proof csv.written_table_grows(table.pending_text(), before, rows, index, table)

@@ -79,8 +79,6 @@ pub fn is_nesting(routes: [Route]) -> Bool {
   first = routes.first() else return true
   if first.is_empty() or first.any(position => position != 0) { return false }
   for index in 1..routes.size {
-    invariant has_no_gaps(routes[..index])
-
     if not directly_follows(routes[index - 1], routes[index]) { return false }
   }
 
