@@ -43,6 +43,16 @@ test "nothing moves if nothing is played" {
   expect best_routes([], 0) == []
 }
 
+// Drawn cards seldom set one part of a score against the whole of the next part.
+test "one counted press outweighs moving many, and one move outweighs much longer routes" {
+  unplayed = flat(List.filled(80, u32(0)))
+  expect best_routes(unplayed, 0) == unplayed.map(notice => notice.route)
+
+  var notices = List.filled_by(80, index => Notice { route: [index / 40, index % 40], plays: 0 })
+  notices.push(Notice { route: [2], plays: 1 })
+  expect expect_least(notices, 0)[80] == [1]
+}
+
 test "the largest counts don't overflow" {
   most = u32.max_value()
   best = best_routes(flat(List.filled(100, most)), most)
