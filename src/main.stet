@@ -93,6 +93,7 @@ fn read_card(path: Path) -> card.Contents {
 }
 
 fn print_routes(path: Path) {
+  // It prints one table, of the routes on a card that has no recordings hidden in a draft.
   claim before io.write_stdout(table) {
     last rearrange.is_unfinished returned false
       and last card.read returned contents
@@ -202,6 +203,7 @@ fn preview(path: Path, counts_path: Path, terms: Terms) {
 }
 
 fn apply(path: Path, counts_path: Path, terms: Terms) {
+  // What's carried out keeps the owner's pins, and was weighed by the owner's counts.
   claim before rearrange.carry_out(_, moved, chosen) {
     is_for_the_inputs(chosen, moved, counts_path, terms.relearn)
   }
@@ -235,6 +237,11 @@ fn apply(path: Path, counts_path: Path, terms: Terms) {
       and found.is_empty()
       and seen == moved
       and checked == chosen
+  }
+
+  // No plan is made from a card that has recordings hidden in a draft.
+  claim before decide(_, _, _, _) {
+    last rearrange.is_unfinished returned false or rearrange.recover returned _
   }
 
   // A card that isn't halfway through a rearrangement is untouched until it's been accepted.

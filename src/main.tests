@@ -247,6 +247,15 @@ test "a recording that a power cut left with two names is shown once" with scena
   })
 }
 
+test "a spare name never replaces an earlier one" with scenarios {
+  with_card(["a.mp3", ".renest-spares/1"], () => {
+    write_file("card/.renest/ready/a.mp3", "a.mp3")
+    expect run_command("recover card").exit_code == 0
+    expect card_files()
+      == [".renest-spares/1 < .renest-spares/1", ".renest-spares/2 < a.mp3", "a.mp3 < a.mp3"]
+  })
+}
+
 test "two commands at once act as if one ran after the other" with scenarios {
   set_time_limit(120s)
   other = each(apply_any_saving, "plan card counts --threshold 0", "recover card", "routes card")
@@ -266,6 +275,23 @@ test "Ctrl-C never leaves the card half rearranged" with scenarios {
     )
     if operation > 400 { expect signaled is none }  // So the whole run was covered.
     expect card_files() == nested_before or card_files() == nested_after
+  })
+}
+
+test "no other request to stop cuts the moves short" with scenarios {
+  with_nested_card(() => {
+    process = start_command(apply_any_saving)
+    (_, was_moving) = sim.pause_at_file_operation(
+      1 + 40 * each(0..=10),
+      1m,
+      () => process.wait_for_exit(1m),
+      _ => {
+        is_moving = card_files().any(file => file.starts_with(".renest/"))
+        process.signal(each(:term, :hup, :quit))
+        is_moving
+      },
+    )
+    if was_moving == true { expect card_files() == nested_after }
   })
 }
 

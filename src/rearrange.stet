@@ -39,6 +39,7 @@ pub fn carry_out(top: io.Folder, contents: Contents, plan: Plan) {
       and left.is_empty()
   }
 
+  // Equal sizes and times could hide a mix-up from that check, so the moves mustn't make one.
   claim before build_draft(_, moving, _) { moves.keep_their_names(moving, contents.recordings) }
 
   // No step is skipped, and none is taken before the one that makes it safe.
@@ -74,7 +75,17 @@ spec fn is_as_planned(drafted: [Recording], recordings: [Recording], new_routes:
 }
 
 // While this is true, some recordings may be hidden from the player.
-pub fn is_unfinished(top: io.Folder) -> Bool { top.exists(draft) or top.exists(ready) }
+pub fn is_unfinished(top: io.Folder) -> Bool {
+  claim if succeeds and result {
+    io.Folder.exists(_, draft) returned true or io.Folder.exists(_, ready) returned true
+  }
+
+  claim if succeeds and not result {
+    io.Folder.exists(_, draft) returned false and io.Folder.exists(_, ready) returned false
+  }
+
+  top.exists(draft) or top.exists(ready)
+}
 
 // The path of the work folder or the journal, if something of the wrong kind is there.
 pub fn taken_path(top: io.Folder) -> Text? {

@@ -95,6 +95,16 @@ def check_obstacles(card, names):
     assert sorted(card.rglob("*")) == old_files
 
 
+def check_link(card, target):
+    """A link would put a recording on the card twice."""
+    (card / "z.mp3").symlink_to(target)
+    old_files = sorted(card.rglob("*"))
+    done = run("apply", card, "counts.csv", "--threshold=0")
+    assert (done.returncode, done.stdout) == (1, "")
+    assert "neither a plain file nor a folder" in done.stderr
+    assert sorted(card.rglob("*")) == old_files
+
+
 def make_card(count):
     card = Path(f"card of {count}")
     card.mkdir()
@@ -140,3 +150,6 @@ for number in range(25):
     for _ in range(2):
         outcomes.add(check_apply(card, names, rng, 0.1, 0, most_plays=10**6))
 assert outcomes == {False, True}
+
+card, names = make_card(3)
+check_link(card, names[0])
