@@ -72,29 +72,52 @@ present path on the card, one to a line:
 
 ## How sure it is
 
+The proofs begin with the card as the program read it, and with the rows that it decoded from the
+counts. They're about runs that don't crash, and take Stet's libraries on trust.
+
 **Proved**
+- Each recording gets the plays and the pin of the row that names it, in the file on the command line.
+  Decoded rows are accepted exactly when there's one for each recording, and no other.
 - A rearrangement starts only if the presses saved, less the relearning, exceed the threshold. That's
-  for the routes and counts that were read. Reading them is only tested.
+  for those plays, and for the terms on the command line.
+- `plan` and `apply` choose the same routes from the same card, counts and terms.
+- When `routes`, `plan` or `apply` succeeds, it has printed one table, with a row for each recording, in
+  order: its name, its presses and its buttons. For `plan` and `apply`, those are the chosen routes'
+  if the saving exceeds the threshold, with the old buttons beside those that change. Otherwise, and
+  for `routes`, they're the card's present ones.
+- `apply` prints new buttons only after the rearrangement to those same routes has ended without a
+  failure, and prints the present ones only if it started none.
+- A recording is moved into the new folders only under its own name and number, and a numbered name
+  reads back as the same name. Which folders it goes into is checked on every run, as below.
 - The only file that the program writes or deletes is its own journal. It renames other files only to
   free names, and removes only empty folders.
-- `routes`, `counts` and `plan` change nothing.
+- `routes`, `counts` and `plan` change nothing. `routes` and `plan` print no buttons for a card that
+  needs `recover`.
 - Above the threshold, `plan` prints buttons and `apply` starts a rearrangement only after a search for
   obstacles has found none. That search is only tested.
 - `apply` changes nothing on a card that it refuses for an obstacle, apart from first recovering a
   rearrangement that was cut off.
 
-**Checked on every run**, with a proof that the check can't be skipped
-- The new routes give each recording one place of its own, in order, and keep every pinned route.
-- The new folders are read back and compared with the plan before they replace the old ones. That
-  comparison is only tested.
+**Checked on every run**, with a proof that the check is right and can't be skipped
+- The new routes give each recording one place of its own, in order, and leave no place empty. Every
+  recording that a row pins keeps its route.
+- The new folders are read back before they go to the top of the card. They have to hold just the same
+  recordings, in order, each at its new route and with its old name, size and time of last change.
+  The sound isn't read, so another program could swap in a file of the same size and time unnoticed.
+  So could one that changes the card after this check.
 
 **Only tested**
-- No nesting is cheaper. That's compared with every nesting of up to five recordings and four levels.
-- The printed buttons play the right recordings, on a model of the player with up to 1,000 of them.
-- `apply` gives the buttons that `plan` showed, or both refuse, name every obstacle and leave the card
-  untouched. That's on drawn cards of four recordings.
-- No recording is lost to a kill, a power cut, a full or failing disk, Ctrl-C or a second run at the
-  same time. That's on a simulated disk.
+- Reading the card as the player shows it, which the check above relies on too. The printed buttons are
+  pressed on a model of the player, with up to 1,000 recordings, and on cards that were nested by hand.
+- Decoding the cells of the counts, the tables' headings, and the sums on standard error.
+- No nesting is cheaper. That's compared with a slow model that allows any depth, on drawn cards of up
+  to 80 recordings, and on eight cards of 80 or 120 before and after their counts change. The model
+  and the search are both compared with every nesting of up to five recordings and four levels.
+- `plan` and `apply` refuse alike, name every obstacle and leave the card untouched. That's on drawn
+  cards of four recordings.
+- Moving the checked folders to the top, and undoing or finishing a rearrangement. No recording is lost
+  to a kill, a power cut, a full or failing disk, Ctrl-C or a second run at the same time. That's on a
+  simulated disk.
 
 It hasn't been tried on a real player or a FAT card. FAT has no journal, so a card that's pulled out
 during a write can be damaged in ways that no program can prevent. Keep a copy of the recordings.
