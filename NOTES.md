@@ -30,5 +30,6 @@
 - Of equally cheap nestings, the one that moves the fewest recordings wins, and then the one with the shortest routes.
 - Runs on one card take turns. Ctrl-C, and other requests to stop, are ignored while the card is changing.
 - If a recording is added, or changes its size or its time, while `apply` is moving the others, `apply` fails and undoes the rearrangement. So the card's file system has to keep a file's time when it's renamed.
+- If a different file has taken a recording's old path, undoing stops there and keeps both. Move that file away, and run `recover`.
 - `routes`, `counts` and `plan` refuse a card that needs `recover`.
 - If a power cut leaves a recording under two names, recovery moves one to `.renest-spares` and says so. It isn't deleted, because on FAT the two may share their storage.
