@@ -686,3 +686,23 @@ test "apply recovers an interrupted card before it looks for obstacles" with sce
     expect card_files().has("c.mp3 < .renest/ready/c.mp3")
   })
 }
+
+// Whether the owner was told that the old buttons no longer hold.
+fn tells_of_new_routes(done: CommandResult) -> Bool {
+  done.stderr.contains("has been rearranged") or done.stderr.contains("new routes")
+}
+
+test "an apply that fails at its very last change says that the routes are new" with scenarios {
+  var changes = 0
+  with_nested_card(() => {
+    expect run_command(apply_any_saving).exit_code == 0
+    changes = main_host().edit_disk(disk => disk.changes_tried)
+  })
+
+  with_nested_card(() => {
+    main_host().edit_disk(disk => { disk.failing_changes = [changes - disk.changes_tried - 1] })
+    applied = run_command(apply_any_saving)
+    expect applied.exit_code == 1 and card_files() == nested_after
+    expect tells_of_new_routes(applied)
+  })
+}
