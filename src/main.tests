@@ -706,3 +706,51 @@ test "an apply that fails at its very last change says that the routes are new" 
     expect tells_of_new_routes(applied)
   })
 }
+
+// Lets that many calls to the disk through, and then fails one, or all the rest.
+fn fail_disk_after(calls: Size, stays_broken: Bool) {
+  failing = [calls] + List.filled(if stays_broken { 1000 } else { 0 }, 0)
+  main_host().edit_disk(disk => { disk.failing_calls = copy failing })
+}
+
+// Returns whether every failure that was planned is still to come.
+fn mend_disk(stays_broken: Bool) -> Bool {
+  left = main_host().edit_disk(disk => replace(edit disk.failing_calls, []))
+  left.size > if stays_broken { 1000 } else { 0 }
+}
+
+test "wherever the disk fails, the owner is told of new routes just if there are some"
+    with scenarios {
+  set_time_limit(120s)
+  stays_broken = each(false, true)
+  var calls = 0, is_past_the_end = false
+  while not is_past_the_end {
+    with_nested_card(() => {
+      fail_disk_after(calls, stays_broken)
+      applied = run_command(apply_any_saving)
+      is_past_the_end = mend_disk(stays_broken)
+      recovered = run_command("recover card")
+      expect recovered.exit_code == 0
+      is_told = tells_of_new_routes(applied) or tells_of_new_routes(recovered)
+      expect card_files() == if is_told { nested_after } else { nested_before }
+    })
+
+    calls += 1
+  }
+}
+
+test "wherever the disk fails, a recovery that finishes the moves says so" with scenarios {
+  stays_broken = each(false, true)
+  var calls = 0, is_past_the_end = false
+  while not is_past_the_end {
+    with_card([".renest/moves.json", ".renest/ready/002__b.mp3", "001__a.mp3"], () => {
+      fail_disk_after(calls, stays_broken)
+      first = run_command("recover card")
+      is_past_the_end = mend_disk(stays_broken)
+      second = run_command("recover card")
+      expect second.exit_code == 0 and (tells_of_new_routes(first) or tells_of_new_routes(second))
+    })
+
+    calls += 1
+  }
+}
