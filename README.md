@@ -48,6 +48,8 @@ Both give the sums on standard error, and the buttons on standard output:
 - `renest routes card` prints the buttons for the card as it is.
 - If `apply` is cut off, some recordings may be hidden from the player. `renest recover card` brings
   them back, with all of the old routes or all of the new ones. The next `apply` does that too.
+- If `apply` fails after the routes have changed, it or `recover` says so, and `routes` prints the new
+  buttons. One that's killed can't say, so ask `routes` even if there was nothing to recover.
 - The exit code is 0 whether or not the card was rearranged, 1 for a failure, and 2 for a wrong
   command line.
 

@@ -59,8 +59,7 @@ pub fn carry_out(top: io.Folder, contents: Contents, plan: Plan) {
   }
 
   commit(top)
-  publish(top)
-  clean_up(top)
+  finish(top)
 }
 
 // Each recording is there once, in its order, with its own name and file, and at its new route.
@@ -101,17 +100,15 @@ pub fn recover(top: io.Folder) -> Recovery {
   if top.stat(work)?.kind != :folder { return :not_needed }
   top.sync_tree(work)
 
-  var recovery = Recovery.not_needed
   if top.exists(ready) {
-    publish(top)
-    recovery = :finished
-  } else if top.exists(draft) {
-    put_back(top, load_journal(top))
-    recovery = :undone
+    finish(top)
+    return :finished
   }
 
+  has_draft = top.exists(draft)
+  if has_draft { put_back(top, load_journal(top)) }
   clean_up(top)
-  recovery
+  if has_draft { :undone } else { :not_needed }
 }
 
 // The draft is made only after this, so a journal that's cut short is never read.
@@ -164,6 +161,16 @@ fn matches_plan(drafted: [Recording], recordings: [Recording], new_routes: [Rout
 }
 
 fn commit(top: io.Folder) { top.rename_new(draft, ready) }
+
+// There's no way back by now, so a failure mustn't pass for one that left the card as it was.
+fn finish(top: io.Folder) {
+  {
+    publish(top)
+    clean_up(top)
+  } catch e {
+    fail error.other("new routes have replaced the old ones, but finishing them failed: {e}")
+  }
+}
 
 fn publish(top: io.Folder) {
   for name in top.list_names(ready) { move_out(top, "{ready}/{name}", name) }
