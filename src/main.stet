@@ -34,6 +34,11 @@ claim never uses files except [
 // Only apply, which asks the threshold, starts a rearrangement.
 claim never uses rearrange.carry_out except [apply]
 
+// Signals are held off while the card changes, and until a change that failed has been recovered.
+claim before rearrange.carry_out(_, _, _) inside sockets.ignore_signals { true }
+claim before rearrange.recover(_) inside sockets.ignore_signals { true }
+claim before sockets.ignore_signals(_, _) { rearrange.carry_out never called }
+
 // The claims below on `write_stdout` see all that a command prints.
 claim never uses Stdout except [io.write_stdout, cli.read, cli.report]
 
