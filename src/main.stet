@@ -273,10 +273,10 @@ fn apply(path: Path, counts_path: Path, terms: Terms) {
   // A run that was cut off just before or after its moves has left only its journal to clear.
   _ = without_interruption(() => rearrange.recover(top))
   if plan.is_worthwhile(terms.threshold) {
-    without_interruption(() => rearrange.carry_out(top, contents, plan)) catch e {
+    without_interruption(() => rearrange.carry_out(top, contents, plan) catch e {
       recover_after_failure(top)
       fail e
-    }
+    })
 
     io.print_error("The card has been rearranged.")
     io.write_stdout(report.changes_table(contents.recordings, plan.new_routes))
@@ -287,7 +287,7 @@ fn apply(path: Path, counts_path: Path, terms: Terms) {
 }
 
 fn recover_after_failure(top: io.Folder) {
-  recovery = without_interruption(() => rearrange.recover(top)) catch e {
+  recovery = rearrange.recover(top) catch e {
     io.print_error(
       "Recordings may be hidden until you run renest recover, which failed just now: {e}"
     )
