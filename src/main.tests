@@ -754,3 +754,22 @@ test "wherever the disk fails, a recovery that finishes the moves says so" with 
     calls += 1
   }
 }
+
+test "recover doesn't add hidden recordings to a card that was refilled from a copy"
+    with scenarios {
+  command = each("recover card", apply_any_saving)
+  with_favorite_last(() => {
+    for name in ["001-002/001__a.mp3", "001-002/002__b.mp3", "003__c.mp3"] {
+      write_file("card/.renest/ready/{name}", name)
+    }
+
+    before = card_files()
+    refused = run_command(command)
+    expect refused.exit_code == 1 and card_files() == before
+    expect ["a.mp3", "b.mp3", "c.mp3"].all(name => refused.stderr.contains(" {name} "))
+
+    main_host().edit_disk(disk => disk.files.retain((path, _) => path.contains("__")))
+    expect run_command("recover card").exit_code == 0
+    expect run_command("routes card").exit_code == 0
+  })
+}
