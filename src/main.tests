@@ -773,3 +773,48 @@ test "recover doesn't add hidden recordings to a card that was refilled from a c
     expect run_command("routes card").exit_code == 0
   })
 }
+
+// Runs a scene on the nested card for each point at which a kill leaves it needing recovery.
+fn with_interrupted_card(scene: fn()) {
+  operation = 1 + 7 * each(0..=58)
+  with_nested_card(() => {
+    process = start_command(apply_any_saving)
+    (_, killed) = sim.pause_at_file_operation(
+      operation,
+      1m,
+      () => process.wait_for_exit(1m),
+      _ => process.signal(:kill),
+    )
+    if operation > 400 { expect killed is none }  // So the whole run was covered.
+    if run_command("routes card").exit_code != 0 { scene() }
+  })
+}
+
+// The recordings in the player's order. It expects a card that the program accepts.
+fn listed_recordings() -> List<Text> {
+  listed = run_command("routes card")
+  expect listed.exit_code == 0
+  listed.stdout.lines()[1..].map(line => copy line.cut(',').0)
+}
+
+const all_four: List<Text> = ["a.mp3", "b.mp3", "c.mp3", "d.mp3"]
+
+test "whatever was copied back, recovery leaves each recording there once, or moves nothing"
+    with scenarios {
+  set_time_limit(120s)
+
+  // The copy is of the card as it was, or from before it had any folders.
+  is_as_it_was = each(true, false)
+  paths = if is_as_it_was { nested_before.map(file => copy file.cut(' ').0) } else { all_four }
+  copies = paths[..each(1, 4)]
+  with_interrupted_card(() => {
+    can_be_undone = main_host().edit_disk(disk => disk.is_folder("card/.renest/draft"))
+    for path in copies { write_file("card/{path}", path) }
+    before = card_files()
+    if run_command("recover card").exit_code == 0 {
+      expect listed_recordings() == all_four
+    } else {
+      expect card_files() == before and not (can_be_undone and is_as_it_was)
+    }
+  })
+}
