@@ -31,5 +31,6 @@
 - Runs on one card take turns. Ctrl-C, and other requests to stop, are ignored while the card is changing.
 - If a recording is added, or changes its size or its time, while `apply` is moving the others, `apply` fails and undoes the rearrangement. So the card's file system has to keep a file's time when it's renamed.
 - If a different file has taken a recording's old path, undoing stops there and keeps both. Move that file away, and run `recover`.
+- Recovering an interrupted card moves nothing if that would leave two recordings with one name, as when the hidden ones have been copied back. It names each pair.
 - `routes`, `counts` and `plan` refuse a card that needs `recover`.
 - If a power cut leaves a recording under two names, recovery moves one to `.renest-spares` and says so. It isn't deleted, because on FAT the two may share their storage.

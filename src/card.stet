@@ -78,6 +78,22 @@ pub fn shown_entries(top: io.Folder, folder: Str) -> List<io.Entry> {
   entries
 }
 
+// Returns the paths of the recordings below `folder`, relative to it. Unlike `read`, it accepts a
+// card in any state.
+pub fn recording_paths(top: io.Folder, folder: Str) -> List<Text> {
+  var paths = List<Text>()
+  for entry in top.list(folder).filter(entry => is_shown(entry)) {
+    if entry.stat.kind is :folder {
+      inside = recording_paths(top, path_in(folder, entry.name))
+      paths.append(inside.map(path => path_in(entry.name, path)))
+    } else {
+      paths.push(entry.name)
+    }
+  }
+
+  paths
+}
+
 fn is_shown(entry: io.Entry) -> Bool {
   not names.is_hidden(entry.name) and (entry.stat.kind is not :file or names.is_audio(entry.name))
 }

@@ -2,6 +2,7 @@ import cli
 import error
 import io
 import sockets
+import system
 import ./card
 import ./counts
 import ./obstacles
@@ -263,6 +264,7 @@ fn apply(path: Path, counts_path: Path, terms: Terms) {
   top = io.Folder.open_to_edit(path)
   _lock = top.lock()
   if rearrange.is_unfinished(top) {
+    refuse_repeats(top)
     recovery = without_interruption(() => rearrange.recover(top))
     io.print_error(recovery.message)
   }
@@ -300,8 +302,23 @@ fn recover_after_failure(top: io.Folder) {
 fn recover(path: Path) {
   top = io.Folder.open_to_edit(path)
   _lock = top.lock()
+  if rearrange.is_unfinished(top) { refuse_repeats(top) }
   recovery = without_interruption(() => rearrange.recover(top))
   io.print_error(recovery.message)
+}
+
+// An interrupted card may have been refilled from a copy, and then it plays well as it is.
+fn refuse_repeats(top: io.Folder) {
+  repeats = rearrange.repeats_after_recovery(top)
+  if repeats.is_empty() { return }
+  for repeat in repeats {
+    line = "The recording {repeat.name} is at both {repeat.first} and {repeat.second}"
+    io.print_error("{system.unquoted_line(line)}")
+  }
+
+  fail error.other(
+    "move the copies that were added off the card, with their folders, and try again"
+  )
 }
 
 // Stopping halfway would leave recordings hidden, so Ctrl-C or a closed terminal mustn't do that.

@@ -9,6 +9,7 @@ import io
 import json
 import ./card { Contents, Recording }
 import ./moves { Move }
+import ./names
 import ./plan { Plan }
 import ./routes { Route }
 
@@ -91,6 +92,38 @@ pub fn taken_path(top: io.Folder) -> Text? {
   stat = try top.stat(work)
   if stat.kind is not :folder { return work }
   if top.stat(journal)?.kind == :folder { journal } else { none }
+}
+
+// Two files that would both be on the card as the recording `name`, by their present paths.
+pub data Repeat { name: Text, first: Text, second: Text }
+
+// Finds what `recover` would leave on the card twice, as it would if the owner had copied the
+// hidden recordings back. The card has to be unfinished. Two files for one path aren't a repeat,
+// since `move_out` lets only one have it.
+pub fn repeats_after_recovery(top: io.Folder) -> List<Repeat> {
+  var present_paths = Map.of(card.recording_paths(top, ""), path => (copy path, copy path))
+  for move in moves_out(top) { _ = present_paths.get_or_insert(move.to, move.from) }
+
+  var firsts = Map<Text, Text>(), repeats = List<Repeat>()
+  for path, present in present_paths {
+    name = names.without_number(file_of(path))
+    first = firsts.get_or_insert(name, present)
+    if first != present { repeats.push(Repeat { name, first, second: present }) }
+  }
+
+  repeats
+}
+
+// Where `recover` would take each hidden recording.
+fn moves_out(top: io.Folder) -> List<Move> {
+  if top.exists(ready) {
+    return card.recording_paths(top, ready).map(path => Move { from: "{ready}/{path}", to: path })
+  }
+
+  drafted = Set.of(card.recording_paths(top, draft))
+  load_journal(top)
+    .filter(move => drafted.has(move.to))
+    .map(move => Move { from: "{draft}/{move.to}", to: move.from })
 }
 
 // Leaves the card with all of its old routes or all of its new ones. It can itself be interrupted.
@@ -231,3 +264,5 @@ fn folder_of(path: Str) -> Str {
   (folder, some(_)) = path.cut_last('/') else return ""
   folder
 }
+
+fn file_of(path: Str) -> Str { path.cut_last('/').1 else path }
