@@ -818,3 +818,11 @@ test "whatever was copied back, recovery leaves each recording there once, or mo
     }
   })
 }
+
+test "a file that a computer left among the hidden recordings doesn't keep them hidden"
+    with scenarios {
+  with_card([".DS_Store", ".renest/ready/.DS_Store", ".renest/ready/001__a.mp3"], () => {
+    expect run_command("recover card").exit_code == 0
+    expect listed_recordings() == ["a.mp3"]
+  })
+}
