@@ -826,3 +826,20 @@ test "a file that a computer left among the hidden recordings doesn't keep them 
     expect listed_recordings() == ["a.mp3"]
   })
 }
+
+test "whatever the player skips, in any folder, recovery keeps it and shows every recording"
+    with scenarios {
+  set_time_limit(120s)
+  litter = each(Litter.all)
+  with_interrupted_card(() => {
+    folders = main_host().edit_disk(disk => disk.folders.keys())
+    littered = folders.filter(folder => folder == "card" or folder.starts_with("card/.renest"))
+    expect littered.size >= 3
+    for folder in littered { write_file("{folder}/{litter.file}", "litter of {folder}") }
+
+    expect run_command("recover card").exit_code == 0
+    expect listed_recordings() == all_four
+    files = card_files()
+    expect littered.all(folder => files.any(file => file.ends_with("< litter of {folder}")))
+  })
+}
