@@ -21,7 +21,7 @@
 - A recording is a file with an audio extension (listed in src/names.stet). The player is taken to skip other files, names that start with a dot, and system folders such as System Volume Information.
 - A card is refused if it has a link, a folder without recordings, two recordings with one name, or names whose order depends on the player, such as 2.mp3 and 10.mp3.
 - What the player skips stays where it is at the top. A name there that differs from a new folder's only in case is an obstacle just if the card's file system ignores case.
-- The program works in the hidden folder `.renest`. A file of that name is an obstacle, and so is a folder at `.renest/moves.json`. Anything else that's put in it stays there.
+- The program works in the hidden folder `.renest`. A file of that name is an obstacle, and so is a folder at `.renest/moves.json`. Anything else that's put in it stays there. What the player skips among an interrupted run's hidden recordings goes with its folder if that's brought back, and otherwise to `.renest/leftovers-1` and so on.
 - Obstacles are listed after the sums, sorted by path. A skipped folder is one obstacle, whatever it holds. A control character in a path is escaped, as in `\x0a`.
 - A rearrangement puts each recording's place on the card before its name, as in `004__rasca.mp3`. The tables leave that number out.
 - A folder is named for the range that it holds, as in `002-005`. The owner's name for a folder follows that, for as long as some folder holds exactly the same recordings, and is dropped otherwise.

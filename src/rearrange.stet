@@ -17,6 +17,7 @@ const work = ".renest"
 const journal = ".renest/moves.json"
 const draft = ".renest/draft"
 const ready = ".renest/ready"
+const leftovers = ".renest/leftovers-"
 const spares = ".renest-spares"
 
 pub table Recovery | message: Str {
@@ -206,8 +207,10 @@ fn finish(top: io.Folder) {
 }
 
 fn publish(top: io.Folder) {
-  for name in top.list_names(ready) { move_out(top, "{ready}/{name}", name) }
-  remove_empty_folder(top, ready)
+  var entries = card.recording_paths(top, ready).map(path => copy path.cut('/').0)
+  entries.dedup()
+  for name in entries { move_out(top, "{ready}/{name}", name) }
+  clear_away(top, ready)
 }
 
 fn put_back(top: io.Folder, planned: [Move]) {
@@ -223,11 +226,23 @@ fn put_back(top: io.Folder, planned: [Move]) {
     top.sync(folder)  // An earlier try may have put one back without syncing.
   }
 
-  for entry in top.walk(draft, _ => true).reversed() {
-    remove_empty_folder(top, "{draft}/{entry.name}")
+  clear_away(top, draft)
+}
+
+// Ends a draft or a ready one, once its recordings have left. A computer that opened it may have
+// put files of its own there, and those are kept.
+fn clear_away(top: io.Folder, folder: Str) {
+  if card.recording_paths(top, folder).first() is some(path) {
+    fail error.other("{top.name_of("{folder}/{path}")} has no place to go back to")
   }
 
-  remove_empty_folder(top, draft)
+  entries = top.walk(folder, _ => true)
+  if entries.any(entry => entry.stat.kind is not :folder) {
+    return top.rename_new(folder, free_path(top, leftovers))
+  }
+
+  for entry in entries.reversed() { remove_empty_folder(top, "{folder}/{entry.name}") }
+  remove_empty_folder(top, folder)
 }
 
 // Moves an entry out of the work folder. A power cut during a rename can leave a recording under
@@ -237,10 +252,16 @@ fn move_out(top: io.Folder, from: Str, to: Str) {
   if not has_same_contents(top, from, to) { return top.rename_new(from, to) }
 
   top.make_folders(spares)
+  spare = free_path(top, "{spares}/")
+  top.rename_new(from, spare)
+  Log.line("{to} had a second name, which is now {top.name_of(spare)}. Don't delete it.")
+}
+
+// Adds the first number that makes a path which isn't taken.
+fn free_path(top: io.Folder, start: Str) -> Text {
   var number = 1
-  while top.exists("{spares}/{number}") { number += 1 }
-  top.rename_new(from, "{spares}/{number}")
-  Log.line("{to} had a second name, which is now {top.name_of(spares)}/{number}. Don't delete it.")
+  while top.exists("{start}{number}") { number += 1 }
+  "{start}{number}"
 }
 
 fn has_same_contents(top: io.Folder, first: Str, second: Str) -> Bool {
