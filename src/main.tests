@@ -843,3 +843,14 @@ test "whatever the player skips, in any folder, recovery keeps it and shows ever
     expect littered.all(folder => files.any(file => file.ends_with("< litter of {folder}")))
   })
 }
+
+test "undoing doesn't bring back a folder that the owner has renamed" with scenarios {
+  with_card([".renest/draft/001__a.mp3", "Cupones/b.mp3", "c.mp3"], () => {
+    write_file(
+      "card/.renest/moves.json",
+      `[{"from":"a.mp3","to":"001__a.mp3"},{"from":"Bote/b.mp3","to":"002__b.mp3"}]`,
+    )
+    expect run_command("recover card").exit_code == 0
+    expect listed_recordings() == ["a.mp3", "c.mp3", "b.mp3"]
+  })
+}
