@@ -854,3 +854,19 @@ test "undoing doesn't bring back a folder that the owner has renamed" with scena
     expect listed_recordings() == ["a.mp3", "c.mp3", "b.mp3"]
   })
 }
+
+test "whatever was taken off an interrupted card, recovery shows just the recordings that are left"
+    with scenarios {
+  set_time_limit(120s)
+  taken = each("card/001-003/001-002", "card/001-003", "card/d.mp3")
+  with_interrupted_card(() => {
+    main_host().edit_disk(disk => {
+      disk.files.retain((path, _) => not path.starts_with(taken))
+      disk.folders.retain((path, _) => not path.starts_with(taken))
+    })
+
+    files = card_files()
+    expect run_command("recover card").exit_code == 0
+    expect listed_recordings() == all_four.filter(name => files.any(file => file.ends_with(name)))
+  })
+}
