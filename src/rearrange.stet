@@ -215,14 +215,14 @@ fn publish(top: io.Folder) {
 
 fn put_back(top: io.Folder, planned: [Move]) {
   // A planned name may be too long for the disk, and then even asking for it fails.
-  drafted = Set.of(top.walk(draft, _ => true).map(entry => entry.name))
+  drafted = Set.of(card.recording_paths(top, draft))
   for run in planned.chunks_by(move => folder_of(move.from)) {
     folder = folder_of(run[0].from)
-    if not folder.is_empty() { top.make_folders(folder) }
-    for move in run {
-      if drafted.has(move.to) { move_out(top, "{draft}/{move.to}", move.from) }
-    }
+    returning = run.filter(move => drafted.has(move.to))
 
+    // The owner may have taken the folder away, and an empty one would shift the routes after it.
+    if not folder.is_empty() and not returning.is_empty() { top.make_folders(folder) }
+    for move in returning { move_out(top, "{draft}/{move.to}", move.from) }
     top.sync(folder)  // An earlier try may have put one back without syncing.
   }
 
