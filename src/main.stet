@@ -40,6 +40,9 @@ claim before rearrange.carry_out(_, _, _) inside sockets.ignore_signals { true }
 claim before rearrange.recover(_) inside sockets.ignore_signals { true }
 claim before sockets.ignore_signals(_, _) { rearrange.carry_out never called }
 
+// The counts may be piped from another run on the same card, so they're read before taking a turn.
+claim before io.read_text(_, _) { io.Folder.lock never called }
+
 // The claims below on `write_stdout` see all that a command prints.
 claim never uses Stdout except [io.write_stdout, cli.read, cli.report]
 

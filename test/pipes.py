@@ -26,9 +26,22 @@ def check_piped_counts(command):
     assert reader.returncode == 0 and buttons.count(b"\n") == len(NAMES) + 1
 
 
+def check_slow_reader(*arguments):
+    """The table is more than a pipe holds, and its reader wants a turn before it reads on."""
+    with start(*arguments, stdout=subprocess.PIPE) as writer:
+        first = writer.stdout.read(1)
+        output_of("recover", "card")
+        table = first + writer.stdout.read()
+    assert writer.returncode == 0 and len(table) > 100_000
+
+
 os.mkdir("card")
 for name in NAMES:
     Path("card", name).touch()
+Path("counts.csv").write_bytes(output_of("counts", "card").replace(b",0,no", b",100,no"))
 
+for command in ("routes", "counts"):
+    check_slow_reader(command, "card")
 for command in ("plan", "apply"):
+    check_slow_reader(command, "card", "counts.csv", "--threshold=0")
     check_piped_counts(command)
