@@ -28,7 +28,7 @@
 - To add a recording, name it so that it sorts into its place, and give it a row. That shifts the routes after it in its folder. A pin keeps the route that the card has when the program runs.
 - The counts are UTF-8 CSV, with commas or semicolons, and have exactly one row for each recording, in any order. Plays go up to 4,294,967,295, and an empty `pinned` is no.
 - Of equally cheap nestings, the one that moves the fewest recordings wins, and then the one with the shortest routes.
-- Runs on one card take turns. Ctrl-C, and other requests to stop, are ignored while the card is changing.
+- Runs on one card take turns. A run reads the counts before its turn and prints its table after it, so one can be piped into another. Ctrl-C, and other requests to stop, are ignored while the card is changing.
 - If a recording is added, or changes its size or its time, while `apply` is moving the others, `apply` fails and undoes the rearrangement. So the card's file system has to keep a file's time when it's renamed.
 - If a different file has taken a recording's old path, undoing stops there and keeps both. Move that file away, and run `recover`.
 - Recovering an interrupted card moves nothing if that would leave two recordings with one name, as when the hidden ones have been copied back. It names each pair.

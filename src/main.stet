@@ -151,8 +151,7 @@ spec fn shows_decision(table: [u8], contents: card.Contents, plan: Plan, thresho
   }
 }
 
-fn make_plan(contents: card.Contents, counts_path: Path, relearn: u32) -> Plan {
-  table = io.read_text(counts_path)
+fn make_plan(contents: card.Contents, table: Str, relearn: u32) -> Plan {
   notices = counts.notices_for(contents.recordings, table) catch e {
     fail error.other("in the counts, {e}")
   }
@@ -162,10 +161,10 @@ fn make_plan(contents: card.Contents, counts_path: Path, relearn: u32) -> Plan {
 
 // All that plan and apply decide is decided here, so that they can't disagree. It prints the sums,
 // and refuses a plan that's worthwhile but can't be carried out.
-fn decide(top: io.Folder, contents: card.Contents, counts_path: Path, terms: Terms) -> Plan {
+fn decide(top: io.Folder, contents: card.Contents, table: Str, terms: Terms) -> Plan {
   claim never uses files except [files.read]
 
-  plan = make_plan(contents, counts_path, terms.relearn)
+  plan = make_plan(contents, table, terms.relearn)
   io.print_error(report.summary(plan, terms.threshold))
   if not plan.is_worthwhile(terms.threshold) { return plan }
 
@@ -199,9 +198,12 @@ fn preview(path: Path, counts_path: Path, terms: Terms) {
   claim never uses files except [files.read, io.Folder.lock]
 
   top = io.Folder.open_to_read(path)
-  _lock = top.lock(shared: true)
+  counted = io.read_text(counts_path)
+  lock = top.lock(shared: true)
   contents = read_finished(top)
-  plan = decide(top, contents, counts_path, terms)
+  plan = decide(top, contents, counted, terms)
+  drop(lock)  // Whatever reads the table may want a turn too.
+
   if plan.is_worthwhile(terms.threshold) {
     io.print_error("The card would be rearranged.")
     io.write_stdout(report.changes_table(contents.recordings, plan.new_routes))
@@ -265,7 +267,8 @@ fn apply(path: Path, counts_path: Path, terms: Terms) {
   ]
 
   top = io.Folder.open_to_edit(path)
-  _lock = top.lock()
+  counted = io.read_text(counts_path)
+  lock = top.lock()
   if rearrange.is_unfinished(top) {
     refuse_repeats(top)
     recovery = without_interruption(() => rearrange.recover(top))
@@ -273,7 +276,7 @@ fn apply(path: Path, counts_path: Path, terms: Terms) {
   }
 
   contents = card.read(top)
-  plan = decide(top, contents, counts_path, terms)
+  plan = decide(top, contents, counted, terms)
 
   // A run that was cut off just before or after its moves has left only its journal to clear.
   _ = without_interruption(() => rearrange.recover(top))
@@ -282,7 +285,10 @@ fn apply(path: Path, counts_path: Path, terms: Terms) {
       recover_after_failure(top)
       fail e
     })
+  }
 
+  drop(lock)  // Whatever reads the table may want a turn too.
+  if plan.is_worthwhile(terms.threshold) {
     io.print_error("The card has been rearranged.")
     io.write_stdout(report.changes_table(contents.recordings, plan.new_routes))
   } else {
