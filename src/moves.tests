@@ -29,3 +29,18 @@ test "a folder keeps its title only if it holds the same recordings" {
     "004__d.mp3",
   ]
 }
+
+test "a folder and the only folder in it each keep their own title" {
+  recordings: List<Recording> = [
+    Recording { name: "a.mp3", path: "Cupones/Enero/a.mp3", route: [0, 0, 0] },
+    Recording { name: "b.mp3", path: "Cupones/Enero/b.mp3", route: [0, 0, 1] },
+  ]
+  planned = to_routes(Contents { recordings }, [[0, 0, 0], [0, 0, 1]])
+  expect planned[0].to == "001-002__Cupones/001-002__Enero/001__a.mp3"
+}
+
+test "a title that only looks like a range is kept" {
+  title = each("2026-2027", "22-12", "100-200__euros")
+  recordings: List<Recording> = [Recording { name: "a.mp3", path: "{title}/a.mp3", route: [0, 0] }]
+  expect to_routes(Contents { recordings }, [[0, 0]])[0].to == "001-001__{title}/001__a.mp3"
+}
