@@ -1,4 +1,6 @@
+import random
 import ./card { Recording }
+import ./model
 
 test "a recording is numbered, in folders that are named for their ranges" {
   recordings = List.filled_by(4, index => {
@@ -43,4 +45,47 @@ test "a title that only looks like a range is kept" {
   title = each("2026-2027", "22-12", "100-200__euros")
   recordings: List<Recording> = [Recording { name: "a.mp3", path: "{title}/a.mp3", route: [0, 0] }]
   expect to_routes(Contents { recordings }, [[0, 0]])[0].to == "001-001__{title}/001__a.mp3"
+}
+
+// An owner's name for the folder at `route`, which no other folder has.
+fn drawn_title(edit rng: random.Rng, route: [Size]) -> Text {
+  id = route.map(position => "{position}").join("")
+  ["Cupón {id}", "2026-2{id}", "1{id}-12", "1-2__{id}", "a__{id}", "1{id}00-9{id}99"][rng.below(6)]
+}
+
+fn folders_of(path: Str) -> List<Text> {
+  parts = path.split('/').map(part => copy part)
+  copy parts[..parts.size - 1]
+}
+
+test "folders that stay as they are keep their own titles, however often they're renumbered" (
+  seed: u64,
+) {
+  var rng = random.new(seed)
+  nesting = rng.choice(model.all_nestings(1 + rng.below(3), 4)) else panic("there's one")
+  var titles = Map<Route, Text>(), recordings = List<Recording>()
+  for index, route in nesting {
+    var path = ""
+    for depth in 1..route.size {
+      title = titles.get_or_insert(route[..depth], drawn_title(edit rng, route[..depth]))
+      path.add("{title}/")
+    }
+
+    recordings.push(Recording { name: "{index}.mp3", path: "{path}{index}.mp3", route })
+  }
+
+  // Each round adds a recording in front, so every range is out of date.
+  owners_folders = recordings.map(recording => folders_of(recording.path))
+  for added in 0..3 {
+    planned = to_routes(Contents { recordings }, recordings.map(recording => recording.route))
+    expect planned[added..].map(move => folders_of(move.to).map(name => copy name[9..]))
+      == owners_folders
+
+    for index, edit recording in recordings {
+      recording.path = planned[index].to
+      recording.route[0] += 1
+    }
+
+    recordings.insert(0, Recording { name: "new.mp3", path: "new.mp3", route: [0] })
+  }
 }
