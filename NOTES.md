@@ -24,7 +24,7 @@
 - The program works in the hidden folder `.renest`. A file of that name is an obstacle, and so is a folder at `.renest/moves.json`. Anything else that's put in it stays there. What the player skips among an interrupted run's hidden recordings goes with its folder if that's brought back, and otherwise to `.renest/leftovers-1` and so on.
 - Obstacles are listed after the sums, sorted by path. A skipped folder is one obstacle, whatever it holds. A control character in a path is escaped, as in `\x0a`.
 - A rearrangement puts each recording's place on the card before its name, as in `004__rasca.mp3`. The tables leave that number out.
-- A folder is named for the range that it holds, as in `002-005`. The owner's name for a folder follows that, for as long as some folder holds exactly the same recordings, and is dropped otherwise.
+- A folder is named for the range that it holds, as in `002-005`. The owner's name for a folder follows that, for as long as some folder holds exactly the same recordings, and is dropped otherwise. If several named folders held the same recordings and fewer folders do now, the innermost names stay. A name such as `2026-2027` is the owner's, unless it's the folder's range or covers the number of a recording in it.
 - To add a recording, name it so that it sorts into its place, and give it a row. That shifts the routes after it in its folder. A pin keeps the route that the card has when the program runs.
 - The counts are UTF-8 CSV, with commas or semicolons, and have exactly one row for each recording, in any order. Plays go up to 4,294,967,295, and an empty `pinned` is no.
 - Of equally cheap nestings, the one that moves the fewest recordings wins, and then the one with the shortest routes.

@@ -22,7 +22,7 @@ pub fn to_routes(contents: Contents, new_routes: [Route]) -> List<Move> {
   count = new_routes.size
 
   spans = folder_spans(new_routes)
-  titled = titled_folders(contents)
+  kept = kept_titles(contents, new_routes)
   var moves = List<Move>()
   for index, recording in contents.recordings {
     invariant moves.size == index and every done in 0..index {
@@ -33,7 +33,7 @@ pub fn to_routes(contents: Contents, new_routes: [Route]) -> List<Move> {
     var folder = ""
     for depth in 1..route.size {
       span = spans.get(route[..depth]) else panic("each folder on a route has a span")
-      title = titled.get(span)?.title else ""
+      title = kept.get(route[..depth])?.title else ""
       folder = card.path_in(folder, names.for_folder(title, span.first, span.last, count))
     }
 
@@ -64,9 +64,9 @@ pub fn new_names(contents: Contents, new_routes: [Route]) -> Map<Text, Text> {
     renamed[recording.path] = names.for_recording(recording.name, index, count)
   }
 
-  titled = titled_folders(contents)
-  for _, span in folder_spans(new_routes) {
-    if titled.get(span) is some(folder) {
+  kept = kept_titles(contents, new_routes)
+  for route, span in folder_spans(new_routes) {
+    if kept.get(route) is some(folder) {
       renamed[folder.path] = names.for_folder(folder.title, span.first, span.last, count)
     }
   }
@@ -74,22 +74,36 @@ pub fn new_names(contents: Contents, new_routes: [Route]) -> Map<Text, Text> {
   renamed
 }
 
-// Finds the old folders that have titles by their spans, since a title still fits a new folder that
-// holds the same recordings.
-fn titled_folders(contents: Contents) -> Map<Span, TitledFolder> {
-  var titled = Map<Span, TitledFolder>()
-  for route, span in folder_spans(contents.recordings.map(recording => recording.route)) {
-    parts = contents.recordings[span.first].path.split('/').list()
-    title = names.folder_title(parts[route.size - 1])
+// Finds the old folder whose title each new one takes, by the new one's route. A title still fits a
+// folder that holds the same recordings. Where several do, they're paired from the innermost out.
+fn kept_titles(contents: Contents, new_routes: [Route]) -> Map<Route, TitledFolder> {
+  var titled = titled_folders(contents), kept = Map<Route, TitledFolder>()
+  for folder in folder_spans(new_routes).entry_list().reversed() {
+    edit unclaimed = titled.get(folder.value) else continue
+    if unclaimed.pop() is some(innermost) { kept[folder.key] = innermost }
+  }
+
+  kept
+}
+
+// Finds the old folders that have titles by their spans, each before those that it holds.
+fn titled_folders(contents: Contents) -> Map<Span, List<TitledFolder>> {
+  recordings = contents.recordings
+  files = recordings.map(recording => copy names.last_in(recording.path))
+  var titled = Map<Span, List<TitledFolder>>()
+  for route, span in folder_spans(recordings.map(recording => recording.route)) {
+    path = recordings[span.first].path.split('/').list()[..route.size].join("/")
+    range = names.for_folder("", span.first, span.last, recordings.size)
+    title = names.folder_title(names.last_in(path), range, files[span.first..span.last + 1])
     if not title.is_empty() {
-      titled[span] = TitledFolder { path: parts[..route.size].join("/"), title }
+      titled.get_or_insert(span, []).push(TitledFolder { path, title })
     }
   }
 
   titled
 }
 
-// Finds each folder's span, by the route to that folder.
+// Finds each folder's span, by the route to that folder. Each comes before those that it holds.
 fn folder_spans(nesting: [Route]) -> Map<Route, Span> {
   var spans = Map<Route, Span>()
   for index, route in nesting {

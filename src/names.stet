@@ -18,6 +18,7 @@ const digits = ascii_set("0123456789")
 
 // Separates the number that keeps an entry in its place from the entry's own name.
 const number_mark = "__"
+const least_digits = 3
 
 const max_name_bytes = 255
 
@@ -58,15 +59,28 @@ pub fn for_folder(title: Str, first: Size, last: Size, count: Size) -> Text {
 // Counts the bytes that the disk gets, which are fewer than the text's if the name isn't UTF-8.
 pub fn fits(name: Str) -> Bool { system.raw_name_bytes(name).size <= max_name_bytes }
 
-// The part of a folder's name that the owner chose, which may be empty.
-pub fn folder_title(name: Str) -> Str {
+// The part of a folder's name that the owner chose, which may be empty. An owner's name can look
+// like a range too, as 2026-2027 does. So ours has to be the range that the folder holds now, or
+// one that covers the number of a file in it.
+pub fn folder_title(name: Str, range_now: Str, files: [Text]) -> Str {
   (range, title) = name.cut_text(number_mark)
-  (first, some(last)) = range.cut('-') else return name
-  if first.to_u64() is none or last.to_u64() is none { return name }
+  if range != range_now and not files.any(file => covers(range, file)) { return name }
   title else ""
 }
 
-fn number(index: Size, count: Size) -> Text { (index + 1).zero_pad(max("{count}".size, 3)) }
+fn covers(range: Str, file: Str) -> Bool {
+  (first, some(last)) = range.cut('-') else return false
+  (place, some(_)) = file.cut_text(number_mark) else return false
+  place.size >= least_digits
+    and [first, place, last].all(part => part.size == place.size and part.to_u64() is not none)
+    and first <= place <= last
+}
+
+pub fn last_in(path: Str) -> Str { path.cut_last('/').1 else path }
+
+fn number(index: Size, count: Size) -> Text {
+  (index + 1).zero_pad(max("{count}".size, least_digits))
+}
 
 // The player shows a folder's entries in the order of this key.
 pub fn sort_key(name: Str) -> Text { name.lower_ascii() }
@@ -118,7 +132,10 @@ test "a name's size is counted in the disk's bytes" {
   expect not fits(system.decode_file_name([0xf3; 256]))
 }
 
-test "only a range is dropped from a folder's name" {
-  expect folder_title("001-004") == "" and folder_title("001-004__Cupones") == "Cupones"
-  expect folder_title("1-Cupones") == "1-Cupones" and folder_title("a__b") == "a__b"
+test "only a range of ours is dropped from a folder's name" {
+  (range_now, file) = each(("001-004", "a.mp3"), ("002-005", "004__a.mp3"))
+  expect folder_title("001-004", range_now, [file]) == ""
+  expect folder_title("001-004__Cupones", range_now, [file]) == "Cupones"
+  owners = each("1-Cupones", "a__b", "01-06", "005-009", "0001-0009")
+  expect folder_title(owners, range_now, [file, "02__b.mp3"]) == owners
 }

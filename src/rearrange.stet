@@ -107,7 +107,7 @@ pub fn repeats_after_recovery(top: io.Folder) -> List<Repeat> {
 
   var firsts = Map<Text, Text>(), repeats = List<Repeat>()
   for path, present in present_paths {
-    name = names.without_number(file_of(path))
+    name = names.without_number(names.last_in(path))
     first = firsts.get_or_insert(name, present)
     if first != present { repeats.push(Repeat { name, first, second: present }) }
   }
@@ -285,5 +285,3 @@ fn folder_of(path: Str) -> Str {
   (folder, some(_)) = path.cut_last('/') else return ""
   folder
 }
-
-fn file_of(path: Str) -> Str { path.cut_last('/').1 else path }
