@@ -271,8 +271,7 @@ fn apply(path: Path, counts_path: Path, terms: Terms) {
   lock = top.lock()
   if rearrange.is_unfinished(top) {
     refuse_repeats(top)
-    recovery = without_interruption(() => rearrange.recover(top))
-    io.print_error(recovery.message)
+    without_interruption(() => io.print_error(rearrange.recover(top).message))
   }
 
   contents = card.read(top)
@@ -281,15 +280,18 @@ fn apply(path: Path, counts_path: Path, terms: Terms) {
   // A run that was cut off just before or after its moves has left only its journal to clear.
   _ = without_interruption(() => rearrange.recover(top))
   if plan.is_worthwhile(terms.threshold) {
-    without_interruption(() => rearrange.carry_out(top, contents, plan) catch e {
-      recover_after_failure(top)
-      fail e
+    without_interruption(() => {
+      rearrange.carry_out(top, contents, plan) catch e {
+        recover_after_failure(top)
+        fail e
+      }
+
+      io.print_error("The card has been rearranged.")
     })
   }
 
   drop(lock)  // Whatever reads the table may want a turn too.
   if plan.is_worthwhile(terms.threshold) {
-    io.print_error("The card has been rearranged.")
     io.write_stdout(report.changes_table(contents.recordings, plan.new_routes))
   } else {
     io.print_error("The card stays as it is.")
@@ -312,8 +314,7 @@ fn recover(path: Path) {
   top = io.Folder.open_to_edit(path)
   _lock = top.lock()
   if rearrange.is_unfinished(top) { refuse_repeats(top) }
-  recovery = without_interruption(() => rearrange.recover(top))
-  io.print_error(recovery.message)
+  without_interruption(() => io.print_error(rearrange.recover(top).message))
 }
 
 // An interrupted card may have been refilled from a copy, and then it plays well as it is.
@@ -331,6 +332,7 @@ fn refuse_repeats(top: io.Folder) {
 }
 
 // Stopping halfway would leave recordings hidden, so Ctrl-C or a closed terminal mustn't do that.
+// The work includes telling the owner which routes the card now has.
 fn without_interruption<R, E>(work: fn() -> R fails E) -> R {
   sockets.ignore_signals([:int, :term, :hup, :quit], work)
 }

@@ -1,5 +1,5 @@
 #!/usr/bin/env python3
-"""Holds Ctrl-C down while an apply fails and is undone.
+"""Holds Ctrl-C down while an apply succeeds, and while one fails and is undone.
 
 The simulated machine can only send a signal at a file operation, and not between two of them.
 """
@@ -17,7 +17,7 @@ def stop_midway(card):
     for name in NAMES:
         (card / name).write_text(name)
     command = [os.environ["PROGRAM"], "apply", card, "counts.csv", "--threshold=0"]
-    apply = subprocess.Popen(command, stdout=subprocess.DEVNULL, stderr=subprocess.DEVNULL)
+    apply = subprocess.Popen(command, stdout=subprocess.DEVNULL, stderr=subprocess.PIPE)
     while (card / NAMES[0]).exists():
         assert apply.poll() is None or not (card / NAMES[0]).exists(), "nothing was moved"
 
@@ -30,19 +30,36 @@ def stop_midway(card):
     apply.wait()
 
 
+def hold_ctrl_c(apply):
+    """Returns what the owner was told."""
+    apply.send_signal(signal.SIGCONT)
+    while apply.poll() is None:
+        apply.send_signal(signal.SIGINT)
+    return apply.stderr.read()
+
+
+def check_undone(card, apply):
+    (card / "nuevo.mp3").touch()
+    hold_ctrl_c(apply)
+    assert sorted(os.listdir(card)) == NAMES + ["nuevo.mp3"], "recordings were left hidden"
+
+
+def check_rearranged(card, apply):
+    told = hold_ctrl_c(apply)
+    assert (card / f"300__{NAMES[-1]}").exists(), "the moves were cut short"
+    assert b"has been rearranged" in told, "the routes changed without a word"
+
+
 rows = [f"{name},{500 if name == NAMES[-1] else 0},no\n" for name in NAMES]
 Path("counts.csv").write_text("recording,plays,pinned\n" + "".join(rows))
 
-undone = 0
-for attempt in range(100):
-    card = Path(f"card {attempt}")
-    if apply := stop_midway(card):
-        (card / "nuevo.mp3").touch()
-        apply.send_signal(signal.SIGCONT)
-        while apply.poll() is None:
-            apply.send_signal(signal.SIGINT)
-        assert sorted(os.listdir(card)) == NAMES + ["nuevo.mp3"], "recordings were left hidden"
-        undone += 1
-        if undone == 5:
-            break
-assert undone > 0, "apply was never stopped in time"
+for check in (check_undone, check_rearranged):
+    checked = 0
+    for attempt in range(100):
+        card = Path(f"{check.__name__} {attempt}")
+        if apply := stop_midway(card):
+            check(card, apply)
+            checked += 1
+            if checked == 5:
+                break
+    assert checked > 0, "apply was never stopped in time"
