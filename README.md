@@ -48,6 +48,7 @@ Both give the sums on standard error, and the buttons on standard output:
 - `renest routes card` prints the buttons for the card as it is.
 - If `apply` is cut off, some recordings may be hidden from the player. `renest recover card` brings
   them back, with all of the old routes or all of the new ones. The next `apply` does that too.
+  Run it before you refill the card from a copy, or it may ask you to take the copies off again.
 - If `apply` fails after the routes have changed, it or `recover` says so, and `routes` prints the new
   buttons. One that's killed can't say, so ask `routes` even if there was nothing to recover.
 - The exit code is 0 whether or not the card was rearranged, 1 for a failure, and 2 for a wrong
@@ -90,7 +91,8 @@ counts. They're about runs that don't crash, and take Stet's libraries on trust.
 - `apply` prints new buttons only after the rearrangement to those same routes has ended without a
   failure, and prints the present ones only if it started none.
 - A recording is moved into the new folders only under its own name and number, and a numbered name
-  reads back as the same name. Which folders it goes into is checked on every run, as below.
+  reads back as the same name. A name's own part starts after any number and `__`, even one of yours.
+  Which folders it goes into is checked on every run, as below.
 - The only file that the program writes or deletes is its own journal. It renames other files only to
   free names, and removes only empty folders.
 - `routes`, `counts` and `plan` change nothing. `routes` and `plan` print no buttons for a card that
@@ -99,6 +101,9 @@ counts. They're about runs that don't crash, and take Stet's libraries on trust.
   obstacles has found none. That search is only tested.
 - `apply` changes nothing on a card that it refuses for an obstacle, apart from first recovering a
   rearrangement that was cut off.
+- Signals are held off for the whole of a rearrangement or a recovery, with no gap between a failed
+  rearrangement and its recovery. Which signals those are is only tested.
+- The counts are read before a run takes its turn on the card.
 
 **Checked on every run**, with a proof that the check is right and can't be skipped
 - The new routes give each recording one place of its own, in order, and leave no place empty. Every
@@ -120,6 +125,9 @@ counts. They're about runs that don't crash, and take Stet's libraries on trust.
 - Moving the checked folders to the top, and undoing or finishing a rearrangement. No recording is lost
   to a kill, a power cut, a full or failing disk, Ctrl-C or a second run at the same time. That's on a
   simulated disk.
+- Recovering a card that was refilled, littered or partly emptied after a kill, and telling you of new
+  routes when the disk fails. That's on one card of four recordings.
+- Folders keep your names for them, and runs can be piped into each other.
 
 It hasn't been tried on a real player or a FAT card. FAT has no journal, so a card that's pulled out
 during a write can be damaged in ways that no program can prevent. Keep a copy of the recordings.
