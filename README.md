@@ -91,7 +91,7 @@ counts. They're about runs that don't crash, and take Stet's libraries on trust.
 - `apply` prints new buttons only after the rearrangement to those same routes has ended without a
   failure, and prints the present ones only if it started none.
 - A recording is moved into the new folders only under its own name and number, and a numbered name
-  reads back as the same name. A name's own part starts after any number and `__`, even one of yours.
+  reads back as the same name. Any number and `__` that it began with is replaced, even one of yours.
   Which folders it goes into is checked on every run, as below.
 - The only file that the program writes or deletes is its own journal. It renames other files only to
   free names, and removes only empty folders.
