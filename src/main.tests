@@ -186,6 +186,7 @@ fn with_nested_card(scene: fn()) {
 }
 
 const apply_any_saving = "apply card counts --threshold 0"
+const interrupted = "a rearrangement was interrupted: run renest recover on this card"
 
 const nested_before: List<Text> = [
   "001-003/001-002/a.mp3 < 001-003/001-002/a.mp3",
@@ -218,9 +219,7 @@ test "whatever fails, no recording is lost and no wrong route is printed" with s
     expect files == nested_after or (files == nested_before and applied.exit_code != 0)
     routes_now = run_command("routes card")
     expect routes_now.exit_code == 0 and (routes_now == routes_before) == (files == nested_before)
-    expect routes_meanwhile == routes_now
-      or routes_meanwhile
-        == refusal("a rearrangement was interrupted: run renest recover on this card")
+    expect routes_meanwhile == routes_now or routes_meanwhile == refusal(interrupted)
   })
 }
 
@@ -868,5 +867,43 @@ test "whatever was taken off an interrupted card, recovery shows just the record
     files = card_files()
     expect run_command("recover card").exit_code == 0
     expect listed_recordings() == all_four.filter(name => files.any(file => file.ends_with(name)))
+  })
+}
+
+// The paths that a run told the owner to move away, each on a line of its own.
+fn named_taken_paths(done: CommandResult) -> List<Text> {
+  advice = " is in a hidden recording's way: move it away, and run renest recover"
+  done.stderr.lines().filter_map(line => copy (try line.strip_suffix(advice)))
+}
+
+test "a replaced file keeps only its own recording hidden" with scenarios {
+  with_card(["1.mp3", "z.mp3"], () => {
+    journal = [
+      `{"from":"1.mp3","to":"001-003/001__1.mp3"}`,
+      `{"from":"2/b.mp3","to":"001-003/002__b.mp3"}`,
+      `{"from":"2/c.mp3","to":"001-003/003__c.mp3"}`,
+      `{"from":"z.mp3","to":"004__z.mp3"}`,
+    ]
+    write_file("card/.renest/moves.json", "[{journal.join(",")}]")
+    for path in ["001-003/001__1.mp3", "001-003/002__b.mp3", "001-003/003__c.mp3", "004__z.mp3"] {
+      write_file("card/.renest/draft/{path}", "older {path}")
+    }
+
+    recovered = run_command("recover card")
+    expect card_files().filter(file => not file.starts_with(".renest/moves.json")) == [
+      ".renest/draft/001-003/001__1.mp3 < older 001-003/001__1.mp3",
+      ".renest/draft/004__z.mp3 < older 004__z.mp3",
+      "1.mp3 < 1.mp3",
+      "2/b.mp3 < older 001-003/002__b.mp3",
+      "2/c.mp3 < older 001-003/003__c.mp3",
+      "z.mp3 < z.mp3",
+    ]
+    expect recovered.exit_code == 1 and recovered.stdout == ""
+    expect named_taken_paths(recovered) == ["1.mp3", "z.mp3"]
+    expect run_command("routes card/2") == CommandResult {
+      stdout: "recording,presses,buttons\nb.mp3,1,enter\nc.mp3,2,\"next, enter\"\n",
+    }
+
+    expect run_command("routes card") == refusal(interrupted)
   })
 }
