@@ -1,4 +1,5 @@
 // These tests run the real main on a simulated machine.
+import file_details
 import sim
 import tasks
 import server/scenarios {
@@ -890,7 +891,7 @@ test "a replaced file keeps only its own recording hidden" with scenarios {
     }
 
     recovered = run_command("recover card")
-    expect card_files().filter(file => not file.starts_with(".renest/moves.json")) == [
+    expect files_but_journal() == [
       ".renest/draft/001-003/001__1.mp3 < older 001-003/001__1.mp3",
       ".renest/draft/004__z.mp3 < older 004__z.mp3",
       "1.mp3 < 1.mp3",
@@ -905,5 +906,206 @@ test "a replaced file keeps only its own recording hidden" with scenarios {
     }
 
     expect run_command("routes card") == refusal(interrupted)
+  })
+}
+
+// What became of a recording's path, or a top entry's, while the card was interrupted.
+type Fate =
+  | on_show
+  | free
+  | copied_back
+  | taken_by_file
+  | taken_by_folder
+  | file_at_folder(Index)  // a file has the path of the folder at that depth, if there's one
+
+// The files of an interrupted card, with what each holds, before and after a recovery.
+data Interrupted {
+  before: Map<Text, Text> = Map(),
+  after: Map<Text, Text> = Map(),
+  taken: Set<Text> = Set(),
+}
+
+fn Interrupted.stays(edit self, path: Str, contents: Str) {
+  @before[path] = contents
+  @after[path] = contents
+}
+
+// Adds a recording that belongs at `path`. Its fate is that of `entry`, which is or holds it.
+fn Interrupted.add(edit self, path: Str, hidden: Str, entry: Str, fate: Fate) {
+  match fate {
+    :on_show => @stays(path, path)
+    :free | :file_at_folder(_) => {
+      @before[hidden] = path
+      @after[path] = path
+    }
+    :copied_back if entry == path => {
+      @stays(path, path)
+      @before[hidden] = path
+      @after[".renest-spares/{@after.count((file, _) => file.contains("spares")) + 1}"] = path
+    }
+    :copied_back | :taken_by_file | :taken_by_folder => {
+      @stays(hidden, path)
+      @taken.add(entry)
+      match fate {
+        :copied_back => @stays(path, path)
+        :taken_by_file => @stays(entry, path.upper_ascii())
+        else => @stays("{entry}/notes.txt", "mine")
+      }
+    }
+  }
+}
+
+fn card_to_undo(paths: [Text], fates: [Fate; 4]) -> Interrupted {
+  var replaced_folders = List<Text>()
+  for index, fate in fates {
+    parts = paths[index].split('/').list()
+    if fate is :file_at_folder(depth) and depth < parts.size - 1 {
+      replaced_folders.push(parts[..depth + 1].join("/"))
+    }
+  }
+
+  var drawn = Interrupted {}, journal = List<Text>()
+  for index, path in paths {
+    drafted = "001-004/00{index + 1}__{letters[index]}.mp3"
+    journal.push(`{"from":"FROM","to":"TO"}`.replace("FROM", path).replace("TO", drafted))
+    if replaced_folders.sorted().first_where(folder => path.starts_with("{folder}/")) is some(top) {
+      drawn.add(path, ".renest/draft/{drafted}", top, :taken_by_file)
+    } else {
+      drawn.add(path, ".renest/draft/{drafted}", path, fates[index])
+    }
+  }
+
+  drawn.before[".renest/moves.json"] = "[{journal.join(",")}]"
+  drawn
+}
+
+// A top entry has the fate of the recording that it's named for.
+fn card_to_finish(paths: [Text], fates: [Fate; 4]) -> Interrupted {
+  var drawn = Interrupted {}
+  for path in paths {
+    fate = fates[Int(path[0].lower_ascii() - 'a')]
+    drawn.add(path, ".renest/ready/{path}", path.cut('/').0, fate)
+  }
+
+  drawn
+}
+
+fn files_but_journal() -> List<Text> {
+  card_files().filter(file => not file.starts_with(".renest/moves.json"))
+}
+
+fn remove_from_card(entry: Str) {
+  main_host().edit_disk(disk => {
+    disk.files.retain((path, _) => not "{path}/".starts_with("card/{entry}/"))
+    disk.folders.retain((path, _) => not "{path}/".starts_with("card/{entry}/"))
+  })
+}
+
+test "whatever has taken some paths, recovery names them and keeps hidden only what goes there" (
+  nesting: [DrawnRecording; 4],
+  fates: [Fate; 4],
+  is_committed: Bool,
+  is_apply: Bool,
+) with scenarios {
+  set_time_limit(120s)
+  paths = drawn_paths(nesting)
+  drawn = if is_committed { card_to_finish(paths, fates) } else { card_to_undo(paths, fates) }
+  command = if is_apply { "apply card counts --threshold 1000000" } else { "recover card" }
+  with_card([], () => {
+    write_file("counts", drawn_counts(nesting, paths))
+    for path, contents in drawn.before { write_file("card/{path}", contents) }
+
+    // Trying again changes nothing more.
+    for _ in 0..2 {
+      done = run_command(command)
+      expect files_but_journal() == drawn.after.map((path, held) => "{path} < {held}").sorted()
+      expect named_taken_paths(done) == drawn.taken.keys().sorted()
+      expect done.exit_code == if drawn.taken.is_empty() { 0 } else { 1 }
+      if drawn.taken.is_empty() { continue }
+
+      expect done.stdout == "" and tells_of_new_routes(done) == is_committed
+      expect run_command("routes card") == refusal(interrupted)
+    }
+
+    for path in drawn.taken { remove_from_card(path) }
+    expect run_command(command).exit_code == 0
+    expect listed_recordings() == all_four
+    expect card_files().filter(file => not file.starts_with(".renest-spares/"))
+      == paths.map(path => "{path} < {path}").sorted()
+  })
+}
+
+test "a path that's taken during apply keeps only what goes there hidden" with scenarios {
+  set_time_limit(120s)
+
+  // The first is an old path, which stops the undoing, and the second stops the finishing.
+  (taken, stage) = each(("a.mp3", "draft"), ("001-002", "ready"))
+  var operation = 1, is_past_the_end = false, tries = 0
+  while not is_past_the_end {
+    with_favorite_last(() => {
+      (applied, added) = sim.pause_at_file_operation(
+        operation,
+        1m,
+        () => run_command(apply_any_saving),
+        _ => {
+          files = card_files()
+          is_in_time = files.has(".renest/{stage}/001-002/001__a.mp3 < a.mp3")
+            and (stage == "ready" or files.has("c.mp3 < c.mp3"))
+          if is_in_time { write_file("card/{taken}", "new") }
+          is_in_time
+        },
+      )
+      is_past_the_end = added is none
+      if added != true { return }
+
+      tries += 1
+      others: List<Text> = if stage == "draft" {
+        ["b.mp3 < b.mp3", "c.mp3 < c.mp3"]
+      } else {
+        [".renest/ready/001-002/002__b.mp3 < b.mp3", "003__c.mp3 < c.mp3"]
+      }
+
+      hidden = ".renest/{stage}/001-002/001__a.mp3 < a.mp3"
+      expect files_but_journal() == (others + [hidden, "{taken} < new"]).sorted()
+      expect applied.exit_code == 1 and applied.stdout == ""
+      expect named_taken_paths(applied) == [taken]
+      expect tells_of_new_routes(applied) == (stage == "ready")
+    })
+
+    operation += 3
+  }
+
+  expect tries > 0
+}
+
+test "whatever fails while a path is taken, recovery loses no file" with scenarios {
+  paths: List<Text> = ["a.mp3", "B/b.mp3", "B/c.mp3", "d.mp3"]
+  fates: [Fate; 4] = [:taken_by_file, :free, :free, :free]
+  drawn = each(card_to_undo(paths, fates), card_to_finish(paths, fates))
+  with_card([], () => {
+    for path, contents in drawn.before { write_file("card/{path}", contents) }
+    expect simulate(() => run_command("recover card")).exit_code != 0
+
+    expect named_taken_paths(run_command("recover card")) == ["a.mp3"]
+    expect files_but_journal().filter(file => not file.starts_with(".renest-spares/"))
+      == drawn.after.map((path, held) => "{path} < {held}").sorted()
+  })
+}
+
+test "a link, or a file that can't be read, takes a path like any other file" with scenarios {
+  paths: List<Text> = ["A/a.mp3", "b.mp3", "c.mp3", "d.mp3"]
+  drawn = card_to_undo(paths, [:free, :free, :taken_by_file, :free])
+  with_card([], () => {
+    for path, contents in drawn.before { write_file("card/{path}", contents) }
+    main_host().edit_disk(disk => {
+      with Fs, Disk, FileInfo, FileControl = edit disk {
+        file_details.make_symlink("elsewhere", "card/A")
+        file_details.make_symlink("elsewhere", "card/b.mp3")
+        file_details.chmod("card/c.mp3", 0)
+      }
+    })
+
+    expect named_taken_paths(run_command("recover card")) == ["A", "b.mp3", "c.mp3"]
+    expect card_files().has("d.mp3 < d.mp3")
   })
 }

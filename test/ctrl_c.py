@@ -1,5 +1,5 @@
 #!/usr/bin/env python3
-"""Holds Ctrl-C down while an apply succeeds, and while one fails and is undone.
+"""Holds Ctrl-C down while an apply succeeds, and while one fails and is wholly or partly undone.
 
 The simulated machine can only send a signal at a file operation, and not between two of them.
 """
@@ -44,6 +44,14 @@ def check_undone(card, apply):
     assert sorted(os.listdir(card)) == NAMES + ["nuevo.mp3"], "recordings were left hidden"
 
 
+def check_partly_undone(card, apply):
+    (card / NAMES[0]).write_text("newer")
+    told = hold_ctrl_c(apply)
+    assert sorted(os.listdir(card)) == [".renest"] + NAMES, "other recordings were left hidden"
+    assert (card / NAMES[0]).read_text() == "newer"
+    assert f"{NAMES[0]} is in a hidden recording's way".encode() in told
+
+
 def check_rearranged(card, apply):
     told = hold_ctrl_c(apply)
     assert (card / f"300__{NAMES[-1]}").exists(), "the moves were cut short"
@@ -53,7 +61,7 @@ def check_rearranged(card, apply):
 rows = [f"{name},{500 if name == NAMES[-1] else 0},no\n" for name in NAMES]
 Path("counts.csv").write_text("recording,plays,pinned\n" + "".join(rows))
 
-for check in (check_undone, check_rearranged):
+for check in (check_undone, check_partly_undone, check_rearranged):
     checked = 0
     for attempt in range(100):
         card = Path(f"{check.__name__} {attempt}")
