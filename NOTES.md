@@ -3,7 +3,6 @@
 ## Open questions
 - **Should `apply` refuse an interrupted card, as `plan` does?** We have it recover the card first and then go on, since until then some recordings are hidden. That counts as a change to the card under rules 7 and 8, even if `apply` then finds an obstacle.
 - **Should a number of the owner's before `__` be kept?** We take any such number for a place, so `apply` renames `20270109__sorteo.mp3` to `001__sorteo.mp3`, and the date is gone. Keeping it would change that recording's name in the counts.
-- **Should undoing go on past a recording whose old path has been taken?** It stops there, so one replaced file can keep all the later recordings hidden until it's moved. Going on would hide just that one, but leave a card that looks whole and still needs `recover`.
 - **Should `apply` compare the sound too?** It compares each file's size and time, so it doesn't notice if another program swaps in a file that matches in both. Comparing the sound would read the whole card twice.
 - **Does the real player sort as we assume?** We put `Álvaro` and `ñu` after `z`, `a_b` before `aab`, and `aviso 2.mp3` before `aviso.mp3`, and refuse none of them. If it differs, the buttons for a card named by hand are wrong, and the first `apply` makes our order permanent. We could refuse such names, as we do 2.mp3 and 10.mp3.
 
@@ -16,6 +15,7 @@
 6. No other nesting would save me more, once relearning is counted.
 7. If nothing changes in between, and the card can be written, `apply` gives just the buttons that `plan` showed, or refuses just as `plan` did.
 8. A card that's refused for an obstacle is untouched.
+9. A taken path keeps hidden only what has to go there, and recovery never overwrites or loses a file.
 
 ## Other rules
 - The player starts every play on the first entry of the top folder. Next moves on by one entry, and enter plays a recording or opens a folder at its first entry. Back is in no sequence.
@@ -34,7 +34,7 @@
 - Of equally cheap nestings, the one that moves the fewest recordings wins, and then the one with the shortest routes.
 - Runs on one card take turns. A run reads the counts before its turn and prints its table after it, so one can be piped into another. Ctrl-C, and other requests to stop, are ignored while the card is changing.
 - If a recording is added, or changes its size or its time, while `apply` is moving the others, `apply` fails and undoes the rearrangement. So the card's file system has to keep a file's time when it's renamed.
-- If a different file has taken a recording's old path, undoing stops there and keeps both. Move that file away, and run `recover`.
+- In recovery, a link takes a path just as a file does, and a file that can't be read counts as a different one. Taken paths are listed once each, sorted, and escaped as obstacles are.
 - Recovering an interrupted card moves nothing if that would leave two recordings with one name, as when the hidden ones have been copied back. It names each pair.
 - `routes`, `counts` and `plan` refuse a card that needs `recover`.
 - If a power cut leaves a recording under two names, recovery moves one to `.renest-spares` and says so. It isn't deleted, because on FAT the two may share their storage.

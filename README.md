@@ -49,6 +49,10 @@ Both give the sums on standard error, and the buttons on standard output:
 - If `apply` is cut off, some recordings may be hidden from the player. `renest recover card` brings
   them back, with all of the old routes or all of the new ones. The next `apply` does that too.
   Run it before you refill the card from a copy, or it may ask you to take the copies off again.
+- Recovery brings back every recording whose way is free, and overwrites nothing. When it undoes, one
+  stays hidden only if a different file or a folder has its old path, or a file has the path of one of
+  its old folders. When it finishes, a top entry stays hidden only if its name is taken. The run then
+  exits with 1, prints no buttons and names each taken path. Move those away, and run `recover`.
 - If `apply` fails after the routes have changed, it or `recover` says so, and `routes` prints the new
   buttons. One that's killed can't say, so ask `routes` even if there was nothing to recover.
 - The exit code is 0 whether or not the card was rearranged, 1 for a failure, and 2 for a wrong
@@ -127,6 +131,8 @@ counts. They're about runs that don't crash, and take Stet's libraries on trust.
   simulated disk.
 - Recovering a card that was refilled, littered or partly emptied after a kill, and telling you of new
   routes when the disk fails. That's on one card of four recordings.
+- Recovering past paths that are taken, and naming them. That's on drawn cards of four recordings, and
+  on one of 300.
 - Folders keep your names for them, and runs can be piped into each other.
 
 It hasn't been tried on a real player or a FAT card. FAT has no journal, so a card that's pulled out

@@ -271,7 +271,7 @@ fn apply(path: Path, counts_path: Path, terms: Terms) {
   lock = top.lock()
   if rearrange.is_unfinished(top) {
     refuse_repeats(top)
-    without_interruption(() => io.print_error(rearrange.recover(top).message))
+    without_interruption(() => io.print_error(recover_or_name_taken(top).message))
   }
 
   contents = card.read(top)
@@ -300,7 +300,7 @@ fn apply(path: Path, counts_path: Path, terms: Terms) {
 }
 
 fn recover_after_failure(top: io.Folder) {
-  recovery = rearrange.recover(top) catch e {
+  recovery = recover_or_name_taken(top) catch e {
     io.print_error(
       "Recordings may be hidden until you run renest recover, which failed just now: {e}"
     )
@@ -314,7 +314,15 @@ fn recover(path: Path) {
   top = io.Folder.open_to_edit(path)
   _lock = top.lock()
   if rearrange.is_unfinished(top) { refuse_repeats(top) }
-  without_interruption(() => io.print_error(rearrange.recover(top).message))
+  without_interruption(() => io.print_error(recover_or_name_taken(top).message))
+}
+
+fn recover_or_name_taken(top: io.Folder) -> rearrange.Recovery {
+  rearrange.recover(top) catch rearrange.Blocked(blocked) {
+    advice = "is in a hidden recording's way: move it away, and run renest recover"
+    for path in blocked.taken.sorted() { io.print_error("{system.unquoted_line(path)} {advice}") }
+    fail blocked
+  }
 }
 
 // An interrupted card may have been refilled from a copy, and then it plays well as it is.

@@ -26,6 +26,20 @@ pub table Recovery | message: Str {
   finished         | "The unfinished rearrangement has been finished, so the card has its new routes."
 }
 
+// Other files or folders have the paths in `taken`. What has to go there is still hidden, and every
+// other recording is on show.
+pub data Blocked { taken: List<Text>, has_new_routes: Bool }
+
+pub Blocked is Shown {
+  fn text(self) -> LogLine {
+    if @has_new_routes {
+      "new routes have replaced the old ones, but some recordings are still hidden"
+    } else {
+      "the rearrangement is only partly undone, so some recordings are still hidden"
+    }
+  }
+}
+
 // The card should have no obstacles to the plan. If this fails, call `recover`.
 pub fn carry_out(top: io.Folder, contents: Contents, plan: Plan) {
   claim before commit(_) {
@@ -128,6 +142,7 @@ fn moves_out(top: io.Folder) -> List<Move> {
 }
 
 // Leaves the card with all of its old routes or all of its new ones. It can itself be interrupted.
+// If it fails with `Blocked`, the card is still unfinished.
 pub fn recover(top: io.Folder) -> Recovery {
   // The last run may have been stopped between a change and its sync.
   top.sync()
@@ -202,6 +217,7 @@ fn finish(top: io.Folder) {
     publish(top)
     clean_up(top)
   } catch e {
+    if e is Blocked(blocked) { fail blocked }
     fail error.other("new routes have replaced the old ones, but finishing them failed: {e}")
   }
 }
@@ -209,24 +225,51 @@ fn finish(top: io.Folder) {
 fn publish(top: io.Folder) {
   var entries = card.recording_paths(top, ready).map(path => copy path.cut('/').0)
   entries.dedup()
-  for name in entries { move_out(top, "{ready}/{name}", name) }
+  var taken = List<Text>()
+  for name in entries {
+    if not move_out(top, "{ready}/{name}", name) { taken.push(name) }
+  }
+
+  if not taken.is_empty() { fail Blocked { taken, has_new_routes: true } }
   clear_away(top, ready)
 }
 
 fn put_back(top: io.Folder, planned: [Move]) {
   // A planned name may be too long for the disk, and then even asking for it fails.
   drafted = Set.of(card.recording_paths(top, draft))
+  var taken = List<Text>()
   for run in planned.chunks_by(move => folder_of(move.from)) {
     folder = folder_of(run[0].from)
     returning = run.filter(move => drafted.has(move.to))
+    if file_in_way_of(top, folder) is some(path) {
+      if not returning.is_empty() { taken.push_unique(path) }
+      continue
+    }
 
     // The owner may have taken the folder away, and an empty one would shift the routes after it.
     if not folder.is_empty() and not returning.is_empty() { top.make_folders(folder) }
-    for move in returning { move_out(top, "{draft}/{move.to}", move.from) }
+    for move in returning {
+      if not move_out(top, "{draft}/{move.to}", move.from) { taken.push(move.from) }
+    }
+
     top.sync(folder)  // An earlier try may have put one back without syncing.
   }
 
+  if not taken.is_empty() { fail Blocked { taken, has_new_routes: false } }
   clear_away(top, draft)
+}
+
+// The path of a file or a link that's where `folder`, or a folder above it, has to be.
+fn file_in_way_of(top: io.Folder, folder: Str) -> Text? {
+  if folder.is_empty() { return none }
+  var path = ""
+  for name in folder.split('/') {
+    path = card.path_in(path, name)
+    stat = try top.stat(path)
+    if stat.kind is not :folder { return path }
+  }
+
+  none
 }
 
 // Ends a draft or a ready one, once its recordings have left. A computer that opened it may have
@@ -245,16 +288,22 @@ fn clear_away(top: io.Folder, folder: Str) {
   remove_empty_folder(top, folder)
 }
 
-// Moves an entry out of the work folder. A power cut during a rename can leave a recording under
-// both names. On FAT the two then share their storage, so deleting either would damage the other.
-// The spare one is put out of the player's sight instead.
-fn move_out(top: io.Folder, from: Str, to: Str) {
-  if not has_same_contents(top, from, to) { return top.rename_new(from, to) }
+// Moves an entry out of the work folder, or returns false if something different has taken `to`.
+//
+// A power cut during a rename can leave a recording under both names. On FAT the two then share
+// their storage, so deleting either would damage the other. The spare one is put out of the
+// player's sight instead.
+fn move_out(top: io.Folder, from: Str, to: Str) -> Bool {
+  if not has_same_contents(top, from, to) {
+    top.rename_new(from, to) catch io.Error { reason: :exists, .. } { return false }
+    return true
+  }
 
   top.make_folders(spares)
   spare = free_path(top, "{spares}/")
   top.rename_new(from, spare)
   Log.line("{to} had a second name, which is now {top.name_of(spare)}. Don't delete it.")
+  true
 }
 
 // Adds the first number that makes a path which isn't taken.
@@ -264,10 +313,11 @@ fn free_path(top: io.Folder, start: Str) -> Text {
   "{start}{number}"
 }
 
+// A file that we may not read counts as different.
 fn has_same_contents(top: io.Folder, first: Str, second: Str) -> Bool {
   top.stat(first)?.kind == :file
     and top.stat(second)?.kind == :file
-    and top.read(first) == top.read(second)
+    and ((top.read(first) == top.read(second)) catch io.Error { reason: :denied, .. } { false })
 }
 
 // The player skips the work folder, so it can stay if something else has been put in it.
