@@ -1109,3 +1109,39 @@ test "a link, or a file that can't be read, takes a path like any other file" wi
     expect card_files().has("d.mp3 < d.mp3")
   })
 }
+
+test "a date before the mark is part of a recording's name" with scenarios {
+  dated: List<Text> = ["100000__premio.mp3", "20270109__sorteo.mp3", "20270116__sorteo.mp3"]
+  with_card(["00001__aviso.mp3"] + dated, () => {
+    blank = CommandResult {
+      stdout: """
+        recording,plays,pinned
+        aviso.mp3,0,no
+        100000__premio.mp3,0,no
+        20270109__sorteo.mp3,0,no
+        20270116__sorteo.mp3,0,no
+
+        """,
+    }
+
+    expect run_command("counts card") == blank
+
+    write_file("counts", blank.stdout.replace("16__sorteo.mp3,0", "16__sorteo.mp3,500"))
+    applied = run_command(apply_any_saving)
+    expect applied.exit_code == 0 and applied.stdout == """
+      recording,presses,buttons,old buttons
+      aviso.mp3,2,"enter, enter",enter
+      100000__premio.mp3,3,"enter, next, enter","next, enter"
+      20270109__sorteo.mp3,4,"enter, next 2 times, enter","next 2 times, enter"
+      20270116__sorteo.mp3,2,"next, enter","next 3 times, enter"
+
+      """
+    expect card_files() == [
+      "001-003/001__aviso.mp3 < 00001__aviso.mp3",
+      "001-003/002__100000__premio.mp3 < 100000__premio.mp3",
+      "001-003/003__20270109__sorteo.mp3 < 20270109__sorteo.mp3",
+      "004__20270116__sorteo.mp3 < 20270116__sorteo.mp3",
+    ]
+    expect run_command("counts card") == blank
+  })
+}

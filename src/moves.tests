@@ -47,6 +47,15 @@ test "a title that only looks like a range is kept" {
   expect to_routes(Contents { recordings }, [[0, 0]])[0].to == "001-001__{title}/001__a.mp3"
 }
 
+test "a range of dates is a title, though it covers a recording's date" {
+  name = "20270109__sorteo.mp3"
+  recordings: List<Recording> = [
+    Recording { name, path: "20270101-20270131/{name}", route: [0, 0] },
+  ]
+  expect to_routes(Contents { recordings }, [[0, 0]])[0].to
+    == "001-001__20270101-20270131/001__20270109__sorteo.mp3"
+}
+
 // An owner's name for the folder at `route`, which no other folder has.
 fn drawn_title(edit rng: random.Rng, route: [Size]) -> Text {
   id = route.map(position => "{position}").join("")
