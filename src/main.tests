@@ -1145,3 +1145,32 @@ test "a date before the mark is part of a recording's name" with scenarios {
     expect run_command("counts card") == blank
   })
 }
+
+type DigitCount = Int where 1 <= it <= 22
+
+test "however often a card is rearranged, just the numbers of six digits or more stay in its names" (
+  digit_count: DigitCount,
+  is_padded: Bool,
+) with scenarios {
+  set_time_limit(120s)
+  [first, second, last] = ["1", "2", "3"].map(digit => {
+    if is_padded { digit.pad_start(digit_count, '0') } else { digit.pad_end(digit_count, '0') }
+  }) else panic("there are three")
+
+  // The pins keep the folder together, and its name covers the numbers in it.
+  folder = "{first}-{last}"
+  numbered: List<Text> = ["{first}__a.mp3", "{second}__b.mp3", "{last}__x.mp3"]
+  known: List<Text> = if digit_count >= 6 { numbered } else { ["a.mp3", "b.mp3", "x.mp3"] }
+  title = if 3 <= digit_count <= 5 { "" } else { "__{folder}" }
+  with_card(["{folder}/{numbered[0]}", "{folder}/{numbered[1]}", "w.mp3", "y.mp3", "z.mp3"], () => {
+    write_file("card/{numbered[2]}", "")
+    for favorite in ["z.mp3", "w.mp3", "z.mp3"] {
+      pins = known.map(name => "{name},0,yes\n").join("")
+      counts = "recording,plays,pinned\n{pins}w.mp3,0,\ny.mp3,0,\nz.mp3,0,\n"
+      write_file("counts", counts.replace("{favorite},0", "{favorite},500"))
+      expect run_command(apply_any_saving).stderr.ends_with("The card has been rearranged.\n")
+      expect listed_recordings() == known + ["w.mp3", "y.mp3", "z.mp3"]
+      expect card_files()[0].starts_with("001-002{title}/001__{known[0]} < ")
+    }
+  })
+}

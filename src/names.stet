@@ -33,9 +33,19 @@ pub fn is_hidden(name: Str) -> Bool {
 
 // A recording is known by this name wherever it's moved to.
 pub fn without_number(name: Str) -> Str {
+  claim result == name or is_place_before(name, result)
+
   number_end = name.skip(0, digits)
   if number_end == 0 { return name }
   name[number_end..].strip_prefix(number_mark) else name
+}
+
+// `name` is a number of up to five digits, then the mark, and then `rest`.
+spec fn is_place_before(name: [u8], rest: [u8]) -> Bool {
+  size = name.size - rest.size - 2
+  1 <= size <= 5
+    and name[size..] == "__" + rest
+    and every byte in name[..size] { '0' <= byte <= '9' }
 }
 
 // Names the recording at `index` among `count`. A recording's number is its place on the whole
