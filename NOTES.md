@@ -2,7 +2,6 @@
 
 ## Open questions
 - **Should `apply` refuse an interrupted card, as `plan` does?** We have it recover the card first and then go on, since until then some recordings are hidden. That counts as a change to the card under rules 7 and 8, even if `apply` then finds an obstacle.
-- **Should a number of the owner's before `__` be kept?** We take any such number for a place, so `apply` renames `20270109__sorteo.mp3` to `001__sorteo.mp3`, and the date is gone. Keeping it would change that recording's name in the counts.
 - **Should `apply` compare the sound too?** It compares each file's size and time, so it doesn't notice if another program swaps in a file that matches in both. Comparing the sound would read the whole card twice.
 - **Does the real player sort as we assume?** We put `Álvaro` and `ñu` after `z`, `a_b` before `aab`, and `aviso 2.mp3` before `aviso.mp3`, and refuse none of them. If it differs, the buttons for a card named by hand are wrong, and the first `apply` makes our order permanent. We could refuse such names, as we do 2.mp3 and 10.mp3.
 
@@ -16,6 +15,7 @@
 7. If nothing changes in between, and the card can be written, `apply` gives just the buttons that `plan` showed, or refuses just as `plan` did.
 8. A card that's refused for an obstacle is untouched.
 9. A taken path keeps hidden only what has to go there, and recovery never overwrites or loses a file.
+10. However often my card is rearranged, a recording keeps the name that it has in the tables, date and all.
 
 ## Other rules
 - The player starts every play on the first entry of the top folder. Next moves on by one entry, and enter plays a recording or opens a folder at its first entry. Back is in no sequence.
@@ -27,8 +27,8 @@
 - What the player skips stays where it is at the top. A name there that differs from a new folder's only in case is an obstacle just if the card's file system ignores case.
 - The program works in the hidden folder `.renest`. A file of that name is an obstacle, and so is a folder at `.renest/moves.json`. Anything else that's put in it stays there. What the player skips among an interrupted run's hidden recordings goes with its folder if that's brought back, and otherwise to `.renest/leftovers-1` and so on.
 - Obstacles are listed after the sums, sorted by path. A skipped folder is one obstacle, whatever it holds. A control character in a path is escaped, as in `\x0a`.
-- A rearrangement puts each recording's place on the card before its name, as in `004__rasca.mp3`. That replaces any number and `__` that the name began with, and the tables leave it out. They put `'` before a name that a spreadsheet would take for a formula, such as `-a.mp3`.
-- A folder is named for the range that it holds, as in `002-005`. The owner's name for a folder follows that, for as long as some folder holds exactly the same recordings, and is dropped otherwise. If several named folders held the same recordings and fewer folders do now, the innermost names stay. A name such as `2026-2027` is the owner's, unless it's the folder's range or covers the number of a recording in it.
+- A rearrangement puts each recording's place on the card before its name, as in `004__rasca.mp3`. That replaces any number of up to five digits and `__` that the name began with, and the tables leave it out. Leading zeros count as digits. They put `'` before a name that a spreadsheet would take for a formula, such as `-a.mp3`.
+- A folder is named for the range that it holds, as in `002-005`. The owner's name for a folder follows that, for as long as some folder holds exactly the same recordings, and is dropped otherwise. If several named folders held the same recordings and fewer folders do now, the innermost names stay. A name such as `2026-2027` is the owner's, unless it's the folder's range or covers the place of a recording in it. A number of six digits or more is never a place, so `20270101-20270131` is always the owner's.
 - To add a recording, name it so that it sorts into its place, and give it a row. That shifts the routes after it in its folder. A pin keeps the route that the card has when the program runs.
 - The counts are UTF-8 CSV, with commas or semicolons, and have exactly one row for each recording, in any order. Plays go up to 4,294,967,295, and an empty `pinned` is no.
 - Of equally cheap nestings, the one that moves the fewest recordings wins, and then the one with the shortest routes.

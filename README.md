@@ -46,6 +46,10 @@ Both give the sums on standard error, and the buttons on standard output:
 - A changed route is taken to go wrong on its first 10 plays, or on all of them if it has fewer. Each
   wrong try costs 5 presses, or what you give as `--relearn`. Raise that to disturb fewer routes.
 - `renest routes card` prints the buttons for the card as it is.
+- `apply` puts each recording's place before its name, as in `004__rasca.mp3`, and the tables leave it
+  out. A number of six digits or more before `__` is yours, so `20270109__sorteo.mp3` becomes
+  `001__20270109__sorteo.mp3`, and its row in the counts needs the date too. A shorter number is taken
+  for a place and replaced: `2026__navidad.mp3` loses its year, and `2026-navidad.mp3` keeps it.
 - If `apply` is cut off, some recordings may be hidden from the player. `renest recover card` brings
   them back, with all of the old routes or all of the new ones. The next `apply` does that too.
   Run it before you refill the card from a copy, or it may ask you to take the copies off again.
@@ -60,6 +64,7 @@ Both give the sums on standard error, and the buttons on standard output:
 
 The time grows with the cube of the number of recordings. It's a fraction of a second for 300, up to
 5 seconds for 1,000, and up to 3 minutes and 650 MB for 3,000, plus the card's own time to rename them.
+`plan` and `apply` refuse a card of over 99,999 recordings, whose places would need six digits.
 
 ## What can stand in the way
 
@@ -95,8 +100,10 @@ counts. They're about runs that don't crash, and take Stet's libraries on trust.
 - `apply` prints new buttons only after the rearrangement to those same routes has ended without a
   failure, and prints the present ones only if it started none.
 - A recording is moved into the new folders only under its own name and number, and a numbered name
-  reads back as the same name. Any number and `__` that it began with is replaced, even one of yours.
+  reads back as the same name. No rearrangement starts with over 99,999 recordings, where it wouldn't.
   Which folders it goes into is checked on every run, as below.
+- The rule that takes the place off a file's name drops nothing but a number of up to five digits and
+  its `__`. That the card is read by that rule is only tested.
 - The only file that the program writes or deletes is its own journal. It renames other files only to
   free names, and removes only empty folders.
 - `routes`, `counts` and `plan` change nothing. `routes` and `plan` print no buttons for a card that

@@ -5,6 +5,7 @@ import sockets
 import system
 import ./card
 import ./counts
+import ./names
 import ./obstacles
 import ./plan { Plan }
 import ./rearrange
@@ -34,6 +35,9 @@ claim never uses files except [
 
 // Only apply, which asks the threshold, starts a rearrangement.
 claim never uses rearrange.carry_out except [apply]
+
+// No recording is given a place of six digits, which would be read back as part of its name.
+claim before rearrange.carry_out(_, contents, _) { contents.recordings.size <= 99_999 }
 
 // Signals are held off while the card changes, and until a change that failed has been recovered.
 claim before rearrange.carry_out(_, _, _) inside sockets.ignore_signals { true }
@@ -163,6 +167,10 @@ fn make_plan(contents: card.Contents, table: Str, relearn: u32) -> Plan {
 // and refuses a plan that's worthwhile but can't be carried out.
 fn decide(top: io.Folder, contents: card.Contents, table: Str, terms: Terms) -> Plan {
   claim never uses files except [files.read]
+
+  if contents.recordings.size > names.max_recordings {
+    fail error.other("a card of over {names.max_recordings} recordings can't be rearranged")
+  }
 
   plan = make_plan(contents, table, terms.relearn)
   io.print_error(report.summary(plan, terms.threshold))

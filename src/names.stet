@@ -20,6 +20,10 @@ const digits = ascii_set("0123456789")
 const number_mark = "__"
 const least_digits = 3
 
+// A longer number is the owner's, such as a date, so no recording can be given a longer place.
+const most_digits = 5
+pub const max_recordings = 99_999
+
 const max_name_bytes = 255
 
 pub fn is_audio(name: Str) -> Bool {
@@ -36,7 +40,7 @@ pub fn without_number(name: Str) -> Str {
   claim result == name or is_place_before(name, result)
 
   number_end = name.skip(0, digits)
-  if number_end == 0 { return name }
+  if not (1 <= number_end <= most_digits) { return name }
   name[number_end..].strip_prefix(number_mark) else name
 }
 
@@ -58,6 +62,7 @@ pub fn for_recording(name: Str, index: Size, count: Size) -> Text {
 // However often a recording is moved, it's known by the same name, and so keeps its row and its
 // pin.
 pub proof fn name_survives_a_move(name: Str, index: Size, count: Size) {
+  require index < count <= max_recordings
   claim without_number(for_recording(name, index, count)) == name
 }
 
@@ -81,7 +86,7 @@ pub fn folder_title(name: Str, range_now: Str, files: [Text]) -> Str {
 fn covers(range: Str, file: Str) -> Bool {
   (first, some(last)) = range.cut('-') else return false
   (place, some(_)) = file.cut_text(number_mark) else return false
-  place.size >= least_digits
+  least_digits <= place.size <= most_digits
     and [first, place, last].all(part => part.size == place.size and part.to_u64() is not none)
     and first <= place <= last
 }
@@ -115,9 +120,11 @@ fn with_padded_numbers(name: Str, width: Size) -> List<u8> {
 
 expect is_audio("Cupón.MP3") and not is_audio("mp3") and not is_audio("cupón.mp3.txt")
 
-test "only a number with the mark is dropped from a name" {
+test "only a short number with the mark is dropped from a name" {
   expect without_number("012__sorteo.mp3") == "sorteo.mp3"
   expect without_number("012__2027__sorteo.mp3") == "2027__sorteo.mp3"
+  expect without_number("99999__sorteo.mp3") == "sorteo.mp3"
+  expect without_number("000001__sorteo.mp3") == "000001__sorteo.mp3"
   expect without_number("2027 sorteo.mp3") == "2027 sorteo.mp3"
   expect without_number("__sorteo.mp3") == "__sorteo.mp3"
 }

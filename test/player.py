@@ -105,10 +105,20 @@ def check_link(card, target):
     assert sorted(card.rglob("*")) == old_files
 
 
+def check_too_many(card, names):
+    """The last place would have six digits, and be read back as a number of the owner's."""
+    assert [row["recording"] for row in renest("routes", card)] == names
+    Path("counts.csv").write_text(run("counts", card).stdout)
+    for command in ("plan", "apply"):
+        done = run(command, card, "counts.csv", "--threshold=0")
+        assert (done.returncode, done.stdout) == (1, "") and "over 99999" in done.stderr
+    assert sorted(os.listdir(card)) == names
+
+
 def make_card(count):
     card = Path(f"card of {count}")
     card.mkdir()
-    names = [f"aviso {number:04}, cupón.mp3" for number in range(count)]
+    names = [f"aviso {number:05}, cupón.mp3" for number in range(count)]
     for name in names:
         (card / name).write_text(name)
     return card, names
@@ -153,3 +163,5 @@ assert outcomes == {False, True}
 
 card, names = make_card(3)
 check_link(card, names[0])
+
+check_too_many(*make_card(100_000))
