@@ -1174,3 +1174,26 @@ test "however often a card is rearranged, just the numbers of six digits or more
     }
   })
 }
+
+test "an order that depends on how accents are read is refused" with scenarios {
+  with_card(["bote.mp3", "último.mp3", "zona.mp3"], () => {
+    expect run_command("routes card") == refusal(
+      `players disagree on the order of zona.mp3 and "último.mp3": number them 01, 02 and so on`
+    )
+  })
+}
+
+test "accents that leave the order alone are accepted" with scenarios {
+  with_card(["año.mp3", "cupon.mp3", "cupón.mp3", "Último.mp3"], () => {
+    expect run_command("routes card") == CommandResult {
+      stdout: """
+        recording,presses,buttons
+        año.mp3,1,enter
+        cupon.mp3,2,"next, enter"
+        cupón.mp3,3,"next 2 times, enter"
+        Último.mp3,4,"next 3 times, enter"
+
+        """,
+    }
+  })
+}
