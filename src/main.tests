@@ -1197,3 +1197,64 @@ test "accents that leave the order alone are accepted" with scenarios {
     }
   })
 }
+
+// A piece of a name, and how it sorts on a player that goes by the alphabet.
+table Piece   | written: Str | unaccented: Str {
+  a           | "a"          | "a"
+  a_acute     | "á"          | "a"
+  n           | "N"          | "n"
+  n_tilde     | "ñ"          | "n"
+  u           | "u"          | "u"
+  u_capital   | "Ú"          | "u"
+  u_diaeresis | "ü"          | "u"
+  u_and_mark  | "u\u{301}"   | "u\u{301}"
+  c_cedilla   | "ç"          | "ç"
+  space       | " "          | " "
+  underscore  | "_"          | "_"
+  two         | "(2)"        | "(2)"
+  ten         | "(10)"       | "(10)"
+}
+
+data DrawnEntry { pieces: [Piece; 2], is_folder: Bool }
+
+// Where an entry sorts on each kind of player. The first goes by bytes, and ignores case.
+fn DrawnEntry.keys(self) -> List<Text> {
+  ending = if @is_folder { "" } else { ".mp3" }
+  by_bytes = @pieces.map(piece => piece.written.lower_ascii()).join("") + ending
+  by_alphabet = @pieces.map(piece => copy piece.unaccented).join("") + ending
+  [by_bytes, by_alphabet, by_bytes.replace("(2)", "(02)"), by_alphabet.replace("(2)", "(02)")]
+}
+
+test "a card gets buttons just if no kind of player would swap two entries of a folder" (
+  drawn: [DrawnEntry; 3],
+  is_nested: Bool,
+) with scenarios {
+  set_time_limit(120s)
+  var entries = drawn.sorted_by(entry => entry.keys())
+  entries.dedup()
+  is_plain = entries.all(first => entries.all(second => {
+    first.keys()[0] >= second.keys()[0]
+      or List.filled_by(4, kind => first.keys()[kind] <= second.keys()[kind]).all(agrees => agrees)
+  }))
+
+  var paths = List<Text>()
+  for index, entry in entries {
+    name = entry.pieces.map(piece => copy piece.written).join("")
+    file = if entry.is_folder { "{name}/{index}.mp3" } else { "{name}.mp3" }
+    paths.push(if is_nested { "Cupones/{file}" } else { file })
+  }
+
+  with_card(paths, () => {
+    if is_plain {
+      expect listed_recordings() == paths.map(path => copy names.last_in(path))
+      return
+    }
+
+    write_file("counts", "recording,plays,pinned\n")
+    for command in ["routes card", "plan card counts --threshold 0", apply_any_saving] {
+      refused = run_command(command)
+      expect refused.exit_code == 1 and refused.stdout == ""
+      expect refused.stderr.starts_with("renest: players disagree on the order of ")
+    }
+  })
+}

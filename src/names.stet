@@ -137,6 +137,14 @@ test "an order is plain unless it depends on case or on how numbers are compared
   expect not is_plainly_before("Aviso.mp3", "aviso.mp3")
 }
 
+test "each of Spanish's accented letters may be read as its plain one" {
+  at = each(0..14)
+  (accented, plain) = ("áéíóúüñÁÉÍÓÚÜÑ".char_list()[at], "aeiouunaeiouun".char_list()[at])
+  expect is_plainly_before("{plain}b.mp3", "{accented}b.mp3")
+  expect not is_plainly_before("{plain}c.mp3", "{accented}b.mp3")
+  expect not is_plainly_before("{plain} 10.mp3", "{accented} 2.mp3")
+}
+
 test "numbers are all as wide as the largest" {
   expect for_recording("a.mp3", 0, 999) == "001__a.mp3"
   expect for_recording("a.mp3", 0, 1000) == "0001__a.mp3"
