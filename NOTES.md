@@ -3,7 +3,7 @@
 ## Open questions
 - **Should `apply` refuse an interrupted card, as `plan` does?** We have it recover the card first and then go on, since until then some recordings are hidden. That counts as a change to the card under rules 7 and 8, even if `apply` then finds an obstacle.
 - **Should `apply` compare the sound too?** It compares each file's size and time, so it doesn't notice if another program swaps in a file that matches in both. Comparing the sound would read the whole card twice.
-- **Does the real player sort as we assume?** We put `Álvaro` and `ñu` after `z`, `a_b` before `aab`, and `aviso 2.mp3` before `aviso.mp3`, and refuse none of them. If it differs, the buttons for a card named by hand are wrong, and the first `apply` makes our order permanent. We could refuse such names, as we do 2.mp3 and 10.mp3.
+- **Should accents and numbers together be refused?** `cupon 10.mp3` and `cupón 2.mp3` swap places only on a player that both reads ó as o and compares numbers by value. We refuse them, under rule 11, just as we do `cupon 10.mp3` and `cupon 2.mp3`.
 
 ## Rules that always hold
 1. My recordings stay in their order, and each is on the card exactly once.
@@ -16,6 +16,7 @@
 8. A card that's refused for an obstacle is untouched.
 9. A taken path keeps hidden only what has to go there, and recovery never overwrites or loses a file.
 10. However often my card is rearranged, a recording keeps the name that it has in the tables, date and all.
+11. I get no buttons for a card whose order depends on how á, é, í, ó, ú, ü and ñ, or their capitals, are read.
 
 ## Other rules
 - The player starts every play on the first entry of the top folder. Next moves on by one entry, and enter plays a recording or opens a folder at its first entry. Back is in no sequence.

@@ -66,6 +66,20 @@ The time grows with the cube of the number of recordings. It's a fraction of a s
 5 seconds for 1,000, and up to 3 minutes and 650 MB for 3,000, plus the card's own time to rename them.
 `plan` and `apply` refuse a card of over 99,999 recordings, whose places would need six digits.
 
+## Names whose order depends on the player
+
+Players differ in how they sort, so `routes`, `counts`, `plan` and `apply` refuse a card if two entries
+of one folder would swap places:
+
+- when numbers are compared by value, as `2.mp3` and `10.mp3` would
+- when á, é, í, ó, ú, ü and ñ, and their capitals, are read as a, e, i, o, u, u and n, as `último.mp3`
+  and `zona.mp3` would
+
+Names that would only become equal are accepted, with `cupon.mp3` before `cupón.mp3`. All else is sorted
+by its bytes, ignoring the case of A to Z. That includes spaces, `_`, other letters such as ç, and accents
+that are stored as separate marks, so your player may sort those differently and the card isn't refused.
+Numbering the names, as in `01-último.mp3` and `02-zona.mp3`, settles their order.
+
 ## What can stand in the way
 
 If the saving exceeds the threshold, `plan` and `apply` both refuse a card with any of these obstacles:
@@ -127,6 +141,7 @@ counts. They're about runs that don't crash, and take Stet's libraries on trust.
 **Only tested**
 - Reading the card as the player shows it, which the check above relies on too. The printed buttons are
   pressed on a model of the player, with up to 1,000 recordings, and on cards that were nested by hand.
+- Refusing names whose order depends on the player. That's on drawn folders of three entries.
 - Decoding the cells of the counts, the tables' headings, and the sums on standard error.
 - No nesting is cheaper. That's compared with a slow model that allows any depth, on drawn cards of up
   to 80 recordings, and on eight cards of 80 or 120 before and after their counts change. The model

@@ -794,7 +794,7 @@ fn with_interrupted_card(scene: fn()) {
 fn listed_recordings() -> List<Text> {
   listed = run_command("routes card")
   expect listed.exit_code == 0
-  listed.stdout.lines()[1..].map(line => copy line.cut(',').0)
+  listed.stdout.lines()[1..].map(line => copy line.cut(',').0.trim_chars(`"`))
 }
 
 const all_four: List<Text> = ["a.mp3", "b.mp3", "c.mp3", "d.mp3"]

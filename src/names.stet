@@ -101,11 +101,35 @@ fn number(index: Size, count: Size) -> Text {
 pub fn sort_key(name: Str) -> Text { name.lower_ascii() }
 
 // Whether players agree that `first` comes before `second`. Some compare numbers digit by digit and
-// others by value, so they don't agree about "10.mp3" and "2.mp3".
+// others by value, so they don't agree about "10.mp3" and "2.mp3". Some go by the alphabet, so they
+// don't agree about "zona.mp3" and "último.mp3".
 pub fn is_plainly_before(first: Str, second: Str) -> Bool {
+  (first_key, second_key) = (sort_key(first), sort_key(second))
+  first_key < second_key
+    and is_never_after(first_key, second_key)
+    and is_never_after(without_accents(first_key), without_accents(second_key))
+}
+
+// That is, whichever way numbers are compared.
+fn is_never_after(first: Str, second: Str) -> Bool {
   width = max(first.size, second.size)
-  sort_key(first) < sort_key(second)
-    and with_padded_numbers(sort_key(first), width) <= with_padded_numbers(sort_key(second), width)
+  first <= second and with_padded_numbers(first, width) <= with_padded_numbers(second, width)
+}
+
+fn without_accents(key: Str) -> Text {
+  var plain = ""
+  for letter in key.chars { plain.push_char(without_accent(letter)) }
+  plain
+}
+
+table without_accent(letter: Char) -> Char {
+  'á' or 'Á'               => 'a'
+  'é' or 'É'               => 'e'
+  'í' or 'Í'               => 'i'
+  'ó' or 'Ó'               => 'o'
+  'ú' or 'Ú' or 'ü' or 'Ü' => 'u'
+  'ñ' or 'Ñ'               => 'n'
+  else                     => letter
 }
 
 fn with_padded_numbers(name: Str, width: Size) -> List<u8> {
