@@ -1,8 +1,6 @@
 # Notes
 
 ## Open questions
-- **Should `apply` refuse an interrupted card, as `plan` does?** We have it recover the card first and then go on, since until then some recordings are hidden. That counts as a change to the card under rules 7 and 8, even if `apply` then finds an obstacle.
-- **Should `apply` compare the sound too?** It compares each file's size and time, so it doesn't notice if another program swaps in a file that matches in both. Comparing the sound would read the whole card twice.
 - **Should accents and numbers together be refused?** `cupon 10.mp3` and `cupón 2.mp3` swap places only on a player that both reads ó as o and compares numbers by value. We refuse them, under rule 11, just as we do `cupon 10.mp3` and `cupon 2.mp3`.
 
 ## Rules that always hold
@@ -12,8 +10,8 @@
 4. No recording is lost, overwritten or altered, even if the program is cut off halfway.
 5. The buttons that are written out for a recording play that recording.
 6. No other nesting would save me more, once relearning is counted.
-7. If nothing changes in between, and the card can be written, `apply` gives just the buttons that `plan` showed, or refuses just as `plan` did.
-8. A card that's refused for an obstacle is untouched.
+7. If nothing changes in between, and the card can be written, `apply` gives just the buttons that `plan` showed, or refuses just as `plan` did. The exception is an interrupted card, which `plan` refuses, and `apply` recovers first and then goes on with.
+8. A card that's refused for an obstacle is untouched, except that `apply` first recovers an interrupted one.
 9. A taken path keeps hidden only what has to go there, and recovery never overwrites or loses a file.
 10. However often my card is rearranged, a recording keeps the name that it has in the tables, date and all.
 11. I get no buttons for a card whose order depends on how á, é, í, ó, ú, ü and ñ, or their capitals, are read.
