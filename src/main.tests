@@ -996,8 +996,9 @@ fn files_but_journal() -> List<Text> {
 
 fn remove_from_card(entry: Str) {
   main_host().edit_disk(disk => {
-    disk.files.retain((path, _) => not "{path}/".starts_with("card/{entry}/"))
-    disk.folders.retain((path, _) => not "{path}/".starts_with("card/{entry}/"))
+    with Fs, Disk, FileInfo, FileControl = edit disk {
+      io.Folder.open_to_edit("card").remove_tree(entry)
+    }
   })
 }
 
