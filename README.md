@@ -114,8 +114,8 @@ counts. They're about runs that don't crash, and take Stet's libraries on trust.
 - `apply` prints new buttons only after the rearrangement to those same routes has ended without a
   failure, and prints the present ones only if it started none.
 - A recording is moved into the new folders only under its own name and number, and a numbered name
-  reads back as the same name. No rearrangement starts with over 99,999 recordings, where it wouldn't.
-  Which folders it goes into is checked on every run, as below.
+  reads back as the same name. That's for up to 99,999 recordings, and no rearrangement starts with
+  more. Which folders it goes into is checked on every run, as below.
 - The rule that takes the place off a file's name drops nothing but a number of up to five digits and
   its `__`. That the card is read by that rule is only tested.
 - The only file that the program writes or deletes is its own journal. It renames other files only to
