@@ -18,9 +18,11 @@ type Card {
   far_runs: List<Runs>,  // by its presses, for a place that's past every old route
 }
 
-pub fn score(notices: [Notice], relearn: Int) -> Score {
+// It's none if no nesting keeps the pins.
+pub fn score(notices: [Notice], relearn: Int) -> Score? {
   // Past the old routes, a press that doesn't part some recordings from the others is wasted.
-  longest = notices.map(notice => model.count_presses(notice.route)).max() else return (0, 0, 0)
+  longest =
+    notices.map(notice => model.count_presses(notice.route else [])).max() else return (0, 0, 0)
   most_presses = longest + notices.size + 1
 
   var card = Card {
@@ -35,12 +37,14 @@ pub fn score(notices: [Notice], relearn: Int) -> Score {
       best_of(notices.map(notice => moved(notice, presses, relearn)), further, further)
   }
 
-  card.runs_at([0])[0][notices.size] else panic("the old nesting is one way")
+  card.runs_at([0])[0][notices.size]
 }
 
 fn Card.runs_at(self, place: List<Size>) -> Runs {
   presses = model.count_presses(place)
-  if not @notices.any(notice => leads_to(place, notice.route)) { return @far_runs[presses] }
+  if not @notices.any(notice => notice.route is some(route) and leads_to(place, route)) {
+    return @far_runs[presses]
+  }
 
   alone = @notices.map(notice => {
     if notice.route == place {
@@ -62,6 +66,7 @@ fn leads_to(place: [Size], route: [Size]) -> Bool {
 }
 
 fn moved(notice: Notice, presses: Int, relearn: Int) -> Score? {
+  if notice.route is none { return (notice.plays * presses, 0, presses) }
   if notice.is_pinned { return none }
   (notice.plays * presses + relearn * min(Int(notice.plays), 10), 1, presses)
 }

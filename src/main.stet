@@ -142,7 +142,8 @@ spec fn is_for_the_inputs(
     and counts.are_notices_of(plan.notices, contents.recordings, table)
     and counts.keeps_pins(plan.new_routes, contents.recordings, table)
     and plan.relearn == relearn
-    and plan.new_routes == search.best_routes(plan.notices, relearn)
+    and search.best_routes(plan.notices, relearn) returns best
+    and plan.new_routes == best
 }
 
 // The table gives the plan's buttons if it's worthwhile, and otherwise those that the card has.

@@ -27,8 +27,10 @@ pub type Plan {
   claim @saving.relearning >= 0
 
 pub fn Plan.new(notices: [Notice], relearn: u32) -> Plan {
-  claim result.notices == notices and result.relearn == relearn
-  claim result.new_routes == search.best_routes(notices, relearn)
+  claim if succeeds { result.notices == notices and result.relearn == relearn }
+  claim if succeeds {
+    search.best_routes(notices, relearn) returns found and result.new_routes == found
+  }
 
   checked(notices, search.best_routes(notices, relearn), relearn)
     else panic("the search keeps the order and the pins")

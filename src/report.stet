@@ -97,7 +97,7 @@ fn as_csv(rows: [List<Text>]) -> Text {
 pub fn summary(plan: Plan, threshold: Size) -> Text {
   var moved = 0
   for index, notice in plan.notices {
-    if plan.new_routes[index] != notice.route { moved += 1 }
+    if notice.is_moved_to(plan.new_routes[index]) { moved += 1 }
   }
 
   saving = plan.saving

@@ -6,6 +6,9 @@
 // also end early, or go on past its old end. Every nesting can be described in that way. What comes
 // later depends only on how many recordings have been placed, so only the cheapest way to place
 // each number of them is kept. The time grows with the cube of the number of recordings.
+//
+// A withdrawn recording leaves a gap among the old positions, which only a run from scratch can
+// fill. An added one has no old position, so it's always in such a run.
 import ./fresh { Cost }
 import ./routes { Route }
 import ./saving { Notice }
@@ -24,6 +27,12 @@ data Slot { route: Route, shape: Shape }
 // Puts the recordings in first..end in a slot, which is an index into the search's slots.
 data Step { previous: Size?, slot: Size, first: Size, end: Size }
 
+// A recording that's on the card already. `index` is its place among the notices.
+data OldRoute { index: Size, route: Route }
+
+// No nesting keeps the pin of the notice at `index` along with the pins before it.
+pub data LostPin { index: Size }
+
 type Search {
   notices: [Notice],
   table: fresh.Table,
@@ -33,17 +42,22 @@ type Search {
 }
 
 // Returns a new route for each notice. Of equally cheap nestings it takes one that moves the fewest
-// recordings, and of those, one with the shortest routes.
+// recordings, and of those, one with the shortest routes. The old routes have to be in order.
 pub fn best_routes(notices: [Notice], relearn: u32) -> List<Route> {
-  require routes.is_nesting(notices.map(notice => notice.route))
+  require notices.filter_map(notice => copy notice.route).is_sorted()
 
   if notices.is_empty() { return [] }
   var search = Search.new(notices, relearn)
   var start = search.no_partials()
   start[0] = Partial { cost: 0, last_step: none }
 
-  partials = search.fill_folder([], 0, notices.size, start)
-  best = partials[notices.size] else panic("keeping every route is one way to place them all")
+  var old_routes = List<OldRoute>()
+  for index, notice in notices {
+    if notice.route is some(route) { old_routes.push(OldRoute { index, route }) }
+  }
+
+  partials = search.fill_folder([], old_routes, start)
+  best = partials[notices.size] else panic("what follows the last pin can go at the top's end")
   search.routes_of(best)
 }
 
@@ -52,13 +66,22 @@ fn Search.new(notices: [Notice], relearn: u32) -> Search {
   // presses, recordings moved, and presses along the routes. No new route is longer than an old one
   // with a press added for each recording.
   count = Cost(notices.size)
-  longest = notices.map(notice => routes.presses(notice.route)).max() else panic("there are some")
+  var longest = 0
+  for notice in notices {
+    if notice.route is some(route) { longest = max(longest, routes.presses(route)) }
+  }
+
   move_unit = count * (longest + count + 1) + 1
   press_unit = move_unit * (count + 1)
 
   var move_cost_before: List<Cost> = [0]
   for index, notice in notices {
-    move_cost = notice.relearning(relearn) * press_unit + move_unit
+    move_cost = if notice.route is none {
+      0
+    } else {
+      notice.relearning(relearn) * press_unit + move_unit
+    }
+
     move_cost_before.push(move_cost_before[index] + move_cost)
   }
 
@@ -68,46 +91,40 @@ fn Search.new(notices: [Notice], relearn: u32) -> Search {
 
 fn Search.no_partials(self) -> Partials { List.filled(@notices.size + 1, none) }
 
-// Extends `before` with a new folder in place of the old one that holds first..end.
-fn Search.fill_folder(
-  edit self,
-  folder: Route,
-  first: Size,
-  end: Size,
-  before: Partials,
-) -> Partials {
+// Extends `before` with a new folder in place of the old one, where `held` are the routes into it.
+fn Search.fill_folder(edit self, folder: Route, held: [OldRoute], before: Partials) -> Partials {
   var open = copy before, closed = @no_partials()
-  var entry = folder + [0], entry_first = first
-  while entry_first < end {
-    entry_end = @old_entry_end(entry, entry_first)
-    kept = if @notices[entry_first].route == entry {
-      @keep_recording(entry_first, open)
+  var entry = folder + [0], first = 0
+  while first < held.size {
+    var end = first
+    while end < held.size and held[end].route.first_items(entry.size) == entry { end += 1 }
+    kept = if end == first {
+      @no_partials()
+    } else if held[first].route == entry {
+      @keep_recording(held[first].index, entry, open)
     } else {
-      @fill_folder(entry, entry_first, entry_end, open)
+      @fill_folder(entry, held[first..end], open)
     }
 
     open = @fill_from_scratch(Slot { route: copy entry, shape: :one_entry }, open)
     keep_cheaper(edit open, kept)
     keep_cheaper(edit closed, open)
     entry[folder.size] += 1
-    entry_first = entry_end
+    first = end
   }
 
   keep_cheaper(edit closed, @fill_from_scratch(Slot { route: entry, shape: :last_entries }, open))
   closed
 }
 
-fn Search.old_entry_end(self, entry: Route, first: Size) -> Size {
-  var end = first
-  while end < @notices.size and @notices[end].route.first_items(entry.size) == entry { end += 1 }
-  end
-}
-
 // Extends `before` by leaving one recording where it is.
-fn Search.keep_recording(edit self, index: Size, before: Partials) -> Partials {
+fn Search.keep_recording(edit self, index: Size, route: Route, before: Partials) -> Partials {
   var after = @no_partials()
-  partial = before[index] else return after
-  route = @notices[index].route
+  partial = before[index] else {
+    if @notices[index].is_pinned { fail LostPin { index } }
+    return after
+  }
+
   cost = partial.cost + @table.weight(index, index + 1) * routes.presses(route)
   @slots.push(Slot { route, shape: :one_entry })
   after[index + 1] = @add_step(partial, index, index + 1, cost)

@@ -17,7 +17,7 @@ fn score(notices: [Notice], nesting: Nesting, relearn: Int) -> (Int, Int, Int)? 
     presses = model.count_presses(nesting[index])
     cost += notice.plays * presses
     length += presses
-    if nesting[index] != notice.route {
+    if notice.route is some(route) and nesting[index] != route {
       if notice.is_pinned { return none }
       cost += relearn * min(Int(notice.plays), 10)
       moved += 1
@@ -46,7 +46,7 @@ test "nothing moves if nothing is played" {
 // Drawn cards seldom set one part of a score against the whole of the next part.
 test "one counted press outweighs moving many, and one move outweighs much longer routes" {
   unplayed = flat(List.filled(80, u32(0)))
-  expect best_routes(unplayed, 0) == unplayed.map(notice => notice.route)
+  expect best_routes(unplayed, 0) == unplayed.filter_map(notice => copy notice.route)
 
   var notices = List.filled_by(80, index => Notice { route: [index / 40, index % 40], plays: 0 })
   notices.push(Notice { route: [2], plays: 1 })
@@ -110,7 +110,8 @@ fn drawn_plays(edit rng: random.Rng, popularity: Popularity) -> u32 {
 fn expect_least(notices: [Notice], relearn: u32) -> Nesting {
   best = best_routes(notices, relearn)
   expect best.size == notices.size and routes.is_nesting(best)
-  expect score(notices, best, relearn) == least.score(notices, relearn)
+  found = score(notices, best, relearn) else panic("a pinned recording moved")
+  expect found == least.score(notices, relearn)
   best
 }
 
@@ -158,4 +159,87 @@ test "a second search with the same counts moves nothing" (seed: u64) {
   best = best_routes(notices, relearn)
   for index, route in best { notices[index].route = route }
   expect best_routes(notices, relearn) == best
+}
+
+fn added(plays: u32) -> Notice { Notice { route: none, plays } }
+
+test "an added recording shares a folder, so that a later pin is kept" {
+  notices = flat([50, 5, 100], pinned: [2])
+  expect best_routes(notices[..1] + [added(20)] + notices[1..], 5) == [[0], [1, 0], [1, 1], [2]]
+}
+
+test "a withdrawn recording's position is filled, so that a later pin is kept" {
+  notices = [
+    Notice { route: [0, 0], plays: 0 },
+    Notice { route: [0, 1], plays: 0 },
+    Notice { route: [2], plays: 9, is_pinned: true },
+  ]
+  expect best_routes(notices, 5) == [[0, 0], [1], [2]]
+}
+
+test "a pin is lost if there's no room before it, or too few recordings to fill what's there" {
+  notices = flat([9, 9, 9, 9], pinned: [0, 2, 3])
+  expect best_routes([added(0)] + notices, 5) fails LostPin { index: 1 }
+  expect best_routes(notices[..3] + [added(0)] + notices[3..], 5) fails LostPin { index: 4 }
+  expect best_routes(notices[..1] + notices[2..], 5) fails LostPin { index: 1 }
+}
+
+// Withdraws some of the old recordings, and adds others. At least one is left.
+fn drawn_changes(
+  edit rng: random.Rng,
+  old_routes: Nesting,
+  popularity: Popularity,
+) -> List<Notice> {
+  (one_in, pins_in_20) = (2 + rng.below(old_routes.size), rng.below(4).pow(2))
+  var notices = List<Notice>()
+  for route in old_routes {
+    if rng.below(one_in) == 0 { continue }
+    plays = drawn_plays(edit rng, popularity)
+    notices.push(Notice { route, plays, is_pinned: rng.below(20) < pins_in_20 })
+  }
+
+  for _ in 0..max(rng.below(3), 1 - notices.size) {
+    notices.insert(rng.below(notices.size + 1), added(drawn_plays(edit rng, popularity)))
+  }
+
+  notices
+}
+
+fn with_pins_before(end: Size, notices: [Notice]) -> List<Notice> {
+  List.filled_by(notices.size, index => Notice {
+    ..notices[index],
+    is_pinned: notices[index].is_pinned and index < end,
+  })
+}
+
+test "after changes, no listed nesting beats the slow model, or keeps pins that it can't" (
+  seed: u64,
+  popularity: Popularity,
+) {
+  var rng = random.new(seed)
+  old_routes = rng.choice(model.all_nestings(1 + rng.below(3), 2)) else panic("there's one")
+  notices = drawn_changes(edit rng, old_routes, popularity)
+  relearn = rng.below(4)
+  scores =
+    model.all_nestings(notices.size, 4).filter_map(nesting => score(notices, nesting, relearn))
+  found = least.score(notices, relearn)
+  expect (found is none) == scores.is_empty()
+  if found is some(lowest) { expect scores.all(other => lowest <= other) }
+}
+
+test "after changes, no nesting scores better, or none keeps the pin that's named" (
+  seed: u64,
+  popularity: Popularity,
+) {
+  set_time_limit(120s)
+  var rng = random.new(seed)
+  most = if rng.below(8) == 0 { 50 } else { 12 }
+  old_routes = drawn_nesting(edit rng, 1 + rng.below(most))
+  notices = drawn_changes(edit rng, old_routes, popularity)
+  relearn = u32(rng.below(4).pow(3))
+
+  _ = expect_least(notices, relearn) catch LostPin(lost) {
+    expect least.score(with_pins_before(lost.index, notices), relearn) is not none
+    expect least.score(with_pins_before(lost.index + 1, notices), relearn) is none
+  }
 }
