@@ -5,8 +5,13 @@ import ./model
 import ./saving { Notice }
 
 // What the search promises to make least, in order of importance: the counted presses with the
-// relearning, the recordings that move, and the presses along the routes.
+// relearning, the recordings that move, and the presses along the routes. For the gentle nesting,
+// the first two change places.
 pub type Score = (Int, Int, Int)
+
+pub fn ranked(parts: Score, is_gentle: Bool) -> Score {
+  if is_gentle { (parts.1, parts.0, parts.2) } else { parts }
+}
 
 // The least score of each run, by its first recording and its end, as the entries of a folder from
 // some place on. It's none if the run can't go there.
@@ -15,11 +20,12 @@ type Runs = List<List<Score?>>
 type Card {
   notices: [Notice],
   relearn: Int,
+  is_gentle: Bool,
   far_runs: List<Runs>,  // by its presses, for a place that's past every old route
 }
 
 // It's none if no nesting keeps the pins.
-pub fn score(notices: [Notice], relearn: Int) -> Score? {
+pub fn score(notices: [Notice], relearn: Int, is_gentle: Bool = false) -> Score? {
   // Past the old routes, a press that doesn't part some recordings from the others is wasted.
   longest =
     notices.map(notice => model.count_presses(notice.route else [])).max() else return (0, 0, 0)
@@ -28,13 +34,14 @@ pub fn score(notices: [Notice], relearn: Int) -> Score? {
   var card = Card {
     notices,
     relearn,
+    is_gentle,
     far_runs: List.filled(most_presses + 2, no_runs(notices.size)),
   }
 
   for presses in reverse 1..=most_presses {
     further = card.far_runs[presses + 1]
     card.far_runs[presses] =
-      best_of(notices.map(notice => moved(notice, presses, relearn)), further, further)
+      best_of(notices.map(notice => card.moved(notice, presses)), further, further)
   }
 
   card.runs_at([0])[0][notices.size]
@@ -48,9 +55,9 @@ fn Card.runs_at(self, place: List<Size>) -> Runs {
 
   alone = @notices.map(notice => {
     if notice.route == place {
-      some((notice.plays * presses, 0, presses))
+      some(ranked((notice.plays * presses, 0, presses), @is_gentle))
     } else {
-      moved(notice, presses, @relearn)
+      @moved(notice, presses)
     }
   })
 
@@ -65,10 +72,13 @@ fn leads_to(place: [Size], route: [Size]) -> Bool {
   route.size > level and route[..level] == place[..level] and route[level] >= place[level]
 }
 
-fn moved(notice: Notice, presses: Int, relearn: Int) -> Score? {
-  if notice.route is none { return (notice.plays * presses, 0, presses) }
+fn Card.moved(self, notice: Notice, presses: Int) -> Score? {
+  if notice.route is none {
+    return ranked((notice.plays * presses, 0, presses), @is_gentle)
+  }
+
   if notice.is_pinned { return none }
-  (notice.plays * presses + relearn * min(Int(notice.plays), 10), 1, presses)
+  ranked((notice.plays * presses + @relearn * min(Int(notice.plays), 10), 1, presses), @is_gentle)
 }
 
 // A place holds one recording `alone`, or a folder with a run `inside`. The rest come `after` it.

@@ -7,11 +7,10 @@ import ./card
 import ./counts
 import ./names
 import ./obstacles
-import ./plan { Plan }
+import ./plan { Choice }
 import ./rearrange
 import ./report
 import ./saving
-import ./search
 
 // The only file that's ever written or deleted is the journal. Anything else is only renamed, to a
 // name that's free, and a folder is removed only once it's empty.
@@ -127,10 +126,11 @@ fn print_blank_counts(path: Path) {
   io.write_stdout(counts.blank(contents.recordings))
 }
 
-// The plan is the search's answer for the card that was last read, and for the plays and pins in
-// the owner's file. That leaves no choice, so plan and apply get the same one from the same inputs.
+// The plans are the search's answers for the card that was last read, and for the plays and pins in
+// the owner's file. That leaves no choice, so plan and apply get the same ones from the same
+// inputs.
 spec fn is_for_the_inputs(
-  plan: Plan,
+  choice: Choice,
   contents: card.Contents,
   counts_path: Path,
   relearn: u32,
@@ -139,46 +139,52 @@ spec fn is_for_the_inputs(
     and found == contents
     and last io.read_text(path, _) returned table
     and path == counts_path
-    and counts.are_notices_of(plan.notices, contents.recordings, table)
-    and counts.keeps_pins(plan.new_routes, contents.recordings, table)
-    and plan.relearn == relearn
-    and search.best_routes(plan.notices, relearn) returns best
-    and plan.new_routes == best
+    and counts.are_notices_of(choice.best.notices, contents.recordings, table)
+    and counts.keeps_pins(choice.best.new_routes, contents.recordings, table)
+    and (if choice.gentle is some(gentle) {
+      counts.keeps_pins(gentle.new_routes, contents.recordings, table)
+    })
+    and plan.is_searched(choice, choice.best.notices, relearn, false)
 }
 
-// The table gives the plan's buttons if it's worthwhile, and otherwise those that the card has.
-spec fn shows_decision(table: [u8], contents: card.Contents, plan: Plan, threshold: Size) -> Bool {
+// The table gives the chosen plan's buttons if there is one, and otherwise those that the card has.
+spec fn shows_decision(
+  table: [u8],
+  contents: card.Contents,
+  choice: Choice,
+  threshold: Size,
+) -> Bool {
   recordings = contents.recordings
-  if plan.is_worthwhile(threshold) {
-    report.shows_changes(table, recordings, plan.new_routes)
+  if choice.plan(threshold) is some(chosen) {
+    report.shows_changes(table, recordings, chosen.new_routes)
   } else {
     report.shows_changes(table, recordings, recordings.map(recording => recording.route))
   }
 }
 
-fn make_plan(contents: card.Contents, table: Str, relearn: u32) -> Plan {
+fn make_plans(contents: card.Contents, table: Str, relearn: u32) -> Choice {
   notices = counts.notices_for(contents.recordings, table) catch e {
     fail error.other("in the counts, {e}")
   }
 
-  Plan.new(notices, relearn)
+  Choice.new(notices, relearn, has_changes: false)
 }
 
 // All that plan and apply decide is decided here, so that they can't disagree. It prints the sums,
-// and refuses a plan that's worthwhile but can't be carried out.
-fn decide(top: io.Folder, contents: card.Contents, table: Str, terms: Terms) -> Plan {
+// and refuses a plan that's chosen but can't be carried out.
+fn decide(top: io.Folder, contents: card.Contents, table: Str, terms: Terms) -> Choice {
   claim never uses files except [files.read]
 
   if contents.recordings.size > names.max_recordings {
     fail error.other("a card of over {names.max_recordings} recordings can't be rearranged")
   }
 
-  plan = make_plan(contents, table, terms.relearn)
-  io.print_error(report.summary(plan, terms.threshold))
-  if not plan.is_worthwhile(terms.threshold) { return plan }
+  choice = make_plans(contents, table, terms.relearn)
+  io.print_error(report.summary(choice, terms.threshold))
+  chosen = choice.plan(terms.threshold) else return choice
 
-  found = obstacles.find(top, contents, plan)
-  if found.is_empty() { return plan }
+  found = obstacles.find(top, contents, chosen)
+  if found.is_empty() { return choice }
   for obstacle in found { io.print_error(obstacle.line()) }
   fail error.other("clear what's listed above, and try again")
 }
@@ -187,21 +193,21 @@ fn preview(path: Path, counts_path: Path, terms: Terms) {
   // It prints one table, of what it decided for a card that has no recordings hidden in a draft.
   claim before io.write_stdout(table) {
     last rearrange.is_unfinished returned false
-      and last decide(_, shown, _, _) returned chosen
-      and is_for_the_inputs(chosen, shown, counts_path, terms.relearn)
-      and shows_decision(table, shown, chosen, terms.threshold)
+      and last decide(_, shown, _, _) returned decided
+      and is_for_the_inputs(decided, shown, counts_path, terms.relearn)
+      and shows_decision(table, shown, decided, terms.threshold)
   }
 
   claim if succeeds { io.write_stdout.calls.size == 1 }
 
-  // No buttons are shown for a worthwhile plan unless nothing was found in its way.
+  // No buttons are shown for a plan unless nothing was found in its way.
   claim before io.write_stdout(_) {
-    last decide(_, shown, _, _) returned chosen
-      and (not chosen.is_worthwhile(terms.threshold)
+    last decide(_, shown, _, _) returned decided
+      and (decided.plan(terms.threshold) is none
         or (last obstacles.find(_, seen, checked) returned found
           and found.is_empty()
           and seen == shown
-          and checked == chosen))
+          and decided.plan(terms.threshold) == checked))
   }
 
   claim never uses files except [files.read, io.Folder.lock]
@@ -210,12 +216,12 @@ fn preview(path: Path, counts_path: Path, terms: Terms) {
   counted = io.read_text(counts_path)
   lock = top.lock(shared: true)
   contents = read_finished(top)
-  plan = decide(top, contents, counted, terms)
+  choice = decide(top, contents, counted, terms)
   drop(lock)  // Whatever reads the table may want a turn too.
 
-  if plan.is_worthwhile(terms.threshold) {
+  if choice.plan(terms.threshold) is some(chosen) {
     io.print_error("The card would be rearranged.")
-    io.write_stdout(report.changes_table(contents.recordings, plan.new_routes))
+    io.write_stdout(report.changes_table(contents.recordings, chosen.new_routes))
   } else {
     io.print_error("The card would stay as it is.")
     io.write_stdout(report.no_changes_table(contents.recordings))
@@ -224,20 +230,22 @@ fn preview(path: Path, counts_path: Path, terms: Terms) {
 
 fn apply(path: Path, counts_path: Path, terms: Terms) {
   // What's carried out keeps the owner's pins, and was weighed by the owner's counts.
-  claim before rearrange.carry_out(_, moved, chosen) {
-    is_for_the_inputs(chosen, moved, counts_path, terms.relearn)
+  claim before rearrange.carry_out(_, moved, done) {
+    last decide(_, _, _, _) returned decided
+      and is_for_the_inputs(decided, moved, counts_path, terms.relearn)
+      and decided.plan(terms.threshold) == done
   }
 
   // It prints one table, of what it decided. New buttons wait until that plan has been carried out,
   // and old ones are only printed if no rearrangement was started.
   claim before io.write_stdout(table) {
-    last decide(_, shown, _, _) returned chosen
-      and shows_decision(table, shown, chosen, terms.threshold)
-      and if chosen.is_worthwhile(terms.threshold) {
-        last rearrange.carry_out(_, moved, done) returned _ and moved == shown and done == chosen
+    last decide(_, shown, _, _) returned decided
+      and shows_decision(table, shown, decided, terms.threshold)
+      and if decided.plan(terms.threshold) is some(picked) {
+        last rearrange.carry_out(_, moved, done) returned _ and moved == shown and done == picked
       } else {
         rearrange.carry_out never called
-          and is_for_the_inputs(chosen, shown, counts_path, terms.relearn)
+          and is_for_the_inputs(decided, shown, counts_path, terms.relearn)
       }
   }
 
@@ -245,18 +253,18 @@ fn apply(path: Path, counts_path: Path, terms: Terms) {
   claim before rearrange.carry_out(_, _, _) { io.write_stdout never called }
 
   // The card is rearranged only if the saving, less the relearning, exceeds the owner's threshold.
-  claim before rearrange.carry_out(_, _, chosen) {
-    saving.presses_saved(chosen.notices, chosen.new_routes)
-        - saving.relearning(chosen.notices, chosen.new_routes, terms.relearn)
+  claim before rearrange.carry_out(_, _, done) {
+    saving.presses_saved(done.notices, done.new_routes)
+        - saving.relearning(done.notices, done.new_routes, terms.relearn)
       > terms.threshold
   }
 
   // And only if nothing was found in that plan's way.
-  claim before rearrange.carry_out(_, moved, chosen) {
+  claim before rearrange.carry_out(_, moved, done) {
     last obstacles.find(_, seen, checked) returned found
       and found.is_empty()
       and seen == moved
-      and checked == chosen
+      and checked == done
   }
 
   // No plan is made from a card that has recordings hidden in a draft.
@@ -284,13 +292,13 @@ fn apply(path: Path, counts_path: Path, terms: Terms) {
   }
 
   contents = card.read(top)
-  plan = decide(top, contents, counted, terms)
+  choice = decide(top, contents, counted, terms)
 
   // A run that was cut off just before or after its moves has left only its journal to clear.
   _ = without_interruption(() => rearrange.recover(top))
-  if plan.is_worthwhile(terms.threshold) {
+  if choice.plan(terms.threshold) is some(chosen) {
     without_interruption(() => {
-      rearrange.carry_out(top, contents, plan) catch e {
+      rearrange.carry_out(top, contents, chosen) catch e {
         recover_after_failure(top)
         fail e
       }
@@ -300,8 +308,8 @@ fn apply(path: Path, counts_path: Path, terms: Terms) {
   }
 
   drop(lock)  // Whatever reads the table may want a turn too.
-  if plan.is_worthwhile(terms.threshold) {
-    io.write_stdout(report.changes_table(contents.recordings, plan.new_routes))
+  if choice.plan(terms.threshold) is some(chosen) {
+    io.write_stdout(report.changes_table(contents.recordings, chosen.new_routes))
   } else {
     io.print_error("The card stays as it is.")
     io.write_stdout(report.no_changes_table(contents.recordings))

@@ -26,14 +26,43 @@ pub type Plan {
   claim @saving.relearning == saving.relearning(@notices, @new_routes, @relearn)
   claim @saving.relearning >= 0
 
-pub fn Plan.new(notices: [Notice], relearn: u32) -> Plan {
-  claim if succeeds { result.notices == notices and result.relearn == relearn }
-  claim if succeeds {
-    search.best_routes(notices, relearn) returns found and result.new_routes == found
-  }
+// The two plans that the threshold decides between. If nothing is added, replaced or withdrawn,
+// there's no gentle one, since the card can stay as it is.
+pub type Choice { pub readonly best: Plan, pub readonly gentle: Plan? }
 
-  checked(notices, search.best_routes(notices, relearn), relearn)
-    else panic("the search keeps the order and the pins")
+// Fails with `search.LostPin` if no nesting keeps the pins.
+pub fn Choice.new(notices: [Notice], relearn: u32, has_changes: Bool) -> Choice {
+  claim if succeeds { is_searched(result, notices, relearn, has_changes) }
+
+  best = plan_of(notices, search.best_routes(notices, relearn), relearn)
+  if not has_changes { return Choice { best, gentle: none } }
+  Choice { best, gentle: plan_of(notices, search.gentle_routes(notices, relearn), relearn) }
+}
+
+// Both plans are the search's answers for these notices.
+pub spec fn is_searched(
+  choice: Choice,
+  notices: [Notice],
+  relearn: u32,
+  has_changes: Bool,
+) -> Bool {
+  choice.best.notices == notices
+    and choice.best.relearn == relearn
+    and search.best_routes(notices, relearn) returns best_routes
+    and choice.best.new_routes == best_routes
+    and if choice.gentle is some(gentle) {
+      has_changes
+        and gentle.notices == notices
+        and gentle.relearn == relearn
+        and search.gentle_routes(notices, relearn) returns gentle_routes
+        and gentle.new_routes == gentle_routes
+    } else {
+      not has_changes
+    }
+}
+
+fn plan_of(notices: [Notice], new_routes: [Route], relearn: u32) -> Plan {
+  checked(notices, new_routes, relearn) else panic("the search keeps the order and the pins")
 }
 
 fn checked(notices: [Notice], new_routes: [Route], relearn: u32) -> Plan? {
@@ -48,12 +77,33 @@ fn checked(notices: [Notice], new_routes: [Route], relearn: u32) -> Plan? {
   Plan { notices, new_routes, relearn, saving: saving.count(notices, new_routes, relearn) }
 }
 
-pub fn Plan.is_worthwhile(self, threshold: Size) -> Bool {
-  spec saved = saving.presses_saved(@notices, @new_routes)
-  claim result == (saved - saving.relearning(@notices, @new_routes, @relearn) > threshold)
+// How much cheaper the best plan is than the gentle one, or than the card as it is.
+pub fn Choice.saving(self) -> Int {
+  claim result == net_saving(@best) - if @gentle is some(gentle) { net_saving(gentle) } else { 0 }
 
-  // Nobody has to relearn a route for a nesting that takes as many presses as before, or more.
-  claim if result { saved > 0 }
+  if @gentle is some(gentle) {
+    @best.saving.net() - gentle.saving.net()
+  } else {
+    @best.saving.net()
+  }
+}
 
-  @saving.net() > threshold
+spec fn net_saving(plan: Plan) -> Int {
+  saving.presses_saved(plan.notices, plan.new_routes)
+    - saving.relearning(plan.notices, plan.new_routes, plan.relearn)
+}
+
+pub fn Choice.is_worthwhile(self, threshold: Size) -> Bool {
+  // Unless there are changes to make, nobody has to relearn a route for a nesting that takes as
+  // many presses as before, or more.
+  claim if result and @gentle is none { saving.presses_saved(@best.notices, @best.new_routes) > 0 }
+
+  @saving() > threshold
+}
+
+// The plan to carry out. It's none if the card stays as it is.
+pub fn Choice.plan(self, threshold: Size) -> Plan? {
+  claim result == if @saving() > threshold { some(@best) } else { @gentle }
+
+  if @is_worthwhile(threshold) { @best } else { @gentle }
 }

@@ -7,14 +7,14 @@ fn three_notices(is_last_pinned: Bool = false) -> List<Notice> {
 }
 
 test "a saving has to exceed the threshold, and not just reach it" {
-  plan = Plan.new(three_notices(), 5)
-  expect plan.saving.net() == 26
-  expect plan.is_worthwhile(25) and not plan.is_worthwhile(26)
+  choice = Choice.new(three_notices(), 5, has_changes: false)
+  expect choice.saving() == 26
+  expect choice.plan(25) == choice.best and choice.plan(26) is none
 }
 
 test "a plan that changes nothing isn't worthwhile" {
-  expect not Plan.new(three_notices(is_last_pinned: true), 5).is_worthwhile(0)
-  expect not Plan.new([], 5).is_worthwhile(0)
+  expect not Choice.new(three_notices(is_last_pinned: true), 5, has_changes: false).is_worthwhile(0)
+  expect not Choice.new([], 5, has_changes: false).is_worthwhile(0)
 }
 
 test "routes that drop a recording, swap two or move a pin are refused" {
@@ -22,4 +22,12 @@ test "routes that drop a recording, swap two or move a pin are refused" {
   expect checked(three_notices(), [[0], [1]], 5) is none
   expect checked(three_notices(), [[0], [2], [1]], 5) is none
   expect checked(three_notices(is_last_pinned: true), [[0, 0], [0, 1], [1]], 5) is none
+}
+
+test "with changes, the saving is over the gentle plan, which is used unless that's enough" {
+  notices = three_notices() + [Notice { route: none, plays: 10 }]
+  choice = Choice.new(notices, 5, has_changes: true)
+  expect choice.saving() == 26 + 10
+  expect choice.plan(36)?.new_routes == [[0], [1], [2], [3]]
+  expect choice.plan(35)?.new_routes == [[0, 0], [0, 1], [1], [2]]
 }

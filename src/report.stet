@@ -1,7 +1,7 @@
 // What the program writes out. The tables are CSV, which a spreadsheet or a screen reader can take.
 import csv
 import ./card { Recording }
-import ./plan { Plan }
+import ./plan { Choice, Plan }
 import ./routes { Route }
 
 const routes_heading: List<Text> = ["recording", "presses", "buttons"]
@@ -94,17 +94,32 @@ fn as_csv(rows: [List<Text>]) -> Text {
   table.take_text()
 }
 
-pub fn summary(plan: Plan, threshold: Size) -> Text {
+pub fn summary(choice: Choice, threshold: Size) -> Text {
+  is_worthwhile = choice.is_worthwhile(threshold)
+  comparison = if is_worthwhile { "exceeds" } else { "doesn't exceed" }
+  verdict = "The saving of {choice.saving()} {comparison} the threshold of {threshold}"
+  best = choice.best
+  gentle = choice.gentle else {
+    return """
+      The counted plays take {best.saving.presses_before} presses, and the best nesting takes {best.saving.presses_after}.
+      It {disturbance(best)}.
+      {verdict}.
+      """
+  }
+
+  """
+    The gentle nesting takes {gentle.saving.presses_after} presses. It {disturbance(gentle)}.
+    The best nesting takes {best.saving.presses_after} presses. It {disturbance(best)}.
+    {verdict}, so the {if is_worthwhile { "best" } else { "gentle" }} one is used.
+    """
+}
+
+fn disturbance(plan: Plan) -> Text {
   var moved = 0
   for index, notice in plan.notices {
     if notice.is_moved_to(plan.new_routes[index]) { moved += 1 }
   }
 
-  saving = plan.saving
-  comparison = if plan.is_worthwhile(threshold) { "exceeds" } else { "doesn't exceed" }
-  """
-    The counted plays take {saving.presses_before} presses, and the best nesting takes {saving.presses_after}.
-    It changes {moved} of {plan.notices.size} routes, which cost {saving.relearning} presses to relearn.
-    The saving of {saving.net()} {comparison} the threshold of {threshold}.
-    """
+  staying = plan.notices.count(notice => notice.route is not none)
+  "changes {moved} of {staying} routes, which cost {plan.saving.relearning} presses to relearn"
 }

@@ -1,4 +1,5 @@
-// Finds the nesting that costs least, counting both presses and relearning.
+// Finds the nesting that costs least, counting both presses and relearning, or the one that changes
+// the fewest routes.
 //
 // A recording keeps its route only if the new nesting has the same folders on the way to it. So
 // the search walks the old folders in order, and asks what takes each entry's position. That's the
@@ -33,6 +34,9 @@ data OldRoute { index: Size, route: Route }
 // No nesting keeps the pin of the notice at `index` along with the pins before it.
 pub data LostPin { index: Size }
 
+// What counts first. The other comes second, and the length of the routes comes last.
+type Goal = least_cost | fewest_moves
+
 type Search {
   notices: [Notice],
   table: fresh.Table,
@@ -42,12 +46,22 @@ type Search {
 }
 
 // Returns a new route for each notice. Of equally cheap nestings it takes one that moves the fewest
-// recordings, and of those, one with the shortest routes. The old routes have to be in order.
+// recordings, and of those, one with the shortest routes.
 pub fn best_routes(notices: [Notice], relearn: u32) -> List<Route> {
+  routes_for(:least_cost, notices, relearn)
+}
+
+// Of the nestings that move the fewest recordings, it takes the cheapest, and then the shortest.
+pub fn gentle_routes(notices: [Notice], relearn: u32) -> List<Route> {
+  routes_for(:fewest_moves, notices, relearn)
+}
+
+// The old routes have to be in order.
+fn routes_for(goal: Goal, notices: [Notice], relearn: u32) -> List<Route> {
   require notices.filter_map(notice => copy notice.route).is_sorted()
 
   if notices.is_empty() { return [] }
-  var search = Search.new(notices, relearn)
+  var search = Search.new(goal, notices, relearn)
   var start = search.no_partials()
   start[0] = Partial { cost: 0, last_step: none }
 
@@ -61,18 +75,23 @@ pub fn best_routes(notices: [Notice], relearn: u32) -> List<Route> {
   search.routes_of(best)
 }
 
-fn Search.new(notices: [Notice], relearn: u32) -> Search {
-  // A cost has three parts, each in a unit that outweighs any total of the parts below it: counted
-  // presses, recordings moved, and presses along the routes. No new route is longer than an old one
-  // with a press added for each recording.
+fn Search.new(goal: Goal, notices: [Notice], relearn: u32) -> Search {
+  // A cost has three parts, each in a unit that outweighs any total of the parts below it. They are
+  // counted presses and recordings moved, in the goal's order, and then presses along the routes.
+  // No new route is longer than an old one with a press added for each recording.
   count = Cost(notices.size)
   var longest = 0
   for notice in notices {
     if notice.route is some(route) { longest = max(longest, routes.presses(route)) }
   }
 
-  move_unit = count * (longest + count + 1) + 1
-  press_unit = move_unit * (count + 1)
+  most_length = longest + count + 1
+  most_presses = notices.sum(notice => notice.plays * most_length + notice.relearning(relearn))
+  second_unit = count * most_length + 1
+  (press_unit, move_unit) = match goal {
+    :least_cost => (second_unit * (count + 1), second_unit)
+    :fewest_moves => (second_unit, second_unit * (most_presses + 1))
+  }
 
   var move_cost_before: List<Cost> = [0]
   for index, notice in notices {

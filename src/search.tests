@@ -107,11 +107,11 @@ fn drawn_plays(edit rng: random.Rng, popularity: Popularity) -> u32 {
 }
 
 // Expects the search to find a nesting with the least score there is, and returns that nesting.
-fn expect_least(notices: [Notice], relearn: u32) -> Nesting {
-  best = best_routes(notices, relearn)
+fn expect_least(notices: [Notice], relearn: u32, is_gentle: Bool = false) -> Nesting {
+  best = if is_gentle { gentle_routes(notices, relearn) } else { best_routes(notices, relearn) }
   expect best.size == notices.size and routes.is_nesting(best)
   found = score(notices, best, relearn) else panic("a pinned recording moved")
-  expect found == least.score(notices, relearn)
+  expect least.ranked(found, is_gentle) == least.score(notices, relearn, is_gentle)
   best
 }
 
@@ -222,9 +222,12 @@ test "after changes, no listed nesting beats the slow model, or keeps pins that 
   relearn = rng.below(4)
   scores =
     model.all_nestings(notices.size, 4).filter_map(nesting => score(notices, nesting, relearn))
-  found = least.score(notices, relearn)
-  expect (found is none) == scores.is_empty()
-  if found is some(lowest) { expect scores.all(other => lowest <= other) }
+  for is_gentle in [false, true] {
+    found = least.score(notices, relearn, is_gentle)
+    expect (found is none) == scores.is_empty()
+    lowest = found else continue
+    expect scores.all(other => lowest <= least.ranked(other, is_gentle))
+  }
 }
 
 test "after changes, no nesting scores better, or none keeps the pin that's named" (
@@ -238,8 +241,16 @@ test "after changes, no nesting scores better, or none keeps the pin that's name
   notices = drawn_changes(edit rng, old_routes, popularity)
   relearn = u32(rng.below(4).pow(3))
 
-  _ = expect_least(notices, relearn) catch LostPin(lost) {
-    expect least.score(with_pins_before(lost.index, notices), relearn) is not none
-    expect least.score(with_pins_before(lost.index + 1, notices), relearn) is none
+  for is_gentle in [false, true] {
+    _ = expect_least(notices, relearn, is_gentle) catch LostPin(lost) {
+      expect least.score(with_pins_before(lost.index, notices), relearn) is not none
+      expect least.score(with_pins_before(lost.index + 1, notices), relearn) is none
+    }
   }
+}
+
+test "the gentle nesting keeps one more route, however many presses that takes" {
+  most = u32.max_value()
+  notices = flat(List.filled(99, u32(0)) + [most]) + [added(most)]
+  expect gentle_routes(notices, most) == notices.filter_map(notice => copy notice.route) + [[100]]
 }
