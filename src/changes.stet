@@ -3,7 +3,6 @@ import csv
 import error
 import ./card { Contents, Recording }
 import ./names
-import ./routes { Route }
 
 // `change` is read as text, so that an unknown one is refused by its recording's name.
 pub data Row { change: Text, recording: Text, after: Text }
@@ -15,7 +14,15 @@ type Change = add | replace | withdraw
 // added. `source` is the path of the file to copy, if it's added or replaced.
 pub data Item { name: Text, present: Recording?, source: Text? = none }
 
-pub fn Item.old_route(self) -> Route? { @present?.route }
+pub fn unchanged(recordings: [Recording]) -> List<Item> {
+  claim result.size == recordings.size and every index, item in result {
+    item.name == recordings[index].name
+      and item.present == recordings[index]
+      and item.source is none
+  }
+
+  recordings.map(recording => Item { name: recording.name, present: recording })
+}
 
 // What the card has, and what it will have.
 pub type Lineup {
@@ -33,8 +40,7 @@ pub fn read_rows(table: Str) -> List<Row> {
 
 // Rows take effect from the top. It doesn't look at the sources.
 pub fn Lineup.new(contents: Contents, rows: [Row] = []) -> Lineup {
-  var items =
-    contents.recordings.map(recording => Item { name: recording.name, present: recording })
+  var items = unchanged(contents.recordings)
   var changed = Set<Text>()
   for row in rows {
     change = Change.from_name(row.change) else fail error.other(

@@ -2,6 +2,7 @@
 import csv
 import error
 import ./card { Recording }
+import ./changes { Item }
 import ./routes { Route }
 import ./saving { Notice }
 
@@ -17,50 +18,52 @@ pub fn blank(recordings: [Recording]) -> Text {
   table.take_text()
 }
 
-// Returns a notice for each recording. The table needs exactly one row for each, in any order,
-// since a missing row might have been a pin.
-pub fn notices_for(recordings: [Recording], table: Str) -> List<Notice> {
-  claim if succeeds { are_notices_of(result, recordings, table) }
-  claim if read_rows(table) returns rows { succeeds == has_one_row_each(rows, recordings) }
+// Returns a notice for each recording that the card will have. The table needs exactly one row for
+// each, in any order, since a missing row might have been a pin.
+pub fn notices_for(items: [Item], table: Str) -> List<Notice> {
+  claim if succeeds { are_notices_of(result, items, table) }
+  claim if read_rows(table) returns rows { succeeds == has_one_row_each(rows, items) }
 
-  match_rows(recordings, read_rows(table))
+  match_rows(items, read_rows(table))
 }
 
-// Each notice has its recording's route, and the plays and the pin of the row that names it.
-pub spec fn are_notices_of(notices: [Notice], recordings: [Recording], table: Str) -> Bool {
+// Each notice has its recording's route, and the plays and the pin of the row that names it. An
+// added recording has no route yet, so its pin holds from the next run.
+pub spec fn are_notices_of(notices: [Notice], items: [Item], table: Str) -> Bool {
   read_rows(table) returns rows
-    and has_one_row_each(rows, recordings)
-    and follow_rows(notices, recordings, rows)
+    and has_one_row_each(rows, items)
+    and follow_rows(notices, items, rows)
 }
 
 // No recording that any row pins has lost its route.
-pub spec fn keeps_pins(new_routes: [Route], recordings: [Recording], table: Str) -> Bool {
+pub spec fn keeps_pins(new_routes: [Route], items: [Item], table: Str) -> Bool {
   read_rows(table) returns rows and every row in rows {
-    every index, recording in recordings {
-      if row.pinned == true and row.recording == recording.name {
+    every index, item in items {
+      if row.pinned == true and row.recording == item.name and item.present is some(recording) {
         new_routes.get(index) == recording.route
       }
     }
   }
 }
 
-spec fn follow_rows(notices: [Notice], recordings: [Recording], rows: [Row]) -> Bool {
-  notices.size == recordings.size and every index, recording in recordings {
-    notices[index].route == recording.route and every row in rows {
-      if row.recording == recording.name {
-        notices[index].plays == row.plays and notices[index].is_pinned == (row.pinned == true)
+spec fn follow_rows(notices: [Notice], items: [Item], rows: [Row]) -> Bool {
+  notices.size == items.size and every index, item in items {
+    notices[index].route == item.present?.route and every row in rows {
+      if row.recording == item.name {
+        notices[index].plays == row.plays
+          and notices[index].is_pinned == (row.pinned == true and item.present is not none)
       }
     }
   }
 }
 
-spec fn has_one_row_each(rows: [Row], recordings: [Recording]) -> Bool {
+spec fn has_one_row_each(rows: [Row], items: [Item]) -> Bool {
   has_no_repeats(rows)
     and (every row in rows {
-      any recording in recordings { recording.name == row.recording }
+      any item in items { item.name == row.recording }
     })
-    and (every recording in recordings {
-      any row in rows { row.recording == recording.name }
+    and (every item in items {
+      any row in rows { row.recording == item.name }
     })
 }
 
@@ -76,20 +79,21 @@ fn read_rows(table: Str) -> List<Row> {
   csv.decode<Row>(table, separator, csv.RecordOptions { unescape_formulas: true })
 }
 
-fn match_rows(recordings: [Recording], rows: [Row]) -> List<Notice> {
-  claim succeeds == has_one_row_each(rows, recordings)
-  claim if succeeds { follow_rows(result, recordings, rows) }
+fn match_rows(items: [Item], rows: [Row]) -> List<Notice> {
+  claim succeeds == has_one_row_each(rows, items)
+  claim if succeeds { follow_rows(result, items, rows) }
 
   named = by_name(rows)
-  on_card = Set.of(recordings.map(recording => recording.name))
+  on_card = Set.of(items.map(item => item.name))
   for row in rows {
     if not on_card.has(row.recording) { fail error.other("{row.recording} isn't on the card") }
   }
 
   var notices = List<Notice>()
-  for recording in recordings {
-    row = named.get(recording.name) else fail error.other("{recording.name} has no row")
-    notices.push(Notice { route: recording.route, plays: row.plays, is_pinned: row.pinned == true })
+  for item in items {
+    row = named.get(item.name) else fail error.other("{item.name} has no row")
+    is_pinned = row.pinned == true and item.present is not none
+    notices.push(Notice { route: item.present?.route, plays: row.plays, is_pinned })
   }
 
   notices

@@ -1,9 +1,13 @@
+import ./changes
+
 fn recordings_named(names: [Text]) -> List<Recording> {
   List.filled_by(names.size, index => Recording { name: names[index], path: "", route: [index] })
 }
 
+fn items_named(names: [Text]) -> List<Item> { changes.unchanged(recordings_named(names)) }
+
 fn problem_with(table: Str) -> Text {
-  _ = notices_for(recordings_named(["a.mp3", "b.mp3"]), table) catch e { return "{e}" }
+  _ = notices_for(items_named(["a.mp3", "b.mp3"]), table) catch e { return "{e}" }
   "none"
 }
 
@@ -12,7 +16,7 @@ test "rows are matched by name, however a spreadsheet saved them" {
     "recording,plays,pinned\nb.mp3,4294967295,yes\na.mp3,3,\n",
     "\u{feff}plays;pinned;recording;note\r\n3;no;a.mp3;x, y\r\n;;;\r\n4294967295;YES;b.mp3;\r\n",
   )
-  expect notices_for(recordings_named(["a.mp3", "b.mp3"]), table) == [
+  expect notices_for(items_named(["a.mp3", "b.mp3"]), table) == [
     Notice { route: [0], plays: 3 },
     Notice { route: [1], plays: 4_294_967_295, is_pinned: true },
   ]
@@ -40,8 +44,8 @@ test "each row's plays and pin reach its own recording" (drawn: List<DrawnRow>) 
   }
 
   body = lines.sorted().map(line => line.1).join("")
-  recordings = recordings_named(List.filled_by(drawn.size, index => "{index}.mp3"))
-  expect notices_for(recordings, "pinned{separator}recording{separator}plays\n{body}") == expected
+  items = items_named(List.filled_by(drawn.size, index => "{index}.mp3"))
+  expect notices_for(items, "pinned{separator}recording{separator}plays\n{body}") == expected
 }
 
 test "a pin in Spanish, or under a second heading, is refused and not lost" {
@@ -53,7 +57,7 @@ test "a pin in Spanish, or under a second heading, is refused and not lost" {
 
 test "a blank table reads back, whatever the names are" (name: Text) {
   recordings = recordings_named(["{name}.mp3", "=a;b;c;d.wav", "'-ñ, \"1\".wav"])
-  expect notices_for(recordings, blank(recordings))
+  expect notices_for(changes.unchanged(recordings), blank(recordings))
     == recordings.map(recording => Notice { route: recording.route, plays: 0 })
 }
 
@@ -70,4 +74,12 @@ test "a count or a pin that's unclear is refused" {
   expect problem_with("{start}b.mp3;{plays};no\n").contains("plays")
   expect problem_with("{start}b.mp3;1;maybe\n").contains("pinned")
   expect problem_with("recording,plays,pined\na.mp3,1,no\nb.mp3,1,yes\n").contains("pinned")
+}
+
+test "an added recording needs a row, whose pin doesn't hold yet" {
+  items = items_named(["a.mp3"]) + [Item { name: "x.mp3", present: none, source: "new/x.mp3" }]
+  start = "recording,plays,pinned\na.mp3,1,yes\n"
+  expect notices_for(items, start) fails _
+  expect notices_for(items, "{start}x.mp3,7,yes\n")
+    == [Notice { route: [0], plays: 1, is_pinned: true }, Notice { route: none, plays: 7 }]
 }

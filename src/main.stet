@@ -4,6 +4,7 @@ import io
 import sockets
 import system
 import ./card
+import ./changes { Lineup }
 import ./counts
 import ./names
 import ./obstacles
@@ -129,61 +130,52 @@ fn print_blank_counts(path: Path) {
 // The plans are the search's answers for the card that was last read, and for the plays and pins in
 // the owner's file. That leaves no choice, so plan and apply get the same ones from the same
 // inputs.
-spec fn is_for_the_inputs(
-  choice: Choice,
-  contents: card.Contents,
-  counts_path: Path,
-  relearn: u32,
-) -> Bool {
+spec fn is_for_the_inputs(choice: Choice, lineup: Lineup, counts_path: Path, relearn: u32) -> Bool {
   last card.read returned found
-    and found == contents
+    and found == lineup.contents
+    and Lineup.new(found) returns listed
+    and listed == lineup
     and last io.read_text(path, _) returned table
     and path == counts_path
-    and counts.are_notices_of(choice.best.notices, contents.recordings, table)
-    and counts.keeps_pins(choice.best.new_routes, contents.recordings, table)
+    and counts.are_notices_of(choice.best.notices, lineup.items, table)
+    and counts.keeps_pins(choice.best.new_routes, lineup.items, table)
     and (if choice.gentle is some(gentle) {
-      counts.keeps_pins(gentle.new_routes, contents.recordings, table)
+      counts.keeps_pins(gentle.new_routes, lineup.items, table)
     })
-    and plan.is_searched(choice, choice.best.notices, relearn, false)
+    and plan.is_searched(choice, choice.best.notices, relearn, lineup.has_changes)
 }
 
 // The table gives the chosen plan's buttons if there is one, and otherwise those that the card has.
-spec fn shows_decision(
-  table: [u8],
-  contents: card.Contents,
-  choice: Choice,
-  threshold: Size,
-) -> Bool {
-  recordings = contents.recordings
+spec fn shows_decision(table: [u8], lineup: Lineup, choice: Choice, threshold: Size) -> Bool {
   if choice.plan(threshold) is some(chosen) {
-    report.shows_changes(table, recordings, chosen.new_routes)
+    report.shows_changes(table, lineup.items, lineup.withdrawn, chosen.new_routes)
   } else {
-    report.shows_changes(table, recordings, recordings.map(recording => recording.route))
+    report.shows_no_changes(table, lineup.contents.recordings)
   }
 }
 
-fn make_plans(contents: card.Contents, table: Str, relearn: u32) -> Choice {
-  notices = counts.notices_for(contents.recordings, table) catch e {
+fn make_plans(lineup: Lineup, table: Str, relearn: u32) -> Choice {
+  notices = counts.notices_for(lineup.items, table) catch e {
     fail error.other("in the counts, {e}")
   }
 
-  Choice.new(notices, relearn, has_changes: false)
+  Choice.new(notices, relearn, lineup.has_changes)
 }
 
 // All that plan and apply decide is decided here, so that they can't disagree. It prints the sums,
 // and refuses a plan that's chosen but can't be carried out.
-fn decide(top: io.Folder, contents: card.Contents, table: Str, terms: Terms) -> Choice {
+fn decide(top: io.Folder, lineup: Lineup, table: Str, terms: Terms) -> Choice {
   claim never uses files except [files.read]
 
-  if contents.recordings.size > names.max_recordings {
+  if lineup.items.size > names.max_recordings {
     fail error.other("a card of over {names.max_recordings} recordings can't be rearranged")
   }
 
-  choice = make_plans(contents, table, terms.relearn)
+  choice = make_plans(lineup, table, terms.relearn)
   io.print_error(report.summary(choice, terms.threshold))
   chosen = choice.plan(terms.threshold) else return choice
 
-  found = obstacles.find(top, contents, chosen)
+  found = obstacles.find(top, lineup.contents, chosen)
   if found.is_empty() { return choice }
   for obstacle in found { io.print_error(obstacle.line()) }
   fail error.other("clear what's listed above, and try again")
@@ -206,7 +198,7 @@ fn preview(path: Path, counts_path: Path, terms: Terms) {
       and (decided.plan(terms.threshold) is none
         or (last obstacles.find(_, seen, checked) returned found
           and found.is_empty()
-          and seen == shown
+          and seen == shown.contents
           and decided.plan(terms.threshold) == checked))
   }
 
@@ -216,12 +208,13 @@ fn preview(path: Path, counts_path: Path, terms: Terms) {
   counted = io.read_text(counts_path)
   lock = top.lock(shared: true)
   contents = read_finished(top)
-  choice = decide(top, contents, counted, terms)
+  lineup = Lineup.new(contents)
+  choice = decide(top, lineup, counted, terms)
   drop(lock)  // Whatever reads the table may want a turn too.
 
   if choice.plan(terms.threshold) is some(chosen) {
     io.print_error("The card would be rearranged.")
-    io.write_stdout(report.changes_table(contents.recordings, chosen.new_routes))
+    io.write_stdout(report.changes_table(lineup.items, lineup.withdrawn, chosen.new_routes))
   } else {
     io.print_error("The card would stay as it is.")
     io.write_stdout(report.no_changes_table(contents.recordings))
@@ -231,8 +224,9 @@ fn preview(path: Path, counts_path: Path, terms: Terms) {
 fn apply(path: Path, counts_path: Path, terms: Terms) {
   // What's carried out keeps the owner's pins, and was weighed by the owner's counts.
   claim before rearrange.carry_out(_, moved, done) {
-    last decide(_, _, _, _) returned decided
-      and is_for_the_inputs(decided, moved, counts_path, terms.relearn)
+    last decide(_, shown, _, _) returned decided
+      and moved == shown.contents
+      and is_for_the_inputs(decided, shown, counts_path, terms.relearn)
       and decided.plan(terms.threshold) == done
   }
 
@@ -242,7 +236,9 @@ fn apply(path: Path, counts_path: Path, terms: Terms) {
     last decide(_, shown, _, _) returned decided
       and shows_decision(table, shown, decided, terms.threshold)
       and if decided.plan(terms.threshold) is some(picked) {
-        last rearrange.carry_out(_, moved, done) returned _ and moved == shown and done == picked
+        last rearrange.carry_out(_, moved, done) returned _
+          and moved == shown.contents
+          and done == picked
       } else {
         rearrange.carry_out never called
           and is_for_the_inputs(decided, shown, counts_path, terms.relearn)
@@ -292,7 +288,8 @@ fn apply(path: Path, counts_path: Path, terms: Terms) {
   }
 
   contents = card.read(top)
-  choice = decide(top, contents, counted, terms)
+  lineup = Lineup.new(contents)
+  choice = decide(top, lineup, counted, terms)
 
   // A run that was cut off just before or after its moves has left only its journal to clear.
   _ = without_interruption(() => rearrange.recover(top))
@@ -309,7 +306,7 @@ fn apply(path: Path, counts_path: Path, terms: Terms) {
 
   drop(lock)  // Whatever reads the table may want a turn too.
   if choice.plan(terms.threshold) is some(chosen) {
-    io.write_stdout(report.changes_table(contents.recordings, chosen.new_routes))
+    io.write_stdout(report.changes_table(lineup.items, lineup.withdrawn, chosen.new_routes))
   } else {
     io.print_error("The card stays as it is.")
     io.write_stdout(report.no_changes_table(contents.recordings))

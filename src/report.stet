@@ -1,6 +1,7 @@
 // What the program writes out. The tables are CSV, which a spreadsheet or a screen reader can take.
 import csv
 import ./card { Recording }
+import ./changes { Item }
 import ./plan { Choice, Plan }
 import ./routes { Route }
 
@@ -18,13 +19,20 @@ pub spec fn shows_routes(table: [u8], recordings: [Recording]) -> Bool {
   }
 }
 
-// The same for the new routes, with the old buttons beside just those that differ.
-pub spec fn shows_changes(table: [u8], recordings: [Recording], new_routes: [Route]) -> Bool {
-  new_routes.size == recordings.size and any rows: List<List<Text>> {
+// The same for the card as it will be, with the old buttons beside just those that differ. The
+// withdrawn recordings follow.
+pub spec fn shows_changes(
+  table: [u8],
+  items: [Item],
+  withdrawn: [Recording],
+  new_routes: [Route],
+) -> Bool {
+  new_routes.size == items.size and any rows: List<List<Text>> {
     csv.is_written_table(table, rows, ',', true)
-      and rows.size == recordings.size + 1
-      and every index, recording in recordings {
-        gives_change(rows[index + 1], recording, new_routes[index])
+      and rows.size == items.size + withdrawn.size + 1
+      and (every index, item in items { gives_change(rows[index + 1], item, new_routes[index]) })
+      and every index, recording in withdrawn {
+        gives_withdrawal(rows[items.size + index + 1], recording)
       }
   }
 }
@@ -36,14 +44,20 @@ spec fn gives_route(row: [Text], name: Str, route: [Size]) -> Bool {
     and row[2] == routes.in_words(route)
 }
 
-spec fn gives_change(row: [Text], recording: Recording, route: [Size]) -> Bool {
+spec fn gives_change(row: [Text], item: Item, route: [Size]) -> Bool {
+  row.size == 4 and gives_route(row, item.name, route) and match item.present {
+    none => row[3] == "new"
+    some(recording) if route == recording.route => row[3] == ""
+    some(recording) => row[3] == routes.in_words(recording.route)
+  }
+}
+
+spec fn gives_withdrawal(row: [Text], recording: Recording) -> Bool {
   row.size == 4
-    and gives_route(row, recording.name, route)
-    and if route == recording.route {
-      row[3] == ""
-    } else {
-      row[3] == routes.in_words(recording.route)
-    }
+    and row[0] == recording.name
+    and row[1] == ""
+    and row[2] == "withdrawn"
+    and row[3] == routes.in_words(recording.route)
 }
 
 pub fn routes_table(recordings: [Recording]) -> Text {
@@ -59,25 +73,46 @@ pub fn routes_table(recordings: [Recording]) -> Text {
 }
 
 // Shows the old buttons beside those that change, so that people know what to relearn.
-pub fn changes_table(recordings: [Recording], new_routes: [Route]) -> Text {
-  require new_routes.size == recordings.size
-  claim shows_changes(result, recordings, new_routes)
+pub fn changes_table(items: [Item], withdrawn: [Recording], new_routes: [Route]) -> Text {
+  require new_routes.size == items.size
+  claim shows_changes(result, items, withdrawn, new_routes)
 
   var rows: List<List<Text>> = [changes_heading]
-  for index, recording in recordings {
+  for index, item in items {
     route = new_routes[index]
-    old_buttons = if route == recording.route { "" } else { routes.buttons(recording.route) }
-    rows.push([recording.name, "{routes.presses(route)}", routes.buttons(route), old_buttons])
+    old_buttons: Text = match item.present {
+      none => "new"
+      some(recording) if route == recording.route => ""
+      some(recording) => routes.buttons(recording.route)
+    }
+
+    rows.push([item.name, "{routes.presses(route)}", routes.buttons(route), old_buttons])
+  }
+
+  for recording in withdrawn {
+    rows.push([recording.name, "", "withdrawn", routes.buttons(recording.route)])
   }
 
   as_csv(rows)
 }
 
+pub spec fn shows_no_changes(table: [u8], recordings: [Recording]) -> Bool {
+  any rows: List<List<Text>> {
+    csv.is_written_table(table, rows, ',', true)
+      and rows.size == recordings.size + 1
+      and every index, recording in recordings {
+        gives_route(rows[index + 1], recording.name, recording.route)
+          and rows[index + 1].size == 4
+          and rows[index + 1][3] == ""
+      }
+  }
+}
+
 // For a card that stays as it is.
 pub fn no_changes_table(recordings: [Recording]) -> Text {
-  claim shows_changes(result, recordings, recordings.map(recording => recording.route))
+  claim shows_no_changes(result, recordings)
 
-  changes_table(recordings, recordings.map(recording => recording.route))
+  changes_table(changes.unchanged(recordings), [], recordings.map(recording => recording.route))
 }
 
 fn as_csv(rows: [List<Text>]) -> Text {
