@@ -13,6 +13,7 @@ type Change = add | replace | withdraw
 // A recording that the card will have. `present` is the one that has its name now, unless it's
 // added. `source` is the path of the file to copy, if it's added or replaced.
 pub data Item { name: Text, present: Recording?, source: Text? = none }
+  where present is not none or source is not none
 
 pub fn unchanged(recordings: [Recording]) -> List<Item> {
   claim result.size == recordings.size and every index, item in result {

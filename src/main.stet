@@ -37,7 +37,7 @@ claim never uses files except [
 claim never uses rearrange.carry_out except [apply]
 
 // No recording is given a place of six digits, which would be read back as part of its name.
-claim before rearrange.carry_out(_, contents, _) { contents.recordings.size <= 99_999 }
+claim before rearrange.carry_out(_, lineup, _) { lineup.items.size <= 99_999 }
 
 // Signals are held off while the card changes, and until a change that failed has been recovered.
 claim before rearrange.carry_out(_, _, _) inside sockets.ignore_signals { true }
@@ -175,7 +175,7 @@ fn decide(top: io.Folder, lineup: Lineup, table: Str, terms: Terms) -> Choice {
   io.print_error(report.summary(choice, terms.threshold))
   chosen = choice.plan(terms.threshold) else return choice
 
-  found = obstacles.find(top, lineup.contents, chosen)
+  found = obstacles.find(top, lineup, chosen)
   if found.is_empty() { return choice }
   for obstacle in found { io.print_error(obstacle.line()) }
   fail error.other("clear what's listed above, and try again")
@@ -198,7 +198,7 @@ fn preview(path: Path, counts_path: Path, terms: Terms) {
       and (decided.plan(terms.threshold) is none
         or (last obstacles.find(_, seen, checked) returned found
           and found.is_empty()
-          and seen == shown.contents
+          and seen == shown
           and decided.plan(terms.threshold) == checked))
   }
 
@@ -225,7 +225,7 @@ fn apply(path: Path, counts_path: Path, terms: Terms) {
   // What's carried out keeps the owner's pins, and was weighed by the owner's counts.
   claim before rearrange.carry_out(_, moved, done) {
     last decide(_, shown, _, _) returned decided
-      and moved == shown.contents
+      and moved == shown
       and is_for_the_inputs(decided, shown, counts_path, terms.relearn)
       and decided.plan(terms.threshold) == done
   }
@@ -236,9 +236,7 @@ fn apply(path: Path, counts_path: Path, terms: Terms) {
     last decide(_, shown, _, _) returned decided
       and shows_decision(table, shown, decided, terms.threshold)
       and if decided.plan(terms.threshold) is some(picked) {
-        last rearrange.carry_out(_, moved, done) returned _
-          and moved == shown.contents
-          and done == picked
+        last rearrange.carry_out(_, moved, done) returned _ and moved == shown and done == picked
       } else {
         rearrange.carry_out never called
           and is_for_the_inputs(decided, shown, counts_path, terms.relearn)
@@ -295,7 +293,7 @@ fn apply(path: Path, counts_path: Path, terms: Terms) {
   _ = without_interruption(() => rearrange.recover(top))
   if choice.plan(terms.threshold) is some(chosen) {
     without_interruption(() => {
-      rearrange.carry_out(top, contents, chosen) catch e {
+      rearrange.carry_out(top, lineup, chosen) catch e {
         recover_after_failure(top)
         fail e
       }

@@ -1,8 +1,12 @@
 // Works out the path that gives each recording its new route.
 import json { Json }
-import ./card { Contents, Recording }
+import ./card
+import ./changes { Item, Lineup }
 import ./names
 import ./routes { Route }
+
+// A source is first copied into this folder, and moves from there like any recording.
+pub const copies = ".renest/draft/.copies"
 
 // Both paths are relative to the top folder.
 pub data Move { from: Text, to: Text }
@@ -14,20 +18,21 @@ data Span { first: Size, last: Size }
 // An old folder whose name has a part that the owner chose.
 data TitledFolder { path: Text, title: Text }
 
-// Returns a move for each recording, in the player's order.
-pub fn to_routes(contents: Contents, new_routes: [Route]) -> List<Move> {
-  require new_routes.size == contents.recordings.size
-  claim keep_their_names(result, contents.recordings)
+pub fn copy_path(index: Size) -> Text { "{copies}/{index}" }
+
+// Returns a move for each recording that the card will have, in the player's order.
+pub fn to_routes(lineup: Lineup, new_routes: [Route]) -> List<Move> {
+  require new_routes.size == lineup.items.size
+  claim keep_their_names(result, lineup.items)
 
   count = new_routes.size
 
   spans = folder_spans(new_routes)
-  kept = kept_titles(contents, new_routes)
+  kept = kept_titles(lineup, new_routes)
   var moves = List<Move>()
-  for index, recording in contents.recordings {
-    invariant moves.size == index and every done in 0..index {
-      keeps_its_name(moves[done], contents.recordings[done], done, count)
-    }
+  for index, item in lineup.items {
+    invariant moves.size == index
+      and every done in 0..index { keeps_its_name(moves[done], lineup.items[done], done, count) }
 
     route = new_routes[index]
     var folder = ""
@@ -37,37 +42,50 @@ pub fn to_routes(contents: Contents, new_routes: [Route]) -> List<Move> {
       folder = card.path_in(folder, names.for_folder(title, span.first, span.last, count))
     }
 
-    name = names.for_recording(recording.name, index, count)
-    moves.push(Move { from: recording.path, to: card.path_in(folder, name) })
+    name = names.for_recording(item.name, index, count)
+    from = if item.source is none and item.present is some(recording) {
+      copy recording.path
+    } else {
+      copy_path(index)
+    }
+
+    moves.push(Move { from, to: card.path_in(folder, name) })
   }
 
   moves
 }
 
-// There's one move for each recording, which takes its file to its own name and number.
-pub spec fn keep_their_names(moves: [Move], recordings: [Recording]) -> Bool {
-  moves.size == recordings.size and every index, move in moves {
-    keeps_its_name(move, recordings[index], index, recordings.size)
-  }
+// There's one move for each recording, which takes its file to its own name and number. If it's
+// added or replaced, that's its own copy.
+pub spec fn keep_their_names(moves: [Move], items: [Item]) -> Bool {
+  moves.size == items.size
+    and every index, move in moves { keeps_its_name(move, items[index], index, items.size) }
 }
 
-spec fn keeps_its_name(move: Move, recording: Recording, index: Int, count: Int) -> Bool {
-  name = zero_padded(index + 1, max(signed_decimal(count).size, 3)) + "__" + recording.name
-  move.from == recording.path and (move.to == name or move.to.ends_with("/" + name))
+spec fn keeps_its_name(move: Move, item: Item, index: Int, count: Int) -> Bool {
+  name = zero_padded(index + 1, max(signed_decimal(count).size, 3)) + "__" + item.name
+  (move.to == name or move.to.ends_with("/" + name))
+    and if item.source is none {
+      item.present?.path == move.from
+    } else {
+      move.from == copies + "/" + signed_decimal(index)
+    }
 }
 
-// Returns the new name of each recording, and of each folder whose title is kept, by its old path.
-pub fn new_names(contents: Contents, new_routes: [Route]) -> Map<Text, Text> {
-  count = contents.recordings.size
-  var renamed = Map<Text, Text>()
-  for index, recording in contents.recordings {
-    renamed[recording.path] = names.for_recording(recording.name, index, count)
+// Returns the old path and the new name of each recording, and of each folder whose title is kept.
+// An added recording's old path is its source's.
+pub fn new_names(lineup: Lineup, new_routes: [Route]) -> List<(Text, Text)> {
+  count = lineup.items.size
+  var renamed = List<(Text, Text)>()
+  for index, item in lineup.items {
+    path = item.present?.path else item.source else panic("an item has one or the other")
+    renamed.push((path, names.for_recording(item.name, index, count)))
   }
 
-  kept = kept_titles(contents, new_routes)
+  kept = kept_titles(lineup, new_routes)
   for route, span in folder_spans(new_routes) {
     if kept.get(route) is some(folder) {
-      renamed[folder.path] = names.for_folder(folder.title, span.first, span.last, count)
+      renamed.push((folder.path, names.for_folder(folder.title, span.first, span.last, count)))
     }
   }
 
@@ -76,9 +94,15 @@ pub fn new_names(contents: Contents, new_routes: [Route]) -> Map<Text, Text> {
 
 // Finds the old folder whose title each new one takes, by the new one's route. A title still fits a
 // folder that holds the same recordings. Where several do, they're paired from the innermost out.
-fn kept_titles(contents: Contents, new_routes: [Route]) -> Map<Route, TitledFolder> {
-  var titled = titled_folders(contents), kept = Map<Route, TitledFolder>()
-  for folder in folder_spans(new_routes).entry_list().reversed() {
+// Only the recordings that stay are compared, so an added one is given no route here.
+fn kept_titles(lineup: Lineup, new_routes: [Route]) -> Map<Route, TitledFolder> {
+  var staying_routes = copy new_routes
+  for index, item in lineup.items {
+    if item.present is none { staying_routes[index].clear() }
+  }
+
+  var titled = titled_folders(lineup), kept = Map<Route, TitledFolder>()
+  for folder in folder_spans(staying_routes).entry_list().reversed() {
     edit unclaimed = titled.get(folder.value) else continue
     if unclaimed.pop() is some(innermost) { kept[folder.key] = innermost }
   }
@@ -86,17 +110,20 @@ fn kept_titles(contents: Contents, new_routes: [Route]) -> Map<Route, TitledFold
   kept
 }
 
-// Finds the old folders that have titles by their spans, each before those that it holds.
-fn titled_folders(contents: Contents) -> Map<Span, List<TitledFolder>> {
-  recordings = contents.recordings
+// Finds the old folders that have titles, each before those that it holds, by the span that their
+// staying recordings will have.
+fn titled_folders(lineup: Lineup) -> Map<Span, List<TitledFolder>> {
+  staying_spans = folder_spans(lineup.items.map(item => item.present?.route else []))
+  recordings = lineup.contents.recordings
   files = recordings.map(recording => copy names.last_in(recording.path))
   var titled = Map<Span, List<TitledFolder>>()
   for route, span in folder_spans(recordings.map(recording => recording.route)) {
+    staying = staying_spans.get(route) else continue
     path = recordings[span.first].path.split('/').list()[..route.size].join("/")
     range = names.for_folder("", span.first, span.last, recordings.size)
     title = names.folder_title(names.last_in(path), range, files[span.first..span.last + 1])
     if not title.is_empty() {
-      titled.get_or_insert(span, []).push(TitledFolder { path, title })
+      titled.get_or_insert(staying, []).push(TitledFolder { path, title })
     }
   }
 

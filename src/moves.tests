@@ -1,5 +1,6 @@
 import random
-import ./card { Recording }
+import ./card { Contents, Recording }
+import ./changes
 import ./model
 
 test "a recording is numbered, in folders that are named for their ranges" {
@@ -8,7 +9,7 @@ test "a recording is numbered, in folders that are named for their ranges" {
     Recording { name, path: "{index}__{name}", route: [index] }
   })
 
-  expect to_routes(Contents { recordings }, [[0, 0, 0], [0, 0, 1], [0, 1], [1]]) == [
+  expect to_routes(Lineup.new(Contents { recordings }), [[0, 0, 0], [0, 0, 1], [0, 1], [1]]) == [
     Move { from: "0__d.mp3", to: "001-003/001-002/001__d.mp3" },
     Move { from: "1__c.mp3", to: "001-003/001-002/002__c.mp3" },
     Move { from: "2__b.mp3", to: "001-003/003__b.mp3" },
@@ -23,7 +24,7 @@ test "a folder keeps its title only if it holds the same recordings" {
     Recording { name: "c.mp3", path: "Rascas/c.mp3", route: [1, 0] },
     Recording { name: "d.mp3", path: "Rascas/d.mp3", route: [1, 1] },
   ]
-  planned = to_routes(Contents { recordings }, [[0, 0, 0], [0, 0, 1], [0, 1], [1]])
+  planned = to_routes(Lineup.new(Contents { recordings }), [[0, 0, 0], [0, 0, 1], [0, 1], [1]])
   expect planned.map(move => move.to) == [
     "001-003/001-002__Cupones/001__a.mp3",
     "001-003/001-002__Cupones/002__b.mp3",
@@ -37,14 +38,15 @@ test "a folder and the only folder in it each keep their own title" {
     Recording { name: "a.mp3", path: "Cupones/Enero/a.mp3", route: [0, 0, 0] },
     Recording { name: "b.mp3", path: "Cupones/Enero/b.mp3", route: [0, 0, 1] },
   ]
-  planned = to_routes(Contents { recordings }, [[0, 0, 0], [0, 0, 1]])
+  planned = to_routes(Lineup.new(Contents { recordings }), [[0, 0, 0], [0, 0, 1]])
   expect planned[0].to == "001-002__Cupones/001-002__Enero/001__a.mp3"
 }
 
 test "a title that only looks like a range is kept" {
   title = each("2026-2027", "22-12", "100-200__euros")
   recordings: List<Recording> = [Recording { name: "a.mp3", path: "{title}/a.mp3", route: [0, 0] }]
-  expect to_routes(Contents { recordings }, [[0, 0]])[0].to == "001-001__{title}/001__a.mp3"
+  expect to_routes(Lineup.new(Contents { recordings }), [[0, 0]])[0].to
+    == "001-001__{title}/001__a.mp3"
 }
 
 test "a range of dates is a title, though it covers a recording's date" {
@@ -52,7 +54,7 @@ test "a range of dates is a title, though it covers a recording's date" {
   recordings: List<Recording> = [
     Recording { name, path: "20270101-20270131/{name}", route: [0, 0] },
   ]
-  expect to_routes(Contents { recordings }, [[0, 0]])[0].to
+  expect to_routes(Lineup.new(Contents { recordings }), [[0, 0]])[0].to
     == "001-001__20270101-20270131/001__20270109__sorteo.mp3"
 }
 
@@ -86,7 +88,8 @@ test "folders that stay as they are keep their own titles, however often they're
   // Each round adds a recording in front, so every range is out of date.
   owners_folders = recordings.map(recording => folders_of(recording.path))
   for added in 0..3 {
-    planned = to_routes(Contents { recordings }, recordings.map(recording => recording.route))
+    planned =
+      to_routes(Lineup.new(Contents { recordings }), recordings.map(recording => recording.route))
     expect planned[added..].map(move => folders_of(move.to).map(name => copy name[9..]))
       == owners_folders
 
@@ -97,4 +100,43 @@ test "folders that stay as they are keep their own titles, however often they're
 
     recordings.insert(0, Recording { name: "new.mp3", path: "new.mp3", route: [0] })
   }
+}
+
+// The new paths of a card with these paths and routes, after the changes in `rows`.
+fn paths_after(old_card: [(Text, Route)], rows: Str, new_routes: [Route]) -> List<Text> {
+  recordings = old_card.map(((path, route)) => Recording { name: names.last_in(path), path, route })
+  lineup = Lineup.new(Contents { recordings }, changes.read_rows("change,recording,after\n{rows}"))
+  to_routes(lineup, new_routes).map(move => move.to)
+}
+
+const titled_card: List<(Text, Route)> = [
+  ("Avisos/a.mp3", [0, 0]),
+  ("Avisos/b.mp3", [0, 1]),
+  ("Rascas/c.mp3", [1, 0]),
+]
+
+test "a folder keeps its title whatever is added to it, replaced in it or withdrawn from it" {
+  rows = "add,x.mp3,\nreplace,new/a.mp3,\nwithdraw,b.mp3,\nadd,y.mp3,c.mp3"
+  expect paths_after(titled_card, rows, [[0, 0], [0, 1], [1, 0], [1, 1]]) == [
+    "001-002__Avisos/001__x.mp3",
+    "001-002__Avisos/002__a.mp3",
+    "003-004__Rascas/003__c.mp3",
+    "003-004__Rascas/004__y.mp3",
+  ]
+}
+
+test "a folder has no title if it has only added recordings, or lacks one that stays" {
+  rows = "add,x.mp3,c.mp3\nwithdraw,c.mp3,"
+  expect paths_after(titled_card, rows, [[0, 0], [1], [2, 0]])
+    == ["001-001/001__a.mp3", "002__b.mp3", "003-003/003__x.mp3"]
+}
+
+test "of two folders that are left with the same recordings, the inner one's title stays" {
+  nested: List<(Text, Route)> = [("Cupones/Enero/a.mp3", [0, 0, 0]), ("Cupones/b.mp3", [0, 1])]
+  expect paths_after(nested, "withdraw,b.mp3,", [[0, 0]]) == ["001-001__Enero/001__a.mp3"]
+}
+
+test "a folder's old range isn't taken for a title when its recordings are withdrawn" {
+  ranged: List<(Text, Route)> = [("001-002/a.mp3", [0, 0]), ("001-002/b.mp3", [0, 1])]
+  expect paths_after(ranged, "withdraw,a.mp3,", [[0, 0]]) == ["001-001/001__b.mp3"]
 }

@@ -2,7 +2,8 @@
 import io
 import system
 import unicode
-import ./card { Contents }
+import ./card
+import ./changes { Lineup }
 import ./moves
 import ./names
 import ./plan { Plan }
@@ -15,12 +16,13 @@ pub table Reason    | advice: Str {
   name_needed       | "has a name that the rearrangement needs: rename it, or move it off the card"
 }
 
-// `path` is where it is now, relative to the top folder.
+// `path` is where it is now, relative to the top folder, or the path of an added one's source.
 pub data Obstacle { path: Text, reason: Reason }
 
 // Returns every obstacle, sorted by path.
-pub fn find(top: io.Folder, contents: Contents, plan: Plan) -> List<Obstacle> {
-  planned = moves.to_routes(contents, plan.new_routes)
+pub fn find(top: io.Folder, lineup: Lineup, plan: Plan) -> List<Obstacle> {
+  contents = lineup.contents
+  planned = moves.to_routes(lineup, plan.new_routes)
   shown = Set.of(contents.folders + contents.recordings.map(recording => recording.path))
   var found = List<Obstacle>()
 
@@ -31,7 +33,7 @@ pub fn find(top: io.Folder, contents: Contents, plan: Plan) -> List<Obstacle> {
     }
   }
 
-  for path, new_name in moves.new_names(contents, plan.new_routes) {
+  for (path, new_name) in moves.new_names(lineup, plan.new_routes) {
     if not names.fits(new_name) { found.push(Obstacle { path, reason: :name_too_long }) }
   }
 

@@ -8,6 +8,7 @@ import error
 import io
 import json
 import ./card { Contents, Recording }
+import ./changes { Lineup }
 import ./moves { Move }
 import ./names
 import ./plan { Plan }
@@ -41,22 +42,24 @@ pub Blocked is Shown {
 }
 
 // The card should have no obstacles to the plan. If this fails, call `recover`.
-pub fn carry_out(top: io.Folder, contents: Contents, plan: Plan) {
+pub fn carry_out(top: io.Folder, lineup: Lineup, plan: Plan) {
   claim before commit(_) {
-    last is_draft_right(_, checked, chosen) returned true and checked == contents and chosen == plan
+    last is_draft_right(_, checked, chosen) returned true
+      and checked == lineup.contents
+      and chosen == plan
   }
 
   // The draft is kept only if it was read back as planned, and the top had nothing left to show.
   claim before commit(_) {
     last io.Folder.subfolder(_, draft) returned _
       and last card.read returned drafted
-      and is_as_planned(drafted.recordings, contents.recordings, plan.new_routes)
+      and is_as_planned(drafted.recordings, lineup.contents.recordings, plan.new_routes)
       and last card.shown_entries(_, "") returned left
       and left.is_empty()
   }
 
   // Equal sizes and times could hide a mix-up from that check, so the moves mustn't make one.
-  claim before build_draft(_, moving, _) { moves.keep_their_names(moving, contents.recordings) }
+  claim before build_draft(_, moving, _) { moves.keep_their_names(moving, lineup.items) }
 
   // No step is skipped, and none is taken before the one that makes it safe.
   claim before build_draft(_, moving, _) {
@@ -67,10 +70,10 @@ pub fn carry_out(top: io.Folder, contents: Contents, plan: Plan) {
   claim before clean_up(_) { publish returned _ }
   claim if succeeds { publish returned _ }
 
-  planned = moves.to_routes(contents, plan.new_routes)
+  planned = moves.to_routes(lineup, plan.new_routes)
   save_journal(top, planned)
-  build_draft(top, planned, contents.folders)
-  if not is_draft_right(top, contents, plan) {
+  build_draft(top, planned, lineup.contents.folders)
+  if not is_draft_right(top, lineup.contents, plan) {
     fail error.other("something else changed the card meanwhile")
   }
 
