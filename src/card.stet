@@ -1,7 +1,7 @@
 // Reads a card as the player shows it.
 import error
 import io
-import system { FileTime }
+import system { FileTime, Stat }
 import ./names
 import ./routes { Route }
 
@@ -11,6 +11,8 @@ pub data Recording { name: Text, path: Text, route: Route, stamp: Stamp = Stamp 
 // What tells one file from another, whatever it's renamed to. It has no inode number, since FAT
 // stores none, and Linux may make up a new one for the same file at any time.
 pub data Stamp { size: Int = 0, modified: FileTime = FileTime.from_seconds(0) }
+
+pub fn stamp_of(stat: Stat) -> Stamp { Stamp { size: stat.size, modified: stat.modified } }
 
 pub data Contents {
   recordings: List<Recording> = [],  // in the player's order
@@ -50,7 +52,7 @@ fn Contents.add_folder(edit self, top: io.Folder, folder: Str, route_here: [Size
       @folders.push(path)
       @add_folder(top, path, route)
     } else {
-      stamp = Stamp { size: entry.stat.size, modified: entry.stat.modified }
+      stamp = stamp_of(entry.stat)
       @recordings.push(Recording { name: names.without_number(entry.name), path, route, stamp })
     }
   }

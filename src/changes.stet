@@ -70,6 +70,11 @@ pub fn Lineup.new(contents: Contents, rows: [Row] = []) -> Lineup {
   Lineup { contents, items, withdrawn, has_changes: not rows.is_empty() }
 }
 
+// The recordings whose files go out of play, because they're withdrawn or replaced.
+pub fn Lineup.retired(self) -> List<Recording> {
+  @withdrawn + @items.filter(item => item.source is not none).filter_map(item => copy item.present)
+}
+
 // The name that a file will be known by on the card.
 fn source_name(path: Str) -> Str {
   file = names.last_in(path)

@@ -12,6 +12,7 @@ import ./plan { Choice }
 import ./rearrange
 import ./report
 import ./saving
+import ./search
 
 // The only file that's ever written or deleted is the journal. Anything else is only renamed, to a
 // name that's free, and a folder is removed only once it's empty.
@@ -44,13 +45,13 @@ claim before rearrange.carry_out(_, _, _) inside sockets.ignore_signals { true }
 claim before rearrange.recover(_) inside sockets.ignore_signals { true }
 claim before sockets.ignore_signals(_, _) { rearrange.carry_out never called }
 
-// The counts may be piped from another run on the same card, so they're read before taking a turn.
+// A table may be piped from another run on the same card, so it's read before taking a turn.
 claim before io.read_text(_, _) { io.Folder.lock never called }
 
 // The claims below on `write_stdout` see all that a command prints.
 claim never uses Stdout except [io.write_stdout, cli.read, cli.report]
 
-// The card, the counts and the terms are the ones on the command line.
+// The card, the tables and the terms are the ones on the command line.
 claim before apply(path, counts_path, terms) {
   any cli.read<Options>(_, _, _, _, _) returned options {
     options.command is :apply(folder, table, given)
@@ -80,14 +81,15 @@ type Command =
   | recover(card: cli.File)                         // finish or undo an interrupted apply
 
 data Terms {
-  threshold: Size,   // rearrange only to save more presses than this, after relearning
-  relearn: u32 = 5,  // the presses that one wrong try at a changed route wastes
+  threshold: Size,     // rearrange only to save more presses than this, after relearning
+  relearn: u32 = 5,    // the presses that one wrong try at a changed route wastes
+  changes: cli.File?,  // a table of recordings to add, replace and withdraw
 }
 
 Options is cli.Cli { command as "COMMAND" }
 
 Terms is cli.Cli {
-  threshold as "--threshold PRESSES", relearn as "--relearn PRESSES"
+  threshold as "--threshold PRESSES", relearn as "--relearn PRESSES", changes as "--changes FILE"
 }
 
 // The caller holds the card's lock.
@@ -127,13 +129,14 @@ fn print_blank_counts(path: Path) {
   io.write_stdout(counts.blank(contents.recordings))
 }
 
-// The plans are the search's answers for the card that was last read, and for the plays and pins in
-// the owner's file. That leaves no choice, so plan and apply get the same ones from the same
-// inputs.
-spec fn is_for_the_inputs(choice: Choice, lineup: Lineup, counts_path: Path, relearn: u32) -> Bool {
+// The plans are the search's answers for the card that was last read, and for the changes, plays
+// and pins in the owner's files. That leaves no choice, so plan and apply get the same ones from
+// the same inputs.
+spec fn is_for_the_inputs(choice: Choice, lineup: Lineup, counts_path: Path, terms: Terms) -> Bool {
   last card.read returned found
-    and found == lineup.contents
-    and Lineup.new(found) returns listed
+    and last read_changes(given) returned rows
+    and given == terms
+    and Lineup.new(found, rows) returns listed
     and listed == lineup
     and last io.read_text(path, _) returned table
     and path == counts_path
@@ -142,7 +145,7 @@ spec fn is_for_the_inputs(choice: Choice, lineup: Lineup, counts_path: Path, rel
     and (if choice.gentle is some(gentle) {
       counts.keeps_pins(gentle.new_routes, lineup.items, table)
     })
-    and plan.is_searched(choice, choice.best.notices, relearn, lineup.has_changes)
+    and plan.is_searched(choice, choice.best.notices, terms.relearn, lineup.has_changes)
 }
 
 // The table gives the chosen plan's buttons if there is one, and otherwise those that the card has.
@@ -154,12 +157,45 @@ spec fn shows_decision(table: [u8], lineup: Lineup, choice: Choice, threshold: S
   }
 }
 
+fn read_changes(terms: Terms) -> List<changes.Row> {
+  claim if succeeds {
+    if terms.changes is some(named) {
+      last io.read_text(path, _) returned table
+        and path == named.path()
+        and changes.read_rows(table) returns rows
+        and result == rows
+    } else {
+      result.is_empty()
+    }
+  }
+
+  file = terms.changes else return []
+  text = io.read_text(file.path())
+  changes.read_rows(text) catch e { fail error.other("in the changes, {e}") }
+}
+
+fn make_lineup(contents: card.Contents, rows: [changes.Row]) -> Lineup {
+  lineup = Lineup.new(contents, rows) catch e { fail error.other("in the changes, {e}") }
+  if lineup.items.any(item => item.source is not none) {
+    fail error.other("recordings can't be copied in yet")
+  }
+
+  lineup
+}
+
 fn make_plans(lineup: Lineup, table: Str, relearn: u32) -> Choice {
   notices = counts.notices_for(lineup.items, table) catch e {
+    if lineup.has_changes {
+      fail error.other("in the counts, once the changes are made, {e}")
+    }
+
     fail error.other("in the counts, {e}")
   }
 
-  Choice.new(notices, relearn, lineup.has_changes)
+  Choice.new(notices, relearn, lineup.has_changes) catch search.LostPin(lost) {
+    name = lineup.items[lost.index].name
+    fail error.other("after these changes, no nesting keeps the pin of {name} and those before it")
+  }
 }
 
 // All that plan and apply decide is decided here, so that they can't disagree. It prints the sums,
@@ -186,7 +222,7 @@ fn preview(path: Path, counts_path: Path, terms: Terms) {
   claim before io.write_stdout(table) {
     last rearrange.is_unfinished returned false
       and last decide(_, shown, _, _) returned decided
-      and is_for_the_inputs(decided, shown, counts_path, terms.relearn)
+      and is_for_the_inputs(decided, shown, counts_path, terms)
       and shows_decision(table, shown, decided, terms.threshold)
   }
 
@@ -205,10 +241,11 @@ fn preview(path: Path, counts_path: Path, terms: Terms) {
   claim never uses files except [files.read, io.Folder.lock]
 
   top = io.Folder.open_to_read(path)
+  rows = read_changes(terms)
   counted = io.read_text(counts_path)
   lock = top.lock(shared: true)
   contents = read_finished(top)
-  lineup = Lineup.new(contents)
+  lineup = make_lineup(contents, rows)
   choice = decide(top, lineup, counted, terms)
   drop(lock)  // Whatever reads the table may want a turn too.
 
@@ -226,7 +263,7 @@ fn apply(path: Path, counts_path: Path, terms: Terms) {
   claim before rearrange.carry_out(_, moved, done) {
     last decide(_, shown, _, _) returned decided
       and moved == shown
-      and is_for_the_inputs(decided, shown, counts_path, terms.relearn)
+      and is_for_the_inputs(decided, shown, counts_path, terms)
       and decided.plan(terms.threshold) == done
   }
 
@@ -238,22 +275,34 @@ fn apply(path: Path, counts_path: Path, terms: Terms) {
       and if decided.plan(terms.threshold) is some(picked) {
         last rearrange.carry_out(_, moved, done) returned _ and moved == shown and done == picked
       } else {
-        rearrange.carry_out never called
-          and is_for_the_inputs(decided, shown, counts_path, terms.relearn)
+        rearrange.carry_out never called and is_for_the_inputs(decided, shown, counts_path, terms)
       }
   }
 
   claim if succeeds { io.write_stdout.calls.size == 1 }
   claim before rearrange.carry_out(_, _, _) { io.write_stdout never called }
 
-  // The card is rearranged only if the saving, less the relearning, exceeds the owner's threshold.
-  claim before rearrange.carry_out(_, _, done) {
-    saving.presses_saved(done.notices, done.new_routes)
-        - saving.relearning(done.notices, done.new_routes, terms.relearn)
-      > terms.threshold
+  // Without changes, the card is rearranged only if the saving, less the relearning, exceeds the
+  // owner's threshold.
+  claim before rearrange.carry_out(_, moved, done) {
+    moved.has_changes
+      or saving.presses_saved(done.notices, done.new_routes)
+          - saving.relearning(done.notices, done.new_routes, terms.relearn)
+        > terms.threshold
   }
 
-  // And only if nothing was found in that plan's way.
+  // With them, the gentle routes are used unless those that are used are cheaper by more than that.
+  claim before rearrange.carry_out(_, moved, done) {
+    if moved.has_changes {
+      search.gentle_routes(done.notices, terms.relearn) returns gentle
+        and (done.new_routes == gentle
+          or saving.net_of(done.notices, done.new_routes, terms.relearn)
+              - saving.net_of(done.notices, gentle, terms.relearn)
+            > terms.threshold)
+    }
+  }
+
+  // Nothing was found in the plan's way.
   claim before rearrange.carry_out(_, moved, done) {
     last obstacles.find(_, seen, checked) returned found
       and found.is_empty()
@@ -278,6 +327,7 @@ fn apply(path: Path, counts_path: Path, terms: Terms) {
   ]
 
   top = io.Folder.open_to_edit(path)
+  rows = read_changes(terms)
   counted = io.read_text(counts_path)
   lock = top.lock()
   if rearrange.is_unfinished(top) {
@@ -286,7 +336,7 @@ fn apply(path: Path, counts_path: Path, terms: Terms) {
   }
 
   contents = card.read(top)
-  lineup = Lineup.new(contents)
+  lineup = make_lineup(contents, rows)
   choice = decide(top, lineup, counted, terms)
 
   // A run that was cut off just before or after its moves has left only its journal to clear.

@@ -1259,3 +1259,91 @@ test "a card gets buttons just if no kind of player would swap two entries of a 
     }
   })
 }
+
+const four_notices: List<Text> = ["aviso.mp3", "bote.mp3", "cupon.mp3", "rasca.mp3"]
+
+// Writes both tables from their rows, which have spaces between them.
+fn write_tables(change_rows: Str, count_rows: Str) {
+  write_file("changes", "change,recording,after\n{change_rows.replace(" ", "\n")}\n")
+  write_file("counts", "recording,plays,pinned\n{count_rows.replace(" ", "\n")}\n")
+}
+
+fn with_changes(command: Str, threshold: Int = 10_000) -> Text {
+  "{command} card counts --changes changes --threshold {threshold}"
+}
+
+// Expects plan and apply to refuse alike, and to leave the card alone. Returns what they say.
+fn refusal_of_changes() -> Text {
+  before = card_files()
+  planned = run_command(with_changes("plan", 0))
+  expect planned.exit_code == 1 and planned.stdout == ""
+  expect run_command(with_changes("apply", 0)) == planned
+  expect card_files() == before
+  planned.stderr
+}
+
+test "a recording is withdrawn whatever the threshold, and is kept" with scenarios {
+  with_card(["aviso.mp3", "bote.mp3", "cupon.mp3", "Rascas/7__rasca.mp3"], () => {
+    write_tables("withdraw,rasca.mp3,", "aviso.mp3,1, bote.mp3,1, cupon.mp3,1,yes")
+    applied = run_command(with_changes("apply"))
+    expect applied.exit_code == 0 and applied.stderr.contains("card/.renest-withdrawn/1")
+    expect applied.stdout == """
+      recording,presses,buttons,old buttons
+      aviso.mp3,1,enter,
+      bote.mp3,2,"next, enter",
+      cupon.mp3,3,"next 2 times, enter",
+      rasca.mp3,,withdrawn,"next 3 times, enter, enter"
+
+      """
+    expect card_files() == [
+      ".renest-withdrawn/1/rasca.mp3 < Rascas/7__rasca.mp3",
+      "001__aviso.mp3 < aviso.mp3",
+      "002__bote.mp3 < bote.mp3",
+      "003__cupon.mp3 < cupon.mp3",
+    ]
+    expect run_command("plan card counts --threshold 0").exit_code == 0
+  })
+}
+
+test "withdrawn recordings get the lowest free number" with scenarios {
+  with_card(["a.mp3", "b.mp3", ".renest-withdrawn/1", ".renest-withdrawn/3/b.mp3"], () => {
+    write_tables("withdraw,b.mp3,", "a.mp3,1,")
+    expect run_command(with_changes("apply")).exit_code == 0
+    expect card_files() == [
+      ".renest-withdrawn/1 < .renest-withdrawn/1",
+      ".renest-withdrawn/2/b.mp3 < b.mp3",
+      ".renest-withdrawn/3/b.mp3 < .renest-withdrawn/3/b.mp3",
+      "001__a.mp3 < a.mp3",
+    ]
+  })
+}
+
+test "a table of changes without rows is like none" with scenarios {
+  threshold = each(25, 26)
+  with_favorite_last(() => {
+    write_file("changes", "change,recording,after\n")
+    before = card_files()
+    expect run_command(with_changes("plan", threshold))
+      == run_command("plan card counts --threshold {threshold}")
+    expect run_command(with_changes("apply", threshold)).exit_code == 0
+    expect (card_files() == before) == (threshold == 26)
+  })
+}
+
+test "changes that can't keep the pins are refused, by the first pin that's lost" with scenarios {
+  with_card(four_notices, () => {
+    write_tables("withdraw,bote.mp3,", "aviso.mp3,9,yes cupon.mp3,9,yes rasca.mp3,9,yes")
+    expect refusal_of_changes()
+      == "renest: after these changes, no nesting keeps the pin of cupon.mp3 and those before it\n"
+  })
+}
+
+test "the counts have no row for a withdrawn recording" with scenarios {
+  with_card(four_notices, () => {
+    write_tables(
+      "withdraw,rasca.mp3,",
+      "aviso.mp3,9,no bote.mp3,9,no cupon.mp3,9,no rasca.mp3,9,yes",
+    )
+    expect refusal_of_changes().contains("rasca.mp3")
+  })
+}

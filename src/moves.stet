@@ -8,6 +8,11 @@ import ./routes { Route }
 // A source is first copied into this folder, and moves from there like any recording.
 pub const copies = ".renest/draft/.copies"
 
+// Each run's withdrawn and replaced files are kept in a numbered folder in this one. In a draft,
+// the number is always 1.
+pub const archive = ".renest-withdrawn"
+pub const drafted_archive = ".renest-withdrawn/1"
+
 // Both paths are relative to the top folder.
 pub data Move { from: Text, to: Text }
 pub Move is Json { is_saved = true }
@@ -71,6 +76,13 @@ spec fn keeps_its_name(move: Move, item: Item, index: Int, count: Int) -> Bool {
       move.from == copies + "/" + signed_decimal(index)
     }
 }
+
+// Returns a move for each file that's withdrawn or replaced.
+pub fn to_archive(lineup: Lineup) -> List<Move> {
+  lineup.retired().map(recording => Move { from: recording.path, to: archive_path(recording.name) })
+}
+
+pub fn archive_path(name: Str) -> Text { "{drafted_archive}/{name}" }
 
 // Returns the old path and the new name of each recording, and of each folder whose title is kept.
 // An added recording's old path is its source's.

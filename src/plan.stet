@@ -88,10 +88,7 @@ pub fn Choice.saving(self) -> Int {
   }
 }
 
-spec fn net_saving(plan: Plan) -> Int {
-  saving.presses_saved(plan.notices, plan.new_routes)
-    - saving.relearning(plan.notices, plan.new_routes, plan.relearn)
-}
+spec fn net_saving(plan: Plan) -> Int { saving.net_of(plan.notices, plan.new_routes, plan.relearn) }
 
 pub fn Choice.is_worthwhile(self, threshold: Size) -> Bool {
   // Unless there are changes to make, nobody has to relearn a route for a nesting that takes as

@@ -4,12 +4,15 @@
 // The recordings are first moved into a hidden draft of the new nesting. Until the draft has been
 // checked they can be put back. Renaming the draft to "ready" commits to it, and its entries then
 // move to the top. So after an interruption, a draft is undone and a ready one is finished.
+//
+// Withdrawn and replaced files go into a hidden folder of the draft, so the same rename commits to
+// them.
 import error
 import io
 import json
-import ./card { Contents, Recording }
-import ./changes { Lineup }
-import ./moves { Move }
+import ./card { Recording }
+import ./changes { Item, Lineup }
+import ./moves { Move, archive, drafted_archive }
 import ./names
 import ./plan { Plan }
 import ./routes { Route }
@@ -44,22 +47,22 @@ pub Blocked is Shown {
 // The card should have no obstacles to the plan. If this fails, call `recover`.
 pub fn carry_out(top: io.Folder, lineup: Lineup, plan: Plan) {
   claim before commit(_) {
-    last is_draft_right(_, checked, chosen) returned true
-      and checked == lineup.contents
-      and chosen == plan
+    last is_draft_right(_, checked, chosen) returned true and checked == lineup and chosen == plan
   }
 
   // The draft is kept only if it was read back as planned, and the top had nothing left to show.
   claim before commit(_) {
     last io.Folder.subfolder(_, draft) returned _
       and last card.read returned drafted
-      and is_as_planned(drafted.recordings, lineup.contents.recordings, plan.new_routes)
+      and is_as_planned(drafted.recordings, lineup.items, plan.new_routes)
       and last card.shown_entries(_, "") returned left
       and left.is_empty()
   }
 
   // Equal sizes and times could hide a mix-up from that check, so the moves mustn't make one.
-  claim before build_draft(_, moving, _) { moves.keep_their_names(moving, lineup.items) }
+  claim before build_draft(_, moving, _) {
+    moves.keep_their_names(moving.first_items(lineup.items.size), lineup.items)
+  }
 
   // No step is skipped, and none is taken before the one that makes it safe.
   claim before build_draft(_, moving, _) {
@@ -70,10 +73,10 @@ pub fn carry_out(top: io.Folder, lineup: Lineup, plan: Plan) {
   claim before clean_up(_) { publish returned _ }
   claim if succeeds { publish returned _ }
 
-  planned = moves.to_routes(lineup, plan.new_routes)
+  planned = moves.to_routes(lineup, plan.new_routes) + moves.to_archive(lineup)
   save_journal(top, planned)
   build_draft(top, planned, lineup.contents.folders)
-  if not is_draft_right(top, lineup.contents, plan) {
+  if not is_draft_right(top, lineup, plan) {
     fail error.other("something else changed the card meanwhile")
   }
 
@@ -82,14 +85,12 @@ pub fn carry_out(top: io.Folder, lineup: Lineup, plan: Plan) {
 }
 
 // Each recording is there once, in its order, with its own name and file, and at its new route.
-spec fn is_as_planned(drafted: [Recording], recordings: [Recording], new_routes: [Route]) -> Bool {
-  drafted.size == recordings.size
-    and drafted.size == new_routes.size
-    and every index, found in drafted {
-      found.name == recordings[index].name
-        and found.stamp == recordings[index].stamp
-        and found.route == new_routes[index]
-    }
+spec fn is_as_planned(drafted: [Recording], items: [Item], new_routes: [Route]) -> Bool {
+  drafted.size == items.size and drafted.size == new_routes.size and every index, found in drafted {
+    found.name == items[index].name
+      and items[index].present?.stamp == found.stamp
+      and found.route == new_routes[index]
+  }
 }
 
 // While this is true, some recordings may be hidden from the player.
@@ -138,10 +139,20 @@ fn moves_out(top: io.Folder) -> List<Move> {
     return card.recording_paths(top, ready).map(path => Move { from: "{ready}/{path}", to: path })
   }
 
-  drafted = Set.of(card.recording_paths(top, draft))
+  drafted = drafted_paths(top)
   load_journal(top)
     .filter(move => drafted.has(move.to))
     .map(move => Move { from: "{draft}/{move.to}", to: move.from })
+}
+
+// The recordings in the draft, relative to it, with those that are withdrawn or replaced.
+fn drafted_paths(top: io.Folder) -> Set<Text> {
+  var paths = Set.of(card.recording_paths(top, draft))
+  if top.stat("{draft}/{drafted_archive}")?.kind == :folder {
+    for name in top.list_names("{draft}/{drafted_archive}") { paths.add(moves.archive_path(name)) }
+  }
+
+  paths
 }
 
 // Leaves the card with all of its old routes or all of its new ones. It can itself be interrupted.
@@ -194,21 +205,27 @@ fn build_draft(top: io.Folder, planned: [Move], old_folders: [Text]) {
 }
 
 // Reads the draft as the player would, and sees that nothing at the top is in its way.
-fn is_draft_right(top: io.Folder, contents: Contents, plan: Plan) -> Bool {
+fn is_draft_right(top: io.Folder, lineup: Lineup, plan: Plan) -> Bool {
   for name in top.list_names(draft) {
-    if top.exists(name) { fail top.error(name, :exists) }
+    if not names.is_hidden(name) and top.exists(name) { fail top.error(name, :exists) }
   }
 
   drafted = card.read(top.subfolder(draft)).recordings
-  matches_plan(drafted, contents.recordings, plan.new_routes)
+  matches_plan(drafted, lineup.items, plan.new_routes)
+    and lineup.retired().all(recording => is_archived(top, recording))
     and card.shown_entries(top, "").is_empty()
 }
 
-fn matches_plan(drafted: [Recording], recordings: [Recording], new_routes: [Route]) -> Bool {
-  claim result == is_as_planned(drafted, recordings, new_routes)
+fn is_archived(top: io.Folder, recording: Recording) -> Bool {
+  stat = top.stat("{draft}/{moves.archive_path(recording.name)}") else return false
+  card.stamp_of(stat) == recording.stamp
+}
 
-  drafted.map(recording => recording.name) == recordings.map(recording => recording.name)
-    and drafted.map(recording => recording.stamp) == recordings.map(recording => recording.stamp)
+fn matches_plan(drafted: [Recording], items: [Item], new_routes: [Route]) -> Bool {
+  claim result == is_as_planned(drafted, items, new_routes)
+
+  drafted.map(recording => recording.name) == items.map(item => item.name)
+    and drafted.map(recording => some(recording.stamp)) == items.map(item => item.present?.stamp)
     and drafted.map(recording => recording.route) == new_routes
 }
 
@@ -233,15 +250,35 @@ fn publish(top: io.Folder) {
     if not move_out(top, "{ready}/{name}", name) { taken.push(name) }
   }
 
+  if not publish_archive(top) { taken.push(archive) }
   if not taken.is_empty() { fail Blocked { taken, has_new_routes: true } }
   clear_away(top, ready)
 }
 
+// Returns false if something other than a folder has the archive's name. It makes no folder, since
+// the card may be full by now.
+fn publish_archive(top: io.Folder) -> Bool {
+  if top.stat("{ready}/{drafted_archive}") is none { return true }
+  var kept: Text = drafted_archive
+  match top.stat(archive)?.kind {
+    none => top.rename_new("{ready}/{archive}", archive)
+    some(:folder) => {
+      kept = free_path(top, "{archive}/")
+      top.rename_new("{ready}/{drafted_archive}", kept)
+    }
+    else => return false
+  }
+
+  Log.line("The recordings that were withdrawn or replaced are kept in {top.name_of(kept)}.")
+  true
+}
+
 fn put_back(top: io.Folder, planned: [Move]) {
   // A planned name may be too long for the disk, and then even asking for it fails.
-  drafted = Set.of(card.recording_paths(top, draft))
+  drafted = drafted_paths(top)
+  in_old_order = planned.sorted_by(move => move.from.split('/').map(name => names.sort_key(name)))
   var taken = List<Text>()
-  for run in planned.chunks_by(move => folder_of(move.from)) {
+  for run in in_old_order.chunks_by(move => folder_of(move.from)) {
     folder = folder_of(run[0].from)
     returning = run.filter(move => drafted.has(move.to))
     if file_in_way_of(top, folder) is some(path) {

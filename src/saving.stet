@@ -42,6 +42,10 @@ pub fn count(notices: [Notice], new_routes: [Route], relearn: u32) -> Saving {
   saving
 }
 
+pub spec fn net_of(notices: [Notice], new_routes: [Route], relearn: Int) -> Int {
+  presses_saved(notices, new_routes) - relearning(notices, new_routes, relearn)
+}
+
 // How many fewer presses the counted plays would have taken by the new routes. An added
 // recording's took none before.
 pub spec fn presses_saved(notices: [Notice], new_routes: [Route]) -> Int {
