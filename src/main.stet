@@ -13,11 +13,19 @@ import ./rearrange
 import ./report
 import ./saving
 import ./search
+import ./sources
 
-// The only file that's ever written or deleted is the journal. Anything else is only renamed, to a
-// name that's free, and a folder is removed only once it's empty.
-claim before io.Folder.create_new(_, path, _, _, _) { path == ".renest/moves.json" }
-claim before io.Folder.remove(_, path, _) { path == ".renest/moves.json" }
+// The only files that are ever written or deleted are the journal and the copies in a draft.
+// Anything else is only renamed, to a name that's free, and a folder is removed only once it's
+// empty.
+claim before io.Folder.create_new(_, path, _, _, _) {
+  path == ".renest/moves.json" or path.starts_with(".renest/draft/.copies/")
+}
+
+claim before io.Folder.remove(_, path, _) {
+  path == ".renest/moves.json"
+    or (last rearrange.load_journal(_) returned planned and rearrange.is_a_copy(path, planned))
+}
 
 claim never uses files except [
   files.read,
@@ -175,12 +183,16 @@ fn read_changes(terms: Terms) -> List<changes.Row> {
 }
 
 fn make_lineup(contents: card.Contents, rows: [changes.Row]) -> Lineup {
-  lineup = Lineup.new(contents, rows) catch e { fail error.other("in the changes, {e}") }
-  if lineup.items.any(item => item.source is not none) {
-    fail error.other("recordings can't be copied in yet")
-  }
+  {
+    lineup = Lineup.new(contents, rows)
+    for item in lineup.items {
+      if item.source is some(source) { sources.check(source) }
+    }
 
-  lineup
+    lineup
+  } catch e {
+    fail error.other("in the changes, {e}")
+  }
 }
 
 fn make_plans(lineup: Lineup, table: Str, relearn: u32) -> Choice {

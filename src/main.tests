@@ -4,7 +4,7 @@ import sim
 import tasks
 import server/scenarios {
   CommandResult, check_all_or_nothing, check_concurrent, start_command, main_host, run_command,
-  write_file,
+  read_file, write_file,
 }
 
 // Runs a scene on a machine whose folder "card" has these files. Each holds its own first path.
@@ -1345,5 +1345,149 @@ test "the counts have no row for a withdrawn recording" with scenarios {
       "aviso.mp3,9,no bote.mp3,9,no cupon.mp3,9,no rasca.mp3,9,yes",
     )
     expect refusal_of_changes().contains("rasca.mp3")
+  })
+}
+
+// Runs a scene with a card, and with these sources in the folder "nuevos".
+fn with_sources(paths: [Text], source_names: [Text], scene: fn()) {
+  with_card(paths, () => {
+    for name in source_names { write_file("nuevos/{name}", "newer {name}") }
+    scene()
+  })
+}
+
+test "an added recording shares a folder with a neighbor, to keep a pin" with scenarios {
+  with_sources(four_notices, ["verano.mp3"], () => {
+    write_tables(
+      "add,nuevos/verano.mp3,aviso.mp3",
+      "aviso.mp3,50,no verano.mp3,20,no bote.mp3,5,no cupon.mp3,100,yes rasca.mp3,10,no",
+    )
+    before = card_files()
+    planned = run_command(with_changes("plan"))
+    expect planned.exit_code == 0 and card_files() == before
+    expect planned.stdout == """
+      recording,presses,buttons,old buttons
+      aviso.mp3,1,enter,
+      verano.mp3,3,"next, enter, enter",new
+      bote.mp3,4,"next, enter, next, enter","next, enter"
+      cupon.mp3,3,"next 2 times, enter",
+      rasca.mp3,4,"next 3 times, enter",
+
+      """
+  })
+}
+
+test "one run adds, replaces and withdraws, and loses no file" with scenarios {
+  avisos: List<Text> = ["A Avisos/apertura.mp3", "A Avisos/cierre.mp3"]
+  rascas: List<Text> = ["B Rascas/navidad.mp3", "B Rascas/oro.mp3"]
+  with_sources(avisos + rascas + ["cupon.mp3"], ["verano.mp3", "cupon.mp3"], () => {
+    write_tables(
+      "withdraw,navidad.mp3, add,nuevos/verano.mp3,cierre.mp3 replace,nuevos/cupon.mp3,",
+      "apertura.mp3,30,no cierre.mp3,30,no verano.mp3,60,no oro.mp3,20,no cupon.mp3,100,yes",
+    )
+    applied = run_command(with_changes("apply"))
+    expect applied.exit_code == 0 and applied.stdout == """
+      recording,presses,buttons,old buttons
+      apertura.mp3,2,"enter, enter",
+      cierre.mp3,3,"enter, next, enter",
+      verano.mp3,3,"next, enter, enter",new
+      oro.mp3,4,"next, enter, next, enter",
+      cupon.mp3,3,"next 2 times, enter",
+      navidad.mp3,,withdrawn,"next, enter, enter"
+
+      """
+    expect card_files() == [
+      ".renest-withdrawn/1/cupon.mp3 < cupon.mp3",
+      ".renest-withdrawn/1/navidad.mp3 < B Rascas/navidad.mp3",
+      "001-002__A Avisos/001__apertura.mp3 < A Avisos/apertura.mp3",
+      "001-002__A Avisos/002__cierre.mp3 < A Avisos/cierre.mp3",
+      "003-004__B Rascas/003__verano.mp3 < newer verano.mp3",
+      "003-004__B Rascas/004__oro.mp3 < B Rascas/oro.mp3",
+      "005__cupon.mp3 < newer cupon.mp3",
+    ]
+    expect read_file("nuevos/verano.mp3") == "newer verano.mp3"
+    expect read_file("nuevos/cupon.mp3") == "newer cupon.mp3"
+    expect run_command("routes 'card/003-004__B Rascas'").stdout
+      == "recording,presses,buttons\nverano.mp3,1,enter\noro.mp3,2,\"next, enter\"\n"
+    expect run_command("routes card/.renest-withdrawn/1").stdout
+      == "recording,presses,buttons\ncupon.mp3,1,enter\nnavidad.mp3,2,\"next, enter\"\n"
+  })
+}
+
+// Runs a scene whose best nesting is cheaper than its gentle one by 560 presses.
+fn with_added_favorite(scene: fn()) {
+  with_sources(four_notices, ["zona.mp3", "verano.mp3"], () => {
+    write_tables(
+      "add,nuevos/zona.mp3, withdraw,aviso.mp3, add,nuevos/verano.mp3,rasca.mp3",
+      "zona.mp3,4,no bote.mp3,3,no cupon.mp3,2,no rasca.mp3,1,no verano.mp3,200,yes",
+    )
+    scene()
+  })
+}
+
+test "the gentle nesting is used if the best one's saving only reaches the threshold"
+    with scenarios {
+  with_added_favorite(() => {
+    applied = run_command(with_changes("apply", 560))
+    expect applied.exit_code == 0 and applied.stdout == """
+      recording,presses,buttons,old buttons
+      zona.mp3,1,enter,new
+      bote.mp3,2,"next, enter",
+      cupon.mp3,3,"next 2 times, enter",
+      rasca.mp3,4,"next 3 times, enter",
+      verano.mp3,5,"next 4 times, enter",new
+      aviso.mp3,,withdrawn,enter
+
+      """
+    expect applied.stderr.lines()[..3] == [
+      "The gentle nesting takes 1020 presses. It changes 0 of 3 routes, which cost 0 presses to relearn.",
+      "The best nesting takes 430 presses. It changes 3 of 3 routes, which cost 30 presses to relearn.",
+      "The saving of 560 doesn't exceed the threshold of 560, so the gentle one is used.",
+    ]
+  })
+}
+
+test "the best nesting is used if its saving exceeds the threshold" with scenarios {
+  with_added_favorite(() => {
+    applied = run_command(with_changes("apply", 559))
+    expect applied.exit_code == 0 and applied.stdout == """
+      recording,presses,buttons,old buttons
+      zona.mp3,2,"enter, enter",new
+      bote.mp3,3,"enter, next, enter","next, enter"
+      cupon.mp3,4,"enter, next 2 times, enter","next 2 times, enter"
+      rasca.mp3,5,"enter, next 3 times, enter","next 3 times, enter"
+      verano.mp3,2,"next, enter",new
+      aviso.mp3,,withdrawn,enter
+
+      """
+    expect applied.stderr.contains("exceeds the threshold of 559, so the best one is used.\n")
+  })
+}
+
+test "a source that's missing, unreadable or not a recording is refused" with scenarios {
+  source = each("nuevos/missing.mp3", "nuevos/locked.mp3", "nuevos/folder.mp3", "nuevos/x.txt")
+  with_sources(["a.mp3"], ["locked.mp3", "folder.mp3/a.mp3", "x.txt"], () => {
+    main_host().edit_disk(disk => {
+      with Fs, Disk, FileInfo, FileControl = edit disk {
+        file_details.chmod("nuevos/locked.mp3", 0)
+      }
+    })
+
+    write_tables("add,{source},", "a.mp3,1, {names.last_in(source)},1,")
+    said = refusal_of_changes()
+    expect said.starts_with("renest: in the changes, ") and said.contains(source)
+  })
+}
+
+test "a withdrawn recording can be added again from where it's kept" with scenarios {
+  with_card(["a.mp3", ".renest-withdrawn/1/b.mp3"], () => {
+    write_tables("add,card/.renest-withdrawn/1/b.mp3,", "a.mp3,1, b.mp3,1,")
+    expect run_command(with_changes("apply")).exit_code == 0
+    expect card_files() == [
+      ".renest-withdrawn/1/b.mp3 < .renest-withdrawn/1/b.mp3",
+      "001__b.mp3 < .renest-withdrawn/1/b.mp3",
+      "002__a.mp3 < a.mp3",
+    ]
+    expect not main_host().edit_disk(disk => disk.is_folder("card/.renest-withdrawn/2"))
   })
 }

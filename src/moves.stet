@@ -25,6 +25,8 @@ data TitledFolder { path: Text, title: Text }
 
 pub fn copy_path(index: Size) -> Text { "{copies}/{index}" }
 
+pub fn Move.is_of_copy(self) -> Bool { @from.starts_with("{copies}/") }
+
 // Returns a move for each recording that the card will have, in the player's order.
 pub fn to_routes(lineup: Lineup, new_routes: [Route]) -> List<Move> {
   require new_routes.size == lineup.items.size

@@ -1,21 +1,22 @@
-// Changes the card. Recordings are only ever renamed, so it needs no room for copies, and it uses
-// no links or swaps, which a card's file system lacks.
+// Changes the card. Its recordings are only ever renamed, so it needs room just for the sources
+// that are copied in, and it uses no links or swaps, which a card's file system lacks.
 //
 // The recordings are first moved into a hidden draft of the new nesting. Until the draft has been
 // checked they can be put back. Renaming the draft to "ready" commits to it, and its entries then
 // move to the top. So after an interruption, a draft is undone and a ready one is finished.
 //
 // Withdrawn and replaced files go into a hidden folder of the draft, so the same rename commits to
-// them.
+// them. Sources are copied into another before anything moves, and undoing deletes those copies.
 import error
 import io
 import json
-import ./card { Recording }
+import ./card { Recording, Stamp }
 import ./changes { Item, Lineup }
 import ./moves { Move, archive, drafted_archive }
 import ./names
 import ./plan { Plan }
 import ./routes { Route }
+import ./sources
 
 const work = ".renest"
 const journal = ".renest/moves.json"
@@ -47,14 +48,18 @@ pub Blocked is Shown {
 // The card should have no obstacles to the plan. If this fails, call `recover`.
 pub fn carry_out(top: io.Folder, lineup: Lineup, plan: Plan) {
   claim before commit(_) {
-    last is_draft_right(_, checked, chosen) returned true and checked == lineup and chosen == plan
+    last is_draft_right(_, checked, _, chosen) returned true
+      and checked == lineup
+      and chosen == plan
   }
 
   // The draft is kept only if it was read back as planned, and the top had nothing left to show.
   claim before commit(_) {
     last io.Folder.subfolder(_, draft) returned _
       and last card.read returned drafted
-      and is_as_planned(drafted.recordings, lineup.items, plan.new_routes)
+      and last copy_sources(_, _) returned stamps
+      and keep_their_stamps(stamps, lineup.items)
+      and is_as_planned(drafted.recordings, lineup.items, stamps, plan.new_routes)
       and last card.shown_entries(_, "") returned left
       and left.is_empty()
   }
@@ -69,14 +74,16 @@ pub fn carry_out(top: io.Folder, lineup: Lineup, plan: Plan) {
     last save_journal(_, saved) returned _ and saved == moving
   }
 
+  claim before copy_sources(_, _) { save_journal returned _ }
   claim before publish(_) { commit returned _ }
   claim before clean_up(_) { publish returned _ }
   claim if succeeds { publish returned _ }
 
   planned = moves.to_routes(lineup, plan.new_routes) + moves.to_archive(lineup)
   save_journal(top, planned)
+  stamps = copy_sources(top, lineup.items)
   build_draft(top, planned, lineup.contents.folders)
-  if not is_draft_right(top, lineup, plan) {
+  if not is_draft_right(top, lineup, stamps, plan) {
     fail error.other("something else changed the card meanwhile")
   }
 
@@ -85,11 +92,26 @@ pub fn carry_out(top: io.Folder, lineup: Lineup, plan: Plan) {
 }
 
 // Each recording is there once, in its order, with its own name and file, and at its new route.
-spec fn is_as_planned(drafted: [Recording], items: [Item], new_routes: [Route]) -> Bool {
-  drafted.size == items.size and drafted.size == new_routes.size and every index, found in drafted {
-    found.name == items[index].name
-      and items[index].present?.stamp == found.stamp
-      and found.route == new_routes[index]
+spec fn is_as_planned(
+  drafted: [Recording],
+  items: [Item],
+  stamps: [Stamp],
+  new_routes: [Route],
+) -> Bool {
+  drafted.size == items.size
+    and drafted.size == stamps.size
+    and drafted.size == new_routes.size
+    and every index, found in drafted {
+      found.name == items[index].name
+        and found.stamp == stamps[index]
+        and found.route == new_routes[index]
+    }
+}
+
+// A recording that isn't added or replaced has to keep the file that it has.
+spec fn keep_their_stamps(stamps: [Stamp], items: [Item]) -> Bool {
+  stamps.size == items.size and every index, item in items {
+    if item.source is none { item.present?.stamp == stamps[index] }
   }
 }
 
@@ -141,7 +163,7 @@ fn moves_out(top: io.Folder) -> List<Move> {
 
   drafted = drafted_paths(top)
   load_journal(top)
-    .filter(move => drafted.has(move.to))
+    .filter(move => drafted.has(move.to) and not move.is_of_copy())
     .map(move => Move { from: "{draft}/{move.to}", to: move.from })
 }
 
@@ -169,7 +191,12 @@ pub fn recover(top: io.Folder) -> Recovery {
   }
 
   has_draft = top.exists(draft)
-  if has_draft { put_back(top, load_journal(top)) }
+  if has_draft {
+    planned = load_journal(top)
+    discard_copies(top, planned)  // This comes first, since the card may be full.
+    put_back(top, planned.filter(move => not move.is_of_copy()))
+  }
+
   clean_up(top)
   if has_draft { :undone } else { :not_needed }
 }
@@ -190,6 +217,32 @@ fn load_journal(top: io.Folder) -> List<Move> {
   }
 }
 
+// Returns the stamp that each recording's file should have in the draft.
+fn copy_sources(top: io.Folder, items: [Item]) -> List<Stamp> {
+  claim if succeeds { keep_their_stamps(result, items) }
+
+  var stamps = List<Stamp>()
+  for index, item in items {
+    stamps.push(match item.source {
+      some(source) => copy_in(top, source, moves.copy_path(index))
+      none => item.present?.stamp else panic("an item with no source is on the card")
+    })
+  }
+
+  stamps
+}
+
+fn copy_in(top: io.Folder, source: Str, path: Str) -> Stamp {
+  claim if succeeds { io.File.sync returned _ }
+
+  top.make_folders(moves.copies)
+  file = top.create_new(path, replacing: none)
+  sources.read_with(source, bytes => file.add(bytes))
+  file.sync()
+  file.close()
+  card.stamp_of(top.stat(path) else fail top.error(path, :missing))
+}
+
 // Entries are made in their order, for the sake of players that go by a FAT folder's own order.
 fn build_draft(top: io.Folder, planned: [Move], old_folders: [Text]) {
   claim before io.Folder.rename_new(_, from, to, _, _) {
@@ -205,13 +258,13 @@ fn build_draft(top: io.Folder, planned: [Move], old_folders: [Text]) {
 }
 
 // Reads the draft as the player would, and sees that nothing at the top is in its way.
-fn is_draft_right(top: io.Folder, lineup: Lineup, plan: Plan) -> Bool {
+fn is_draft_right(top: io.Folder, lineup: Lineup, stamps: [Stamp], plan: Plan) -> Bool {
   for name in top.list_names(draft) {
     if not names.is_hidden(name) and top.exists(name) { fail top.error(name, :exists) }
   }
 
   drafted = card.read(top.subfolder(draft)).recordings
-  matches_plan(drafted, lineup.items, plan.new_routes)
+  matches_plan(drafted, lineup.items, stamps, plan.new_routes)
     and lineup.retired().all(recording => is_archived(top, recording))
     and card.shown_entries(top, "").is_empty()
 }
@@ -221,11 +274,11 @@ fn is_archived(top: io.Folder, recording: Recording) -> Bool {
   card.stamp_of(stat) == recording.stamp
 }
 
-fn matches_plan(drafted: [Recording], items: [Item], new_routes: [Route]) -> Bool {
-  claim result == is_as_planned(drafted, items, new_routes)
+fn matches_plan(drafted: [Recording], items: [Item], stamps: [Stamp], new_routes: [Route]) -> Bool {
+  claim result == is_as_planned(drafted, items, stamps, new_routes)
 
   drafted.map(recording => recording.name) == items.map(item => item.name)
-    and drafted.map(recording => some(recording.stamp)) == items.map(item => item.present?.stamp)
+    and drafted.map(recording => recording.stamp) == stamps
     and drafted.map(recording => recording.route) == new_routes
 }
 
@@ -271,6 +324,33 @@ fn publish_archive(top: io.Folder) -> Bool {
 
   Log.line("The recordings that were withdrawn or replaced are kept in {top.name_of(kept)}.")
   true
+}
+
+// The journal says that a copy was to be made at `path`, or was to be moved there in the draft.
+pub spec fn is_a_copy(path: Str, planned: [Move]) -> Bool {
+  any move in planned {
+    move.from.starts_with(".renest/draft/.copies/")
+      and (path == move.from or path == ".renest/draft/" + move.to)
+  }
+}
+
+fn discard_copies(top: io.Folder, planned: [Move]) {
+  claim before io.Folder.remove(_, path, _) { is_a_copy(path, planned) }
+
+  drafted = drafted_paths(top)
+  for move in planned {
+    if not move.is_of_copy() { continue }
+    if not drafted.has(move.to) {
+      top.remove(move.from)
+    } else if not top.exists(move.from) {
+      top.remove("{draft}/{move.to}")
+    } else {
+      // A power cut left it under both names, so neither can be deleted. See `move_out`.
+      for path in ["{draft}/{move.to}", move.from] {
+        Log.line("A copy had two names, and one is now {set_aside(top, path)}. Don't delete it.")
+      }
+    }
+  }
 }
 
 fn put_back(top: io.Folder, planned: [Move]) {
@@ -339,11 +419,16 @@ fn move_out(top: io.Folder, from: Str, to: Str) -> Bool {
     return true
   }
 
+  Log.line("{to} had a second name, which is now {set_aside(top, from)}. Don't delete it.")
+  true
+}
+
+// Returns the spare's new name, to tell the owner.
+fn set_aside(top: io.Folder, path: Str) -> Text {
   top.make_folders(spares)
   spare = free_path(top, "{spares}/")
-  top.rename_new(from, spare)
-  Log.line("{to} had a second name, which is now {top.name_of(spare)}. Don't delete it.")
-  true
+  top.rename_new(path, spare)
+  top.name_of(spare)
 }
 
 // Adds the first number that makes a path which isn't taken.

@@ -1,0 +1,21 @@
+// Reads the files that the owner's changes name. They may be anywhere, so no other module turns a
+// table's text into a path.
+import error
+import io
+import system
+
+// Passes on the file's bytes, a piece at a time.
+pub fn read_with<E>(source: Str, use: fn([u8]) fails E | io.Error) {
+  path = system.any_path(source)
+  if io.stat(path) is some(stat) and stat.kind is not :file {
+    fail error.other("{source} isn't a recording")
+  }
+
+  file = io.open(path)
+  file.fail_if_changed(() => file.read_with(use))
+}
+
+// It reads to the end, so that plan refuses what apply couldn't copy.
+pub fn check(source: Str) {
+  read_with(source, _ => {})
+}
