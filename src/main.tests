@@ -1273,13 +1273,13 @@ fn with_changes(command: Str, threshold: Int = 10_000) -> Text {
 }
 
 // Expects plan and apply to refuse alike, and to leave the card alone. Returns what they say.
-fn refusal_of_changes() -> Text {
+fn refusal_of_changes() -> CommandResult {
   before = card_files()
   planned = run_command(with_changes("plan", 0))
   expect planned.exit_code == 1 and planned.stdout == ""
   expect run_command(with_changes("apply", 0)) == planned
   expect card_files() == before
-  planned.stderr
+  planned
 }
 
 test "a recording is withdrawn whatever the threshold, and is kept" with scenarios {
@@ -1333,7 +1333,7 @@ test "a table of changes without rows is like none" with scenarios {
 test "changes that can't keep the pins are refused, by the first pin that's lost" with scenarios {
   with_card(four_notices, () => {
     write_tables("withdraw,bote.mp3,", "aviso.mp3,9,yes cupon.mp3,9,yes rasca.mp3,9,yes")
-    expect refusal_of_changes()
+    expect refusal_of_changes().stderr
       == "renest: after these changes, no nesting keeps the pin of cupon.mp3 and those before it\n"
   })
 }
@@ -1344,7 +1344,7 @@ test "the counts have no row for a withdrawn recording" with scenarios {
       "withdraw,rasca.mp3,",
       "aviso.mp3,9,no bote.mp3,9,no cupon.mp3,9,no rasca.mp3,9,yes",
     )
-    expect refusal_of_changes().contains("rasca.mp3")
+    expect refusal_of_changes().stderr.contains("rasca.mp3")
   })
 }
 
@@ -1474,7 +1474,7 @@ test "a source that's missing, unreadable or not a recording is refused" with sc
     })
 
     write_tables("add,{source},", "a.mp3,1, {names.last_in(source)},1,")
-    said = refusal_of_changes()
+    said = refusal_of_changes().stderr
     expect said.starts_with("renest: in the changes, ") and said.contains(source)
   })
 }
@@ -1489,5 +1489,40 @@ test "a withdrawn recording can be added again from where it's kept" with scenar
       "002__a.mp3 < a.mp3",
     ]
     expect not main_host().edit_disk(disk => disk.is_folder("card/.renest-withdrawn/2"))
+  })
+}
+
+test "changes have their obstacles named, even if the best nesting saves nothing" with scenarios {
+  (added, withdrawn) = ("{"x".repeat(247)}.mp3", "{"y".repeat(251)}.mp3")
+  others: List<Text> = ["B/Thumbs.db", ".renest-withdrawn"]
+  with_sources(["a.mp3", "B/{withdrawn}"] + others, [added], () => {
+    write_tables("add,nuevos/{added},a.mp3 withdraw,{withdrawn},", "a.mp3,0, {added},0,")
+    expect named_obstacles(refusal_of_changes())
+      == [".renest-withdrawn", "B/Thumbs.db", "nuevos/{added}"]
+  })
+}
+
+test "a file with the name of the withdrawn recordings' folder doesn't stop an addition"
+    with scenarios {
+  with_sources(["a.mp3", ".renest-withdrawn"], ["x.mp3"], () => {
+    write_tables("add,nuevos/x.mp3,", "a.mp3,0, x.mp3,0,")
+    expect run_command(with_changes("apply")).exit_code == 0
+    expect card_files().has(".renest-withdrawn < .renest-withdrawn")
+  })
+}
+
+test "withdrawn names that differ only in case are an obstacle if the disk ignores case"
+    with scenarios {
+  ignores_case = each(true, false)
+  with_card(["1__oro.mp3", "B/2__Oro.mp3", "c.mp3"], () => {
+    main_host().edit_disk(disk => { disk.ignores_case = ignores_case })
+    write_tables("withdraw,oro.mp3, withdraw,Oro.mp3,", "c.mp3,0,")
+    if ignores_case {
+      expect named_obstacles(refusal_of_changes()) == ["B/2__Oro.mp3"]
+      return
+    }
+
+    expect run_command(with_changes("apply")).exit_code == 0
+    expect card_files().count(file => file.starts_with(".renest-withdrawn/1/")) == 2
   })
 }

@@ -93,6 +93,11 @@ fn covers(range: Str, file: Str) -> Bool {
 
 pub fn last_in(path: Str) -> Str { path.cut_last('/').1 else path }
 
+pub fn folder_of(path: Str) -> Str {
+  (folder, some(_)) = path.cut_last('/') else return ""
+  folder
+}
+
 fn number(index: Size, count: Size) -> Text {
   (index + 1).zero_pad(max("{count}".size, least_digits))
 }

@@ -2,7 +2,7 @@
 import io
 import system
 import unicode
-import ./card
+import ./card { Recording }
 import ./changes { Lineup }
 import ./moves
 import ./names
@@ -14,6 +14,7 @@ pub table Reason    | advice: Str {
   skipped_in_folder | "isn't a recording: move it to the top of the card, or off it"
   name_too_long     | "would have a new name of over 255 bytes: shorten its name"
   name_needed       | "has a name that the rearrangement needs: rename it, or move it off the card"
+  name_shared       | "would be kept under the same name as another recording, but for case: rename it"
 }
 
 // `path` is where it is now, relative to the top folder, or the path of an added one's source.
@@ -48,13 +49,42 @@ pub fn find(top: io.Folder, lineup: Lineup, plan: Plan) -> List<Obstacle> {
 
   if rearrange.taken_path(top) is some(path) { found.push(Obstacle { path, reason: :name_needed }) }
 
+  found.append(in_way_of_archive(top, lineup.retired()))
   found.sorted_by(obstacle => obstacle.path)
+}
+
+fn in_way_of_archive(top: io.Folder, retired: [Recording]) -> List<Obstacle> {
+  var found = List<Obstacle>()
+  if retired.is_empty() { return found }
+  if top.stat(moves.archive) is some(stat) and stat.kind is not :folder {
+    found.push(Obstacle { path: moves.archive, reason: :name_needed })
+  }
+
+  // They lose their folders and their numbers there, which may be all that kept them apart.
+  for _, alike in retired.group_by(recording => unicode.name_key(recording.name)) {
+    for index, recording in alike {
+      if alike[..index].any(other => answers_to(top, recording, other.name)) {
+        found.push(Obstacle { path: recording.path, reason: :name_shared })
+      }
+    }
+  }
+
+  found
+}
+
+// Whether the file system finds a recording by `name`, which is another spelling of its own.
+fn answers_to(top: io.Folder, recording: Recording, name: Str) -> Bool {
+  is_unlisted(top, "{recording.path.trim_suffix(recording.name)}{name}")
 }
 
 // Whether the top's entry `name` takes `new_name`, which differs at most in case. A card's file
 // system usually ignores case, and then it finds an entry by a spelling that it doesn't list.
 fn takes(top: io.Folder, name: Str, new_name: Str) -> Bool {
-  name == new_name or (top.exists(new_name) and not top.list_names().has(new_name))
+  name == new_name or is_unlisted(top, new_name)
+}
+
+fn is_unlisted(top: io.Folder, path: Str) -> Bool {
+  top.exists(path) and not top.list_names(names.folder_of(path)).has(names.last_in(path))
 }
 
 // A line break in the path is escaped, so that this is always one line.

@@ -249,8 +249,8 @@ fn build_draft(top: io.Folder, planned: [Move], old_folders: [Text]) {
     any move in planned { from == move.from and to == "{draft}/{move.to}" }
   }
 
-  for run in planned.chunks_by(move => folder_of(move.to)) {
-    top.make_folders(folder_of("{draft}/{run[0].to}"))
+  for run in planned.chunks_by(move => names.folder_of(move.to)) {
+    top.make_folders(names.folder_of("{draft}/{run[0].to}"))
     for move in run { top.rename_new(move.from, "{draft}/{move.to}") }
   }
 
@@ -358,8 +358,8 @@ fn put_back(top: io.Folder, planned: [Move]) {
   drafted = drafted_paths(top)
   in_old_order = planned.sorted_by(move => move.from.split('/').map(name => names.sort_key(name)))
   var taken = List<Text>()
-  for run in in_old_order.chunks_by(move => folder_of(move.from)) {
-    folder = folder_of(run[0].from)
+  for run in in_old_order.chunks_by(move => names.folder_of(move.from)) {
+    folder = names.folder_of(run[0].from)
     returning = run.filter(move => drafted.has(move.to))
     if file_in_way_of(top, folder) is some(path) {
       if not returning.is_empty() { taken.push_unique(path) }
@@ -454,9 +454,4 @@ fn clean_up(top: io.Folder) {
 // Unlike `remove`, this can't delete a file.
 fn remove_empty_folder(top: io.Folder, path: Str) {
   if not top.remove_folder_if_empty(path) { fail top.error(path, :not_empty) }
-}
-
-fn folder_of(path: Str) -> Str {
-  (folder, some(_)) = path.cut_last('/') else return ""
-  folder
 }
