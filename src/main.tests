@@ -1526,3 +1526,199 @@ test "withdrawn names that differ only in case are an obstacle if the disk ignor
     expect card_files().count(file => file.starts_with(".renest-withdrawn/1/")) == 2
   })
 }
+
+// Runs a scene with a change of each kind, on a disk like a card's.
+fn with_each_change(scene: fn()) {
+  with_sources(["A/a.mp3", "A/b.mp3", "c.mp3"], ["x.mp3", "c.mp3"], () => {
+    write_tables(
+      "withdraw,a.mp3, add,nuevos/x.mp3,b.mp3 replace,nuevos/c.mp3,",
+      "b.mp3,1, x.mp3,1, c.mp3,1,yes",
+    )
+    main_host().edit_disk(disk => {
+      disk.supports_links = false
+      disk.supports_swaps = false
+    })
+
+    scene()
+    expect read_file("nuevos/x.mp3") == "newer x.mp3" and read_file("nuevos/c.mp3") == "newer c.mp3"
+  })
+}
+
+const no_change: List<Text> = ["A/a.mp3 < A/a.mp3", "A/b.mp3 < A/b.mp3", "c.mp3 < c.mp3"]
+
+const each_change: List<Text> = [
+  ".renest-withdrawn/1/a.mp3 < A/a.mp3",
+  ".renest-withdrawn/1/c.mp3 < c.mp3",
+  "001-002__A/001__b.mp3 < A/b.mp3",
+  "001-002__A/002__x.mp3 < newer x.mp3",
+  "003__c.mp3 < newer c.mp3",
+]
+
+test "whatever fails, recovery leaves all of the changes or none" with scenarios {
+  set_time_limit(120s)
+  has_archive = each(false, true)
+  with_each_change(() => {
+    if has_archive { write_file("card/.renest-withdrawn/2/z.mp3", "earlier") }
+    applied = simulate(() => {
+      done = run_command(with_changes("apply"))
+      _ = run_command("recover card")
+      done
+    })
+
+    expect run_command("recover card").exit_code == 0
+    expect card_files().has(".renest-withdrawn/2/z.mp3 < earlier") == has_archive
+    files = card_files()
+      .filter(file => not file.starts_with(".renest-spares/") and not file.ends_with("< earlier"))
+    expect files == each_change or (files == no_change and applied.exit_code != 0)
+    expect listed_recordings().size == 3
+  })
+}
+
+test "wherever the disk fails, the changes are made just if the owner is told of new routes"
+    with scenarios {
+  set_time_limit(120s)
+  stays_broken = each(false, true)
+  var calls = 0, is_past_the_end = false
+  while not is_past_the_end {
+    with_each_change(() => {
+      fail_disk_after(calls, stays_broken)
+      applied = run_command(with_changes("apply"))
+      is_past_the_end = mend_disk(stays_broken)
+      recovered = run_command("recover card")
+      expect recovered.exit_code == 0
+      is_told = tells_of_new_routes(applied) or tells_of_new_routes(recovered)
+      expect card_files() == if is_told { each_change } else { no_change }
+    })
+
+    calls += 1
+  }
+}
+
+test "changes that fill the card are undone, with no copy left behind" with scenarios {
+  set_time_limit(120s)
+  var room = 0, fits = false
+  while not fits {
+    with_each_change(() => {
+      main_host().edit_disk(disk => { disk.free_bytes = room })
+      applied = run_command(with_changes("apply"))
+      fits = applied.exit_code == 0
+      expect card_files() == if fits { each_change } else { no_change }
+      expect fits == (applied.stdout != "") and listed_recordings().size == 3
+    })
+
+    room += 5
+  }
+
+  expect room > 100
+}
+
+// Calls `meddle` at every fourth file operation of an apply with each change, and then `check` with
+// the apply's result. `meddle` returns false if it's the wrong moment, and did nothing.
+fn during_changes(meddle: fn() -> Bool, check: fn(CommandResult)) {
+  var operation = 1, is_past_the_end = false, tries = 0
+  while not is_past_the_end {
+    with_each_change(() => {
+      (applied, meddled) = sim.pause_at_file_operation(
+        operation,
+        1m,
+        () => run_command(with_changes("apply")),
+        _ => meddle(),
+      )
+      is_past_the_end = meddled is none
+      if meddled == true {
+        tries += 1
+        check(applied)
+      }
+    })
+
+    operation += 4
+  }
+
+  expect tries > 0
+}
+
+fn is_hidden_on_card(ending: Str) -> Bool {
+  card_files().any(file => file.starts_with(".renest/draft/") and file.ends_with(ending))
+}
+
+test "a recording that's rewritten as it's being withdrawn has the changes undone" with scenarios {
+  set_time_limit(120s)
+  during_changes(
+    () => {
+      is_in_time = is_hidden_on_card("< newer x.mp3") and card_files().has("A/a.mp3 < A/a.mp3")
+      if is_in_time {
+        replace_file("card/A/a.mp3", "another notice", is_newer: false)
+      }
+
+      is_in_time
+    },
+    applied => {
+      expect applied.exit_code == 1
+      expect card_files() == ["A/a.mp3 < another notice"] + no_change[1..]
+    },
+  )
+}
+
+test "a replaced recording stays hidden while its path is taken, and only the copies are deleted"
+    with scenarios {
+  set_time_limit(120s)
+  during_changes(
+    () => {
+      is_in_time =
+        is_hidden_on_card("< c.mp3") and main_host().edit_disk(disk => disk.is_folder("card/A"))
+      if is_in_time {
+        write_file("card/c.mp3", "mine")
+        write_file("card/.renest/draft/.copies/mine.mp3", "mine too")
+      }
+
+      is_in_time
+    },
+    applied => {
+      expect applied.exit_code == 1 and named_taken_paths(applied) == ["c.mp3"]
+      expect is_hidden_on_card("< c.mp3") and card_files().has("c.mp3 < mine")
+
+      remove_from_card("c.mp3")
+      expect run_command("recover card").exit_code == 0
+      expect card_files() == [".renest/leftovers-1/.copies/mine.mp3 < mine too"] + no_change
+    },
+  )
+}
+
+test "a file in the way of the withdrawn recordings keeps only those hidden" with scenarios {
+  waiting = ".renest/ready/.renest-withdrawn/1/b.mp3"
+  with_card([".renest-withdrawn", waiting, ".renest/ready/001__a.mp3"], () => {
+    expect named_taken_paths(run_command("recover card")) == [".renest-withdrawn"]
+    expect card_files().has("001__a.mp3 < .renest/ready/001__a.mp3")
+
+    remove_from_card(".renest-withdrawn")
+    expect run_command("recover card").exit_code == 0
+    expect card_files()
+      == [".renest-withdrawn/1/b.mp3 < {waiting}", "001__a.mp3 < .renest/ready/001__a.mp3"]
+  })
+}
+
+test "a copy that a power cut left with two names isn't deleted" with scenarios {
+  with_card(["a.mp3"], () => {
+    write_file("card/.renest/moves.json", `[{"from":".renest/draft/.copies/0","to":"001__x.mp3"}]`)
+    for path in [".copies/0", "001__x.mp3"] { write_file("card/.renest/draft/{path}", "x") }
+    expect run_command("recover card").exit_code == 0
+    expect card_files() == [".renest-spares/1 < x", ".renest-spares/2 < x", "a.mp3 < a.mp3"]
+  })
+}
+
+test "undoing brings back a withdrawn recording whose name starts with a dot" with scenarios {
+  with_card(["a.mp3", ".renest/draft/.renest-withdrawn/1/.b.mp3"], () => {
+    write_file(
+      "card/.renest/moves.json",
+      `[{"from":"1__.b.mp3","to":".renest-withdrawn/1/.b.mp3"}]`,
+    )
+    expect run_command("recover card").exit_code == 0
+    expect listed_recordings() == [".b.mp3", "a.mp3"]
+  })
+}
+
+test "changes and another command at once act as if one ran after the other" with scenarios {
+  set_time_limit(120s)
+  other = each(with_changes("apply"), with_changes("plan"))
+  with_each_change(() => check_concurrent(with_changes("apply"), other))
+}
