@@ -2,6 +2,8 @@
 import file_details
 import sim
 import tasks
+import ./least
+import ./model
 import server/scenarios {
   CommandResult, check_all_or_nothing, check_concurrent, start_command, main_host, run_command,
   read_file, write_file,
@@ -1721,4 +1723,119 @@ test "changes and another command at once act as if one ran after the other" wit
   set_time_limit(120s)
   other = each(with_changes("apply"), with_changes("plan"))
   with_each_change(() => check_concurrent(with_changes("apply"), other))
+}
+
+// An index is one of the four letters. An added recording's name has an x before its letter.
+type DrawnChange =
+  | add_first(Index)
+  | add_after(Index, old_one: Index)
+  | add_after_added(Index, added: Index)
+  | replace(Index)
+  | withdraw(Index)
+
+type DrawnChanges = List<DrawnChange> where 1 <= it.size <= 3
+
+// The change, the recording's name and the name that it follows.
+fn DrawnChange.cells(self) -> (Text, Text, Text) {
+  match self {
+    :add_first(at) => ("add", "x{letters[at]}.mp3", "")
+    :add_after(at, other) => ("add", "x{letters[at]}.mp3", "{letters[other]}.mp3")
+    :add_after_added(at, other) => ("add", "x{letters[at]}.mp3", "x{letters[other]}.mp3")
+    :replace(at) => ("replace", "{letters[at]}.mp3", "")
+    :withdraw(at) => ("withdraw", "{letters[at]}.mp3", "")
+  }
+}
+
+// The routes of these files, which are in the player's order.
+fn routes_to(paths: [Text]) -> model.Nesting {
+  var entries = Map<Text, List<Text>>(), nesting = model.Nesting()
+  for path in paths {
+    var folder = "", route = List<Size>()
+    for name in path.split('/') {
+      edit seen = entries.get_or_insert(folder, [])
+      seen.push_unique(name)
+      route.push(seen.size - 1)
+      folder.add("/{name}")
+    }
+
+    nesting.push(route)
+  }
+
+  nesting
+}
+
+test "drawn changes are refused by name, or made as asked with the fewest routes changed" (
+  drawn: [DrawnRecording; 4],
+  drawn_changes: DrawnChanges,
+) with scenarios {
+  set_time_limit(120s)
+  paths = drawn_paths(drawn)
+  old_routes = routes_to(paths)
+  var order = copy all_four, rows = List<Text>(), done = Map<Text, Text>(), faulty: Text? = none
+  for (change, name, after) in drawn_changes.map(each_one => each_one.cells()) {
+    rows.push("{change},{if change == "withdraw" { "" } else { "nuevos/" }}{name},{after}")
+    if done.has(name) or (after != "" and not order.has(after)) {
+      faulty = name
+      break
+    }
+
+    done[name] = change
+    if change == "add" {
+      order.insert(order.find(after).map(at => at + 1) else 0, name)
+    }
+
+    if change == "withdraw" { order.retain(other => other != name) }
+  }
+
+  var notices = List<saving.Notice>(), count_rows = List<Text>()
+  for name in order {
+    notice = match all_four.find(name) {
+      some(at) => saving.Notice {
+        route: old_routes[at],
+        plays: if drawn[at].is_popular { 500 } else { 1 },
+        is_pinned: drawn[at].pin == 3,
+      }
+      none => saving.Notice { route: none, plays: 20 }
+    }
+
+    notices.push(notice)
+    count_rows.push("{name},{notice.plays},{notice.is_pinned or notice.route is none}")
+  }
+
+  with_sources(paths, all_four + all_four.map(name => "x{name}"), () => {
+    write_tables(rows.join(" "), count_rows.join(" "))
+    if faulty is some(name) {
+      expect refusal_of_changes().stderr.contains(name)
+      return
+    }
+
+    (fewest, _, _) = least.score(notices, 5, is_gentle: true) else {
+      expect refusal_of_changes().stderr.contains("no nesting keeps the pin")
+      return
+    }
+
+    planned = run_command(with_changes("plan", 1_000_000))
+    applied = run_command(with_changes("apply", 1_000_000))
+    expect applied.exit_code == 0 and applied.stdout == planned.stdout
+
+    in_play = card_files().filter(file => not file.starts_with("."))
+    expect in_play.map(file => copy file.cut_text(" < ").1 else "") == order.map(name => {
+      if done.has(name) { "newer {name}" } else { copy paths[Int(name[0] - 'a')] }
+    })
+
+    new_routes = routes_to(in_play.map(file => copy file.cut(' ').0))
+    var moved = 0
+    for index, notice in notices {
+      if notice.route is none or notice.route == new_routes[index] { continue }
+      expect not notice.is_pinned
+      moved += 1
+    }
+
+    expect moved == fewest
+
+    retired = all_four.filter(name => done.has(name))
+    expect card_files().filter(file => file.starts_with("."))
+      == retired.map(name => ".renest-withdrawn/1/{name} < {paths[Int(name[0] - 'a')]}")
+    expect run_command("plan card counts --threshold 0").exit_code == 0  // The counts still fit.
+  })
 }

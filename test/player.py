@@ -8,7 +8,7 @@ import re
 import subprocess
 from pathlib import Path
 
-SKIPPED = ("._aviso.mp3", "léeme.txt", "System Volume Information")
+SKIPPED = ("._aviso.mp3", "léeme.txt", "System Volume Information", ".renest-withdrawn")
 
 
 def run(*arguments):
@@ -75,6 +75,61 @@ def check_apply(card, names, rng, pin_chance, threshold, most_plays=10_000):
     is_rearranged = sorted(card.rglob("*")) != old_files
     assert is_rearranged == (saving > threshold)
     return is_rearranged
+
+
+def write_table(path, *rows):
+    with open(path, "w", newline="") as file:
+        csv.writer(file).writerows(rows)
+
+
+def check_changes(card, names, rng, threshold):
+    """Adds, replaces and withdraws a tenth of the recordings each. Returns the new names."""
+    count = len(names) // 10
+    chosen = rng.sample(names, 2 * count)
+    replaced, withdrawn = chosen[:count], chosen[count:]
+    order = [name for name in names if name not in withdrawn]
+    changes = [("withdraw", name, "") for name in withdrawn]
+    folder = Path(f"nuevos {len(names)} {threshold}")
+    folder.mkdir()
+    ways_there = (folder, folder.resolve(), Path("..", Path.cwd().name, folder))
+    for name in replaced + [f"nuevo {threshold} {number}.mp3" for number in range(count)]:
+        (folder / name).write_text(name)
+        after = "" if name in replaced else rng.choice(order)
+        changes.append(("add" if after else "replace", rng.choice(ways_there) / name, after))
+        if after:
+            order.insert(order.index(after) + 1, name)
+    write_table("changes.csv", ("change", "recording", "after"), *changes)
+    counts = [(name, 10_000 // rng.randint(1, 20_000), "no") for name in order]
+    write_table("counts.csv", ("recording", "plays", "pinned"), *counts)
+
+    old_buttons = {row["recording"]: row["buttons"] for row in renest("routes", card)}
+    rows = renest("apply", card, "counts.csv", "--changes=changes.csv", f"--threshold={threshold}")
+    tree = read_tree(card)
+    assert in_order(tree) == order
+    assert [row["recording"] for row in rows] == order + [it for it in names if it in withdrawn]
+    for name, row in zip(order, rows):
+        assert press(tree, row["buttons"]) == (name, int(row["presses"]))
+        assert (row["old buttons"] or row["buttons"]) == old_buttons.get(name, "new")
+    kept = max((card / SKIPPED[3]).iterdir())
+    assert {path.name: path.read_text() for path in kept.iterdir()} == {it: it for it in chosen}
+    assert len(os.listdir(folder)) == 2 * count
+    return order
+
+
+def check_odd_sources(card, names):
+    """A pipe isn't a recording, and mustn't be waited for. A link is followed to a long one."""
+    os.mkfifo("pipe.mp3")
+    sound = random.Random(2).randbytes(20_000_000)
+    Path("sound").write_bytes(sound)
+    Path("link.mp3").symlink_to("sound")
+    for source, exit_code in (("pipe.mp3", 1), ("link.mp3", 0)):
+        write_table("changes.csv", ("change", "recording", "after"), ("add", source, ""))
+        counts = [(name, 1, "no") for name in [source, *names]]
+        write_table("counts.csv", ("recording", "plays", "pinned"), *counts)
+        done = run("apply", card, "counts.csv", "--changes=changes.csv", "--threshold=0")
+        assert done.returncode == exit_code and (exit_code == 0 or source in done.stderr)
+    [copy] = card.rglob("001__link.mp3")
+    assert not copy.is_symlink() and copy.read_bytes() == sound
 
 
 def check_obstacles(card, names):
@@ -148,6 +203,12 @@ assert outcomes == {False, True}
 card, names = make_card(1000)
 assert check_apply(card, names, rng, 0, 0) and check_apply(card, names, rng, 0, 0)
 check_obstacles(card, names)
+
+for count in (40, 500):
+    card, names = make_card(count)
+    for threshold in (10**9, 0, 10**8):
+        names = check_changes(card, names, rng, threshold)
+check_odd_sources(*make_card(4))
 
 # The proofs take the program's reading of a card on trust, and so does its check of the draft.
 outcomes = set()
