@@ -16,13 +16,17 @@ pub data Item { name: Text, present: Recording?, source: Text? = none }
   where present is not none or source is not none
 
 pub fn unchanged(recordings: [Recording]) -> List<Item> {
-  claim result.size == recordings.size and every index, item in result {
+  claim are_unchanged(result, recordings)
+
+  recordings.map(recording => Item { name: recording.name, present: recording })
+}
+
+spec fn are_unchanged(items: [Item], recordings: [Recording]) -> Bool {
+  items.size == recordings.size and every index, item in items {
     item.name == recordings[index].name
       and item.present == recordings[index]
       and item.source is none
   }
-
-  recordings.map(recording => Item { name: recording.name, present: recording })
 }
 
 // What the card has, and what it will have.
@@ -41,37 +45,159 @@ pub fn read_rows(table: Str) -> List<Row> {
 
 // Rows take effect from the top. It doesn't look at the sources.
 pub fn Lineup.new(contents: Contents, rows: [Row] = []) -> Lineup {
-  var items = unchanged(contents.recordings)
-  var changed = Set<Text>()
-  for row in rows {
-    change = Change.from_name(row.change) else fail error.other(
-      "{row.recording} has the change {row.change}: write add, replace or withdraw"
-    )
-    if change is not :add and not row.after.is_empty() {
-      fail error.other("{row.recording} isn't being added, so leave its after empty")
+  claim if succeeds {
+    result.contents == contents and result.has_changes == (rows.size > 0)
+  }
+
+  claim if succeeds { leads_to(contents.recordings, rows, result.items) }
+
+  // Just the recordings that a row withdraws go out of play, and the rest keep their order.
+  claim if succeeds {
+    result.items.filter_map(item => item.present)
+      == contents.recordings.filter(recording => not withdraws(rows, recording.name))
+  }
+
+  claim if succeeds {
+    result.withdrawn == contents.recordings.filter(recording => withdraws(rows, recording.name))
+  }
+
+  var items = unchanged(contents.recordings), changed = Set<Text>()
+  for index, row in rows {
+    invariant leads_to(contents.recordings, rows[..index], items)
+    invariant every item in items {
+      if item.present is some(recording) { recording.name == item.name }
     }
 
-    name = if change is :withdraw { row.recording[..] } else { source_name(row.recording) }
-    if changed.has(name) { fail error.other("{row.recording} is changed twice") }
-    changed.add(name)
-    match change {
-      :add => add(edit items, name, row)
-      :replace => items[place_of(items, name, row)].source = row.recording
-      :withdraw => _ = items.remove(place_of(items, name, row))
-    }
+    invariant items.filter_map(item => item.present)
+      == contents.recordings.filter(recording => not withdraws(rows[..index], recording.name))
+
+    spec before = items
+    follow(edit items, edit changed, row)
+    proof row_keeps_order(row, before, items)
+    proof one_more_row(contents.recordings, rows, index)
   }
 
   if items.is_empty() and rows.last() is some(row) {
     fail error.other("withdrawing {row.recording} would leave the card with no recordings")
   }
 
-  staying = Set.of(items.map(item => item.name))
-  withdrawn = contents.recordings.filter(recording => not staying.has(recording.name))
+  gone = Set.of(rows.filter(row => row.change == "withdraw").map(row => row.recording))
+  prove every name: Text { gone.has(name) == withdraws(rows, name) }
+  withdrawn = contents.recordings.filter(recording => gone.has(recording.name))
   Lineup { contents, items, withdrawn, has_changes: not rows.is_empty() }
+}
+
+spec fn withdraws(rows: [Row], name: Str) -> Bool {
+  any row in rows { row.change == "withdraw" and row.recording == name }
+}
+
+proof fn row_keeps_order(row: Row, before: [Item], after: [Item]) {
+  require is_followed(row, before, after)
+  require every item in before {
+    if item.present is some(recording) { recording.name == item.name }
+  }
+
+  claim after.filter_map(item => item.present) == before
+    .filter_map(item => item.present)
+    .filter(recording => not withdraws([row], recording.name))
+
+  if row.change == "withdraw" {
+    withdrawal_keeps_order(row, before)
+  } else {
+    filter_all(
+      before.filter_map(item => item.present),
+      recording => not withdraws([row], recording.name),
+    )
+    prove after.filter_map(item => item.present) == before.filter_map(item => item.present) by {
+      cases row.change == "add"
+    }
+  }
+}
+
+proof fn withdrawal_keeps_order(row: Row, before: [Item]) {
+  require row.change == "withdraw"
+  require every item in before {
+    if item.present is some(recording) { recording.name == item.name }
+  }
+
+  claim before.filter(item => item.name != row.recording).filter_map(item => item.present)
+    == before
+      .filter_map(item => item.present)
+      .filter(recording => not withdraws([row], recording.name))
+
+  if before.size > 0 { withdrawal_keeps_order(row, before[..before.size - 1]) }
+}
+
+proof fn one_more_row(recordings: [Recording], rows: [Row], index: Size) {
+  require index < rows.size
+  claim recordings
+      .filter(recording => not withdraws(rows[..index], recording.name))
+      .filter(recording => not withdraws([rows[index]], recording.name))
+    == recordings.filter(recording => not withdraws(rows[..index + 1], recording.name))
+}
+
+// Following the rows in turn makes `items` from the card's recordings.
+spec fn leads_to(recordings: [Recording], rows: [Row], items: [Item]) -> Bool {
+  row = rows.last() else return are_unchanged(items, recordings)
+  any earlier: List<Item> {
+    leads_to(recordings, rows[..rows.size - 1], earlier) and is_followed(row, earlier, items)
+  }
+}
+
+spec fn is_followed(row: Row, before: [Item], after: [Item]) -> Bool {
+  if row.change == "withdraw" {
+    return after == before.filter(item => item.name != row.recording)
+  }
+
+  any at in 0..after.size {
+    after[at].source == row.recording
+      and after[at].name == names.without_number(names.last_in(row.recording))
+      and if row.change == "add" {
+        after[at].present is none
+          and after[..at] + after[at + 1..] == before
+          and if row.after == "" { at == 0 } else { at > 0 and after[at - 1].name == row.after }
+      } else {
+        row.change == "replace"
+          and after.size == before.size
+          and after[at].name == before[at].name
+          and after[at].present == before[at].present
+          and every other in 0..after.size { other == at or after[other] == before[other] }
+      }
+  }
+}
+
+// `changed` has the names that earlier rows changed.
+fn follow(edit items: List<Item>, edit changed: Set<Text>, row: Row) {
+  claim if succeeds { is_followed(row, old items, items) }
+
+  change = Change.from_name(row.change) else fail error.other(
+    "{row.recording} has the change {row.change}: write add, replace or withdraw"
+  )
+  if change is not :add and not row.after.is_empty() {
+    fail error.other("{row.recording} isn't being added, so leave its after empty")
+  }
+
+  name = if change is :withdraw { row.recording[..] } else { source_name(row.recording) }
+  if changed.has(name) { fail error.other("{row.recording} is changed twice") }
+  changed.add(name)
+  if change is :add { return add(edit items, name, row) }
+
+  place = items.find_where(item => item.name == name)
+    else fail error.other("there's no {name} on the card for the row of {row.recording}")
+  if change is :replace {
+    items[place].source = row.recording
+  } else {
+    items.retain(item => item.name != name)
+  }
 }
 
 // The recordings whose files go out of play, because they're withdrawn or replaced.
 pub fn Lineup.retired(self) -> List<Recording> {
+  claim every recording in @withdrawn { result.has(recording) }
+  claim every item in @items {
+    if item.source is not none and item.present is some(recording) { result.has(recording) }
+  }
+
   @withdrawn + @items.filter(item => item.source is not none).filter_map(item => copy item.present)
 }
 
@@ -99,9 +225,4 @@ fn add(edit items: List<Item>, name: Str, row: Row) {
   }
 
   items.insert(place, Item { name, present: none, source: row.recording })
-}
-
-fn place_of(items: [Item], name: Str, row: Row) -> Size {
-  items.find_where(item => item.name == name)
-    else fail error.other("there's no {name} on the card for the row of {row.recording}")
 }

@@ -148,12 +148,16 @@ spec fn is_for_the_inputs(choice: Choice, lineup: Lineup, counts_path: Path, ter
     and listed == lineup
     and last io.read_text(path, _) returned table
     and path == counts_path
-    and counts.are_notices_of(choice.best.notices, lineup.items, table)
+    and is_for_the_counts(choice, lineup, table, terms.relearn)
+}
+
+spec fn is_for_the_counts(choice: Choice, lineup: Lineup, table: Str, relearn: u32) -> Bool {
+  counts.are_notices_of(choice.best.notices, lineup.items, table)
     and counts.keeps_pins(choice.best.new_routes, lineup.items, table)
     and (if choice.gentle is some(gentle) {
       counts.keeps_pins(gentle.new_routes, lineup.items, table)
     })
-    and plan.is_searched(choice, choice.best.notices, terms.relearn, lineup.has_changes)
+    and plan.is_searched(choice, choice.best.notices, relearn, lineup.has_changes)
 }
 
 // The table gives the chosen plan's buttons if there is one, and otherwise those that the card has.
@@ -183,6 +187,12 @@ fn read_changes(terms: Terms) -> List<changes.Row> {
 }
 
 fn make_lineup(contents: card.Contents, rows: [changes.Row]) -> Lineup {
+  claim if succeeds {
+    Lineup.new(contents, rows) returns listed and result == listed
+  }
+
+  claim never uses files except [files.read]
+
   {
     lineup = Lineup.new(contents, rows)
     for item in lineup.items {
@@ -196,6 +206,8 @@ fn make_lineup(contents: card.Contents, rows: [changes.Row]) -> Lineup {
 }
 
 fn make_plans(lineup: Lineup, table: Str, relearn: u32) -> Choice {
+  claim if succeeds { is_for_the_counts(result, lineup, table, relearn) }
+
   notices = counts.notices_for(lineup.items, table) catch e {
     if lineup.has_changes {
       fail error.other("in the counts, once the changes are made, {e}")

@@ -64,6 +64,11 @@ pub fn carry_out(top: io.Folder, lineup: Lineup, plan: Plan) {
       and left.is_empty()
   }
 
+  // And only if it holds every withdrawn and replaced file.
+  claim before commit(_) {
+    last has_archived(_, retired) returned true and retired == lineup.retired()
+  }
+
   // Equal sizes and times could hide a mix-up from that check, so the moves mustn't make one.
   claim before build_draft(_, moving, _) {
     moves.keep_their_names(moving.first_items(lineup.items.size), lineup.items)
@@ -265,13 +270,15 @@ fn is_draft_right(top: io.Folder, lineup: Lineup, stamps: [Stamp], plan: Plan) -
 
   drafted = card.read(top.subfolder(draft)).recordings
   matches_plan(drafted, lineup.items, stamps, plan.new_routes)
-    and lineup.retired().all(recording => is_archived(top, recording))
+    and has_archived(top, lineup.retired())
     and card.shown_entries(top, "").is_empty()
 }
 
-fn is_archived(top: io.Folder, recording: Recording) -> Bool {
-  stat = top.stat("{draft}/{moves.archive_path(recording.name)}") else return false
-  card.stamp_of(stat) == recording.stamp
+fn has_archived(top: io.Folder, retired: [Recording]) -> Bool {
+  retired.all(recording => {
+    stat = top.stat("{draft}/{moves.archive_path(recording.name)}") else return false
+    card.stamp_of(stat) == recording.stamp
+  })
 }
 
 fn matches_plan(drafted: [Recording], items: [Item], stamps: [Stamp], new_routes: [Route]) -> Bool {
