@@ -91,6 +91,8 @@ pub fn Choice.saving(self) -> Int {
 spec fn net_saving(plan: Plan) -> Int { saving.net_of(plan.notices, plan.new_routes, plan.relearn) }
 
 pub fn Choice.is_worthwhile(self, threshold: Size) -> Bool {
+  claim result == (@saving() > threshold)
+
   // Unless there are changes to make, nobody has to relearn a route for a nesting that takes as
   // many presses as before, or more.
   claim if result and @gentle is none { saving.presses_saved(@best.notices, @best.new_routes) > 0 }

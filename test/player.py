@@ -169,6 +169,11 @@ def check_too_many(card, names):
         assert (done.returncode, done.stdout) == (1, "") and "over 99999" in done.stderr
     assert sorted(os.listdir(card)) == names
 
+    (card / names[0]).rename(names[0])
+    write_table("changes.csv", ("change", "recording", "after"), ("add", names[0], ""))
+    done = run("apply", card, "counts.csv", "--changes=changes.csv", "--threshold=0")
+    assert (done.returncode, done.stdout) == (1, "") and "over 99999" in done.stderr
+
 
 def make_card(count):
     card = Path(f"card of {count}")
