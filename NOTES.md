@@ -36,7 +36,7 @@
 - A pin keeps the route that the card has when the program runs. So a recording that's copied in by hand, and not by `--changes`, still shifts the routes after it in its folder, pinned or not.
 - The changes are CSV like the counts, and need their heading even if they have no rows. A blank row is skipped. `withdraw` and `after` take a name just as the tables give it. Of several faulty rows, one is named.
 - A later `add` after the same recording, or with an empty `after`, goes in front of an earlier one. To withdraw a name and add it again is to change one recording twice.
-- A source has to be a plain file, or a link to one, with a name that the player would show. If it changes while it's being copied, `apply` fails and undoes the rearrangement.
+- A source has to be a plain file, or a link to one, with a name that the player would show. If it changes while it's being copied, `apply` fails and undoes the rearrangement. A source that's itself a recording in play on the card is copied first, and then moved like any other.
 - A run that only adds makes no folder in `.renest-withdrawn`. For one that withdraws or replaces, a file called `.renest-withdrawn` is an obstacle. So are two names to be kept there that differ only in case, if the card's file system ignores case.
 - An added recording whose new name is too long is an obstacle, which is named by its source's path.
 - Changes that can't keep the pins are refused with one name: that of the first pinned recording that no nesting can keep in place together with the pins before it.
@@ -47,4 +47,4 @@
 - In recovery, a link takes a path just as a file does, and a file that can't be read counts as a different one. Taken paths are listed once each, sorted, and escaped as obstacles are.
 - Recovering an interrupted card moves nothing if that would leave two recordings with one name, as when the hidden ones have been copied back. It names each pair.
 - `routes`, `counts` and `plan` refuse a card that needs `recover`.
-- If a power cut leaves a recording under two names, recovery moves one to `.renest-spares` and says so. It isn't deleted, because on FAT the two may share their storage.
+- If a power cut leaves a recording under two names, recovery moves one to `.renest-spares` and says so. It isn't deleted, because on FAT the two may share their storage. If it's one of the program's own copies, and the run is undone, both go there.

@@ -66,6 +66,48 @@ The time grows with the cube of the number of recordings. It's a fraction of a s
 5 seconds for 1,000, and up to 3 minutes and 650 MB for 3,000, plus the card's own time to rename them.
 `plan` and `apply` refuse a card of over 99,999 recordings, whose places would need six digits.
 
+## Adding, replacing and withdrawing
+
+Give `plan` and `apply` a table of changes, as in `--changes changes.csv`:
+
+    change,recording,after
+    add,nuevos/verano.mp3,aviso.mp3
+    replace,nuevos/cupon.mp3,
+    withdraw,rasca.mp3,
+
+- Rows take effect from the top, and a table without rows is like none.
+- `add` copies a file onto the card, right after the recording in `after`, or first if that's empty. The
+  file is found from the current folder, and is known by its name, less any place.
+- `replace` copies a file in for the recording of the same name, which keeps its row and its pin.
+- `withdraw` takes a recording out of play.
+- Withdrawn and replaced files are kept in `.renest-withdrawn/1` on the card, or under the lowest number
+  that's free. They still take up room there, until you delete them.
+- The counts need one row for each recording that the card will have. An added one costs no
+  relearning, and its pin holds from the next run.
+
+The changes are made whatever the threshold, with one of two nestings that both keep every pin. The
+*gentle* one changes the fewest routes. The *best* one is used only if it's cheaper by more than the
+threshold:
+
+    The gentle nesting takes 1020 presses. It changes 0 of 3 routes, which cost 0 presses to relearn.
+    The best nesting takes 430 presses. It changes 3 of 3 routes, which cost 30 presses to relearn.
+    The saving of 560 doesn't exceed the threshold of 560, so the gentle one is used.
+
+Finding both takes twice as long as finding one. In the buttons, an added recording's old ones read
+`new`, and withdrawn recordings come last, as in `rasca.mp3,,withdrawn,"next, enter"`.
+
+`plan` and `apply` exit with 1, print no buttons and leave the card alone if:
+
+- a row has an unknown change, or an `after` on anything but `add`, or changes a recording a second time
+- a source is missing, unreadable or not a recording
+- a row adds a name that's on the card, or replaces, withdraws or follows one that isn't by then
+- no recording would be left
+- no nesting keeps the pins. They then name the first pinned recording that can't keep its buttons
+  together with the pins before it.
+
+If `apply` is cut off or fills the card, recovery leaves all of the changes or none. If the card has its
+new routes, it has the changes too, so don't give the same table again. `plan` doesn't check for room.
+
 ## Names whose order depends on the player
 
 Players differ in how they sort, so `routes`, `counts`, `plan` and `apply` refuse a card if two entries
@@ -82,35 +124,45 @@ Numbering the names, as in `01-último.mp3` and `02-zona.mp3`, settles their ord
 
 ## What can stand in the way
 
-If the saving exceeds the threshold, `plan` and `apply` both refuse a card with any of these obstacles:
+If there are changes, or the saving exceeds the threshold, `plan` and `apply` both refuse a card with any
+of these obstacles:
 
 - A folder that the player shows holds something that it skips, such as `1/Thumbs.db`.
 - A recording's or a folder's new name would be over 255 bytes. A letter such as ñ takes two. With up
   to 999 recordings, the numbers leave 250 bytes for a recording's name and 246 for a folder's. With
   up to 9,999, they leave 249 and 244.
 - Something that the player skips, at the top, has a name that the new nesting needs there, such as a
-  file called `001-002`.
+  file called `001-002`, or one called `.renest-withdrawn` when there's something to keep.
+- Two recordings to be withdrawn or replaced have names that differ only in case, and the card ignores
+  case.
 
 They then exit with 1, print no buttons and move nothing. Standard error names every obstacle by its
-present path on the card, one to a line:
+present path on the card, or an added recording by its source's, one to a line:
 
     1/Thumbs.db isn't a recording: move it to the top of the card, or off it
 
 ## How sure it is
 
 The proofs begin with the card as the program read it, and with the rows that it decoded from the
-counts. They're about runs that don't crash, and take Stet's libraries on trust.
+counts and the changes. They're about runs that don't crash, and take Stet's libraries on trust.
 
 **Proved**
-- Each recording gets the plays and the pin of the row that names it, in the file on the command line.
-  Decoded rows are accepted exactly when there's one for each recording, and no other.
-- A rearrangement starts only if the presses saved, less the relearning, exceed the threshold. That's
-  for those plays, and for the terms on the command line.
-- `plan` and `apply` choose the same routes from the same card, counts and terms.
+- If the changes on the command line are accepted, they're followed from the top. An added recording
+  goes just where its row says. Just the withdrawn ones leave the list, and the rest keep their order.
+  Which changes are refused is only tested.
+- Each recording that the card will have gets the plays and the pin of the row that names it, in the file
+  on the command line, except that an added one isn't pinned yet. Decoded rows are accepted exactly
+  when there's one for each of those recordings, and no other.
+- Without changes, a rearrangement starts only if the presses saved, less the relearning, exceed the
+  threshold. With them, the search's gentle nesting is used unless its best one is cheaper by more than
+  that. That's for those plays, and for the terms on the command line. That the gentle one changes the
+  fewest routes is only tested.
+- `plan` and `apply` choose the same routes from the same card, counts, changes and terms.
 - When `routes`, `plan` or `apply` succeeds, it has printed one table, with a row for each recording, in
   order: its name, its presses and its buttons. For `plan` and `apply`, those are the chosen routes'
-  if the saving exceeds the threshold, with the old buttons beside those that change. Otherwise, and
-  for `routes`, they're the card's present ones.
+  if there are changes or the saving exceeds the threshold, with the old buttons beside those that
+  change, `new` beside added ones, and the withdrawn ones last. Otherwise, and for `routes`, they're the
+  card's present ones.
 - `apply` prints new buttons only after the rearrangement to those same routes has ended without a
   failure, and prints the present ones only if it started none.
 - A recording is moved into the new folders only under its own name and number, and a numbered name
@@ -118,23 +170,27 @@ counts. They're about runs that don't crash, and take Stet's libraries on trust.
   more. Which folders it goes into is checked on every run, as below.
 - The rule that takes the place off a file's name drops nothing but a number of up to five digits and
   its `__`. That the card is read by that rule is only tested.
-- The only file that the program writes or deletes is its own journal. It renames other files only to
-  free names, and removes only empty folders.
+- The only files that the program writes are its own journal, and new ones in its hidden folder for
+  copies. It deletes only the journal, and what the journal lists as a copy. That nothing else is listed
+  so is only tested. It renames other files only to free names, and removes only empty folders.
 - `routes`, `counts` and `plan` change nothing. `routes` and `plan` print no buttons for a card that
   needs `recover`.
-- Above the threshold, `plan` prints buttons and `apply` starts a rearrangement only after a search for
-  obstacles has found none. That search is only tested.
-- `apply` changes nothing on a card that it refuses for an obstacle, apart from first recovering a
-  rearrangement that was cut off.
+- With changes, or above the threshold, `plan` prints buttons and `apply` starts a rearrangement only
+  after a search for obstacles has found none. That search is only tested.
+- `apply` changes nothing on a card that it refuses for an obstacle or for its changes, apart from first
+  recovering a rearrangement that was cut off.
+- The withdrawn and replaced files are looked for in their hidden folder before the new routes take
+  effect. That check, by name, size and time, is only tested.
 - Signals are held off for the whole of a rearrangement or a recovery, with no gap between a failed
   rearrangement and its recovery. Which signals those are is only tested.
-- The counts are read before a run takes its turn on the card.
+- The counts and the changes are read before a run takes its turn on the card.
 
 **Checked on every run**, with a proof that the check is right and can't be skipped
 - The new routes give each recording one place of its own, in order, and leave no place empty. Every
-  recording that a row pins keeps its route.
-- The new folders are read back before they go to the top of the card. They have to hold just the same
-  recordings, in order, each at its new route and with its old name, size and time of last change.
+  recording that a row pins keeps its route, if it has one.
+- The new folders are read back before they go to the top of the card. They have to hold just the
+  recordings that the card should have, in order, each at its new route and with its own name. Each has
+  its old size and time of last change, or those that its copy had when it was made.
   The sound isn't read, so another program could swap in a file of the same size and time unnoticed.
   So could one that changes the card after this check.
 
@@ -142,10 +198,16 @@ counts. They're about runs that don't crash, and take Stet's libraries on trust.
 - Reading the card as the player shows it, which the check above relies on too. The printed buttons are
   pressed on a model of the player, with up to 1,000 recordings, and on cards that were nested by hand.
 - Refusing names whose order depends on the player. That's on drawn folders of three entries.
-- Decoding the cells of the counts, the tables' headings, and the sums on standard error.
+- Decoding the cells of the counts and the changes, the tables' headings, and the sums on standard error.
 - No nesting is cheaper. That's compared with a slow model that allows any depth, on drawn cards of up
   to 80 recordings, and on eight cards of 80 or 120 before and after their counts change. The model
   and the search are both compared with every nesting of up to five recordings and four levels.
+- After changes, no nesting is gentler than the gentle one or cheaper than the best, and a pin is given up
+  on only if no nesting keeps it. That's compared with the same model, on drawn cards of up to 50.
+- Refusing faulty changes, copying the sources, and keeping the withdrawn files. That's on drawn cards of
+  four recordings, and on real folders of up to 500.
+- Recovery leaves all of the changes or none, after a kill, a power cut, or a full or failing disk. That's
+  on a simulated disk, with one change of each kind.
 - `plan` and `apply` refuse alike, name every obstacle and leave the card untouched. That's on drawn
   cards of four recordings.
 - Moving the checked folders to the top, and undoing or finishing a rearrangement. No recording is lost
