@@ -1,30 +1,31 @@
 # Notes
 
 ## Open questions
-- **May one run withdraw every old recording, if it also adds some?** We accept that, and refuse only changes that would leave the card empty.
-- **May a source be outside the current folder?** We accept `../verano.mp3`, a full path and a link, so the program may now read any recording that a table of changes names. It still writes only on the card.
+- **What if a pin can't be kept within `--max-depth`?** That happens when the pinned recording is itself too deep, or when those before it no longer fit in front of it. Rules 2 and 16 both hold, so `plan` and `apply` refuse, name the pin and leave the card alone. To go on, unpin it or raise the limit.
 
 ## Rules that always hold
 1. My recordings stay in their order, and each that I haven't withdrawn is in play exactly once.
 2. A pinned recording keeps its exact button sequence. An added one's pin holds from the next run.
-3. My card is rearranged only when I ask for changes, or the counted saving exceeds my threshold.
+3. My card is rearranged only when I ask for changes, or the counted saving exceeds my threshold. Giving a limit that the card is deeper than counts as asking for changes.
 4. No recording is lost, overwritten or altered, even if the program is cut off halfway.
 5. The buttons that are written out for a recording play that recording.
-6. No other nesting would save me more than the best one, once relearning is counted.
+6. No other nesting within my limit, if I give one, would save me more than the best one, once relearning is counted.
 7. If nothing changes in between, and the card can be written, `apply` gives just the buttons that `plan` showed, or refuses just as `plan` did. The exception is an interrupted card, which `plan` refuses, and `apply` recovers first and then goes on with.
-8. A card that's refused for an obstacle, or for its changes, is untouched, except that `apply` first recovers an interrupted one.
+8. A card that's refused for an obstacle, for its changes or for my limit is untouched, except that `apply` first recovers an interrupted one.
 9. A taken path keeps hidden only what has to go there, and recovery never overwrites or loses a file.
 10. However often my card is rearranged, a recording keeps the name that it has in the tables, date and all.
 11. I get no buttons for a card whose order depends on how á, é, í, ó, ú, ü and ñ, or their capitals, are read.
-12. Unless the saving exceeds my threshold, my changes disturb no more routes than they must.
+12. Unless the saving exceeds my threshold, my changes and my limit disturb no more routes than they must.
 13. The card plays each added recording just where I asked, and the rest in their old order, with every pin kept.
 14. After any interruption, recovery leaves all of my changes or none, and nothing I've withdrawn or replaced is lost.
 15. My source files are untouched, and the only recordings that the program deletes are its own copies.
+16. When a run with my limit succeeds, none of the buttons that it gives for the card as it will be go deeper than that.
 
 ## Other rules
 - The player starts every play on the first entry of the top folder. Next moves on by one entry, and enter plays a recording or opens a folder at its first entry. Back is in no sequence.
 - The player sorts a folder by name, ignoring the case of A to Z, and the card's present order is the proper one.
-- The player opens folders at any depth, unless the owner says otherwise.
+- The player opens folders at any depth, unless the owner gives `--max-depth`. Like the threshold, that may be up to 2^56.
+- Whether the card is deeper than the limit is judged before the changes, so a recording that's being withdrawn counts.
 - The threshold is compared with the saving after relearning.
 - A recording is a file with an audio extension (listed in src/names.stet). The player is taken to skip other files, names that start with a dot, and system folders such as System Volume Information.
 - A card is refused if it has a link, a folder without recordings, two recordings with one name, or names whose order depends on the player, such as 2.mp3 and 10.mp3, or `cupon 10.mp3` and `cupón 2.mp3`.
@@ -35,11 +36,12 @@
 - A folder is named for the range that it holds, as in `002-005`. The owner's name for a folder follows that, for as long as some folder holds exactly the same recordings, and is dropped otherwise. Added and withdrawn recordings are left out of that comparison, and a folder with only added ones has no title. If several named folders held the same recordings and fewer folders do now, the innermost names stay. A name such as `2026-2027` is the owner's, unless it's the folder's range or covers the place of a recording in it. A number of six digits or more is never a place, so `20270101-20270131` is always the owner's.
 - A pin keeps the route that the card has when the program runs. So a recording that's copied in by hand, and not by `--changes`, still shifts the routes after it in its folder, pinned or not.
 - The changes are CSV like the counts, and need their heading even if they have no rows. A blank row is skipped. `withdraw` and `after` take a name just as the tables give it. Of several faulty rows, one is named.
+- A run may withdraw every old recording, if it adds some.
 - A later `add` after the same recording, or with an empty `after`, goes in front of an earlier one. To withdraw a name and add it again is to change one recording twice.
-- A source has to be a plain file, or a link to one, with a name that the player would show. If it changes while it's being copied, `apply` fails and undoes the rearrangement. A source that's itself a recording in play on the card is copied first, and then moved like any other.
+- A source may be anywhere, as with `../verano.mp3` or a full path. It has to be a plain file, or a link to one, with a name that the player would show. If it changes while it's being copied, `apply` fails and undoes the rearrangement. A source that's itself a recording in play on the card is copied first, and then moved like any other.
 - A run that only adds makes no folder in `.renest-withdrawn`. For one that withdraws or replaces, a file called `.renest-withdrawn` is an obstacle. So are two names to be kept there that differ only in case, if the card's file system ignores case.
 - An added recording whose new name is too long is an obstacle, which is named by its source's path.
-- Changes that can't keep the pins are refused with one name: that of the first pinned recording that no nesting can keep in place together with the pins before it.
+- Changes or a limit that can't keep the pins are refused with one name: that of the first pinned recording that no nesting within the limit can keep in place together with the pins before it.
 - The counts are UTF-8 CSV, with commas or semicolons, and have exactly one row for each recording that the card will have, in any order. Plays go up to 4,294,967,295, and an empty `pinned` is no.
 - Of equally cheap nestings, the best is the one that moves the fewest recordings, and then the one with the shortest routes.
 - Runs on one card take turns. A run reads the counts and the changes before its turn and prints its table after it, so one can be piped into another. Ctrl-C, and other requests to stop, are ignored while the card is changing.
