@@ -186,11 +186,12 @@ fn Search.arrival_cost(self, count: Size, presses: Int) -> Cost {
 fn Search.cheapest_start(self, starts: [(Size, Cost)], end: Size, shape: Shape) -> (Size, Cost)? {
   var best: (Size, Cost)? = none
   for (first, start_cost) in starts {
-    cost = start_cost + match shape {
-      :one_entry => @table.inside_cost(first, end)
-      :last_entries => @table.entries_cost(first, end)
+    run_cost = match shape {
+      :one_entry => @table.inside_cost(first, end, none) else continue
+      :last_entries => @table.entries_cost(first, end, none)
     }
 
+    cost = start_cost + run_cost
     if best is some((_, least)) and least <= cost { continue }
     best = (first, cost)
   }
@@ -218,8 +219,8 @@ fn Search.routes_of(self, partial: Partial) -> List<Route> {
     step = @steps[index]
     slot = @slots[step.slot]
     runs.push(match slot.shape {
-      :one_entry => @table.inside_routes(step.first, step.end, slot.route)
-      :last_entries => @table.entries_routes(step.first, step.end, slot.route)
+      :one_entry => @table.inside_routes(step.first, step.end, none, slot.route)
+      :last_entries => @table.entries_routes(step.first, step.end, none, slot.route)
     })
 
     next = step.previous
