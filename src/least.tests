@@ -1,6 +1,6 @@
-// The least score of any nesting, at any depth, for cards whose nestings are too many to list. It
-// calls none of the program's code, and takes none of the search's short cuts: it tries every run
-// of recordings at every place, and never packs a score into one number.
+// The least score of any nesting, at any depth or within a limit, for cards whose nestings are too
+// many to list. It calls none of the program's code, and takes none of the search's short cuts: it
+// tries every run of recordings at every place, and never packs a score into one number.
 import ./model
 import ./saving { Notice }
 
@@ -21,36 +21,49 @@ type Card {
   notices: [Notice],
   relearn: Int,
   is_gentle: Bool,
-  far_runs: List<Runs>,  // by its presses, for a place that's past every old route
+  max_depth: Size?,
+  far_runs: Map<(Int, Int), Runs>,  // by `far_key`, for a place that's past every old route
 }
 
 // It's none if no nesting keeps the pins.
-pub fn score(notices: [Notice], relearn: Int, is_gentle: Bool = false) -> Score? {
+pub fn score(
+  notices: [Notice],
+  relearn: Int,
+  is_gentle: Bool = false,
+  max_depth: Size? = none,
+) -> Score? {
   // Past the old routes, a press that doesn't part some recordings from the others is wasted.
   longest =
     notices.map(notice => model.count_presses(notice.route else [])).max() else return (0, 0, 0)
   most_presses = longest + notices.size + 1
 
-  var card = Card {
-    notices,
-    relearn,
-    is_gentle,
-    far_runs: List.filled(most_presses + 2, no_runs(notices.size)),
-  }
-
+  var card = Card { notices, relearn, is_gentle, max_depth, far_runs: Map() }
   for presses in reverse 1..=most_presses {
-    further = card.far_runs[presses + 1]
-    card.far_runs[presses] =
-      best_of(notices.map(notice => card.moved(notice, presses)), further, further)
+    alone = notices.map(notice => card.moved(notice, presses))
+    for depth in 0..=(max_depth else 0) {
+      runs = best_of(alone, card.far(presses + 1, depth + 1), card.far(presses + 1, depth))
+      card.far_runs[card.far_key(presses, depth)] = runs
+    }
   }
 
   card.runs_at([0])[0][notices.size]
 }
 
+// `depth` is the number of folders that the place is inside, which only matters under a limit.
+fn Card.far_key(self, presses: Int, depth: Int) -> (Int, Int) {
+  (presses, if @max_depth is none { 0 } else { depth })
+}
+
+// No run can go past the limit, or past the most presses.
+fn Card.far(self, presses: Int, depth: Int) -> Runs {
+  @far_runs.get(@far_key(presses, depth)) else no_runs(@notices.size)
+}
+
 fn Card.runs_at(self, place: List<Size>) -> Runs {
-  presses = model.count_presses(place)
+  (presses, depth) = (model.count_presses(place), place.size - 1)
+  if @max_depth is some(most) and depth > most { return no_runs(@notices.size) }
   if not @notices.any(notice => notice.route is some(route) and leads_to(place, route)) {
-    return @far_runs[presses]
+    return @far(presses, depth)
   }
 
   alone = @notices.map(notice => {

@@ -10,7 +10,9 @@
 //
 // A withdrawn recording leaves a gap among the old positions, which only a run from scratch can
 // fill. An added one has no old position, so it's always in such a run.
-import ./fresh { Cost }
+//
+// An old folder that's past the limit on depth isn't walked, so all that it holds has to move.
+import ./fresh { Cost, Room }
 import ./routes { Route }
 import ./saving { Notice }
 
@@ -23,7 +25,7 @@ type Partials = List<Partial?>
 // How a run fills a position: as that one entry, or as the folder's entries from there on.
 type Shape = one_entry | last_entries
 
-data Slot { route: Route, shape: Shape }
+data Slot { route: Route, shape: Shape, room: Room }
 
 // Puts the recordings in first..end in a slot, which is an index into the search's slots.
 data Step { previous: Size?, slot: Size, first: Size, end: Size }
@@ -31,7 +33,7 @@ data Step { previous: Size?, slot: Size, first: Size, end: Size }
 // A recording that's on the card already. `index` is its place among the notices.
 data OldRoute { index: Size, route: Route }
 
-// No nesting keeps the pin of the notice at `index` along with the pins before it.
+// No nesting within the limit keeps the pin of the notice at `index` along with the pins before it.
 pub data LostPin { index: Size }
 
 // What counts first. The other comes second, and the length of the routes comes last.
@@ -39,6 +41,7 @@ type Goal = least_cost | fewest_moves
 
 type Search {
   notices: [Notice],
+  max_depth: Size?,
   table: fresh.Table,
   move_cost_before: List<Cost>,  // what it costs to move all the recordings before each index
   slots: List<Slot> = [],
@@ -46,22 +49,23 @@ type Search {
 }
 
 // Returns a new route for each notice. Of equally cheap nestings it takes one that moves the fewest
-// recordings, and of those, one with the shortest routes.
-pub fn best_routes(notices: [Notice], relearn: u32) -> List<Route> {
-  routes_for(:least_cost, notices, relearn)
+// recordings, and of those, one with the shortest routes. `max_depth` is the most folders that a
+// recording may be inside.
+pub fn best_routes(notices: [Notice], relearn: u32, max_depth: Size? = none) -> List<Route> {
+  routes_for(:least_cost, notices, relearn, max_depth)
 }
 
 // Of the nestings that move the fewest recordings, it takes the cheapest, and then the shortest.
-pub fn gentle_routes(notices: [Notice], relearn: u32) -> List<Route> {
-  routes_for(:fewest_moves, notices, relearn)
+pub fn gentle_routes(notices: [Notice], relearn: u32, max_depth: Size? = none) -> List<Route> {
+  routes_for(:fewest_moves, notices, relearn, max_depth)
 }
 
 // The old routes have to be in order.
-fn routes_for(goal: Goal, notices: [Notice], relearn: u32) -> List<Route> {
+fn routes_for(goal: Goal, notices: [Notice], relearn: u32, max_depth: Size?) -> List<Route> {
   require notices.filter_map(notice => copy notice.route).is_sorted()
 
   if notices.is_empty() { return [] }
-  var search = Search.new(goal, notices, relearn)
+  var search = Search.new(goal, notices, relearn, max_depth)
   var start = search.no_partials()
   start[0] = Partial { cost: 0, last_step: none }
 
@@ -75,7 +79,7 @@ fn routes_for(goal: Goal, notices: [Notice], relearn: u32) -> List<Route> {
   search.routes_of(best)
 }
 
-fn Search.new(goal: Goal, notices: [Notice], relearn: u32) -> Search {
+fn Search.new(goal: Goal, notices: [Notice], relearn: u32, max_depth: Size?) -> Search {
   // A cost has three parts, each in a unit that outweighs any total of the parts below it. They are
   // counted presses and recordings moved, in the goal's order, and then presses along the routes.
   // No new route is longer than an old one with a press added for each recording.
@@ -105,13 +109,14 @@ fn Search.new(goal: Goal, notices: [Notice], relearn: u32) -> Search {
   }
 
   table = fresh.Table.new(notices.map(notice => notice.plays * press_unit + 1))
-  Search { notices, table, move_cost_before }
+  Search { notices, max_depth, table, move_cost_before }
 }
 
 fn Search.no_partials(self) -> Partials { List.filled(@notices.size + 1, none) }
 
 // Extends `before` with a new folder in place of the old one, where `held` are the routes into it.
 fn Search.fill_folder(edit self, folder: Route, held: [OldRoute], before: Partials) -> Partials {
+  room = @table.prepare(@max_depth.map(most => Size(most - folder.size)))
   var open = copy before, closed = @no_partials()
   var entry = folder + [0], first = 0
   while first < held.size {
@@ -121,19 +126,31 @@ fn Search.fill_folder(edit self, folder: Route, held: [OldRoute], before: Partia
       @no_partials()
     } else if held[first].route == entry {
       @keep_recording(held[first].index, entry, open)
+    } else if @max_depth == folder.size {
+      @give_up_folder(held[first..end])
     } else {
       @fill_folder(entry, held[first..end], open)
     }
 
-    open = @fill_from_scratch(Slot { route: copy entry, shape: :one_entry }, open)
+    open = @fill_from_scratch(Slot { route: copy entry, shape: :one_entry, room }, open)
     keep_cheaper(edit open, kept)
     keep_cheaper(edit closed, open)
     entry[folder.size] += 1
     first = end
   }
 
-  keep_cheaper(edit closed, @fill_from_scratch(Slot { route: entry, shape: :last_entries }, open))
+  rest = Slot { route: entry, shape: :last_entries, room }
+  keep_cheaper(edit closed, @fill_from_scratch(rest, open))
   closed
+}
+
+// There's no way to keep a folder that's past the limit, or a pin that it holds.
+fn Search.give_up_folder(self, held: [OldRoute]) -> Partials {
+  for recording in held {
+    if @notices[recording.index].is_pinned { fail LostPin { index: recording.index } }
+  }
+
+  @no_partials()
 }
 
 // Extends `before` by leaving one recording where it is.
@@ -145,7 +162,7 @@ fn Search.keep_recording(edit self, index: Size, route: Route, before: Partials)
   }
 
   cost = partial.cost + @table.weight(index, index + 1) * routes.presses(route)
-  @slots.push(Slot { route, shape: :one_entry })
+  @slots.push(Slot { route, shape: :one_entry, room: 0 })
   after[index + 1] = @add_step(partial, index, index + 1, cost)
   after
 }
@@ -170,7 +187,7 @@ fn Search.fill_from_scratch(edit self, slot: Slot, before: Partials) -> Partials
     }
 
     end = last + 1
-    (first, cost) = @cheapest_start(starts, end, slot.shape) else continue
+    (first, cost) = @cheapest_start(starts, end, slot) else continue
     partial = before[first] else panic("a start comes from a partial")
     after[end] = @add_step(partial, first, end, cost + @arrival_cost(end, presses))
   }
@@ -183,12 +200,12 @@ fn Search.arrival_cost(self, count: Size, presses: Int) -> Cost {
   @table.weight(0, count) * presses + @move_cost_before[count]
 }
 
-fn Search.cheapest_start(self, starts: [(Size, Cost)], end: Size, shape: Shape) -> (Size, Cost)? {
+fn Search.cheapest_start(self, starts: [(Size, Cost)], end: Size, slot: Slot) -> (Size, Cost)? {
   var best: (Size, Cost)? = none
   for (first, start_cost) in starts {
-    run_cost = match shape {
-      :one_entry => @table.inside_cost(first, end, none) else continue
-      :last_entries => @table.entries_cost(first, end, none)
+    run_cost = match slot.shape {
+      :one_entry => @table.inside_cost(first, end, slot.room) else continue
+      :last_entries => @table.entries_cost(first, end, slot.room)
     }
 
     cost = start_cost + run_cost
@@ -219,8 +236,8 @@ fn Search.routes_of(self, partial: Partial) -> List<Route> {
     step = @steps[index]
     slot = @slots[step.slot]
     runs.push(match slot.shape {
-      :one_entry => @table.inside_routes(step.first, step.end, none, slot.route)
-      :last_entries => @table.entries_routes(step.first, step.end, none, slot.route)
+      :one_entry => @table.inside_routes(step.first, step.end, slot.room, slot.route)
+      :last_entries => @table.entries_routes(step.first, step.end, slot.room, slot.route)
     })
 
     next = step.previous

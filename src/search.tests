@@ -107,13 +107,26 @@ fn drawn_plays(edit rng: random.Rng, popularity: Popularity) -> u32 {
 }
 
 // Expects the search to find a nesting with the least score there is, and returns that nesting.
-fn expect_least(notices: [Notice], relearn: u32, is_gentle: Bool = false) -> Nesting {
-  best = if is_gentle { gentle_routes(notices, relearn) } else { best_routes(notices, relearn) }
+fn expect_least(
+  notices: [Notice],
+  relearn: u32,
+  is_gentle: Bool = false,
+  max_depth: Size? = none,
+) -> Nesting {
+  best = if is_gentle {
+    gentle_routes(notices, relearn, max_depth)
+  } else {
+    best_routes(notices, relearn, max_depth)
+  }
+
+  if max_depth is some(most) { expect depth_of(best) <= most }
   expect best.size == notices.size and routes.is_nesting(best)
   found = score(notices, best, relearn) else panic("a pinned recording moved")
-  expect least.ranked(found, is_gentle) == least.score(notices, relearn, is_gentle)
+  expect least.ranked(found, is_gentle) == least.score(notices, relearn, is_gentle, max_depth)
   best
 }
+
+fn depth_of(nesting: Nesting) -> Size { nesting.map(route => Size(route.size - 1)).max() else 0 }
 
 test "no nesting of any depth scores better, from any old one of up to 80 recordings" (
   seed: u64,
@@ -253,4 +266,93 @@ test "the gentle nesting keeps one more route, however many presses that takes" 
   most = u32.max_value()
   notices = flat(List.filled(99, u32(0)) + [most]) + [added(most)]
   expect gentle_routes(notices, most) == notices.filter_map(notice => copy notice.route) + [[100]]
+}
+
+test "a pin is lost if it's past the limit, or if those before it no longer fit" {
+  notices = [
+    Notice { route: [0, 0], plays: 9 },
+    Notice { route: [0, 1, 0], plays: 9, is_pinned: true },
+    Notice { route: [1], plays: 9, is_pinned: true },
+  ]
+  expect best_routes(notices, 5, max_depth: 2) == [[0, 0], [0, 1, 0], [1]]
+  expect best_routes(notices, 5, max_depth: 1) fails LostPin { index: 1 }
+
+  freed = [notices[0], Notice { ..notices[1], is_pinned: false }, notices[2]]
+  expect best_routes(freed, 5, max_depth: 1) == [[0, 0], [0, 1], [1]]
+  expect best_routes(freed, 5, max_depth: 0) fails LostPin { index: 2 }
+}
+
+test "within a limit, the slow model gives the least score of the listed nestings" (
+  seed: u64,
+  popularity: Popularity,
+) {
+  var rng = random.new(seed)
+  old_routes = rng.choice(model.all_nestings(1 + rng.below(3), 3)) else panic("there's one")
+  notices = drawn_changes(edit rng, old_routes, popularity)
+  (relearn, max_depth) = (rng.below(4), rng.below(4))
+  scores = model.all_nestings(notices.size, max_depth + 1)
+    .filter_map(nesting => score(notices, nesting, relearn))
+  for is_gentle in [false, true] {
+    expect least.score(notices, relearn, is_gentle, max_depth)
+      == scores.map(other => least.ranked(other, is_gentle)).min()
+  }
+}
+
+// Half of these cards have changes.
+fn drawn_card(edit rng: random.Rng, most: Size, popularity: Popularity) -> List<Notice> {
+  old_routes = drawn_nesting(edit rng, 1 + rng.below(most))
+  if rng.below(2) == 0 { return drawn_changes(edit rng, old_routes, popularity) }
+  pins_in_20 = rng.below(3).pow(2)
+  old_routes.map(route => Notice {
+    route,
+    plays: drawn_plays(edit rng, popularity),
+    is_pinned: rng.below(20) < pins_in_20,
+  })
+}
+
+test "within a limit, no nesting scores better, or none keeps the pin that's named" (
+  seed: u64,
+  popularity: Popularity,
+) {
+  set_time_limit(120s)
+  var rng = random.new(seed)
+  most = if rng.below(8) == 0 { 40 } else { 12 }
+  notices = drawn_card(edit rng, most, popularity)
+  (relearn, max_depth) = (u32(rng.below(4).pow(3)), rng.below(6))
+
+  for is_gentle in [false, true] {
+    _ = expect_least(notices, relearn, is_gentle, max_depth) catch LostPin(lost) {
+      (earlier, with_it) =
+        (with_pins_before(lost.index, notices), with_pins_before(lost.index + 1, notices))
+      expect least.score(earlier, relearn, max_depth: max_depth) is not none
+      expect least.score(with_it, relearn, max_depth: max_depth) is none
+    }
+  }
+}
+
+test "no nesting scores better for a card of 80, at first or when it's brought within a limit" {
+  set_time_limit(120s)
+  (max_depth, popularity) = (each(1, 3), each(Popularity.all))
+  var rng = random.new(80)
+  var notices = flat(List.filled_by(80, _ => drawn_plays(edit rng, popularity)))
+  expect depth_of(expect_least(notices, 1, max_depth: max_depth)) == max_depth
+
+  nested = best_routes(notices, 1)
+  expect depth_of(nested) > max_depth
+  for index, route in nested { notices[index].route = route }
+  for is_gentle in [false, true] { _ = expect_least(notices, 5, is_gentle, max_depth) }
+}
+
+test "a limit that the chosen nesting meets anyway changes nothing, even among ties" (
+  seed: u64,
+  popularity: Popularity,
+) {
+  var rng = random.new(seed)
+  notices = with_pins_before(0, drawn_card(edit rng, 40, popularity))
+  relearn = u32(rng.below(4).pow(3))
+  (best, gentle) = (best_routes(notices, relearn), gentle_routes(notices, relearn))
+  for spare in [0, 1, 1_000_000] {
+    expect best_routes(notices, relearn, depth_of(best) + spare) == best
+    expect gentle_routes(notices, relearn, depth_of(gentle) + spare) == gentle
+  }
 }
