@@ -157,7 +157,7 @@ spec fn is_for_the_counts(choice: Choice, lineup: Lineup, table: Str, relearn: u
     and (if choice.gentle is some(gentle) {
       counts.keeps_pins(gentle.new_routes, lineup.items, table)
     })
-    and plan.is_searched(choice, choice.best.notices, relearn, lineup.has_changes)
+    and plan.is_searched(choice, choice.best.notices, relearn, lineup.has_changes, none)
 }
 
 // The table gives the chosen plan's buttons if there is one, and otherwise those that the card has.

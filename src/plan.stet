@@ -7,6 +7,7 @@ pub type Plan {
   pub readonly notices: List<Notice>,
   pub readonly new_routes: List<Route>,
   pub readonly relearn: u32,
+  pub readonly max_depth: Size?,
   pub readonly saving: Saving,
 }
   // Each recording has one route, which is its own, and they're in the recordings' order.
@@ -20,61 +21,85 @@ pub type Plan {
     if @notices[index].is_pinned { @new_routes[index] == @notices[index].route }
   }
 
+  // No route goes deeper than the limit.
+  claim every route in @new_routes { routes.stays_within(route, @max_depth) }
+
   // The saving that's reported is the one that these routes bring.
   claim @saving.presses_before - @saving.presses_after
     == saving.presses_saved(@notices, @new_routes)
   claim @saving.relearning == saving.relearning(@notices, @new_routes, @relearn)
   claim @saving.relearning >= 0
 
-// The two plans that the threshold decides between. If nothing is added, replaced or withdrawn,
-// there's no gentle one, since the card can stay as it is.
+// The two plans that the threshold decides between. Unless the card must change, there's no gentle
+// one, since it can stay as it is.
 pub type Choice { pub readonly best: Plan, pub readonly gentle: Plan? }
 
-// Fails with `search.LostPin` if no nesting keeps the pins.
-pub fn Choice.new(notices: [Notice], relearn: u32, has_changes: Bool) -> Choice {
-  claim if succeeds { is_searched(result, notices, relearn, has_changes) }
+// Fails with `search.LostPin` if no nesting within the limit keeps the pins.
+pub fn Choice.new(
+  notices: [Notice],
+  relearn: u32,
+  must_change: Bool,
+  max_depth: Size? = none,
+) -> Choice {
+  claim if succeeds {
+    is_searched(result, notices, relearn, must_change, max_depth)
+  }
 
-  best = plan_of(notices, search.best_routes(notices, relearn), relearn)
-  if not has_changes { return Choice { best, gentle: none } }
-  Choice { best, gentle: plan_of(notices, search.gentle_routes(notices, relearn), relearn) }
+  best = plan_of(notices, search.best_routes(notices, relearn, max_depth), relearn, max_depth)
+  if not must_change { return Choice { best, gentle: none } }
+  gentle = plan_of(notices, search.gentle_routes(notices, relearn, max_depth), relearn, max_depth)
+  Choice { best, gentle }
 }
 
-// Both plans are the search's answers for these notices.
+// Both plans are the search's answers for these notices and this limit.
 pub spec fn is_searched(
   choice: Choice,
   notices: [Notice],
   relearn: u32,
-  has_changes: Bool,
+  must_change: Bool,
+  max_depth: Size?,
 ) -> Bool {
   choice.best.notices == notices
     and choice.best.relearn == relearn
-    and search.best_routes(notices, relearn) returns best_routes
+    and choice.best.max_depth == max_depth
+    and search.best_routes(notices, relearn, max_depth) returns best_routes
     and choice.best.new_routes == best_routes
     and if choice.gentle is some(gentle) {
-      has_changes
+      must_change
         and gentle.notices == notices
         and gentle.relearn == relearn
-        and search.gentle_routes(notices, relearn) returns gentle_routes
+        and gentle.max_depth == max_depth
+        and search.gentle_routes(notices, relearn, max_depth) returns gentle_routes
         and gentle.new_routes == gentle_routes
     } else {
-      not has_changes
+      not must_change
     }
 }
 
-fn plan_of(notices: [Notice], new_routes: [Route], relearn: u32) -> Plan {
-  checked(notices, new_routes, relearn) else panic("the search keeps the order and the pins")
+fn plan_of(notices: [Notice], new_routes: [Route], relearn: u32, max_depth: Size?) -> Plan {
+  checked(notices, new_routes, relearn, max_depth)
+    else panic("the search keeps the order, the pins and the limit")
 }
 
-fn checked(notices: [Notice], new_routes: [Route], relearn: u32) -> Plan? {
+fn checked(notices: [Notice], new_routes: [Route], relearn: u32, max_depth: Size? = none) -> Plan? {
   claim if result is some(plan) { plan.notices == notices and plan.relearn == relearn }
-  claim if result is some(plan) { plan.new_routes == new_routes }
+  claim if result is some(plan) {
+    plan.new_routes == new_routes and plan.max_depth == max_depth
+  }
 
   if new_routes.size != notices.size or not routes.is_nesting(new_routes) { return none }
+  if not new_routes.all(route => routes.is_within(route, max_depth)) { return none }
   for index, notice in notices {
     if notice.is_pinned and new_routes[index] != notice.route { return none }
   }
 
-  Plan { notices, new_routes, relearn, saving: saving.count(notices, new_routes, relearn) }
+  Plan {
+    notices,
+    new_routes,
+    relearn,
+    max_depth,
+    saving: saving.count(notices, new_routes, relearn),
+  }
 }
 
 // How much cheaper the best plan is than the gentle one, or than the card as it is.

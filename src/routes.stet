@@ -39,6 +39,19 @@ spec fn next_in_words(times: Int) -> [u8] {
   if times == 1 { "next, " } else { "next " + signed_decimal(times) + " times, " }
 }
 
+// Whether a route leads into no more than `max_depth` folders, if there is such a limit.
+pub fn is_within(route: [Size], max_depth: Size?) -> Bool {
+  claim result == stays_within(route, max_depth)
+
+  most = max_depth else return true
+  route.size <= most + 1
+}
+
+// Each enter opens a folder, but for the last, which plays the recording.
+pub spec fn stays_within(route: [Size], max_depth: Size?) -> Bool {
+  if max_depth is some(most) { route.size - 1 <= most } else { true }
+}
+
 // The routes part in some folder, where `first` takes an earlier entry. So they lead to different
 // places, and neither goes through the other's recording.
 pub spec fn comes_before(first: [Size], second: [Size]) -> Bool {

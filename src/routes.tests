@@ -6,6 +6,12 @@ test "a route is counted and worded" {
   expect presses([12, 1]) == 15 and buttons([12, 1]) == "next 12 times, enter, next, enter"
 }
 
+test "a limit counts the folders on a route, and not the top" {
+  expect is_within([7], 0) and not is_within([0, 0], 0)
+  expect is_within([3, 9], 1) and not is_within([0, 0, 0], 1)
+  expect is_within([0, 0, 0], none)
+}
+
 // Presses what the words say, and returns the position at each enter.
 fn follow(words: Str) -> List<Int> {
   var entered = List<Int>(), position = 0
