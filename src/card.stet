@@ -19,6 +19,10 @@ pub data Contents {
   folders: List<Text> = [],          // each one before the folders that it holds
 }
 
+pub fn Contents.is_deeper_than(self, max_depth: Size?) -> Bool {
+  @recordings.any(recording => not routes.is_within(recording.route, max_depth))
+}
+
 // Fails if it's unclear what the player would show, since the routes would then be guesses.
 pub fn read(top: io.Folder) -> Contents {
   var contents = Contents {}

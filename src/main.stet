@@ -11,6 +11,7 @@ import ./obstacles
 import ./plan { Choice }
 import ./rearrange
 import ./report
+import ./routes
 import ./saving
 import ./search
 import ./sources
@@ -92,12 +93,16 @@ data Terms {
   threshold: Size,     // rearrange only to save more presses than this, after relearning
   relearn: u32 = 5,    // the presses that one wrong try at a changed route wastes
   changes: cli.File?,  // a table of recordings to add, replace and withdraw
+  max_depth: Size?,    // the most folders that a recording may be inside
 }
 
 Options is cli.Cli { command as "COMMAND" }
 
 Terms is cli.Cli {
-  threshold as "--threshold PRESSES", relearn as "--relearn PRESSES", changes as "--changes FILE"
+  threshold as "--threshold PRESSES",
+  relearn as "--relearn PRESSES",
+  changes as "--changes FILE",
+  max_depth as "--max-depth N"
 }
 
 // The caller holds the card's lock.
@@ -148,16 +153,29 @@ spec fn is_for_the_inputs(choice: Choice, lineup: Lineup, counts_path: Path, ter
     and listed == lineup
     and last io.read_text(path, _) returned table
     and path == counts_path
-    and is_for_the_counts(choice, lineup, table, terms.relearn)
+    and is_for_the_counts(choice, lineup, table, terms)
 }
 
-spec fn is_for_the_counts(choice: Choice, lineup: Lineup, table: Str, relearn: u32) -> Bool {
+spec fn is_for_the_counts(choice: Choice, lineup: Lineup, table: Str, terms: Terms) -> Bool {
   counts.are_notices_of(choice.best.notices, lineup.items, table)
     and counts.keeps_pins(choice.best.new_routes, lineup.items, table)
     and (if choice.gentle is some(gentle) {
       counts.keeps_pins(gentle.new_routes, lineup.items, table)
     })
-    and plan.is_searched(choice, choice.best.notices, relearn, lineup.has_changes, none)
+    and plan.is_searched(
+      choice,
+      choice.best.notices,
+      terms.relearn,
+      asks_for_changes(lineup, terms),
+      terms.max_depth,
+    )
+}
+
+// Giving a limit that the card is deeper than counts as asking for changes.
+spec fn asks_for_changes(lineup: Lineup, terms: Terms) -> Bool {
+  lineup.has_changes or any recording in lineup.contents.recordings {
+    not routes.stays_within(recording.route, terms.max_depth)
+  }
 }
 
 // The table gives the chosen plan's buttons if there is one, and otherwise those that the card has.
@@ -205,8 +223,8 @@ fn make_lineup(contents: card.Contents, rows: [changes.Row]) -> Lineup {
   }
 }
 
-fn make_plans(lineup: Lineup, table: Str, relearn: u32) -> Choice {
-  claim if succeeds { is_for_the_counts(result, lineup, table, relearn) }
+fn make_plans(lineup: Lineup, table: Str, terms: Terms) -> Choice {
+  claim if succeeds { is_for_the_counts(result, lineup, table, terms) }
 
   notices = counts.notices_for(lineup.items, table) catch e {
     if lineup.has_changes {
@@ -216,9 +234,12 @@ fn make_plans(lineup: Lineup, table: Str, relearn: u32) -> Choice {
     fail error.other("in the counts, {e}")
   }
 
-  Choice.new(notices, relearn, lineup.has_changes) catch search.LostPin(lost) {
+  must_change = lineup.has_changes or lineup.contents.is_deeper_than(terms.max_depth)
+  Choice.new(notices, terms.relearn, must_change, terms.max_depth) catch search.LostPin(lost) {
     name = lineup.items[lost.index].name
-    fail error.other("after these changes, no nesting keeps the pin of {name} and those before it")
+    when: LogLine = if lineup.has_changes { "after these changes, " } else { "" }
+    nesting: LogLine = if terms.max_depth is none { "nesting" } else { "nesting within the limit" }
+    fail error.other("{when}no {nesting} keeps the pin of {name} and those before it")
   }
 }
 
@@ -231,7 +252,11 @@ fn decide(top: io.Folder, lineup: Lineup, table: Str, terms: Terms) -> Choice {
     fail error.other("a card of over {names.max_recordings} recordings can't be rearranged")
   }
 
-  choice = make_plans(lineup, table, terms.relearn)
+  if terms.max_depth is some(most) and lineup.contents.is_deeper_than(most) {
+    io.print_error("The card is deeper than the limit of {most}.")
+  }
+
+  choice = make_plans(lineup, table, terms)
   io.print_error(report.summary(choice, terms.threshold))
   chosen = choice.plan(terms.threshold) else return choice
 
@@ -306,10 +331,10 @@ fn apply(path: Path, counts_path: Path, terms: Terms) {
   claim if succeeds { io.write_stdout.calls.size == 1 }
   claim before rearrange.carry_out(_, _, _) { io.write_stdout never called }
 
-  // Without changes, the card is rearranged only if the saving, less the relearning, exceeds the
-  // owner's threshold.
+  // Unless the owner asks for changes, the card is rearranged only if the saving, less the
+  // relearning, exceeds the threshold.
   claim before rearrange.carry_out(_, moved, done) {
-    moved.has_changes
+    asks_for_changes(moved, terms)
       or saving.presses_saved(done.notices, done.new_routes)
           - saving.relearning(done.notices, done.new_routes, terms.relearn)
         > terms.threshold
@@ -317,8 +342,8 @@ fn apply(path: Path, counts_path: Path, terms: Terms) {
 
   // With them, the gentle routes are used unless those that are used are cheaper by more than that.
   claim before rearrange.carry_out(_, moved, done) {
-    if moved.has_changes {
-      search.gentle_routes(done.notices, terms.relearn) returns gentle
+    if asks_for_changes(moved, terms) {
+      search.gentle_routes(done.notices, terms.relearn, terms.max_depth) returns gentle
         and (done.new_routes == gentle
           or saving.net_of(done.notices, done.new_routes, terms.relearn)
               - saving.net_of(done.notices, gentle, terms.relearn)

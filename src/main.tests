@@ -1839,3 +1839,196 @@ test "drawn changes are refused by name, or made as asked with the fewest routes
     expect run_command("plan card counts --threshold 0").exit_code == 0  // The counts still fit.
   })
 }
+
+fn with_limit(command: Str, threshold: Int, max_depth: Int) -> Text {
+  "{command} card counts --threshold {threshold} --max-depth {max_depth}"
+}
+
+// Runs a scene with a flat card whose best nesting goes more than one folder deep.
+fn with_eight_notices(scene: fn()) {
+  stems = ["aviso", "bote", "cupon", "extra", "oro", "rasca", "sueldazo", "verano"]
+  plays = [1, 2, 4, 30, 3, 150, 20, 900]
+  with_card(stems.map(stem => "{stem}.mp3"), () => {
+    write_tables("", List.filled_by(8, index => "{stems[index]}.mp3,{plays[index]},no").join(" "))
+    scene()
+  })
+}
+
+test "the best nesting is chosen among those within the limit" with scenarios {
+  with_eight_notices(() => {
+    expect run_command(with_limit("plan", 4939, 1)) == CommandResult {
+      stdout: """
+        recording,presses,buttons,old buttons
+        aviso.mp3,2,"enter, enter",enter
+        bote.mp3,3,"enter, next, enter","next, enter"
+        cupon.mp3,4,"enter, next 2 times, enter","next 2 times, enter"
+        extra.mp3,5,"enter, next 3 times, enter","next 3 times, enter"
+        oro.mp3,6,"enter, next 4 times, enter","next 4 times, enter"
+        rasca.mp3,7,"enter, next 5 times, enter","next 5 times, enter"
+        sueldazo.mp3,8,"enter, next 6 times, enter","next 6 times, enter"
+        verano.mp3,2,"next, enter","next 7 times, enter"
+
+        """,
+      stderr: """
+        The counted plays take 8392 presses, and the best nesting takes 3202.
+        It changes 8 of 8 routes, which cost 250 presses to relearn.
+        The saving of 4940 exceeds the threshold of 4939.
+        The card would be rearranged.
+
+        """,
+    }
+  })
+}
+
+test "a card that's within the limit still needs a saving over the threshold" with scenarios {
+  command = each(with_limit("apply", 4940, 1), with_limit("plan", 0, 0))
+  with_eight_notices(() => {
+    before = card_files()
+    done = run_command(command)
+    expect done.exit_code == 0 and card_files() == before
+    expect done.stdout == """
+      recording,presses,buttons,old buttons
+      aviso.mp3,1,enter,
+      bote.mp3,2,"next, enter",
+      cupon.mp3,3,"next 2 times, enter",
+      extra.mp3,4,"next 3 times, enter",
+      oro.mp3,5,"next 4 times, enter",
+      rasca.mp3,6,"next 5 times, enter",
+      sueldazo.mp3,7,"next 6 times, enter",
+      verano.mp3,8,"next 7 times, enter",
+
+      """
+  })
+}
+
+// Runs a scene with a card that's two folders deep. Within one, the best nesting is cheaper than
+// the gentle one by 315 presses.
+fn with_deep_card(scene: fn()) {
+  diarios: List<Text> = ["1 Avisos/1 Diarios/apertura.mp3", "1 Avisos/1 Diarios/cierre.mp3"]
+  rascas: List<Text> = ["2 Rascas/navidad.mp3", "2 Rascas/oro.mp3"]
+  with_card(diarios + ["1 Avisos/2 festivos.mp3"] + rascas + ["cupon.mp3"], () => {
+    write_file(
+      "counts",
+      """
+        recording,plays,pinned
+        apertura.mp3,12,no
+        cierre.mp3,8,no
+        2 festivos.mp3,5,no
+        navidad.mp3,3,no
+        oro.mp3,2,no
+        cupon.mp3,400,no
+        """,
+    )
+    scene()
+  })
+}
+
+test "a card that's too deep gets the best nesting if its saving exceeds the threshold"
+    with scenarios {
+  with_deep_card(() => {
+    expect run_command(with_limit("plan", 314, 1)) == CommandResult {
+      stdout: """
+        recording,presses,buttons,old buttons
+        apertura.mp3,2,"enter, enter","enter, enter, enter"
+        cierre.mp3,3,"enter, next, enter","enter, enter, next, enter"
+        2 festivos.mp3,4,"enter, next 2 times, enter","enter, next, enter"
+        navidad.mp3,5,"enter, next 3 times, enter","next, enter, enter"
+        oro.mp3,6,"enter, next 4 times, enter","next, enter, next, enter"
+        cupon.mp3,2,"next, enter","next 2 times, enter"
+
+        """,
+      stderr: """
+        The card is deeper than the limit of 1.
+        The gentle nesting takes 1285 presses. It changes 3 of 6 routes, which cost 115 presses to relearn.
+        The best nesting takes 895 presses. It changes 6 of 6 routes, which cost 190 presses to relearn.
+        The saving of 315 exceeds the threshold of 314, so the best one is used.
+        The card would be rearranged.
+
+        """,
+    }
+  })
+}
+
+test "a card that's too deep otherwise gets the gentle nesting, and then stays as it is"
+    with scenarios {
+  with_deep_card(() => {
+    applied = run_command(with_limit("apply", 315, 1))
+    expect applied.exit_code == 0 and applied.stdout == """
+      recording,presses,buttons,old buttons
+      apertura.mp3,2,"enter, enter","enter, enter, enter"
+      cierre.mp3,3,"enter, next, enter","enter, enter, next, enter"
+      2 festivos.mp3,4,"enter, next 2 times, enter","enter, next, enter"
+      navidad.mp3,3,"next, enter, enter",
+      oro.mp3,4,"next, enter, next, enter",
+      cupon.mp3,3,"next 2 times, enter",
+
+      """
+    expect card_files() == [
+      "001-003__1 Avisos/001__apertura.mp3 < 1 Avisos/1 Diarios/apertura.mp3",
+      "001-003__1 Avisos/002__cierre.mp3 < 1 Avisos/1 Diarios/cierre.mp3",
+      "001-003__1 Avisos/003__2 festivos.mp3 < 1 Avisos/2 festivos.mp3",
+      "004-005__2 Rascas/004__navidad.mp3 < 2 Rascas/navidad.mp3",
+      "004-005__2 Rascas/005__oro.mp3 < 2 Rascas/oro.mp3",
+      "006__cupon.mp3 < cupon.mp3",
+    ]
+
+    planned = run_command(with_limit("plan", 315, 1))
+    expect planned.exit_code == 0 and not planned.stderr.contains("deeper")
+    expect planned.stdout == """
+      recording,presses,buttons,old buttons
+      apertura.mp3,2,"enter, enter",
+      cierre.mp3,3,"enter, next, enter",
+      2 festivos.mp3,4,"enter, next 2 times, enter",
+      navidad.mp3,3,"next, enter, enter",
+      oro.mp3,4,"next, enter, next, enter",
+      cupon.mp3,3,"next 2 times, enter",
+
+      """
+  })
+}
+
+test "changes are made within the limit" with scenarios {
+  with_sources(four_notices, ["verano.mp3"], () => {
+    write_tables(
+      "add,nuevos/verano.mp3,aviso.mp3",
+      "aviso.mp3,50,no verano.mp3,20,no bote.mp3,5,no cupon.mp3,100,no rasca.mp3,10,no",
+    )
+    applied = run_command("{with_changes("apply")} --max-depth 0")
+    expect applied.exit_code == 0 and applied.stdout == """
+      recording,presses,buttons,old buttons
+      aviso.mp3,1,enter,
+      verano.mp3,2,"next, enter",new
+      bote.mp3,3,"next 2 times, enter","next, enter"
+      cupon.mp3,4,"next 3 times, enter","next 2 times, enter"
+      rasca.mp3,5,"next 4 times, enter","next 3 times, enter"
+
+      """
+  })
+}
+
+test "a limit has to be a whole number from 0" with scenarios {
+  (command, value) = (each("plan", "apply"), each(" two", " -1", "=-1", " 1.5", "=", ""))
+  with_favorite_last(() => {
+    done = run_command("{command} card counts --threshold 0 --max-depth{value}")
+    expect done.exit_code == 2 and done.stdout == "" and done.stderr.contains("--max-depth")
+  })
+}
+
+test "a limit that can't keep the pins is refused, by the first pin that's lost" with scenarios {
+  // The first is too deep itself, and the second has too many before it.
+  (command, pinned) = (each("plan", "apply"), each("b.mp3", "c.mp3"))
+  with_card(["1/a.mp3", "1/b.mp3", "c.mp3"], () => {
+    write_tables("", "a.mp3,1,no b.mp3,1,{pinned == "b.mp3"} c.mp3,1,yes")
+    before = card_files()
+    expect run_command(with_limit(command, 0, 0)) == CommandResult {
+      exit_code: 1,
+      stderr: """
+        The card is deeper than the limit of 0.
+        renest: no nesting within the limit keeps the pin of {pinned} and those before it
+
+        """,
+    }
+
+    expect card_files() == before
+  })
+}
