@@ -2032,3 +2032,100 @@ test "a limit that can't keep the pins is refused, by the first pin that's lost"
     expect card_files() == before
   })
 }
+
+test "what the player skips doesn't count toward the limit" with scenarios {
+  skipped = each(".renest-withdrawn/1/c.mp3", "System Volume Information/a/c.mp3")
+  with_card(["a.mp3", "b.mp3", skipped], () => {
+    write_tables("", "a.mp3,1, b.mp3,1,")
+    before = card_files()
+    expect run_command(with_limit("apply", 0, 0)) == run_command(apply_any_saving)
+    expect card_files() == before
+  })
+}
+
+test "the limit isn't remembered" with scenarios {
+  with_eight_notices(() => {
+    expect run_command(with_limit("apply", 0, 1)).exit_code == 0
+    expect depth_on_card() == 1
+    expect run_command(apply_any_saving).exit_code == 0
+    expect depth_on_card() > 1
+  })
+}
+
+// The paths of the recordings that are in play.
+fn paths_in_play() -> List<Text> {
+  card_files().filter(file => not file.starts_with(".")).map(file => copy file.cut_text(" < ").0)
+}
+
+fn depth_on_card() -> Int { paths_in_play().map(path => path.count("/")).max() else 0 }
+
+test "a card that's too deep has its obstacles named, whatever the threshold" with scenarios {
+  with_card(["1/a.mp3", "1/Thumbs.db", "b.mp3"], () => {
+    write_tables("", "a.mp3,1, b.mp3,1,")
+    before = card_files()
+    planned = run_command(with_limit("plan", 1000, 0))
+    expect planned.exit_code == 1 and planned.stdout == ""
+    expect planned.stderr.contains("\n1/Thumbs.db isn't a recording")
+    expect run_command(with_limit("apply", 1000, 0)) == planned and card_files() == before
+  })
+}
+
+test "a withdrawn recording's old buttons may be deeper than the limit" with scenarios {
+  with_card(["a.mp3", "b/b.mp3"], () => {
+    write_tables("withdraw,b.mp3,", "a.mp3,1,yes")
+    applied = run_command("{with_changes("apply")} --max-depth 0")
+    expect applied.stderr.starts_with("The card is deeper than the limit of 0.\n")
+    expect applied.exit_code == 0 and applied.stdout == """
+      recording,presses,buttons,old buttons
+      a.mp3,1,enter,
+      b.mp3,,withdrawn,"next, enter, enter"
+
+      """
+  })
+}
+
+test "a drawn card ends up within the limit, with the nesting that the threshold picks" (
+  drawn: [DrawnRecording; 4],
+  max_depth: Index,
+  is_threshold_high: Bool,
+) with scenarios {
+  set_time_limit(120s)
+  paths = drawn_paths(drawn)
+  old_routes = routes_to(paths)
+  is_too_deep = paths.any(path => path.count("/") > max_depth)
+  threshold = if is_threshold_high { 500 } else { 0 }
+
+  // Of each nesting that keeps the pins: its presses with the relearning, and the routes it
+  // changes.
+  var scores = Map<model.Nesting, (Int, Int)>()
+  for nesting in model.all_nestings(4, max_depth + 1) {
+    moved = [0, 1, 2, 3].filter(at => nesting[at] != old_routes[at])
+    if moved.any(at => drawn[at].pin == 3) { continue }
+    cost = [0, 1, 2, 3]
+      .filter(at => drawn[at].is_popular)
+      .sum(at => 500 * model.count_presses(nesting[at]) + if moved.has(at) { 50 } else { 0 })
+    scores[nesting] = (cost, moved.size)
+  }
+
+  with_card(paths, () => {
+    write_file("counts", drawn_counts(drawn, paths))
+    before = card_files()
+    planned = run_command(with_limit("plan", threshold, max_depth))
+    applied = run_command(with_limit("apply", threshold, max_depth))
+    expect applied.exit_code == planned.exit_code and applied.stdout == planned.stdout
+    expect applied.stderr.contains("deeper than the limit") == is_too_deep
+    best = scores.values().min() else {
+      expect applied.exit_code == 1 and applied.stdout == "" and card_files() == before
+      return
+    }
+
+    expect applied.exit_code == 0 and depth_on_card() <= max_depth
+    gentle = scores.values().min_by(((cost, moved)) => (moved, cost)) else panic("there's a best")
+    is_worthwhile = gentle.0 - best.0 > threshold
+    if not is_too_deep and not is_worthwhile {
+      expect card_files() == before
+    } else {
+      expect scores.get(routes_to(paths_in_play())) == if is_worthwhile { best } else { gentle }
+    }
+  })
+}

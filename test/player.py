@@ -116,6 +116,24 @@ def check_changes(card, names, rng, threshold):
     return order
 
 
+def depth_of(tree):
+    """The most folders that a recording is inside, not counting this one."""
+    return max(0 if isinstance(entry, str) else 1 + depth_of(entry) for entry in tree)
+
+
+def check_limit(card, names, max_depth, threshold):
+    """Uses the counts that were written last. Returns how many folders deep the card then is."""
+    was_too_deep = depth_of(read_tree(card)) > max_depth
+    done = run("apply", card, "counts.csv", f"--threshold={threshold}", f"--max-depth={max_depth}")
+    assert done.returncode == 0 and ("deeper than the limit" in done.stderr) == was_too_deep
+    rows = list(csv.DictReader(io.StringIO(done.stdout)))
+    tree = read_tree(card)
+    assert in_order(tree) == names == [row["recording"] for row in rows]
+    for name, row in zip(names, rows):
+        assert press(tree, row["buttons"]) == (name, int(row["presses"]))
+    return depth_of(tree)
+
+
 def check_odd_sources(card, names):
     """A pipe isn't a recording, and mustn't be waited for. A link is followed to a long one."""
     os.mkfifo("pipe.mp3")
@@ -207,6 +225,8 @@ assert outcomes == {False, True}
 # Without pins the search has the most to try, both on a flat card and on a nested one.
 card, names = make_card(1000)
 assert check_apply(card, names, rng, 0, 0) and check_apply(card, names, rng, 0, 0)
+assert check_limit(card, names, 10**6, 0) > 3
+assert check_limit(card, names, 3, 10**9) == 3
 check_obstacles(card, names)
 
 for count in (40, 500):
