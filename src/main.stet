@@ -187,6 +187,17 @@ spec fn shows_decision(table: [u8], lineup: Lineup, choice: Choice, threshold: S
   }
 }
 
+// None of the routes that `shows_decision` gives for the card as it will be enters more folders
+// than the limit allows. The last enter plays the recording.
+spec fn keeps_limit(lineup: Lineup, choice: Choice, terms: Terms) -> Bool {
+  most = terms.max_depth else return true
+  if choice.plan(terms.threshold) is some(chosen) {
+    every route in chosen.new_routes { route.size <= most + 1 }
+  } else {
+    every recording in lineup.contents.recordings { recording.route.size <= most + 1 }
+  }
+}
+
 fn read_changes(terms: Terms) -> List<changes.Row> {
   claim if succeeds {
     if terms.changes is some(named) {
@@ -246,6 +257,7 @@ fn make_plans(lineup: Lineup, table: Str, terms: Terms) -> Choice {
 // All that plan and apply decide is decided here, so that they can't disagree. It prints the sums,
 // and refuses a plan that's chosen but can't be carried out.
 fn decide(top: io.Folder, lineup: Lineup, table: Str, terms: Terms) -> Choice {
+  claim if succeeds { keeps_limit(lineup, result, terms) }
   claim never uses files except [files.read]
 
   if lineup.items.size > names.max_recordings {
@@ -273,6 +285,11 @@ fn preview(path: Path, counts_path: Path, terms: Terms) {
       and last decide(_, shown, _, _) returned decided
       and is_for_the_inputs(decided, shown, counts_path, terms)
       and shows_decision(table, shown, decided, terms.threshold)
+  }
+
+  // Those buttons go no deeper than the owner's limit.
+  claim before io.write_stdout(_) {
+    last decide(_, shown, _, _) returned decided and keeps_limit(shown, decided, terms)
   }
 
   claim if succeeds { io.write_stdout.calls.size == 1 }
@@ -328,6 +345,11 @@ fn apply(path: Path, counts_path: Path, terms: Terms) {
       }
   }
 
+  // Those buttons go no deeper than the owner's limit.
+  claim before io.write_stdout(_) {
+    last decide(_, shown, _, _) returned decided and keeps_limit(shown, decided, terms)
+  }
+
   claim if succeeds { io.write_stdout.calls.size == 1 }
   claim before rearrange.carry_out(_, _, _) { io.write_stdout never called }
 
@@ -349,6 +371,11 @@ fn apply(path: Path, counts_path: Path, terms: Terms) {
               - saving.net_of(done.notices, gentle, terms.relearn)
             > terms.threshold)
     }
+  }
+
+  // No rearrangement puts a recording deeper than the owner's limit.
+  claim before rearrange.carry_out(_, _, done) {
+    every route in done.new_routes { routes.stays_within(route, terms.max_depth) }
   }
 
   // Nothing was found in the plan's way.
