@@ -108,6 +108,26 @@ Finding both takes twice as long as finding one. In the buttons, an added record
 If `apply` is cut off or fills the card, recovery leaves all of the changes or none. If the card has its
 new routes, it has the changes too, so don't give the same table again. `plan` doesn't check for room.
 
+## Limiting the depth
+
+Give `plan` and `apply` the most folders that a recording may be inside, as in `--max-depth 2`. With 0,
+everything is at the top, and with 1 there may be folders, but none inside another. What the player
+skips, such as `.renest-withdrawn`, doesn't count. The limit isn't remembered, so give it each time.
+
+- The best nesting and the gentle one are chosen among those within the limit, with or without
+  `--changes`. The sums and the saving are for those.
+- If the card has a recording that's deeper, standard error says so, and the limit counts as asking for
+  changes. So the card is brought within it whatever the threshold: by the gentle nesting, unless the
+  best one is cheaper by more than the threshold.
+- A card that's within the limit, with no changes, still needs a saving over the threshold.
+- Pins still hold. If no nesting within the limit keeps them, as when a pinned recording is itself too
+  deep, `plan` and `apply` exit with 1, print no buttons and leave the card alone. They name the first
+  pin that can't be kept. Unpin it, or raise the limit.
+
+For 1,000 recordings, a limit of 3 or of a million takes under 5 seconds. Each folder that the limit
+allows adds about a third of a second and 10 MB to finding a nesting, until the limit is too deep to
+matter. Bringing 3,000 recordings within a limit of 3 takes 2 minutes and 500 MB.
+
 ## Names whose order depends on the player
 
 Players differ in how they sort, so `routes`, `counts`, `plan` and `apply` refuse a card if two entries
@@ -124,8 +144,8 @@ Numbering the names, as in `01-último.mp3` and `02-zona.mp3`, settles their ord
 
 ## What can stand in the way
 
-If there are changes, or the saving exceeds the threshold, `plan` and `apply` both refuse a card with any
-of these obstacles:
+If there are changes, the card is deeper than the limit, or the saving exceeds the threshold, `plan` and
+`apply` both refuse a card with any of these obstacles:
 
 - A folder that the player shows holds something that it skips, such as `1/Thumbs.db`.
 - A recording's or a folder's new name would be over 255 bytes. A letter such as ñ takes two. With up
@@ -145,6 +165,7 @@ present path on the card, or an added recording by its source's, one to a line:
 
 The proofs begin with the card as the program read it, and with the rows that it decoded from the
 counts and the changes. They're about runs that don't crash, and take Stet's libraries on trust.
+Where changes decide whether the card is rearranged, a limit that it's deeper than counts as one.
 
 **Proved**
 - If the changes on the command line are accepted, they're followed from the top. An added recording
@@ -163,6 +184,8 @@ counts and the changes. They're about runs that don't crash, and take Stet's lib
   if there are changes or the saving exceeds the threshold, with the old buttons beside those that
   change, `new` beside added ones, and the withdrawn ones last. Otherwise, and for `routes`, they're the
   card's present ones.
+- A card that's deeper than the limit never has its present buttons printed by `plan` or `apply` as the
+  ones that it will have. That new routes are within the limit is checked on every run, as below.
 - `apply` prints new buttons only after the rearrangement to those same routes has ended without a
   failure, and prints the present ones only if it started none.
 - A recording is moved into the new folders only under its own name and number, and a numbered name
@@ -177,8 +200,8 @@ counts and the changes. They're about runs that don't crash, and take Stet's lib
   needs `recover`.
 - With changes, or above the threshold, `plan` prints buttons and `apply` starts a rearrangement only
   after a search for obstacles has found none. That search is only tested.
-- `apply` changes nothing on a card that it refuses for an obstacle or for its changes, apart from first
-  recovering a rearrangement that was cut off.
+- `apply` changes nothing on a card that it refuses for an obstacle, its changes or the limit, apart from
+  first recovering a rearrangement that was cut off.
 - The withdrawn and replaced files are looked for in their hidden folder before the new routes take
   effect. That check, by name, size and time, is only tested.
 - Signals are held off for the whole of a rearrangement or a recovery, with no gap between a failed
@@ -187,7 +210,8 @@ counts and the changes. They're about runs that don't crash, and take Stet's lib
 
 **Checked on every run**, with a proof that the check is right and can't be skipped
 - The new routes give each recording one place of its own, in order, and leave no place empty. Every
-  recording that a row pins keeps its route, if it has one.
+  recording that a row pins keeps its route, if it has one. None goes deeper than the limit on the
+  command line.
 - The new folders are read back before they go to the top of the card. They have to hold just the
   recordings that the card should have, in order, each at its new route and with its own name. Each has
   its old size and time of last change, or those that its copy had when it was made.
@@ -204,6 +228,8 @@ counts and the changes. They're about runs that don't crash, and take Stet's lib
   and the search are both compared with every nesting of up to five recordings and four levels.
 - After changes, no nesting is gentler than the gentle one or cheaper than the best, and a pin is given up
   on only if no nesting keeps it. That's compared with the same model, on drawn cards of up to 50.
+- The same holds among the nestings within a limit. That's on drawn cards of up to 40 with limits of 0
+  to 5, and on cards of 80. A real card of 1,000 is brought within a limit, and its buttons are pressed.
 - Refusing faulty changes, copying the sources, and keeping the withdrawn files. That's on drawn cards of
   four recordings, and on real folders of up to 500.
 - Recovery leaves all of the changes or none, after a kill, a power cut, or a full or failing disk. That's
