@@ -124,7 +124,7 @@ skips, such as `.renest-withdrawn`, doesn't count. The limit isn't remembered, s
   deep, `plan` and `apply` exit with 1, print no buttons and leave the card alone. They name the first
   pin that can't be kept. Unpin it, or raise the limit.
 
-For 1,000 recordings, a limit of 3 or of a million takes under 5 seconds. Each folder that the limit
+For 1,000 recordings, a limit of 3 or of a million takes a few seconds. Each folder that the limit
 allows adds about a third of a second and 10 MB to finding a nesting, until the limit is too deep to
 matter. Bringing 3,000 recordings within a limit of 3 takes 2 minutes and 500 MB.
 
