@@ -164,63 +164,58 @@ present path on the card, or an added recording by its source's, one to a line:
 ## How sure it is
 
 The proofs begin with the card as the program read it, and with the rows that it decoded from the
-counts and the changes. They're about runs that don't crash, and take Stet's libraries on trust.
-Where changes decide whether the card is rearranged, a limit that it's deeper than counts as one.
+counts and the changes. They take Stet's libraries on trust, and are about runs that don't crash. They
+don't say that a run will succeed: which cards, changes and limits are refused is only tested.
+
+Below, you *ask for changes* by giving a table of them, or a limit that the card is deeper than.
 
 **Proved**
-- If the changes on the command line are accepted, they're followed from the top. An added recording
-  goes just where its row says. Just the withdrawn ones leave the list, and the rest keep their order.
-  Which changes are refused is only tested.
-- Each recording that the card will have gets the plays and the pin of the row that names it, in the file
-  on the command line, except that an added one isn't pinned yet. Decoded rows are accepted exactly
-  when there's one for each of those recordings, and no other.
-- Without changes, a rearrangement starts only if the presses saved, less the relearning, exceed the
-  threshold. With them, the search's gentle nesting is used unless its best one is cheaper by more than
-  that. That's for those plays, and for the terms on the command line. That the gentle one changes the
-  fewest routes is only tested.
-- `plan` and `apply` choose the same routes from the same card, counts, changes and terms.
-- When `routes`, `plan` or `apply` succeeds, it has printed one table, with a row for each recording, in
-  order: its name, its presses and its buttons. For `plan` and `apply`, those are the chosen routes'
-  if there are changes or the saving exceeds the threshold, with the old buttons beside those that
-  change, `new` beside added ones, and the withdrawn ones last. Otherwise, and for `routes`, they're the
-  card's present ones.
-- A card that's deeper than the limit never has its present buttons printed by `plan` or `apply` as the
-  ones that it will have. That new routes are within the limit is checked on every run, as below.
-- `apply` prints new buttons only after the rearrangement to those same routes has ended without a
-  failure, and prints the present ones only if it started none.
-- A recording is moved into the new folders only under its own name and number, and a numbered name
-  reads back as the same name. That's for up to 99,999 recordings, and no rearrangement starts with
-  more. Which folders it goes into is checked on every run, as below.
-- The rule that takes the place off a file's name drops nothing but a number of up to five digits and
-  its `__`. That the card is read by that rule is only tested.
-- The only files that the program writes are its own journal, and new ones in its hidden folder for
-  copies. It deletes only the journal, and what the journal lists as a copy. That nothing else is listed
-  so is only tested. It renames other files only to free names, and removes only empty folders.
+- Your changes are followed from the top. An added recording goes just where its row says, only the
+  withdrawn ones go out of play, and the rest keep their order.
+- The counts are accepted exactly when they have one row for each recording that the card will have,
+  and no other. Each recording gets its own row's plays and pin, though an added one isn't pinned yet.
+- Unless you ask for changes, the card is rearranged only if the presses saved, less the relearning,
+  exceed your threshold. If you do ask, the gentle nesting is used unless the best one is cheaper by
+  more than that. That the best one is the cheapest, and that the gentle one changes the fewest routes,
+  is only tested.
+- `plan` and `apply` choose the same routes from the same card, counts, changes and options.
+- When `routes`, `plan` or `apply` succeeds, it has printed one table, with each recording's name,
+  presses and buttons, in order. They're the new buttons if you ask for changes or the saving exceeds
+  the threshold, and otherwise the card's present ones. New buttons have the old ones beside them where
+  they differ, added recordings are marked `new`, and withdrawn ones come last.
+- `plan` and `apply` never answer that a card can stay as it is when it's deeper than your limit.
+- `apply` prints new buttons only after rearranging the card to them without a failure, and prints the
+  present ones only if it started no rearrangement.
+- A recording goes into the new folders only under its own name, with its place in front, and that reads
+  back as the same name. No rearrangement starts with over 99,999 recordings.
+- Taking the place off a name drops nothing but a number of up to five digits and its `__`.
+- The program overwrites no file, and removes a folder only if it's empty. It writes and deletes only
+  its journal of moves and its copies of your sources. The journal says which files are copies, and
+  that it's right about that is only tested.
 - `routes`, `counts` and `plan` change nothing. `routes` and `plan` print no buttons for a card that
   needs `recover`.
-- With changes, or above the threshold, `plan` prints buttons and `apply` starts a rearrangement only
-  after a search for obstacles has found none. That search is only tested.
 - `apply` changes nothing on a card that it refuses for an obstacle, its changes or the limit, apart from
   first recovering a rearrangement that was cut off.
-- The withdrawn and replaced files are looked for in their hidden folder before the new routes take
-  effect. That check, by name, size and time, is only tested.
-- Signals are held off for the whole of a rearrangement or a recovery, with no gap between a failed
-  rearrangement and its recovery. Which signals those are is only tested.
-- The counts and the changes are read before a run takes its turn on the card.
+- Two checks can't be skipped, though what they find is only tested. One has to find no obstacle before
+  `plan` prints new buttons or `apply` starts to rearrange. The other has to find each withdrawn or
+  replaced file safely kept, by its name, size and time, before the new routes take effect.
+- Requests to stop are ignored throughout a rearrangement or a recovery, and between a failed
+  rearrangement and its recovery. That Ctrl-C is one of them is only tested. `kill -9` still stops a run.
+- The counts and the changes are read before a run waits for other runs on the card.
 
 **Checked on every run**, with a proof that the check is right and can't be skipped
 - The new routes give each recording one place of its own, in order, and leave no place empty. Every
-  recording that a row pins keeps its route, if it has one. None goes deeper than the limit on the
-  command line.
+  pinned recording that's already on the card keeps its route. No route goes deeper than your limit.
 - The new folders are read back before they go to the top of the card. They have to hold just the
   recordings that the card should have, in order, each at its new route and with its own name. Each has
   its old size and time of last change, or those that its copy had when it was made.
-  The sound isn't read, so another program could swap in a file of the same size and time unnoticed.
-  So could one that changes the card after this check.
+  The sound isn't compared, so a file that another program swaps in with the same size and time goes
+  unnoticed. So does anything that happens to the card after this check.
 
 **Only tested**
-- Reading the card as the player shows it, which the check above relies on too. The printed buttons are
-  pressed on a model of the player, with up to 1,000 recordings, and on cards that were nested by hand.
+- Reading the card and its names as the player shows them, which the check above relies on too. The
+  printed buttons are pressed on a model of the player, with up to 1,000 recordings, and on cards that
+  were nested by hand.
 - Refusing names whose order depends on the player. That's on drawn folders of three entries.
 - Decoding the cells of the counts and the changes, the tables' headings, and the sums on standard error.
 - No nesting is cheaper. That's compared with a slow model that allows any depth, on drawn cards of up
@@ -243,7 +238,9 @@ Where changes decide whether the card is rearranged, a limit that it's deeper th
   routes when the disk fails. That's on one card of four recordings.
 - Recovering past paths that are taken, and naming them. That's on drawn cards of four recordings, and
   on one of 300.
-- Folders keep your names for them, and runs can be piped into each other.
+- Your name for a folder is kept while some folder holds just the same recordings. Otherwise it's dropped
+  without a warning, as all of them are with `--max-depth 0`.
+- Runs can be piped into each other.
 
 It hasn't been tried on a real player or a FAT card. FAT has no journal, so a card that's pulled out
 during a write can be damaged in ways that no program can prevent. Keep a copy of the recordings.
