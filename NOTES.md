@@ -1,7 +1,7 @@
 # Notes
 
 ## Open questions
-- **What if a pin can't be kept within `--max-depth`?** That happens when the pinned recording is itself too deep, or when those before it no longer fit in front of it. Rules 2 and 16 both hold, so `plan` and `apply` refuse, name the pin and leave the card alone. To go on, unpin it or raise the limit.
+None.
 
 ## Rules that always hold
 1. My recordings stay in their order, and each that I haven't withdrawn is in play exactly once.
