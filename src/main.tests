@@ -2129,3 +2129,36 @@ test "a drawn card ends up within the limit, with the nesting that the threshold
     }
   })
 }
+
+// Runs a scene on a card whose tables say 2027__sorteo.mp3 and sorteo.mp3.
+fn with_two_draws(source_name: Text, scene: fn()) {
+  with_sources(["001__2027__sorteo.mp3", "002__sorteo.mp3"], [source_name], () => {
+    write_tables("replace,nuevos/{source_name},", "2027__sorteo.mp3,30,no sorteo.mp3,20,no")
+    scene()
+  })
+}
+
+test "a source that has one recording's name, and another's after its place, is refused"
+    with scenarios {
+  with_two_draws("2027__sorteo.mp3", () => {
+    said = refusal_of_changes().stderr
+    expect said.starts_with("renest: in the changes, ") and said.contains("nuevos/2027__sorteo.mp3")
+  })
+}
+
+test "a source with a place before a recording's whole name replaces that one" with scenarios {
+  with_two_draws("001__2027__sorteo.mp3", () => {
+    applied = run_command(with_changes("apply", 0))
+    expect applied.exit_code == 0 and applied.stdout == """
+      recording,presses,buttons,old buttons
+      2027__sorteo.mp3,1,enter,
+      sorteo.mp3,2,"next, enter",
+
+      """
+    expect card_files() == [
+      ".renest-withdrawn/1/2027__sorteo.mp3 < 001__2027__sorteo.mp3",
+      "001__2027__sorteo.mp3 < newer 001__2027__sorteo.mp3",
+      "002__sorteo.mp3 < 002__sorteo.mp3",
+    ]
+  })
+}
