@@ -61,6 +61,11 @@ pub fn Lineup.new(contents: Contents, rows: [Row] = []) -> Lineup {
     result.withdrawn == contents.recordings.filter(recording => withdraws(rows, recording.name))
   }
 
+  // A file that has the very name of a recording on the card never goes in as another one.
+  claim if succeeds {
+    every item in result.items { is_unmistaken(item, contents.recordings) }
+  }
+
   var items = unchanged(contents.recordings), changed = Set<Text>()
   for index, row in rows {
     invariant leads_to(contents.recordings, rows[..index], items)
@@ -85,6 +90,13 @@ pub fn Lineup.new(contents: Contents, rows: [Row] = []) -> Lineup {
   prove every name: Text { gone.has(name) == withdraws(rows, name) }
   withdrawn = contents.recordings.filter(recording => gone.has(recording.name))
   Lineup { contents, items, withdrawn, has_changes: not rows.is_empty() }
+}
+
+spec fn is_unmistaken(item: Item, recordings: [Recording]) -> Bool {
+  source = item.source else return true
+  every recording in recordings {
+    if recording.name == names.last_in(source) { item.name == recording.name }
+  }
 }
 
 spec fn withdraws(rows: [Row], name: Str) -> Bool {

@@ -73,3 +73,32 @@ test "every old recording can be withdrawn only if another is added" {
   expect problem_with(all).ends_with("would leave the card with no recordings")
   expect names_after("{all}add,x.mp3,\n") == ["x.mp3"]
 }
+
+// Each is the one before it with a place in front, except that a date is no place.
+const alike_names = ["x.mp3", "27__x.mp3", "1__27__x.mp3", "2__1__27__x.mp3", "20270109__x.mp3"]
+const known_as = ["x.mp3", "x.mp3", "27__x.mp3", "1__27__x.mp3", "20270109__x.mp3"]
+
+test "however alike the names are, a source goes in as the one recording that it can mean" {
+  on_card = alike_names[..3].filter(_ => each(false, true)) + ["z.mp3"]
+  recordings = on_card.map(name => Recording { name, path: "9__{name}", route: [0] })
+  var rows = List<Row>(), known = copy on_card, changed = List<Text>()
+  for _ in 0..2 {
+    (change, at) = (each(Change.all), each(0..5))
+    (file, name) = (alike_names[at], known_as[at])
+    recording: Text = if change is :withdraw { name } else { "new/{file}" }
+    rows.push(Row { change: change.name, recording, after: "" })
+
+    is_unclear = change is not :withdraw and file != name and known.has(file)
+    is_faulty = is_unclear or changed.has(name) or known.has(name) == (change is :add)
+    lineup = Lineup.new(Contents { recordings }, rows) catch e {
+      expect is_faulty and "{e}".contains(recording)
+      return
+    }
+
+    expect not is_faulty
+    expect lineup.items.filter(item => item.source == recording).map(item => item.name)
+      == if change is :withdraw { [] } else { [name] }
+    known.push_unique(name)
+    changed.push(name)
+  }
+}
