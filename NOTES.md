@@ -20,6 +20,7 @@ None.
 14. After any interruption, recovery leaves all of my changes or none, and nothing I've withdrawn or replaced is lost.
 15. My source files are untouched, and the only recordings that the program deletes are its own copies.
 16. When a run with my limit succeeds, none of the buttons that it gives for the card as it will be go deeper than that.
+17. My changes never replace a recording that I didn't name.
 
 ## Other rules
 - The player starts every play on the first entry of the top folder. Next moves on by one entry, and enter plays a recording or opens a folder at its first entry. Back is in no sequence.
@@ -36,6 +37,7 @@ None.
 - A folder is named for the range that it holds, as in `002-005`. The owner's name for a folder follows that, for as long as some folder holds exactly the same recordings, and is dropped otherwise. Added and withdrawn recordings are left out of that comparison, and a folder with only added ones has no title. If several named folders held the same recordings and fewer folders do now, the innermost names stay. A name such as `2026-2027` is the owner's, unless it's the folder's range or covers the place of a recording in it. A number of six digits or more is never a place, so `20270101-20270131` is always the owner's.
 - A pin keeps the route that the card has when the program runs. So a recording that's copied in by hand, and not by `--changes`, still shifts the routes after it in its folder, pinned or not.
 - The changes are CSV like the counts, and need their heading even if they have no rows. A blank row is skipped. `withdraw` and `after` take a name just as the tables give it. Of several faulty rows, one is named.
+- A source whose name begins with a place is refused for being a recording's whole name even if an earlier row withdraws that recording.
 - A run may withdraw every old recording, if it adds some.
 - A later `add` after the same recording, or with an empty `after`, goes in front of an earlier one. To withdraw a name and add it again is to change one recording twice.
 - A source may be anywhere, as with `../verano.mp3` or a full path. It has to be a plain file, or a link to one, with a name that the player would show. If it changes while it's being copied, `apply` fails and undoes the rearrangement. A source that's itself a recording in play on the card is copied first, and then moved like any other.

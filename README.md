@@ -79,6 +79,8 @@ Give `plan` and `apply` a table of changes, as in `--changes changes.csv`:
 - `add` copies a file onto the card, right after the recording in `after`, or first if that's empty. The
   file is found from the current folder, and is known by its name, less any place.
 - `replace` copies a file in for the recording of the same name, which keeps its row and its pin.
+- To replace a recording that the tables call `2027__sorteo.mp3`, call the source `001__2027__sorteo.mp3`.
+  Without a place in front, its year would be taken for one.
 - `withdraw` takes a recording out of play.
 - Withdrawn and replaced files are kept in `.renest-withdrawn/1` on the card, or under the lowest number
   that's free. They still take up room there, until you delete them.
@@ -100,6 +102,8 @@ Finding both takes twice as long as finding one. In the buttons, an added record
 
 - a row has an unknown change, or an `after` on anything but `add`, or changes a recording a second time
 - a source is missing, unreadable or not a recording
+- a source's name begins with a place, and that whole name is what the tables call a recording that's on
+  the card, or that an earlier row adds
 - a row adds a name that's on the card, or replaces, withdraws or follows one that isn't by then
 - no recording would be left
 - no nesting keeps the pins. They then name the first pinned recording that can't keep its buttons

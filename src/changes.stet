@@ -73,11 +73,12 @@ pub fn Lineup.new(contents: Contents, rows: [Row] = []) -> Lineup {
       if item.present is some(recording) { recording.name == item.name }
     }
 
+    invariant every item in items { is_unmistaken(item, contents.recordings) }
     invariant items.filter_map(item => item.present)
       == contents.recordings.filter(recording => not withdraws(rows[..index], recording.name))
 
     spec before = items
-    follow(edit items, edit changed, row)
+    follow(edit items, edit changed, row, contents.recordings)
     proof row_keeps_order(row, before, items)
     proof one_more_row(contents.recordings, rows, index)
   }
@@ -178,8 +179,8 @@ spec fn is_followed(row: Row, before: [Item], after: [Item]) -> Bool {
   }
 }
 
-// `changed` has the names that earlier rows changed.
-fn follow(edit items: List<Item>, edit changed: Set<Text>, row: Row) {
+// `changed` has the names that earlier rows changed, and `recordings` are those on the card now.
+fn follow(edit items: List<Item>, edit changed: Set<Text>, row: Row, recordings: [Recording]) {
   claim if succeeds { is_followed(row, old items, items) }
 
   change = Change.from_name(row.change) else fail error.other(
@@ -190,6 +191,13 @@ fn follow(edit items: List<Item>, edit changed: Set<Text>, row: Row) {
   }
 
   name = if change is :withdraw { row.recording[..] } else { source_name(row.recording) }
+  file = names.last_in(row.recording)
+  if change is not :withdraw and file != name and is_known(file, recordings, changed) {
+    fail error.other(
+      "{row.recording} could mean {file} or {name}: call it 001__ followed by the name that you mean"
+    )
+  }
+
   if changed.has(name) { fail error.other("{row.recording} is changed twice") }
   changed.add(name)
   if change is :add { return add(edit items, name, row) }
@@ -201,6 +209,11 @@ fn follow(edit items: List<Item>, edit changed: Set<Text>, row: Row) {
   } else {
     items.retain(item => item.name != name)
   }
+}
+
+// Whether a recording on the card has this name, even a withdrawn one, or an earlier row adds it.
+fn is_known(name: Str, recordings: [Recording], changed: Set<Text>) -> Bool {
+  changed.has(name) or recordings.any(recording => recording.name == name)
 }
 
 // The recordings whose files go out of play, because they're withdrawn or replaced.
