@@ -2162,3 +2162,23 @@ test "a source with a place before a recording's whole name replaces that one" w
     ]
   })
 }
+
+test "an empty source is refused" with scenarios {
+  (row, added) =
+    each(("replace,nuevos/cupon.mp3,", ""), ("add,nuevos/verano.mp3,cupon.mp3", "verano.mp3,10,no"))
+  source = row.split(',').list()[1]
+  with_card(["aviso.mp3", "cupon.mp3"], () => {
+    write_file(source, "")
+    write_tables(row, "aviso.mp3,30,no cupon.mp3,20,no {added}")
+    expect refusal_of_changes() == refusal("in the changes, {source} is empty")
+  })
+}
+
+test "an empty recording that's already on the card still counts" with scenarios {
+  with_sources(["a.mp3"], ["x.mp3"], () => {
+    write_file("card/b.mp3", "")
+    write_tables("add,nuevos/x.mp3,b.mp3", "a.mp3,1, b.mp3,1, x.mp3,1,")
+    expect run_command(with_changes("apply")).exit_code == 0
+    expect card_files() == ["001__a.mp3 < a.mp3", "002__b.mp3 < ", "003__x.mp3 < newer x.mp3"]
+  })
+}
