@@ -2182,3 +2182,25 @@ test "an empty recording that's already on the card still counts" with scenarios
     expect card_files() == ["001__a.mp3 < a.mp3", "002__b.mp3 < ", "003__x.mp3 < newer x.mp3"]
   })
 }
+
+test "whenever a source is emptied, no empty file is put in play" with scenarios {
+  set_time_limit(120s)
+  name = each("x.mp3", "c.mp3")
+  var operation = 1, is_past_the_end = false
+  while not is_past_the_end {
+    with_each_change(() => {
+      (applied, emptied) = sim.pause_at_file_operation(
+        operation,
+        1m,
+        () => run_command(with_changes("apply")),
+        _ => replace_file("nuevos/{name}", "", is_newer: false),
+      )
+      is_past_the_end = emptied is none or applied.exit_code == 0  // It's been copied by now.
+      expect card_files() == if applied.exit_code == 0 { each_change } else { no_change }
+      expect applied.exit_code == 0 or applied.stderr.contains("nuevos/{name}")
+      write_file("nuevos/{name}", "newer {name}")
+    })
+
+    operation += 1
+  }
+}

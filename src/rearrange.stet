@@ -240,6 +240,11 @@ fn copy_sources(top: io.Folder, items: [Item]) -> List<Stamp> {
 fn copy_in(top: io.Folder, source: Str, path: Str) -> Stamp {
   claim if succeeds { io.File.sync returned _ }
 
+  // No copy is left empty.
+  claim if succeeds {
+    any io.File.add(_, bytes) returned _ { bytes.size > 0 }
+  }
+
   top.make_folders(moves.copies)
   file = top.create_new(path, replacing: none)
   sources.read_with(source, bytes => file.add(bytes))
