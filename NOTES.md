@@ -20,7 +20,7 @@ None.
 14. After any interruption, recovery leaves all of my changes or none, and nothing I've withdrawn or replaced is lost.
 15. My source files are untouched, and the only recordings that the program deletes are its own copies.
 16. When a run with my limit succeeds, none of the buttons that it gives for the card as it will be go deeper than that.
-17. My changes never replace a recording that I didn't name.
+17. My changes never replace a recording that I didn't name, or put an empty file in play.
 
 ## Other rules
 - The player starts every play on the first entry of the top folder. Next moves on by one entry, and enter plays a recording or opens a folder at its first entry. Back is in no sequence.
@@ -40,7 +40,7 @@ None.
 - A source whose name begins with a place is refused for being a recording's whole name even if an earlier row withdraws that recording.
 - A run may withdraw every old recording, if it adds some.
 - A later `add` after the same recording, or with an empty `after`, goes in front of an earlier one. To withdraw a name and add it again is to change one recording twice.
-- A source may be anywhere, as with `../verano.mp3` or a full path. It has to be a plain file, or a link to one, with a name that the player would show. If it changes while it's being copied, `apply` fails and undoes the rearrangement. A source that's itself a recording in play on the card is copied first, and then moved like any other.
+- A source may be anywhere, as with `../verano.mp3` or a full path. It has to be a plain file, or a link to one, with a name that the player would show. If it changes while it's being copied, or has been emptied by then, `apply` fails and undoes the rearrangement. A source that's itself a recording in play on the card is copied first, and then moved like any other.
 - A run that only adds makes no folder in `.renest-withdrawn`. For one that withdraws or replaces, a file called `.renest-withdrawn` is an obstacle. So are two names to be kept there that differ only in case, if the card's file system ignores case.
 - An added recording whose new name is too long is an obstacle, which is named by its source's path.
 - Changes or a limit that can't keep the pins are refused with one name: that of the first pinned recording that no nesting within the limit can keep in place together with the pins before it.

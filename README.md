@@ -81,6 +81,8 @@ Give `plan` and `apply` a table of changes, as in `--changes changes.csv`:
 - `replace` copies a file in for the recording of the same name, which keeps its row and its pin.
 - To replace a recording that the tables call `2027__sorteo.mp3`, call the source `001__2027__sorteo.mp3`.
   Without a place in front, its year would be taken for one.
+- An empty source is refused, but the sound isn't otherwise checked, so listen to a download first. An
+  empty recording that's already on the card still counts.
 - `withdraw` takes a recording out of play.
 - Withdrawn and replaced files are kept in `.renest-withdrawn/1` on the card, or under the lowest number
   that's free. They still take up room there, until you delete them.
@@ -101,7 +103,7 @@ Finding both takes twice as long as finding one. In the buttons, an added record
 `plan` and `apply` exit with 1, print no buttons and leave the card alone if:
 
 - a row has an unknown change, or an `after` on anything but `add`, or changes a recording a second time
-- a source is missing, unreadable or not a recording
+- a source is missing, unreadable, empty or not a recording
 - a source's name begins with a place, and that whole name is what the tables call a recording that's on
   the card, or that an earlier row adds
 - a row adds a name that's on the card, or replaces, withdraws or follows one that isn't by then

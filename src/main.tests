@@ -2170,7 +2170,7 @@ test "an empty source is refused" with scenarios {
   with_card(["aviso.mp3", "cupon.mp3"], () => {
     write_file(source, "")
     write_tables(row, "aviso.mp3,30,no cupon.mp3,20,no {added}")
-    expect refusal_of_changes() == refusal("in the changes, {source} is empty")
+    expect refusal_of_changes() == refusal("in the changes, \"{source}\" is empty")
   })
 }
 

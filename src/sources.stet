@@ -4,7 +4,8 @@ import error
 import io
 import system
 
-// Passes on the file's bytes, a piece at a time.
+// Passes on the file's bytes, a piece at a time. It fails if there are none, since the source may
+// have been emptied since it was checked.
 pub fn read_with<E>(source: Str, use: fn([u8]) fails E | io.Error) {
   path = system.any_path(source)
   if io.stat(path) is some(stat) and stat.kind is not :file {
@@ -12,7 +13,13 @@ pub fn read_with<E>(source: Str, use: fn([u8]) fails E | io.Error) {
   }
 
   file = io.open(path)
-  file.fail_if_changed(() => file.read_with(use))
+  var is_empty = true
+  file.fail_if_changed(() => file.read_with(bytes => {
+    use(bytes)
+    if not bytes.is_empty() { is_empty = false }
+  }))
+
+  if is_empty { fail error.other("{source} is empty") }
 }
 
 // It reads to the end, so that plan refuses what apply couldn't copy.
