@@ -2204,3 +2204,45 @@ test "whenever a source is emptied, no empty file is put in play" with scenarios
     operation += 1
   }
 }
+
+// The paths that begin the lines of standard error that end with `ending`.
+fn listed_before(ending: Str, done: CommandResult) -> List<Text> {
+  done.stderr.lines().filter_map(line => copy (try line.strip_suffix(ending)))
+}
+
+fn listed_as_hidden(done: CommandResult) -> List<Text> {
+  listed_before(" is a hidden recording", done)
+}
+
+fn says_which_routes(done: CommandResult) -> Bool {
+  done.stderr.contains("old routes") or done.stderr.contains("new routes")
+}
+
+const cut_short = `[{"from":"a.mp3","to`
+
+test "with a damaged journal, recovery moves nothing and lists the hidden recordings"
+    with scenarios {
+  hidden: List<Text> = [".renest/draft/001-002/001__a.mp3", ".renest/draft/001-002/002__b.mp3"]
+  with_card(hidden + ["c.mp3"], () => {
+    write_file("card/.renest/moves.json", cut_short)
+    before = card_files()
+    refused = run_command("recover card")
+    expect refused.exit_code == 1 and refused.stdout == "" and card_files() == before
+    expect listed_as_hidden(refused) == hidden
+    expect refused.stderr.contains("is damaged")
+      and refused.stderr.contains("by hand")
+      and refused.stderr.contains("don't delete .renest")
+  })
+}
+
+test "with a damaged journal, apply goes on once the hidden recordings are out" with scenarios {
+  thumbnails = ".renest/draft/001-002/Thumbs.db"
+  with_card([thumbnails, "001__a.mp3", "002__b.mp3", "c.mp3"], () => {
+    write_file("card/.renest/moves.json", cut_short)
+    write_tables("", "a.mp3,30,no b.mp3,20,no c.mp3,10,no")
+    applied = run_command(apply_any_saving)
+    expect applied.exit_code == 0 and applied.stdout == favorite_left
+    expect not says_which_routes(applied)
+    expect card_files().has(".renest/leftovers-1/001-002/Thumbs.db < {thumbnails}")
+  })
+}
