@@ -2246,3 +2246,112 @@ test "with a damaged journal, apply goes on once the hidden recordings are out" 
     expect card_files().has(".renest/leftovers-1/001-002/Thumbs.db < {thumbnails}")
   })
 }
+
+// Runs a scene on the card with each change, for each `step`th file operation at which a kill
+// leaves it needing recovery. The scene is told whether the run was committed to.
+fn after_each_kill(step: Int, scene: fn(Bool)) {
+  var operation = 1, is_past_the_end = false, stages = Set<Bool>()
+  while not is_past_the_end {
+    with_each_change(() => {
+      process = start_command(with_changes("apply"))
+      (_, killed) = sim.pause_at_file_operation(
+        operation,
+        1m,
+        () => process.wait_for_exit(1m),
+        _ => process.signal(:kill),
+      )
+      is_past_the_end = killed is none
+      if run_command("routes card") != refusal(interrupted) { return }
+
+      is_committed = main_host().edit_disk(disk => disk.is_folder("card/.renest/ready"))
+      stages.add(is_committed)
+      scene(is_committed)
+    })
+
+    operation += step
+  }
+
+  expect stages.size == 2
+}
+
+type Damage = cut_short | emptied | no_moves | wrong_paths | deleted | unreadable | now_a_folder
+
+fn damage_journal(damage: Damage) {
+  path = "card/.renest/moves.json"
+  saved = read_file(path) else panic("an unfinished card has a journal")
+  match damage {
+    :cut_short => write_file(path, saved[..saved.size - 1])
+    :emptied => write_file(path, "")
+    :no_moves => write_file(path, "[]")
+    :wrong_paths => write_file(path, saved.replace("A/b.mp3", "../b.mp3"))
+    :deleted => remove_from_card(".renest/moves.json")
+    :unreadable => main_host().edit_disk(disk => {
+      with Fs, Disk, FileInfo, FileControl = edit disk {
+        file_details.chmod("card/.renest/moves.json", 0)
+      }
+    })
+    :now_a_folder => {
+      remove_from_card(".renest/moves.json")
+      write_file("{path}/Thumbs.db", "mine")
+    }
+  }
+}
+
+fn path_of(file: Str) -> Text { copy file.cut_text(" < ").0 }
+
+// What the files on the card hold, wherever they are.
+fn contents_but_journal() -> List<Text> {
+  files_but_journal().filter_map(file => copy (try file.cut_text(" < ").1)).sorted()
+}
+
+fn recordings_in_work_folder() -> List<Text> {
+  card_files()
+    .map(file => path_of(file))
+    .filter(path => path.starts_with(".renest/") and path.ends_with(".mp3"))
+}
+
+test "whatever became of the journal, doing as recovery says leaves no recording in .renest"
+    with scenarios {
+  set_time_limit(120s)
+  damage = each(Damage.all)
+  after_each_kill(11, is_committed => {
+    damage_journal(damage)
+    write_file("card/.renest/{if is_committed { "ready" } else { "draft" }}/Thumbs.db", "mine")
+    contents = contents_but_journal()
+    hidden = if is_committed { [] } else { recordings_in_work_folder() }
+    for index, path in hidden {
+      before = card_files()
+      refused = run_command(if index % 2 == 0 { "recover card" } else { apply_any_saving })
+      expect refused.exit_code == 1 and refused.stdout == "" and card_files() == before
+      expect listed_as_hidden(refused) == hidden[index..] and not says_which_routes(refused)
+
+      write_file("card/{index}.mp3", read_file("card/{path}") else panic("it was listed"))
+      remove_from_card(path)
+    }
+
+    recovered = run_command("recover card")
+    expect recovered.exit_code == 0 and (is_committed or not says_which_routes(recovered))
+    expect recordings_in_work_folder().is_empty() and contents_but_journal() == contents
+    expect run_command("recover card").stderr == "There was nothing to recover.\n"
+  })
+}
+
+test "the recordings that a journal leaves out are listed, once the rest are back" with scenarios {
+  left_out: List<Text> = [".renest/draft/.renest-withdrawn/1/c.mp3", ".renest/draft/002__b\n.mp3"]
+  hidden = left_out[..each(1, 2)]
+  litter = ".renest/draft/.renest-withdrawn/1/._c.mp3"
+  with_card(hidden + [litter, ".renest/draft/001__a.mp3"], () => {
+    write_file("card/.renest/moves.json", `[{"from":"a.mp3","to":"001__a.mp3"}]`)
+    refused = run_command("recover card")
+    expect refused.exit_code == 1 and card_files().has("a.mp3 < .renest/draft/001__a.mp3")
+    expect listed_as_hidden(refused) == hidden.map(path => path.replace("\n", "\\x0a"))
+  })
+}
+
+test "without a journal, a withdrawn recording is listed even if its name starts with a dot"
+    with scenarios {
+  kept = ".renest/draft/.renest-withdrawn/1"
+  with_card(["a.mp3", "{kept}/.b.mp3", "{kept}/Thumbs.db"], () => {
+    expect listed_as_hidden(run_command("recover card")) == ["{kept}/.b.mp3"]
+  })
+}
