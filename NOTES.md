@@ -49,6 +49,8 @@ None.
 - Runs on one card take turns. A run reads the counts and the changes before its turn and prints its table after it, so one can be piped into another. Ctrl-C, and other requests to stop, are ignored while the card is changing.
 - If a recording is added, or changes its size or its time, while `apply` is moving the others, `apply` fails and undoes the rearrangement. So the card's file system has to keep a file's time when it's renamed.
 - In recovery, a link takes a path just as a file does, and a file that can't be read counts as a different one. Taken paths are listed once each, sorted, and escaped as obstacles are.
+- A journal that can't be read, or that has no moves or a path off the card, counts as damaged. If the disk itself fails to read it, the hidden recordings are listed too, but recovery goes on failing until it can be read or is deleted. If a journal only leaves some hidden recordings out, the rest are brought back, and those are listed.
+- Without the journal, every file with an audio extension among the withdrawn ones is listed, even `._a.mp3`, and no copy of a source is deleted. One that hadn't got its name yet goes to the leftovers. The damaged journal is deleted once nothing is hidden.
 - Recovering an interrupted card moves nothing if that would leave two recordings with one name, as when the hidden ones have been copied back. It names each pair.
 - `routes`, `counts` and `plan` refuse a card that needs `recover`.
 - If a power cut leaves a recording under two names, recovery moves one to `.renest-spares` and says so. It isn't deleted, because on FAT the two may share their storage. If it's one of the program's own copies, and the run is undone, both go there.

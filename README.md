@@ -57,6 +57,10 @@ Both give the sums on standard error, and the buttons on standard output:
   stays hidden only if a different file or a folder has its old path, or a file has the path of one of
   its old folders. When it finishes, a top entry stays hidden only if its name is taken. The run then
   exits with 1, prints no buttons and names each taken path. Move those away, and run `recover`.
+- Undoing needs the journal, `.renest/moves.json`. If that's damaged or missing, recovery moves nothing,
+  exits with 1 and lists every hidden recording, withdrawn and replaced ones too. Don't delete `.renest`,
+  which holds them. Move them out by hand, and recovery then succeeds, but can't say which routes the card
+  has. The list may include a copy of a source, beside the recording that it was to replace.
 - If `apply` fails after the routes have changed, it or `recover` says so, and `routes` prints the new
   buttons. One that's killed can't say, so ask `routes` even if there was nothing to recover.
 - The exit code is 0 whether or not the card was rearranged, 1 for a failure, and 2 for a wrong

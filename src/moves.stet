@@ -27,6 +27,10 @@ pub fn copy_path(index: Size) -> Text { "{copies}/{index}" }
 
 pub fn Move.is_of_copy(self) -> Bool { @from.starts_with("{copies}/") }
 
+pub fn Move.is_on_card(self) -> Bool {
+  "{@from}/{@to}".split('/').all(name => name is not "" | "." | ".." and not name.has(0))
+}
+
 // Returns a move for each recording that the card will have, in the player's order.
 pub fn to_routes(lineup: Lineup, new_routes: [Route]) -> List<Move> {
   require new_routes.size == lineup.items.size

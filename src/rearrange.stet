@@ -10,6 +10,7 @@
 import error
 import io
 import json
+import system
 import ./card { Recording, Stamp }
 import ./changes { Item, Lineup }
 import ./moves { Move, archive, drafted_archive }
@@ -29,6 +30,7 @@ pub table Recovery | message: Str {
   not_needed       | "There was nothing to recover."
   undone           | "The unfinished rearrangement has been undone, so the card has its old routes."
   finished         | "The unfinished rearrangement has been finished, so the card has its new routes."
+  cleared          | "The unfinished rearrangement has been cleared away. Ask renest routes for the buttons."
 }
 
 // Other files or folders have the paths in `taken`. What has to go there is still hidden, and every
@@ -147,8 +149,9 @@ pub data Repeat { name: Text, first: Text, second: Text }
 // hidden recordings back. The card has to be unfinished. Two files for one path aren't a repeat,
 // since `move_out` lets only one have it.
 pub fn repeats_after_recovery(top: io.Folder) -> List<Repeat> {
+  returning = moves_out(top) else return []
   var present_paths = Map.of(card.recording_paths(top, ""), path => (copy path, copy path))
-  for move in moves_out(top) { _ = present_paths.get_or_insert(move.to, move.from) }
+  for move in returning { _ = present_paths.get_or_insert(move.to, move.from) }
 
   var firsts = Map<Text, Text>(), repeats = List<Repeat>()
   for path, present in present_paths {
@@ -160,14 +163,15 @@ pub fn repeats_after_recovery(top: io.Folder) -> List<Repeat> {
   repeats
 }
 
-// Where `recover` would take each hidden recording.
-fn moves_out(top: io.Folder) -> List<Move> {
+// Where `recover` would take each hidden recording. It's none if that needs a journal that's lost.
+fn moves_out(top: io.Folder) -> List<Move>? {
   if top.exists(ready) {
     return card.recording_paths(top, ready).map(path => Move { from: "{ready}/{path}", to: path })
   }
 
+  planned = try journal_unless_lost(top)
   drafted = drafted_paths(top)
-  load_journal(top)
+  planned
     .filter(move => drafted.has(move.to) and not move.is_of_copy())
     .map(move => Move { from: "{draft}/{move.to}", to: move.from })
 }
@@ -195,18 +199,62 @@ pub fn recover(top: io.Folder) -> Recovery {
     return :finished
   }
 
-  has_draft = top.exists(draft)
-  if has_draft {
-    planned = load_journal(top)
-    discard_copies(top, planned)  // This comes first, since the card may be full.
-    put_back(top, planned.filter(move => not move.is_of_copy()))
-  }
-
+  recovery: Recovery = if top.exists(draft) { undo(top) } else { :not_needed }
   clean_up(top)
-  if has_draft { :undone } else { :not_needed }
+  recovery
 }
 
-// The draft is made only after this, so a journal that's cut short is never read.
+fn undo(top: io.Folder) -> Recovery {
+  planned = journal_unless_lost(top) else {
+    clear_away(top, draft)
+    return :cleared
+  }
+
+  discard_copies(top, planned)  // This comes first, since the card may be full.
+  put_back(top, planned.filter(move => not move.is_of_copy()))
+
+  // What the player would skip is a computer's, now that the journal's recordings have left.
+  left = hidden_in_draft(top).filter(path => not names.is_hidden(names.last_in(path)))
+  refuse_stranded(left, "{top.name_of(journal)} leaves some recordings out")
+  clear_away(top, draft)
+  :undone
+}
+
+// A draft's journal, or none if that's lost and the draft has no recordings that need it.
+fn journal_unless_lost(top: io.Folder) -> List<Move>? {
+  load_journal(top) catch e {
+    refuse_stranded(hidden_in_draft(top), "{e}")
+
+    // A disk that fails now may work later, and only the journal lets the copies be deleted.
+    if e is io.Error(failed) and (failed.reason is :other or failed.reason.is_transient()) {
+      fail failed
+    }
+
+    return none
+  }
+}
+
+// Nothing says where these recordings belong, so if there are any, the owner has to move them.
+fn refuse_stranded(paths: [Text], reason: LogLine) {
+  if paths.is_empty() { return }
+  for path in paths.sorted() {
+    io.print_error("{system.unquoted_line(path)} is a hidden recording")
+  }
+
+  fail error.other(
+    "{reason}. Move the recordings above out by hand, don't delete .renest, and then try again"
+  )
+}
+
+// The present paths of the draft's recordings, without other files among the withdrawn ones.
+fn hidden_in_draft(top: io.Folder) -> List<Text> {
+  drafted_paths(top)
+    .keys()
+    .filter(path => names.is_audio(path) or not path.starts_with(drafted_archive))
+    .map(path => "{draft}/{path}")
+}
+
+// The draft is made only after this, so being cut off here can't leave one without its journal.
 fn save_journal(top: io.Folder, planned: [Move]) {
   top.make_folders(work)
   file = top.create_new(journal, replacing: none)
@@ -217,9 +265,15 @@ fn save_journal(top: io.Folder, planned: [Move]) {
 
 fn load_journal(top: io.Folder) -> List<Move> {
   saved = top.read(journal)
-  json.decode_saved<List<Move>>(saved) catch e {
+  planned = json.decode_saved<List<Move>>(saved) catch e {
     fail error.other("{top.name_of(journal)} is damaged: {e}")
   }
+
+  if planned.is_empty() or not planned.all(move => move.is_on_card()) {
+    fail error.other("{top.name_of(journal)} is damaged: no run makes those moves")
+  }
+
+  planned
 }
 
 // Returns the stamp that each recording's file should have in the draft.
@@ -388,7 +442,6 @@ fn put_back(top: io.Folder, planned: [Move]) {
   }
 
   if not taken.is_empty() { fail Blocked { taken, has_new_routes: false } }
-  clear_away(top, draft)
 }
 
 // The path of a file or a link that's where `folder`, or a folder above it, has to be.
