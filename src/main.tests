@@ -2355,3 +2355,37 @@ test "without a journal, a withdrawn recording is listed even if its name starts
     expect listed_as_hidden(run_command("recover card")) == ["{kept}/.b.mp3"]
   })
 }
+
+// The lines that list an extra or a missing recording.
+fn differences(done: CommandResult) -> List<Text> {
+  done.stderr.lines()
+    .filter(line => line.ends_with(" is extra") or line.ends_with(" is missing"))
+    .map(line => copy line)
+}
+
+test "recovery lists what was changed meanwhile, and doesn't say which routes the card has"
+    with scenarios {
+  command = each("recover card", apply_any_saving)
+  hidden: List<Text> = [".renest/draft/001-002/001__a.mp3", ".renest/draft/001-002/002__b.mp3"]
+  with_card(hidden + ["x.mp3", "y.mp3"], () => {
+    journal = [
+      `{"from":"a.mp3","to":"001-002/001__a.mp3"}`,
+      `{"from":"b.mp3","to":"001-002/002__b.mp3"}`,
+      `{"from":"c.mp3","to":"003__c.mp3"}`,
+    ]
+    write_file("card/.renest/moves.json", "[{journal.join(",")}]")
+    write_tables("", "a.mp3,1, b.mp3,1, x.mp3,1, y.mp3,1,")
+    done = run_command(command)
+    expect done.exit_code == 1 and done.stdout == "" and not says_which_routes(done)
+    expect done.stderr.contains("changed meanwhile")
+    expect differences(done) == ["c.mp3 is missing", "x.mp3 is extra", "y.mp3 is extra"]
+    expect run_command("routes card").stdout == """
+      recording,presses,buttons
+      a.mp3,1,enter
+      b.mp3,2,"next, enter"
+      x.mp3,3,"next 2 times, enter"
+      y.mp3,4,"next 3 times, enter"
+
+      """
+  })
+}
