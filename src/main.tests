@@ -2389,3 +2389,95 @@ test "recovery lists what was changed meanwhile, and doesn't say which routes th
       """
   })
 }
+
+// What the owner does to an interrupted card.
+type Meddling =
+  | nothing
+  | delete_hidden
+  | delete_shown
+  | rename
+  | rewrite
+  | add_beside
+  | add_at_top
+  | add_litter
+  | add_folder_of_photos
+  | lose_journal
+
+// The paths of the recordings that the player shows.
+fn shown_among(files: [Text]) -> List<Text> {
+  files
+    .map(file => path_of(file))
+    .filter(path => not path.starts_with(".") and path.ends_with(".mp3"))
+}
+
+fn meddle(meddling: Meddling) {
+  (hidden, shown) = (recordings_in_work_folder().last(), shown_among(card_files()).first())
+  match meddling {
+    :nothing => {}
+    :delete_hidden => if hidden is some(path) { remove_from_card(path) }
+    :delete_shown => if shown is some(path) { remove_from_card(path) }
+    :rename => if shown is some(path) {
+      remove_from_card(path)
+      write_file("card/{path}.mp3", "renamed")
+    }
+    :rewrite => if shown is some(path) { write_file("card/{path}", "another notice") }
+    :add_beside => if shown is some(path) { write_file("card/{path}\n.mp3", "added") }
+    :add_at_top => write_file("card/000.mp3", "added")
+    :add_litter => write_file("card/.Trashes/x.mp3", "mine")
+    :add_folder_of_photos => write_file("card/000/cover.jpg", "mine")
+    :lose_journal => remove_from_card(".renest/moves.json")
+  }
+}
+
+test "whatever was done to an interrupted card, it's said to have routes only if it has them"
+    with scenarios {
+  set_time_limit(120s)
+  var tables = List<CommandResult>()
+  with_each_change(() => {
+    tables.push(run_command("routes card"))
+    expect run_command(with_changes("apply")).exit_code == 0
+    tables.push(run_command("routes card"))
+  })
+
+  (meddling, other) = (each(Meddling.all), each(Meddling.nothing, Meddling.add_at_top))
+  after_each_kill(17, is_committed => {
+    meddle(meddling)
+    meddle(other)
+    done = run_command("recover card")
+    has_its_routes = run_command("routes card") == tables[if is_committed { 1 } else { 0 }]
+    if meddling is :lose_journal {
+      expect not says_which_routes(done) and differences(done).is_empty()
+      return
+    }
+
+    expect says_which_routes(done) == has_its_routes
+    expect tells_of_new_routes(done) == (has_its_routes and is_committed)
+
+    due = shown_among(if is_committed { each_change } else { no_change })
+    found = shown_among(card_files())
+    differing = (due + found).filter(path => due.has(path) != found.has(path)).sorted()
+    expect differences(done) == differing.map(path => {
+      "{path.replace("\n", "\\x0a")} is {if due.has(path) { "missing" } else { "extra" }}"
+    })
+
+    expect done.exit_code == if differing.is_empty() { 0 } else { 1 }
+    expect recordings_in_work_folder().is_empty()
+    expect run_command("recover card").stderr == "There was nothing to recover.\n"
+  })
+}
+
+test "an apply that's undone for a recording that was added meanwhile lists it" with scenarios {
+  set_time_limit(120s)
+  during_changes(
+    () => {
+      is_in_time = is_hidden_on_card("< newer x.mp3") and card_files().has("c.mp3 < c.mp3")
+      if is_in_time { write_file("card/0.mp3", "added") }
+      is_in_time
+    },
+    applied => {
+      expect applied.exit_code == 1 and applied.stdout == "" and not says_which_routes(applied)
+      expect differences(applied) == ["0.mp3 is extra"] and not applied.stderr.contains("hidden")
+      expect card_files() == ["0.mp3 < added"] + no_change
+    },
+  )
+}
