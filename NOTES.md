@@ -21,6 +21,7 @@ None.
 15. My source files are untouched, and the only recordings that the program deletes are its own copies.
 16. When a run with my limit succeeds, none of the buttons that it gives for the card as it will be go deeper than that.
 17. My changes never replace a recording that I didn't name, or put an empty file in play.
+18. Recovery says that my card has its old routes, or its new ones, only if it has.
 
 ## Other rules
 - The player starts every play on the first entry of the top folder. Next moves on by one entry, and enter plays a recording or opens a folder at its first entry. Back is in no sequence.
@@ -51,6 +52,8 @@ None.
 - In recovery, a link takes a path just as a file does, and a file that can't be read counts as a different one. Taken paths are listed once each, sorted, and escaped as obstacles are.
 - A journal that can't be read, or that has no moves or a path off the card, counts as damaged. If the disk itself fails to read it, the hidden recordings are listed too, but recovery goes on failing until it can be read or is deleted. If a journal only leaves some hidden recordings out, the rest are brought back, and those are listed.
 - Without the journal, every file with an audio extension among the withdrawn ones is listed, even `._a.mp3`, and no copy of a source is deleted. One that hadn't got its name yet goes to the leftovers. The damaged journal is deleted once nothing is hidden.
+- Recovery compares only the paths of the recordings in play, letter for letter, so one that's rewritten in place is no change. A link counts as a recording. Extra and missing paths are sorted together. An `apply` that undoes its own run checks the card too.
+- Recovery succeeds without saying which routes the card has if it can't check them. That's when it finishes a run whose journal can't be read, or when the card itself can't be, as with a folder that has no recordings.
 - Recovering an interrupted card moves nothing if that would leave two recordings with one name, as when the hidden ones have been copied back. It names each pair.
 - `routes`, `counts` and `plan` refuse a card that needs `recover`.
 - If a power cut leaves a recording under two names, recovery moves one to `.renest-spares` and says so. It isn't deleted, because on FAT the two may share their storage. If it's one of the program's own copies, and the run is undone, both go there.

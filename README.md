@@ -57,6 +57,10 @@ Both give the sums on standard error, and the buttons on standard output:
   stays hidden only if a different file or a folder has its old path, or a file has the path of one of
   its old folders. When it finishes, a top entry stays hidden only if its name is taken. The run then
   exits with 1, prints no buttons and names each taken path. Move those away, and run `recover`.
+- Recovery says that the card has its old routes, or its new ones, only after checking it against the
+  journal. If recordings were added, moved or deleted meanwhile, it still brings the hidden ones back, but
+  says that the card was changed, and lists each path, as in `c.mp3 is missing` or `x.mp3 is extra`. The
+  run then exits with 1 and prints no buttons, and the next one finds nothing to recover.
 - Undoing needs the journal, `.renest/moves.json`. If that's damaged or missing, recovery moves nothing,
   exits with 1 and lists every hidden recording, withdrawn and replaced ones too. Don't delete `.renest`,
   which holds them. Move them out by hand, and recovery then succeeds, but can't say which routes the card
@@ -115,8 +119,8 @@ Finding both takes twice as long as finding one. In the buttons, an added record
 - no nesting keeps the pins. They then name the first pinned recording that can't keep its buttons
   together with the pins before it.
 
-If `apply` is cut off or fills the card, recovery leaves all of the changes or none. If the card has its
-new routes, it has the changes too, so don't give the same table again. `plan` doesn't check for room.
+If `apply` is cut off or fills the card, recovery leaves all of the changes or none. If it finishes the
+run, the card has the changes, so don't give the same table again. `plan` doesn't check for room.
 
 ## Limiting the depth
 

@@ -408,7 +408,7 @@ fn apply(path: Path, counts_path: Path, terms: Terms) {
   lock = top.lock()
   if rearrange.is_unfinished(top) {
     refuse_repeats(top)
-    without_interruption(() => io.print_error(recover_or_name_taken(top).message))
+    without_interruption(() => io.print_error(recover_or_name_paths(top).message))
   }
 
   contents = card.read(top)
@@ -438,7 +438,8 @@ fn apply(path: Path, counts_path: Path, terms: Terms) {
 }
 
 fn recover_after_failure(top: io.Folder) {
-  recovery = recover_or_name_taken(top) catch e {
+  recovery = recover_or_name_paths(top) catch e {
+    if e is rearrange.Changed(changed) { return io.print_error("renest: {changed}") }
     io.print_error(
       "Recordings may be hidden until you run renest recover, which failed just now: {e}"
     )
@@ -452,14 +453,22 @@ fn recover(path: Path) {
   top = io.Folder.open_to_edit(path)
   _lock = top.lock()
   if rearrange.is_unfinished(top) { refuse_repeats(top) }
-  without_interruption(() => io.print_error(recover_or_name_taken(top).message))
+  without_interruption(() => io.print_error(recover_or_name_paths(top).message))
 }
 
-fn recover_or_name_taken(top: io.Folder) -> rearrange.Recovery {
-  rearrange.recover(top) catch rearrange.Blocked(blocked) {
-    advice = "is in a hidden recording's way: move it away, and run renest recover"
-    for path in blocked.taken.sorted() { io.print_error("{system.unquoted_line(path)} {advice}") }
-    fail blocked
+fn recover_or_name_paths(top: io.Folder) -> rearrange.Recovery {
+  rearrange.recover(top) catch e {
+    if e is rearrange.Blocked(blocked) {
+      advice = "is in a hidden recording's way: move it away, and run renest recover"
+      for path in blocked.taken.sorted() { io.print_error("{system.unquoted_line(path)} {advice}") }
+    } else if e is rearrange.Changed(changed) {
+      for difference in changed.differences.sorted_by(difference => difference.path) {
+        kind = if difference.is_extra { "extra" } else { "missing" }
+        io.print_error("{system.unquoted_line(difference.path)} is {kind}")
+      }
+    }
+
+    fail e
   }
 }
 

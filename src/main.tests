@@ -743,14 +743,19 @@ test "wherever the disk fails, the owner is told of new routes just if there are
 
 test "wherever the disk fails, a recovery that finishes the moves says so" with scenarios {
   stays_broken = each(false, true)
+  journal =
+    each(cut_short, `[{"from":"a.mp3","to":"001__a.mp3"},{"from":"b.mp3","to":"002__b.mp3"}]`)
   var calls = 0, is_past_the_end = false
   while not is_past_the_end {
-    with_card([".renest/moves.json", ".renest/ready/002__b.mp3", "001__a.mp3"], () => {
+    with_card([".renest/ready/002__b.mp3", "001__a.mp3"], () => {
+      write_file("card/.renest/moves.json", journal)
       fail_disk_after(calls, stays_broken)
       first = run_command("recover card")
       is_past_the_end = mend_disk(stays_broken)
       second = run_command("recover card")
-      expect second.exit_code == 0 and (tells_of_new_routes(first) or tells_of_new_routes(second))
+      expect second.exit_code == 0 and [first, second].any(done => {
+        tells_of_new_routes(done) or done.stderr.contains("has been finished. Ask renest routes")
+      })
     })
 
     calls += 1
@@ -852,7 +857,10 @@ test "undoing doesn't bring back a folder that the owner has renamed" with scena
       "card/.renest/moves.json",
       `[{"from":"a.mp3","to":"001__a.mp3"},{"from":"Bote/b.mp3","to":"002__b.mp3"}]`,
     )
-    expect run_command("recover card").exit_code == 0
+    recovered = run_command("recover card")
+    expect recovered.exit_code == 1
+    expect differences(recovered)
+      == ["Bote/b.mp3 is missing", "Cupones/b.mp3 is extra", "c.mp3 is extra"]
     expect listed_recordings() == ["a.mp3", "c.mp3", "b.mp3"]
   })
 }
@@ -868,8 +876,10 @@ test "whatever was taken off an interrupted card, recovery shows just the record
     })
 
     files = card_files()
-    expect run_command("recover card").exit_code == 0
-    expect listed_recordings() == all_four.filter(name => files.any(file => file.ends_with(name)))
+    left = all_four.filter(name => files.any(file => file.ends_with(name)))
+    recovered = run_command("recover card")
+    expect recovered.exit_code == if left == all_four { 0 } else { 1 }
+    expect differences(recovered).size == 4 - left.size and listed_recordings() == left
   })
 }
 
@@ -1701,7 +1711,10 @@ test "a file in the way of the withdrawn recordings keeps only those hidden" wit
 
 test "a copy that a power cut left with two names isn't deleted" with scenarios {
   with_card(["a.mp3"], () => {
-    write_file("card/.renest/moves.json", `[{"from":".renest/draft/.copies/0","to":"001__x.mp3"}]`)
+    write_file(
+      "card/.renest/moves.json",
+      `[{"from":".renest/draft/.copies/0","to":"001__x.mp3"},{"from":"a.mp3","to":"002__a.mp3"}]`,
+    )
     for path in [".copies/0", "001__x.mp3"] { write_file("card/.renest/draft/{path}", "x") }
     expect run_command("recover card").exit_code == 0
     expect card_files() == [".renest-spares/1 < x", ".renest-spares/2 < x", "a.mp3 < a.mp3"]
@@ -1712,7 +1725,7 @@ test "undoing brings back a withdrawn recording whose name starts with a dot" wi
   with_card(["a.mp3", ".renest/draft/.renest-withdrawn/1/.b.mp3"], () => {
     write_file(
       "card/.renest/moves.json",
-      `[{"from":"1__.b.mp3","to":".renest-withdrawn/1/.b.mp3"}]`,
+      `[{"from":"a.mp3","to":"001__a.mp3"},{"from":"1__.b.mp3","to":".renest-withdrawn/1/.b.mp3"}]`,
     )
     expect run_command("recover card").exit_code == 0
     expect listed_recordings() == [".b.mp3", "a.mp3"]

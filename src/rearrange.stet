@@ -26,11 +26,25 @@ const ready = ".renest/ready"
 const leftovers = ".renest/leftovers-"
 const spares = ".renest-spares"
 
-pub table Recovery | message: Str {
-  not_needed       | "There was nothing to recover."
-  undone           | "The unfinished rearrangement has been undone, so the card has its old routes."
-  finished         | "The unfinished rearrangement has been finished, so the card has its new routes."
-  cleared          | "The unfinished rearrangement has been cleared away. Ask renest routes for the buttons."
+pub table Recovery   | message: Str {
+  not_needed         | "There was nothing to recover."
+  undone             | "The unfinished rearrangement has been undone, so the card has its old routes."
+  finished           | "The unfinished rearrangement has been finished, so the card has its new routes."
+  // After these, it isn't known which routes the card has.
+  cleared            | "The unfinished rearrangement has been cleared away. Ask renest routes for the buttons."
+  undone_unchecked   | "The unfinished rearrangement has been undone. Ask renest routes for the buttons."
+  finished_unchecked | "The unfinished rearrangement has been finished. Ask renest routes for the buttons."
+}
+
+// Recovery is over, but the card doesn't have just the recordings that the journal accounts for.
+pub data Changed { differences: List<Difference>, is_finished: Bool }
+pub data Difference { path: Text, is_extra: Bool }
+
+pub Changed is Shown {
+  fn text(self) -> LogLine {
+    done: LogLine = if @is_finished { "finished" } else { "undone" }
+    "the rearrangement has been {done}, but the card was changed meanwhile: ask renest routes for the buttons"
+  }
 }
 
 // Other files or folders have the paths in `taken`. What has to go there is still hidden, and every
@@ -186,27 +200,39 @@ fn drafted_paths(top: io.Folder) -> Set<Text> {
   paths
 }
 
-// Leaves the card with all of its old routes or all of its new ones. It can itself be interrupted.
-// If it fails with `Blocked`, the card is still unfinished.
+// Undoes or finishes a rearrangement, and can itself be interrupted. If it fails with `Blocked`,
+// the card is still unfinished, and with `Changed` it isn't.
 pub fn recover(top: io.Folder) -> Recovery {
   // The last run may have been stopped between a change and its sync.
   top.sync()
   if top.stat(work)?.kind != :folder { return :not_needed }
   top.sync_tree(work)
 
-  if top.exists(ready) {
+  if top.exists(ready) { return finish_and_check(top) }
+  if top.exists(draft) { return undo(top) }
+  clean_up(top)
+  :not_needed
+}
+
+// Only the check needs the journal, so no fault of that keeps a recording hidden.
+fn finish_and_check(top: io.Folder) -> Recovery {
+  planned = load_journal(top) catch _ {
     finish(top)
-    return :finished
+    return :finished_unchecked
   }
 
-  recovery: Recovery = if top.exists(draft) { undo(top) } else { :not_needed }
-  clean_up(top)
-  recovery
+  finish(top)
+  if has_just(top, moves.new_paths(planned), is_finished: true) {
+    :finished
+  } else {
+    :finished_unchecked
+  }
 }
 
 fn undo(top: io.Folder) -> Recovery {
   planned = journal_unless_lost(top) else {
     clear_away(top, draft)
+    clean_up(top)
     return :cleared
   }
 
@@ -217,7 +243,24 @@ fn undo(top: io.Folder) -> Recovery {
   left = hidden_in_draft(top).filter(path => not names.is_hidden(names.last_in(path)))
   refuse_stranded(left, "{top.name_of(journal)} leaves some recordings out")
   clear_away(top, draft)
-  :undone
+  clean_up(top)
+  if has_just(top, moves.old_paths(planned), is_finished: false) {
+    :undone
+  } else {
+    :undone_unchecked
+  }
+}
+
+// Fails with `Changed` unless the card's recordings are at just these paths. It's false if the card
+// can't be read, as when a folder without recordings would shift the routes after it.
+fn has_just(top: io.Folder, due: Set<Text>, is_finished: Bool) -> Bool {
+  found = Set.of(card.recording_paths(top, "") catch _ { return false })
+  differences = found.difference(due).map(path => Difference { path, is_extra: true })
+    + due.difference(found).map(path => Difference { path, is_extra: false })
+  if not differences.is_empty() { fail Changed { differences, is_finished } }
+
+  _ = card.read(top) catch _ { return false }
+  true
 }
 
 // A draft's journal, or none if that's lost and the draft has no recordings that need it.
