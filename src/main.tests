@@ -2494,3 +2494,29 @@ test "an apply that's undone for a recording that was added meanwhile lists it" 
     },
   )
 }
+
+fn lost_names(done: CommandResult) -> List<Text> { listed_before(" loses its name", done) }
+
+test "plan and apply list the folders that lose their names" with scenarios {
+  command = each("plan", "apply")
+  avisos: List<Text> = ["1 Avisos/apertura.mp3", "1 Avisos/cierre.mp3"]
+  with_card(avisos + ["2 Rascas/navidad.mp3", "2 Rascas/oro.mp3", "cupon.mp3"], () => {
+    write_tables(
+      "",
+      "apertura.mp3,12,no cierre.mp3,8,no navidad.mp3,3,no oro.mp3,2,no cupon.mp3,400,no",
+    )
+    expect lost_names(run_command("{command} card counts --threshold 1000")).is_empty()
+
+    done = run_command("{command} card counts --threshold 0")
+    expect lost_names(done) == ["1 Avisos", "2 Rascas"]
+    expect done.exit_code == 0 and done.stdout == """
+      recording,presses,buttons,old buttons
+      apertura.mp3,2,"enter, enter",
+      cierre.mp3,3,"enter, next, enter",
+      navidad.mp3,4,"enter, next 2 times, enter","next, enter, enter"
+      oro.mp3,5,"enter, next 3 times, enter","next, enter, next, enter"
+      cupon.mp3,2,"next, enter","next 2 times, enter"
+
+      """
+  })
+}
