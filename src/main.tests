@@ -2520,3 +2520,92 @@ test "plan and apply list the folders that lose their names" with scenarios {
       """
   })
 }
+
+// How the folder that a recording opens is named. Each owner's name has that folder's letter.
+type Naming = by_owner | by_owner_with_line_break | by_range | by_range_and_owner
+
+// Renames each folder on these paths. Returns the new paths, and each owner's name by its folder's
+// path.
+fn with_namings(paths: [Text], namings: [Naming; 4]) -> (List<Text>, Map<Text, Text>) {
+  var renamed = List<Text>(), titles = Map<Text, Text>()
+  for index, path in paths {
+    var folder = ""
+    for letter in path.split('/').list()[..path.count("/")] {
+      first = Int(letter[0] - 'A')
+      range = "00{first + 1}-00{first + paths.count(other => other.contains("{letter}/"))}"
+      (name, title) = match namings[first] {
+        :by_owner => ("00{first + 1} {letter}", "00{first + 1} {letter}")
+        :by_owner_with_line_break => ("00{first + 1}\n{letter}", "00{first + 1}\n{letter}")
+        :by_range => (range, "")
+        :by_range_and_owner => ("{range}__{letter}", "{letter}")
+      }
+
+      folder = card.path_in(folder, name)
+      if not title.is_empty() { titles[folder] = title }
+    }
+
+    renamed.push(card.path_in(folder, "00{index + 1}__{letters[index]}.mp3"))
+  }
+
+  (renamed, titles)
+}
+
+test "each name that the owner gave a folder is either kept or listed" (
+  drawn: [DrawnRecording; 4],
+  namings: [Naming; 4],
+  withdrawn: [Bool; 4],
+  is_adding: Bool,
+  max_depth: Index,
+) with scenarios {
+  set_time_limit(120s)
+  (paths, titles) = with_namings(drawn_paths(drawn), namings)
+  var rows = List<Text>(), count_rows = List<Text>()
+  if is_adding or withdrawn.all(is_withdrawn => is_withdrawn) {
+    rows.push("add,nuevos/x.mp3,a.mp3")
+    count_rows.push("x.mp3,20,")
+  }
+
+  for index, name in all_four {
+    if withdrawn[index] {
+      rows.push("withdraw,{name},")
+    } else {
+      count_rows.push("{name},{if drawn[index].is_popular { 500 } else { 1 }},")
+    }
+  }
+
+  with_sources(paths, ["x.mp3"], () => {
+    write_tables(rows.join(" "), count_rows.join(" "))
+    planned = run_command("{with_changes("plan", 0)} --max-depth {max_depth}")
+    applied = run_command("{with_changes("apply", 0)} --max-depth {max_depth}")
+    expect planned.exit_code == 0 and applied.exit_code == 0
+
+    folders = paths_in_play().flat_map(path => path.split('/').map(name => copy name))
+    lost = titles.filter_map((path, title) => {
+      if folders.any(name => name == title or name.ends_with("__{title}")) {
+        none
+      } else {
+        copy path
+      }
+    })
+
+    expect lost_names(applied) == lost.sorted().map(path => path.replace("\n", "\\x0a"))
+    expect lost_names(planned) == lost_names(applied)
+  })
+}
+
+test "a folder's name is listed before it's dropped, in case apply is cut off" with scenarios {
+  set_time_limit(120s)
+  var calls = 0, is_past_the_end = false
+  while not is_past_the_end {
+    with_card(["Avisos/a.mp3"], () => {
+      write_tables("", "a.mp3,1,")
+      fail_disk_after(calls, stays_broken: true)
+      applied = run_command(with_limit("apply", 0, 0))
+      is_past_the_end = mend_disk(stays_broken: true)
+      expect run_command("recover card").exit_code == 0
+      expect paths_in_play() == ["Avisos/a.mp3"] or lost_names(applied) == ["Avisos"]
+    })
+
+    calls += 1
+  }
+}
