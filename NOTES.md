@@ -22,6 +22,7 @@ None.
 16. When a run with my limit succeeds, none of the buttons that it gives for the card as it will be go deeper than that.
 17. My changes never replace a recording that I didn't name, or put an empty file in play.
 18. Recovery says that my card has its old routes, or its new ones, only if it has.
+19. No name that I gave a folder is dropped unless `plan` and `apply` list it.
 
 ## Other rules
 - The player starts every play on the first entry of the top folder. Next moves on by one entry, and enter plays a recording or opens a folder at its first entry. Back is in no sequence.
@@ -36,6 +37,7 @@ None.
 - Obstacles are listed after the sums, sorted by path. A skipped folder is one obstacle, whatever it holds. A control character in a path is escaped, as in `\x0a`.
 - A rearrangement puts each recording's place on the card before its name, as in `004__rasca.mp3`. That replaces any number of up to five digits and `__` that the name began with, and the tables leave it out. Leading zeros count as digits. They put `'` before a name that a spreadsheet would take for a formula, such as `-a.mp3`.
 - A folder is named for the range that it holds, as in `002-005`. The owner's name for a folder follows that, for as long as some folder holds exactly the same recordings, and is dropped otherwise. Added and withdrawn recordings are left out of that comparison, and a folder with only added ones has no title. If several named folders held the same recordings and fewer folders do now, the innermost names stay. A name such as `2026-2027` is the owner's, unless it's the folder's range or covers the place of a recording in it. A number of six digits or more is never a place, so `20270101-20270131` is always the owner's.
+- Folders that lose their names are listed after the sums and before anything moves, so an `apply` that then fails has listed them too. A card that's refused has none listed.
 - A pin keeps the route that the card has when the program runs. So a recording that's copied in by hand, and not by `--changes`, still shifts the routes after it in its folder, pinned or not.
 - The changes are CSV like the counts, and need their heading even if they have no rows. A blank row is skipped. `withdraw` and `after` take a name just as the tables give it. Of several faulty rows, one is named.
 - A source whose name begins with a place is refused for being a recording's whole name even if an earlier row withdraws that recording.

@@ -50,6 +50,8 @@ Both give the sums on standard error, and the buttons on standard output:
   out. A number of six digits or more before `__` is yours, so `20270109__sorteo.mp3` becomes
   `001__20270109__sorteo.mp3`, and its row in the counts needs the date too. A shorter number is taken
   for a place and replaced: `2026__navidad.mp3` loses its year, and `2026-navidad.mp3` keeps it.
+- Your name for a folder is kept while some folder holds just the same recordings. With new buttons, `plan`
+  and `apply` list each one that isn't, by its path before the run, as in `1 Avisos loses its name`.
 - If `apply` is cut off, some recordings may be hidden from the player. `renest recover card` brings
   them back, with all of the old routes or all of the new ones. The next `apply` does that too.
   Run it before you refill the card from a copy, or it may ask you to take the copies off again.
@@ -252,8 +254,8 @@ Below, you *ask for changes* by giving a table of them, or a limit that the card
   routes when the disk fails. That's on one card of four recordings.
 - Recovering past paths that are taken, and naming them. That's on drawn cards of four recordings, and
   on one of 300.
-- Your name for a folder is kept while some folder holds just the same recordings. Otherwise it's dropped
-  without a warning, as all of them are with `--max-depth 0`.
+- Each name that you gave a folder is either kept or listed. That's on drawn cards of four recordings, with
+  changes and limits.
 - Runs can be piped into each other.
 
 It hasn't been tried on a real player or a FAT card. FAT has no journal, so a card that's pulled out

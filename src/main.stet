@@ -6,6 +6,7 @@ import system
 import ./card
 import ./changes { Lineup }
 import ./counts
+import ./moves
 import ./names
 import ./obstacles
 import ./plan { Choice }
@@ -255,7 +256,8 @@ fn make_plans(lineup: Lineup, table: Str, terms: Terms) -> Choice {
 }
 
 // All that plan and apply decide is decided here, so that they can't disagree. It prints the sums,
-// and refuses a plan that's chosen but can't be carried out.
+// refuses a plan that's chosen but can't be carried out, and lists the folders' names that it
+// drops.
 fn decide(top: io.Folder, lineup: Lineup, table: Str, terms: Terms) -> Choice {
   claim if succeeds { keeps_limit(lineup, result, terms) }
   claim never uses files except [files.read]
@@ -273,9 +275,14 @@ fn decide(top: io.Folder, lineup: Lineup, table: Str, terms: Terms) -> Choice {
   chosen = choice.plan(terms.threshold) else return choice
 
   found = obstacles.find(top, lineup, chosen)
-  if found.is_empty() { return choice }
   for obstacle in found { io.print_error(obstacle.line()) }
-  fail error.other("clear what's listed above, and try again")
+  if not found.is_empty() { fail error.other("clear what's listed above, and try again") }
+
+  for path in moves.lost_titles(lineup, chosen.new_routes) {
+    io.print_error("{system.unquoted_line(path)} loses its name")
+  }
+
+  choice
 }
 
 fn preview(path: Path, counts_path: Path, terms: Terms) {

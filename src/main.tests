@@ -1955,6 +1955,9 @@ test "a card that's too deep gets the best nesting if its saving exceeds the thr
         The gentle nesting takes 1285 presses. It changes 3 of 6 routes, which cost 115 presses to relearn.
         The best nesting takes 895 presses. It changes 6 of 6 routes, which cost 190 presses to relearn.
         The saving of 315 exceeds the threshold of 314, so the best one is used.
+        1 Avisos loses its name
+        1 Avisos/1 Diarios loses its name
+        2 Rascas loses its name
         The card would be rearranged.
 
         """,

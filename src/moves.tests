@@ -1,5 +1,5 @@
 import random
-import ./card { Contents, Recording }
+import ./card { Contents }
 import ./changes
 import ./model
 
