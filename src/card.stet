@@ -24,10 +24,15 @@ pub fn Contents.is_deeper_than(self, max_depth: Size?) -> Bool {
 }
 
 // Fails if it's unclear what the player would show, since the routes would then be guesses.
-pub fn read(top: io.Folder) -> Contents {
+pub fn read_layout(top: io.Folder) -> Contents {
   var contents = Contents {}
   contents.add_folder(top, "", [])
+  contents
+}
 
+// It also fails if two recordings have one name, since the tables couldn't tell them apart.
+pub fn read(top: io.Folder) -> Contents {
+  contents = read_layout(top)
   var paths = Map<Text, Text>()
   for recording in contents.recordings {
     if paths.get(recording.name) is some(other) {

@@ -260,6 +260,12 @@ fn make_plans(lineup: Lineup, table: Str, terms: Terms) -> Choice {
 // drops.
 fn decide(top: io.Folder, lineup: Lineup, table: Str, terms: Terms) -> Choice {
   claim if succeeds { keeps_limit(lineup, result, terms) }
+  claim if succeeds and result.plan(terms.threshold) is some(picked) {
+    last list_lost_names(listed, new_routes) returned _
+      and listed == lineup
+      and new_routes == picked.new_routes
+  }
+
   claim never uses files except [files.read]
 
   if lineup.items.size > names.max_recordings {
@@ -278,11 +284,14 @@ fn decide(top: io.Folder, lineup: Lineup, table: Str, terms: Terms) -> Choice {
   for obstacle in found { io.print_error(obstacle.line()) }
   if not found.is_empty() { fail error.other("clear what's listed above, and try again") }
 
-  for path in moves.lost_titles(lineup, chosen.new_routes) {
+  list_lost_names(lineup, chosen.new_routes)
+  choice
+}
+
+fn list_lost_names(lineup: Lineup, new_routes: [routes.Route]) {
+  for path in moves.lost_titles(lineup, new_routes) {
     io.print_error("{system.unquoted_line(path)} loses its name")
   }
-
-  choice
 }
 
 fn preview(path: Path, counts_path: Path, terms: Terms) {
@@ -440,6 +449,7 @@ fn apply(path: Path, counts_path: Path, terms: Terms) {
     io.write_stdout(report.changes_table(lineup.items, lineup.withdrawn, chosen.new_routes))
   } else {
     io.print_error("The card stays as it is.")
+    prove lineup.contents.recordings == contents.recordings
     io.write_stdout(report.no_changes_table(contents.recordings))
   }
 }

@@ -203,6 +203,15 @@ fn drafted_paths(top: io.Folder) -> Set<Text> {
 // Undoes or finishes a rearrangement, and can itself be interrupted. If it fails with `Blocked`,
 // the card is still unfinished, and with `Changed` it isn't.
 pub fn recover(top: io.Folder) -> Recovery {
+  // It says which routes the card has only if the recordings are at just the journal's paths.
+  claim if succeeds and result is :undone {
+    last load_journal(_) returned planned and was_found_with(moves.old_paths(planned))
+  }
+
+  claim if succeeds and result is :finished {
+    last load_journal(_) returned planned and was_found_with(moves.new_paths(planned))
+  }
+
   // The last run may have been stopped between a change and its sync.
   top.sync()
   if top.stat(work)?.kind != :folder { return :not_needed }
@@ -212,6 +221,12 @@ pub fn recover(top: io.Folder) -> Recovery {
   if top.exists(draft) { return undo(top) }
   clean_up(top)
   :not_needed
+}
+
+spec fn was_found_with(due: Set<Text>) -> Bool {
+  last card.read_layout returned contents and every path: Text {
+    due.has(path) == any recording in contents.recordings { recording.path == path }
+  }
 }
 
 // Only the check needs the journal, so no fault of that keeps a recording hidden.
@@ -254,13 +269,15 @@ fn undo(top: io.Folder) -> Recovery {
 // Fails with `Changed` unless the card's recordings are at just these paths. It's false if the card
 // can't be read, as when a folder without recordings would shift the routes after it.
 fn has_just(top: io.Folder, due: Set<Text>, is_finished: Bool) -> Bool {
+  claim if succeeds and result { was_found_with(due) }
+
   found = Set.of(card.recording_paths(top, "") catch _ { return false })
   differences = found.difference(due).map(path => Difference { path, is_extra: true })
     + due.difference(found).map(path => Difference { path, is_extra: false })
   if not differences.is_empty() { fail Changed { differences, is_finished } }
 
-  _ = card.read(top) catch _ { return false }
-  true
+  contents = card.read_layout(top) catch _ { return false }
+  Set.of(contents.recordings.map(recording => recording.path)) == due
 }
 
 // A draft's journal, or none if that's lost and the draft has no recordings that need it.
