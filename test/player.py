@@ -2,6 +2,7 @@
 """Runs the built program on real folders, and presses its buttons on a model of the player."""
 import csv
 import io
+import json
 import os
 import random
 import re
@@ -193,6 +194,44 @@ def check_too_many(card, names):
     assert (done.returncode, done.stdout) == (1, "") and "over 99999" in done.stderr
 
 
+def listed(ending, done):
+    return re.findall(f"^(.*) {ending}$", done.stderr, re.MULTILINE)
+
+
+def check_lost_names(card, names):
+    """Each recording is given a named folder of its own, which a limit of 0 then takes away."""
+    folders = [name.removesuffix(".mp3") for name in names]
+    for folder, name in zip(folders, names):
+        (card / folder).mkdir()
+        (card / name).rename(card / folder / name)
+    Path("counts.csv").write_text(run("counts", card).stdout)
+    for command in ("plan", "apply"):
+        done = run(command, card, "counts.csv", "--threshold=0", "--max-depth=0")
+        assert done.returncode == 0 and listed("loses its name", done) == folders
+
+
+def check_recovery(card, names):
+    """Half of the card is hidden, with its journal cut short and then with its rest replaced."""
+    half = len(names) // 2
+    moves = [{"from": name, "to": f"{at + 1:05}__{name}"} for at, name in enumerate(names)]
+    (card / ".renest/draft").mkdir(parents=True)
+    for move in moves[:half]:
+        (card / move["from"]).rename(card / ".renest/draft" / move["to"])
+    (card / ".renest/moves.json").write_text(json.dumps(moves)[:-1])
+    done = run("recover", card)
+    hidden = [f".renest/draft/{move['to']}" for move in moves[:half]]
+    assert done.returncode == 1 and listed("is a hidden recording", done) == hidden
+
+    (card / ".renest/moves.json").write_text(json.dumps(moves))
+    newer = [f"nuevo {name}" for name in names[half:]]
+    for name, new_name in zip(names[half:], newer):
+        (card / name).rename(card / new_name)
+    done = run("recover", card)
+    assert done.returncode == 1 and "old routes" not in done.stderr
+    assert (listed("is missing", done), listed("is extra", done)) == (names[half:], newer)
+    assert sorted(os.listdir(card)) == names[:half] + newer
+
+
 def make_card(count):
     card = Path(f"card of {count}")
     card.mkdir()
@@ -250,4 +289,6 @@ assert outcomes == {False, True}
 card, names = make_card(3)
 check_link(card, names[0])
 
+check_lost_names(*make_card(300))
+check_recovery(*make_card(2000))
 check_too_many(*make_card(100_000))
