@@ -1,7 +1,7 @@
 # Notes
 
 ## Open questions
-None.
+- **Is a folder such as `2026-2027` mine, if it holds `2026__navidad.mp3`?** Its name covers that recording's place, so it's taken for a range that the program gave, and is replaced without being listed. It looks just like one of the program's ranges that went out of date when a recording was copied in by hand, and those mustn't be listed.
 
 ## Rules that always hold
 1. My recordings stay in their order, and each that I haven't withdrawn is in play exactly once.
@@ -10,7 +10,7 @@ None.
 4. No recording is lost, overwritten or altered, even if the program is cut off halfway.
 5. The buttons that are written out for a recording play that recording.
 6. No other nesting within my limit, if I give one, would save me more than the best one, once relearning is counted.
-7. If nothing changes in between, and the card can be written, `apply` gives just the buttons that `plan` showed, or refuses just as `plan` did. The exception is an interrupted card, which `plan` refuses, and `apply` recovers first and then goes on with.
+7. If nothing changes in between, and the card can be written, `apply` gives just the buttons that `plan` showed, or refuses just as `plan` did. The exception is an interrupted card, which `plan` refuses, and `apply` recovers first and then goes on with, unless it was changed meanwhile.
 8. A card that's refused for an obstacle, for its changes or for my limit is untouched, except that `apply` first recovers an interrupted one.
 9. A taken path keeps hidden only what has to go there, and recovery never overwrites or loses a file.
 10. However often my card is rearranged, a recording keeps the name that it has in the tables, date and all.
@@ -53,7 +53,7 @@ None.
 - If a recording is added, or changes its size or its time, while `apply` is moving the others, `apply` fails and undoes the rearrangement. So the card's file system has to keep a file's time when it's renamed.
 - In recovery, a link takes a path just as a file does, and a file that can't be read counts as a different one. Taken paths are listed once each, sorted, and escaped as obstacles are.
 - A journal that can't be read, or that has no moves or a path off the card, counts as damaged. If the disk itself fails to read it, the hidden recordings are listed too, but recovery goes on failing until it can be read or is deleted. If a journal only leaves some hidden recordings out, the rest are brought back, and those are listed.
-- Without the journal, every file with an audio extension among the withdrawn ones is listed, even `._a.mp3`, and no copy of a source is deleted. One that hadn't got its name yet goes to the leftovers. The damaged journal is deleted once nothing is hidden.
+- Without the journal, every file with an audio extension among the withdrawn ones is listed, even `._a.mp3`, and no copy of a source is deleted. One that hadn't got its name yet goes to the leftovers. The damaged journal is deleted once nothing is hidden. An old folder that the run had emptied stays, and the card is refused until it's refilled or removed.
 - Recovery compares only the paths of the recordings in play, letter for letter, so one that's rewritten in place is no change. A link counts as a recording. Extra and missing paths are sorted together. An `apply` that undoes its own run checks the card too.
 - Recovery succeeds without saying which routes the card has if it can't check them. That's when it finishes a run whose journal can't be read, or when the card itself can't be, as with a folder that has no recordings.
 - Recovering an interrupted card moves nothing if that would leave two recordings with one name, as when the hidden ones have been copied back. It names each pair.

@@ -188,6 +188,8 @@ Below, you *ask for changes* by giving a table of them, or a limit that the card
 **Proved**
 - Your changes are followed from the top. An added recording goes just where its row says, only the
   withdrawn ones go out of play, and the rest keep their order.
+- A source that has the very name of a recording on the card never goes in as another recording.
+- Every copy of a source has had at least one byte written to it before it goes into the new folders.
 - The counts are accepted exactly when they have one row for each recording that the card will have,
   and no other. Each recording gets its own row's plays and pin, though an added one isn't pinned yet.
 - Unless you ask for changes, the card is rearranged only if the presses saved, less the relearning,
@@ -215,6 +217,8 @@ Below, you *ask for changes* by giving a table of them, or a limit that the card
 - Two checks can't be skipped, though what they find is only tested. One has to find no obstacle before
   `plan` prints new buttons or `apply` starts to rearrange. The other has to find each withdrawn or
   replaced file safely kept, by its name, size and time, before the new routes take effect.
+- Listing the folders that lose their names can't be skipped either, before `plan` prints new buttons or
+  `apply` starts to rearrange. What's in the list is only tested.
 - Requests to stop are ignored throughout a rearrangement or a recovery, and between a failed
   rearrangement and its recovery. That Ctrl-C is one of them is only tested. `kill -9` still stops a run.
 - The counts and the changes are read before a run waits for other runs on the card.
@@ -227,6 +231,8 @@ Below, you *ask for changes* by giving a table of them, or a limit that the card
   its old size and time of last change, or those that its copy had when it was made.
   The sound isn't compared, so a file that another program swaps in with the same size and time goes
   unnoticed. So does anything that happens to the card after this check.
+- Recovery says that the card has its old routes, or its new ones, only after reading it back and finding
+  recordings at just the paths that it took from the journal. That those are the right paths is only tested.
 
 **Only tested**
 - Reading the card and its names as the player shows them, which the check above relies on too. The
@@ -243,6 +249,8 @@ Below, you *ask for changes* by giving a table of them, or a limit that the card
   to 5, and on cards of 80. A real card of 1,000 is brought within a limit, and its buttons are pressed.
 - Refusing faulty changes, copying the sources, and keeping the withdrawn files. That's on drawn cards of
   four recordings, and on real folders of up to 500.
+- Just which sources are refused for a name that could mean two recordings. That's on every two rows with five
+  such names.
 - Recovery leaves all of the changes or none, after a kill, a power cut, or a full or failing disk. That's
   on a simulated disk, with one change of each kind.
 - `plan` and `apply` refuse alike, name every obstacle and leave the card untouched. That's on drawn
@@ -252,10 +260,12 @@ Below, you *ask for changes* by giving a table of them, or a limit that the card
   simulated disk.
 - Recovering a card that was refilled, littered or partly emptied after a kill, and telling you of new
   routes when the disk fails. That's on one card of four recordings.
+- What recovery says and lists after a kill, when the card was changed meanwhile or the journal is damaged.
+  That's on one card with a change of each kind, and on a real one of 2,000.
 - Recovering past paths that are taken, and naming them. That's on drawn cards of four recordings, and
   on one of 300.
 - Each name that you gave a folder is either kept or listed. That's on drawn cards of four recordings, with
-  changes and limits.
+  changes and limits, and on a real card of 300.
 - Runs can be piped into each other.
 
 It hasn't been tried on a real player or a FAT card. FAT has no journal, so a card that's pulled out

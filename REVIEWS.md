@@ -1,5 +1,7 @@
 # Reviews
 
+The owner has since settled gaps 3, 4, 6, 11 and 13, as README.md describes. The others stay as they are.
+
 ## 2027-01-09, after `--max-depth`
 
 **No bug found.**
