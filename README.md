@@ -189,7 +189,8 @@ Below, you *ask for changes* by giving a table of them, or a limit that the card
 - Your changes are followed from the top. An added recording goes just where its row says, only the
   withdrawn ones go out of play, and the rest keep their order.
 - A source that has the very name of a recording on the card never goes in as another recording.
-- Every copy of a source has had at least one byte written to it before it goes into the new folders.
+- Copying a source succeeds only if at least one byte was written. That `plan` refuses an empty one is only
+  tested.
 - The counts are accepted exactly when they have one row for each recording that the card will have,
   and no other. Each recording gets its own row's plays and pin, though an added one isn't pinned yet.
 - Unless you ask for changes, the card is rearranged only if the presses saved, less the relearning,
