@@ -177,6 +177,20 @@ present path on the card, or an added recording by its source's, one to a line:
 
     1/Thumbs.db isn't a recording: move it to the top of the card, or off it
 
+## Limits
+
+- `aviso 2.mp3` sorts before `aviso.mp3`, since a space comes before a dot.
+- Pins aren't remembered. A pin keeps the route that the card has when the program runs, so copying a
+  recording in by hand can shift one.
+- Adding a recording at the front with 0 plays can make the card a folder deeper each time. Guess its
+  plays, or give `--max-depth`.
+- An added recording can't choose its folder, only the recording that it follows.
+- Names that only look alike, as `rasca.MP3` and `rasca.mp3` do, are different recordings.
+- Keep `plan`'s table, since a killed `apply` can lose the old buttons.
+- An interrupted card inside another has to be recovered by its own path, as in `renest recover card/1`.
+- A folder such as `2026-2027` that holds `2026__navidad.mp3` is taken for one of the program's own. So it
+  can lose its name without being listed.
+
 ## How sure it is
 
 The proofs begin with the card as the program read it, and with the rows that it decoded from the
