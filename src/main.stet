@@ -6,16 +6,19 @@ import system
 import ./card
 import ./changes { Lineup }
 import ./counts
+import ./journal
 import ./moves
 import ./names
 import ./obstacles
 import ./plan { Choice }
 import ./rearrange
+import ./recovery
 import ./report
 import ./routes
 import ./saving
 import ./search
 import ./sources
+import ./work_folder
 
 // The only files that are ever written or deleted are the journal and the copies in a draft.
 // Anything else is only renamed, to a name that's free, and a folder is removed only once it's
@@ -26,7 +29,7 @@ claim before io.Folder.create_new(_, path, _, _, _) {
 
 claim before io.Folder.remove(_, path, _) {
   path == ".renest/moves.json"
-    or (last rearrange.load_journal(_) returned planned and rearrange.is_a_copy(path, planned))
+    or (last journal.load(_) returned planned and journal.is_a_copy(path, planned))
 }
 
 claim never uses files except [
@@ -52,7 +55,7 @@ claim before rearrange.carry_out(_, lineup, _) { lineup.items.size <= 99_999 }
 
 // Signals are held off while the card changes, and until a change that failed has been recovered.
 claim before rearrange.carry_out(_, _, _) inside sockets.ignore_signals { true }
-claim before rearrange.recover(_) inside sockets.ignore_signals { true }
+claim before recovery.recover(_) inside sockets.ignore_signals { true }
 claim before sockets.ignore_signals(_, _) { rearrange.carry_out never called }
 
 // A table may be piped from another run on the same card, so it's read before taking a turn.
@@ -108,7 +111,7 @@ Terms is cli.Cli {
 
 // The caller holds the card's lock.
 fn read_finished(top: io.Folder) -> card.Contents {
-  if rearrange.is_unfinished(top) {
+  if work_folder.is_unfinished(top) {
     fail error.other("a rearrangement was interrupted: run renest recover on this card")
   }
 
@@ -124,7 +127,7 @@ fn read_card(path: Path) -> card.Contents {
 fn print_routes(path: Path) {
   // It prints one table, of the routes on a card that has no recordings hidden in a draft.
   claim before io.write_stdout(table) {
-    last rearrange.is_unfinished returned false
+    last work_folder.is_unfinished returned false
       and last card.read returned contents
       and report.shows_routes(table, contents.recordings)
   }
@@ -297,7 +300,7 @@ fn list_lost_names(lineup: Lineup, new_routes: [routes.Route]) {
 fn preview(path: Path, counts_path: Path, terms: Terms) {
   // It prints one table, of what it decided for a card that has no recordings hidden in a draft.
   claim before io.write_stdout(table) {
-    last rearrange.is_unfinished returned false
+    last work_folder.is_unfinished returned false
       and last decide(_, shown, _, _) returned decided
       and is_for_the_inputs(decided, shown, counts_path, terms)
       and shows_decision(table, shown, decided, terms.threshold)
@@ -404,17 +407,17 @@ fn apply(path: Path, counts_path: Path, terms: Terms) {
 
   // No plan is made from a card that has recordings hidden in a draft.
   claim before decide(_, _, _, _) {
-    last rearrange.is_unfinished returned false or rearrange.recover returned _
+    last work_folder.is_unfinished returned false or recovery.recover returned _
   }
 
   // A card that isn't halfway through a rearrangement is untouched until it's been accepted.
-  claim before rearrange.recover(_) { rearrange.is_unfinished returned true or decide returned _ }
+  claim before recovery.recover(_) { work_folder.is_unfinished returned true or decide returned _ }
 
   claim never uses files except [
     files.read,
     io.Folder.open_to_edit,
     io.Folder.lock,
-    rearrange.recover,
+    recovery.recover,
     rearrange.carry_out,
   ]
 
@@ -422,7 +425,7 @@ fn apply(path: Path, counts_path: Path, terms: Terms) {
   rows = read_changes(terms)
   counted = io.read_text(counts_path)
   lock = top.lock()
-  if rearrange.is_unfinished(top) {
+  if work_folder.is_unfinished(top) {
     refuse_repeats(top)
     without_interruption(() => io.print_error(recover_or_name_paths(top).message))
   }
@@ -432,7 +435,7 @@ fn apply(path: Path, counts_path: Path, terms: Terms) {
   choice = decide(top, lineup, counted, terms)
 
   // A run that was cut off just before or after its moves has left only its journal to clear.
-  _ = without_interruption(() => rearrange.recover(top))
+  _ = without_interruption(() => recovery.recover(top))
   if choice.plan(terms.threshold) is some(chosen) {
     without_interruption(() => {
       rearrange.carry_out(top, lineup, chosen) catch e {
@@ -455,30 +458,30 @@ fn apply(path: Path, counts_path: Path, terms: Terms) {
 }
 
 fn recover_after_failure(top: io.Folder) {
-  recovery = recover_or_name_paths(top) catch e {
-    if e is rearrange.Changed(changed) { return io.print_error("renest: {changed}") }
+  outcome = recover_or_name_paths(top) catch e {
+    if e is recovery.Changed(changed) { return io.print_error("renest: {changed}") }
     io.print_error(
       "Recordings may be hidden until you run renest recover, which failed just now: {e}"
     )
     return
   }
 
-  if recovery is not :not_needed { io.print_error(recovery.message) }
+  if outcome is not :not_needed { io.print_error(outcome.message) }
 }
 
 fn recover(path: Path) {
   top = io.Folder.open_to_edit(path)
   _lock = top.lock()
-  if rearrange.is_unfinished(top) { refuse_repeats(top) }
+  if work_folder.is_unfinished(top) { refuse_repeats(top) }
   without_interruption(() => io.print_error(recover_or_name_paths(top).message))
 }
 
-fn recover_or_name_paths(top: io.Folder) -> rearrange.Recovery {
-  rearrange.recover(top) catch e {
+fn recover_or_name_paths(top: io.Folder) -> recovery.Recovery {
+  recovery.recover(top) catch e {
     if e is rearrange.Blocked(blocked) {
       advice = "is in a hidden recording's way: move it away, and run renest recover"
       for path in blocked.taken.sorted() { io.print_error("{system.unquoted_line(path)} {advice}") }
-    } else if e is rearrange.Changed(changed) {
+    } else if e is recovery.Changed(changed) {
       for difference in changed.differences.sorted_by(difference => difference.path) {
         kind = if difference.is_extra { "extra" } else { "missing" }
         io.print_error("{system.unquoted_line(difference.path)} is {kind}")
@@ -491,7 +494,7 @@ fn recover_or_name_paths(top: io.Folder) -> rearrange.Recovery {
 
 // An interrupted card may have been refilled from a copy, and then it plays well as it is.
 fn refuse_repeats(top: io.Folder) {
-  repeats = rearrange.repeats_after_recovery(top)
+  repeats = recovery.repeats_after_recovery(top)
   if repeats.is_empty() { return }
   for repeat in repeats {
     line = "The recording {repeat.name} is at both {repeat.first} and {repeat.second}"

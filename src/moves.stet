@@ -27,20 +27,6 @@ pub fn copy_path(index: Size) -> Text { "{copies}/{index}" }
 
 pub fn Move.is_of_copy(self) -> Bool { @from.starts_with("{copies}/") }
 
-pub fn Move.is_on_card(self) -> Bool {
-  "{@from}/{@to}".split('/').all(name => name is not "" | "." | ".." and not name.has(0))
-}
-
-// Where the recordings are before these moves. A copy isn't on the card yet.
-pub fn old_paths(planned: [Move]) -> Set<Text> {
-  Set.of(planned.filter(move => not move.is_of_copy()).map(move => move.from))
-}
-
-// Where the recordings that are in play are after them.
-pub fn new_paths(planned: [Move]) -> Set<Text> {
-  Set.of(planned.map(move => move.to).filter(path => not path.starts_with("{archive}/")))
-}
-
 // Returns a move for each recording that the card will have, in the player's order.
 pub fn to_routes(lineup: Lineup, new_routes: [Route]) -> List<Move> {
   require new_routes.size == lineup.items.size

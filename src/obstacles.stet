@@ -7,7 +7,7 @@ import ./changes { Lineup }
 import ./moves
 import ./names
 import ./plan { Plan }
-import ./rearrange
+import ./work_folder
 
 pub table Reason    | advice: Str {
   // Its folder couldn't be removed, so it would show on the player and shift the routes after it.
@@ -47,7 +47,9 @@ pub fn find(top: io.Folder, lineup: Lineup, plan: Plan) -> List<Obstacle> {
     }
   }
 
-  if rearrange.taken_path(top) is some(path) { found.push(Obstacle { path, reason: :name_needed }) }
+  if work_folder.taken_path(top) is some(path) {
+    found.push(Obstacle { path, reason: :name_needed })
+  }
 
   found.append(in_way_of_archive(top, lineup.retired()))
   found.sorted_by(obstacle => obstacle.path)

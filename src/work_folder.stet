@@ -1,0 +1,96 @@
+// The folder .renest, where recordings are hidden from the player while the card is changing. These
+// are the steps that a rearrangement and a recovery share.
+import error
+import io
+import ./card
+
+pub const work = ".renest"
+pub const journal_path = ".renest/moves.json"
+pub const draft = ".renest/draft"
+pub const ready = ".renest/ready"
+const leftovers = ".renest/leftovers-"
+const spares = ".renest-spares"
+
+// While this is true, some recordings may be hidden from the player.
+pub fn is_unfinished(top: io.Folder) -> Bool {
+  claim if succeeds and result {
+    io.Folder.exists(_, draft) returned true or io.Folder.exists(_, ready) returned true
+  }
+
+  claim if succeeds and not result {
+    io.Folder.exists(_, draft) returned false and io.Folder.exists(_, ready) returned false
+  }
+
+  top.exists(draft) or top.exists(ready)
+}
+
+// The path of the work folder or the journal, if something of the wrong kind is there.
+pub fn taken_path(top: io.Folder) -> Text? {
+  stat = try top.stat(work)
+  if stat.kind is not :folder { return work }
+  if top.stat(journal_path)?.kind == :folder { journal_path } else { none }
+}
+
+// Ends a draft or a ready one, once its recordings have left. A computer that opened it may have
+// put files of its own there, and those are kept.
+pub fn clear_away(top: io.Folder, folder: Str) {
+  if card.recording_paths(top, folder).first() is some(path) {
+    fail error.other("{top.name_of("{folder}/{path}")} has no place to go back to")
+  }
+
+  entries = top.walk(folder, _ => true)
+  if entries.any(entry => entry.stat.kind is not :folder) {
+    return top.rename_new(folder, free_path(top, leftovers))
+  }
+
+  for entry in entries.reversed() { remove_empty_folder(top, "{folder}/{entry.name}") }
+  remove_empty_folder(top, folder)
+}
+
+// Moves an entry out of the work folder, or returns false if something different has taken `to`.
+//
+// A power cut during a rename can leave a recording under both names. On FAT the two then share
+// their storage, so deleting either would damage the other. The spare one is put out of the
+// player's sight instead.
+pub fn move_out(top: io.Folder, from: Str, to: Str) -> Bool {
+  if not has_same_contents(top, from, to) {
+    top.rename_new(from, to) catch io.Error { reason: :exists, .. } { return false }
+    return true
+  }
+
+  Log.line("{to} had a second name, which is now {set_aside(top, from)}. Don't delete it.")
+  true
+}
+
+// Returns the spare's new name, to tell the owner.
+pub fn set_aside(top: io.Folder, path: Str) -> Text {
+  top.make_folders(spares)
+  spare = free_path(top, "{spares}/")
+  top.rename_new(path, spare)
+  top.name_of(spare)
+}
+
+// Adds the first number that makes a path which isn't taken.
+pub fn free_path(top: io.Folder, start: Str) -> Text {
+  var number = 1
+  while top.exists("{start}{number}") { number += 1 }
+  "{start}{number}"
+}
+
+// A file that we may not read counts as different.
+fn has_same_contents(top: io.Folder, first: Str, second: Str) -> Bool {
+  top.stat(first)?.kind == :file
+    and top.stat(second)?.kind == :file
+    and ((top.read(first) == top.read(second)) catch io.Error { reason: :denied, .. } { false })
+}
+
+// The player skips the work folder, so it can stay if something else has been put in it.
+pub fn clean_up(top: io.Folder) {
+  if taken_path(top) is none { top.remove(journal_path) }
+  _ = top.remove_folder_if_empty(work)
+}
+
+// Unlike `remove`, this can't delete a file.
+pub fn remove_empty_folder(top: io.Folder, path: Str) {
+  if not top.remove_folder_if_empty(path) { fail top.error(path, :not_empty) }
+}
