@@ -55,7 +55,7 @@ claim before rearrange.carry_out(_, lineup, _) { lineup.items.size <= 99_999 }
 
 // Signals are held off while the card changes, and until a change that failed has been recovered.
 claim before rearrange.carry_out(_, _, _) inside sockets.ignore_signals { true }
-claim before recovery.recover(_) inside sockets.ignore_signals { true }
+claim before recovery.undo_or_finish(_) inside sockets.ignore_signals { true }
 claim before sockets.ignore_signals(_, _) { rearrange.carry_out never called }
 
 // A table may be piped from another run on the same card, so it's read before taking a turn.
@@ -407,17 +407,19 @@ fn apply(path: Path, counts_path: Path, terms: Terms) {
 
   // No plan is made from a card that has recordings hidden in a draft.
   claim before decide(_, _, _, _) {
-    last work_folder.is_unfinished returned false or recovery.recover returned _
+    last work_folder.is_unfinished returned false or recovery.undo_or_finish returned _
   }
 
   // A card that isn't halfway through a rearrangement is untouched until it's been accepted.
-  claim before recovery.recover(_) { work_folder.is_unfinished returned true or decide returned _ }
+  claim before recovery.undo_or_finish(_) {
+    work_folder.is_unfinished returned true or decide returned _
+  }
 
   claim never uses files except [
     files.read,
     io.Folder.open_to_edit,
     io.Folder.lock,
-    recovery.recover,
+    recovery.undo_or_finish,
     rearrange.carry_out,
   ]
 
@@ -425,21 +427,16 @@ fn apply(path: Path, counts_path: Path, terms: Terms) {
   rows = read_changes(terms)
   counted = io.read_text(counts_path)
   lock = top.lock()
-  if work_folder.is_unfinished(top) {
-    refuse_repeats(top)
-    without_interruption(() => io.print_error(recover_or_name_paths(top).message))
-  }
+  if work_folder.is_unfinished(top) { recovery.recover(top) }
 
   contents = card.read(top)
   lineup = make_lineup(contents, rows)
   choice = decide(top, lineup, counted, terms)
-
-  // A run that was cut off just before or after its moves has left only its journal to clear.
-  _ = without_interruption(() => recovery.recover(top))
+  recovery.clear_work_folder(top)
   if choice.plan(terms.threshold) is some(chosen) {
-    without_interruption(() => {
+    work_folder.without_interruption(() => {
       rearrange.carry_out(top, lineup, chosen) catch e {
-        recover_after_failure(top)
+        recovery.recover_after_failure(top)
         fail e
       }
 
@@ -457,59 +454,10 @@ fn apply(path: Path, counts_path: Path, terms: Terms) {
   }
 }
 
-fn recover_after_failure(top: io.Folder) {
-  outcome = recover_or_name_paths(top) catch e {
-    if e is recovery.Changed(changed) { return io.print_error("renest: {changed}") }
-    io.print_error(
-      "Recordings may be hidden until you run renest recover, which failed just now: {e}"
-    )
-    return
-  }
-
-  if outcome is not :not_needed { io.print_error(outcome.message) }
-}
-
 fn recover(path: Path) {
   top = io.Folder.open_to_edit(path)
   _lock = top.lock()
-  if work_folder.is_unfinished(top) { refuse_repeats(top) }
-  without_interruption(() => io.print_error(recover_or_name_paths(top).message))
-}
-
-fn recover_or_name_paths(top: io.Folder) -> recovery.Recovery {
-  recovery.recover(top) catch e {
-    if e is rearrange.Blocked(blocked) {
-      advice = "is in a hidden recording's way: move it away, and run renest recover"
-      for path in blocked.taken.sorted() { io.print_error("{system.unquoted_line(path)} {advice}") }
-    } else if e is recovery.Changed(changed) {
-      for difference in changed.differences.sorted_by(difference => difference.path) {
-        kind = if difference.is_extra { "extra" } else { "missing" }
-        io.print_error("{system.unquoted_line(difference.path)} is {kind}")
-      }
-    }
-
-    fail e
-  }
-}
-
-// An interrupted card may have been refilled from a copy, and then it plays well as it is.
-fn refuse_repeats(top: io.Folder) {
-  repeats = recovery.repeats_after_recovery(top)
-  if repeats.is_empty() { return }
-  for repeat in repeats {
-    line = "The recording {repeat.name} is at both {repeat.first} and {repeat.second}"
-    io.print_error("{system.unquoted_line(line)}")
-  }
-
-  fail error.other(
-    "move the copies that were added off the card, with their folders, and try again"
-  )
-}
-
-// Stopping halfway would leave recordings hidden, so Ctrl-C or a closed terminal mustn't do that.
-// The work includes telling the owner which routes the card now has.
-fn without_interruption<R, E>(work: fn() -> R fails E) -> R {
-  sockets.ignore_signals([:int, :term, :hup, :quit], work)
+  recovery.recover(top)
 }
 
 fn run(command: Command) {

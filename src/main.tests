@@ -680,6 +680,16 @@ test "a journal that was left behind is removed, unless the card is refused" wit
   })
 }
 
+test "apply prints no buttons while a draft that was beside a ready one has recordings"
+    with scenarios {
+  with_card([".renest/ready/001__a.mp3", ".renest/draft/002__b.mp3"], () => {
+    write_tables("", "a.mp3,1,")
+    refused = run_command(apply_any_saving)
+    expect refused.exit_code == 1 and refused.stdout == ""
+    expect listed_as_hidden(refused) == [".renest/draft/002__b.mp3"]
+  })
+}
+
 test "apply recovers an interrupted card before it looks for obstacles" with scenarios {
   with_card(["a.mp3", "b.mp3", ".renest/ready/c.mp3", "001-002"], () => {
     write_file("counts", "recording,plays,pinned\na.mp3,0,\nb.mp3,0,\nc.mp3,100,\n")

@@ -14,24 +14,11 @@ import ./changes { Item, Lineup }
 import ./journal
 import ./moves { Move, archive, drafted_archive }
 import ./names
+import ./outcome { Problem }
 import ./plan { Plan }
 import ./routes { Route }
 import ./sources
 import ./work_folder { draft, ready }
-
-// Other files or folders have the paths in `taken`. What has to go there is still hidden, and every
-// other recording is on show.
-pub data Blocked { taken: List<Text>, has_new_routes: Bool }
-
-pub Blocked is Shown {
-  fn text(self) -> LogLine {
-    if @has_new_routes {
-      "new routes have replaced the old ones, but some recordings are still hidden"
-    } else {
-      "the rearrangement is only partly undone, so some recordings are still hidden"
-    }
-  }
-}
 
 // The card should have no obstacles to the plan. If this fails, the card needs recovering.
 pub fn carry_out(top: io.Folder, lineup: Lineup, plan: Plan) {
@@ -188,7 +175,7 @@ pub fn finish(top: io.Folder) {
     publish(top)
     work_folder.clean_up(top)
   } catch e {
-    if e is Blocked(blocked) { fail blocked }
+    if e is Problem(problem) { fail problem }
     fail error.other("new routes have replaced the old ones, but finishing them failed: {e}")
   }
 }
@@ -202,7 +189,7 @@ fn publish(top: io.Folder) {
   }
 
   if not publish_archive(top) { taken.push(archive) }
-  if not taken.is_empty() { fail Blocked { taken, has_new_routes: true } }
+  if not taken.is_empty() { fail Problem.blocked(taken, :finish) }
   work_folder.clear_away(top, ready)
 }
 

@@ -2,45 +2,56 @@
 // a ready one is finished.
 import error
 import io
-import system
 import ./card
 import ./journal
 import ./moves { Move }
 import ./names
+import ./outcome { Difference, Direction, Outcome, Problem, Repeat }
 import ./rearrange
+import ./report
 import ./work_folder { draft, journal_path, ready, work }
 
-pub table Recovery   | message: Str {
-  not_needed         | "There was nothing to recover."
-  undone             | "The unfinished rearrangement has been undone, so the card has its old routes."
-  finished           | "The unfinished rearrangement has been finished, so the card has its new routes."
-  // After these, it isn't known which routes the card has.
-  cleared            | "The unfinished rearrangement has been cleared away. Ask renest routes for the buttons."
-  undone_unchecked   | "The unfinished rearrangement has been undone. Ask renest routes for the buttons."
-  finished_unchecked | "The unfinished rearrangement has been finished. Ask renest routes for the buttons."
+// Recovers from an earlier run, and tells the owner how that ended.
+pub fn recover(top: io.Folder) {
+  if work_folder.is_unfinished(top) { listing_any_problem(() => refuse_repeats(top)) }
+  work_folder.without_interruption(() => {
+    report.print_outcome(listing_any_problem(() => undo_or_finish(top)))
+  })
 }
 
-// Recovery is over, but the card doesn't have just the recordings that the journal accounts for.
-pub data Changed { differences: List<Difference>, is_finished: Bool }
-pub data Difference { path: Text, is_extra: Bool }
+// Recovers from this run's own rearrangement. That has a failure to report, so this doesn't fail.
+// The caller is still holding signals off.
+pub fn recover_after_failure(top: io.Folder) {
+  ended = listing_any_problem(() => undo_or_finish(top)) catch e {
+    if e is Problem(problem) and problem is :changed(_, _) { return report.print_problem(problem) }
+    return report.print_still_hidden("{e}")
+  }
 
-pub Changed is Shown {
-  fn text(self) -> LogLine {
-    done: LogLine = if @is_finished { "finished" } else { "undone" }
-    "the rearrangement has been {done}, but the card was changed meanwhile: ask renest routes for the buttons"
+  if ended is not :not_needed { report.print_outcome(ended) }
+}
+
+// Clears what's left of earlier runs on a card that's been accepted. That's usually just the
+// journal of one that was cut off before or after its moves. But `recover` leaves a draft that's
+// beside a ready one, so the journal can't simply be deleted.
+pub fn clear_work_folder(top: io.Folder) {
+  _ = work_folder.without_interruption(() => listing_any_problem(() => undo_or_finish(top)))
+}
+
+// A problem's list is printed here, and not by main, since a held-off signal mustn't cut it short.
+fn listing_any_problem<R>(step: fn() -> R fails Problem | io.Error | error.Error) -> R {
+  step() catch Problem(problem) {
+    report.list_problem(problem)
+    fail problem
   }
 }
 
-// Two files that would both be on the card as the recording `name`, by their present paths.
-pub data Repeat { name: Text, first: Text, second: Text }
-
-// Finds what `recover` would leave on the card twice, as it would if the owner had copied the
-// hidden recordings back. The card has to be unfinished. Two files for one path aren't a repeat,
-// since `move_out` lets only one have it.
-pub fn repeats_after_recovery(top: io.Folder) -> List<Repeat> {
-  returning = moves_out(top) else return []
+// Fails if recovery would leave a recording on the card twice, as when the owner has refilled the
+// card from a copy, which plays well as it is. Two files for one path aren't a repeat, since
+// `move_out` lets only one have it.
+fn refuse_repeats(top: io.Folder) {
+  pending = pending_moves(top) else return
   var present_paths = Map.of(card.recording_paths(top, ""), path => (copy path, copy path))
-  for move in returning { _ = present_paths.get_or_insert(move.to, move.from) }
+  for move in pending { _ = present_paths.get_or_insert(move.to, move.from) }
 
   var firsts = Map<Text, Text>(), repeats = List<Repeat>()
   for path, present in present_paths {
@@ -49,11 +60,11 @@ pub fn repeats_after_recovery(top: io.Folder) -> List<Repeat> {
     if first != present { repeats.push(Repeat { name, first, second: present }) }
   }
 
-  repeats
+  if not repeats.is_empty() { fail Problem.repeated(repeats) }
 }
 
-// Where `recover` would take each hidden recording. It's none if that needs a journal that's lost.
-fn moves_out(top: io.Folder) -> List<Move>? {
+// Where recovery would take each hidden recording. It's none if that needs a journal that's lost.
+fn pending_moves(top: io.Folder) -> List<Move>? {
   if top.exists(ready) {
     return card.recording_paths(top, ready).map(path => Move { from: "{ready}/{path}", to: path })
   }
@@ -77,15 +88,14 @@ fn drafted_paths(top: io.Folder) -> Set<Text> {
   paths
 }
 
-// Undoes or finishes a rearrangement, and can itself be interrupted. If it fails with `Blocked`,
-// the card is still unfinished, and with `Changed` it isn't.
-pub fn recover(top: io.Folder) -> Recovery {
+// This can itself be interrupted, and run again.
+fn undo_or_finish(top: io.Folder) -> Outcome {
   // It says which routes the card has only if the recordings are at just the journal's paths.
-  claim if succeeds and result is :undone {
+  claim if succeeds and result is :checked(:undo) {
     last journal.load(_) returned planned and was_found_with(journal.old_paths(planned))
   }
 
-  claim if succeeds and result is :finished {
+  claim if succeeds and result is :checked(:finish) {
     last journal.load(_) returned planned and was_found_with(journal.new_paths(planned))
   }
 
@@ -94,7 +104,7 @@ pub fn recover(top: io.Folder) -> Recovery {
   if top.stat(work)?.kind != :folder { return :not_needed }
   top.sync_tree(work)
 
-  if top.exists(ready) { return finish_and_check(top) }
+  if top.exists(ready) { return finish(top) }
   if top.exists(draft) { return undo(top) }
   work_folder.clean_up(top)
   :not_needed
@@ -107,21 +117,14 @@ spec fn was_found_with(due: Set<Text>) -> Bool {
 }
 
 // Only the check needs the journal, so no fault of that keeps a recording hidden.
-fn finish_and_check(top: io.Folder) -> Recovery {
-  planned = journal.load(top) catch _ {
-    rearrange.finish(top)
-    return :finished_unchecked
-  }
-
+fn finish(top: io.Folder) -> Outcome {
+  planned: List<Move>? = journal.load(top) catch _ { none }
   rearrange.finish(top)
-  if has_just(top, journal.new_paths(planned), is_finished: true) {
-    :finished
-  } else {
-    :finished_unchecked
-  }
+  made = planned else return :unchecked(:finish)
+  check_card(top, journal.new_paths(made), :finish)
 }
 
-fn undo(top: io.Folder) -> Recovery {
+fn undo(top: io.Folder) -> Outcome {
   planned = journal_unless_lost(top) else {
     work_folder.clear_away(top, draft)
     work_folder.clean_up(top)
@@ -136,25 +139,32 @@ fn undo(top: io.Folder) -> Recovery {
   refuse_stranded(left, "{top.name_of(journal_path)} leaves some recordings out")
   work_folder.clear_away(top, draft)
   work_folder.clean_up(top)
-  if has_just(top, journal.old_paths(planned), is_finished: false) {
-    :undone
-  } else {
-    :undone_unchecked
+  check_card(top, journal.old_paths(planned), :undo)
+}
+
+fn check_card(top: io.Folder, due: Set<Text>, direction: Direction) -> Outcome {
+  match compare(top, due) {
+    :same => :checked(direction)
+    :unclear => :unchecked(direction)
+    :different(differences) => fail Problem.changed(differences, direction)
   }
 }
 
-// Fails with `Changed` unless the card's recordings are at just these paths. It's false if the card
-// can't be read, as when a folder without recordings would shift the routes after it.
-fn has_just(top: io.Folder, due: Set<Text>, is_finished: Bool) -> Bool {
-  claim if succeeds and result { was_found_with(due) }
+// It's unclear if the card can't be read, as when a folder without recordings would shift the
+// routes after it.
+type Comparison = same | unclear | different(List<Difference>)
 
-  found = Set.of(card.recording_paths(top, "") catch _ { return false })
+// Compares the paths of the card's recordings with those that are due.
+fn compare(top: io.Folder, due: Set<Text>) -> Comparison {
+  claim if result is :same { was_found_with(due) }
+
+  found = Set.of(card.recording_paths(top, "") catch _ { return :unclear })
   differences = found.difference(due).map(path => Difference { path, is_extra: true })
     + due.difference(found).map(path => Difference { path, is_extra: false })
-  if not differences.is_empty() { fail Changed { differences, is_finished } }
+  if not differences.is_empty() { return :different(differences) }
 
-  contents = card.read_layout(top) catch _ { return false }
-  Set.of(contents.recordings.map(recording => recording.path)) == due
+  contents = card.read_layout(top) catch _ { return :unclear }
+  if Set.of(contents.recordings.map(recording => recording.path)) == due { :same } else { :unclear }
 }
 
 // A draft's journal, or none if that's lost and the draft has no recordings that need it.
@@ -171,16 +181,8 @@ fn journal_unless_lost(top: io.Folder) -> List<Move>? {
   }
 }
 
-// Nothing says where these recordings belong, so if there are any, the owner has to move them.
-fn refuse_stranded(paths: [Text], reason: LogLine) {
-  if paths.is_empty() { return }
-  for path in paths.sorted() {
-    io.print_error("{system.unquoted_line(path)} is a hidden recording")
-  }
-
-  fail error.other(
-    "{reason}. Move the recordings above out by hand, don't delete .renest, and then try again"
-  )
+fn refuse_stranded(hidden: [Text], reason: LogLine) {
+  if not hidden.is_empty() { fail Problem.stranded(hidden, reason) }
 }
 
 // The present paths of the draft's recordings, without other files among the withdrawn ones.
@@ -234,7 +236,7 @@ fn put_back(top: io.Folder, planned: [Move]) {
     top.sync(folder)  // An earlier try may have put one back without syncing.
   }
 
-  if not taken.is_empty() { fail rearrange.Blocked { taken, has_new_routes: false } }
+  if not taken.is_empty() { fail Problem.blocked(taken, :undo) }
 }
 
 // The path of a file or a link that's where `folder`, or a folder above it, has to be.

@@ -1,7 +1,10 @@
 // What the program writes out. The tables are CSV, which a spreadsheet or a screen reader can take.
 import csv
+import io
+import system
 import ./card { Recording }
 import ./changes { Item }
+import ./outcome { Outcome, Problem }
 import ./plan { Choice, Plan }
 import ./routes { Route }
 
@@ -157,4 +160,45 @@ fn disturbance(plan: Plan) -> Text {
 
   staying = plan.notices.count(notice => notice.route is not none)
   "changes {moved} of {staying} routes, which cost {plan.saving.relearning} presses to relearn"
+}
+
+pub fn print_outcome(ended: Outcome) {
+  start = "The unfinished rearrangement has been"
+  ask = "Ask renest routes for the buttons."
+  io.print_error(match ended {
+    :not_needed => "There was nothing to recover."
+    :cleared => "{start} cleared away. {ask}"
+    :checked(direction) =>
+      "{start} {direction.done}, so the card has its {direction.routes} routes."
+    :unchecked(direction) => "{start} {direction.done}. {ask}"
+  })
+}
+
+// For a problem that the run's own failure will follow. Otherwise main prints this line.
+pub fn print_problem(problem: Problem) { io.print_error("renest: {problem}") }
+
+pub fn print_still_hidden(reason: Str) {
+  io.print_error(
+    "Recordings may be hidden until you run renest recover, which failed just now: {reason}"
+  )
+}
+
+pub fn list_problem(problem: Problem) {
+  print_list(match problem {
+    :repeated(repeats) => repeats.map(repeat => {
+      "The recording {repeat.name} is at both {repeat.first} and {repeat.second}"
+    })
+    :stranded(hidden, _) => hidden.sorted().map(path => "{path} is a hidden recording")
+    :blocked(taken, _) => taken.sorted().map(path => {
+      "{path} is in a hidden recording's way: move it away, and run renest recover"
+    })
+    :changed(differences, _) => differences.sorted_by(one => one.path).map(one => {
+      "{one.path} is {if one.is_extra { "extra" } else { "missing" }}"
+    })
+  })
+}
+
+// A path may have a line break in it, which is escaped, so that each item is always one line.
+fn print_list(items: [Text]) {
+  for item in items { io.print_error("{system.unquoted_line(item)}") }
 }

@@ -2,6 +2,7 @@
 // are the steps that a rearrangement and a recovery share.
 import error
 import io
+import sockets
 import ./card
 
 pub const work = ".renest"
@@ -22,6 +23,12 @@ pub fn is_unfinished(top: io.Folder) -> Bool {
   }
 
   top.exists(draft) or top.exists(ready)
+}
+
+// Stopping halfway would leave recordings hidden, so Ctrl-C or a closed terminal mustn't do that.
+// The change includes telling the owner which routes the card now has.
+pub fn without_interruption<R, E>(change: fn() -> R fails E) -> R {
+  sockets.ignore_signals([:int, :term, :hup, :quit], change)
 }
 
 // The path of the work folder or the journal, if something of the wrong kind is there.
