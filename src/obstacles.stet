@@ -47,7 +47,7 @@ pub fn find(top: io.Folder, lineup: Lineup, plan: Plan) -> List<Obstacle> {
     }
   }
 
-  if work_folder.taken_path(top) is some(path) {
+  if work_folder.path_of_wrong_kind(top) is some(path) {
     found.push(Obstacle { path, reason: :name_needed })
   }
 

@@ -70,22 +70,10 @@ fn pending_moves(top: io.Folder) -> List<Move>? {
   }
 
   planned = try journal_unless_lost(top)
-  drafted = drafted_paths(top)
+  hidden = work_folder.hidden_recordings(top, draft, planned)
   planned
-    .filter(move => drafted.has(move.to) and not move.is_of_copy())
+    .filter(move => hidden.has(move.to) and not move.is_of_copy())
     .map(move => Move { from: "{draft}/{move.to}", to: move.from })
-}
-
-// The recordings in the draft, relative to it, with those that are withdrawn or replaced.
-fn drafted_paths(top: io.Folder) -> Set<Text> {
-  var paths = Set.of(card.recording_paths(top, draft))
-  if top.stat("{draft}/{moves.drafted_archive}")?.kind == :folder {
-    for name in top.list_names("{draft}/{moves.drafted_archive}") {
-      paths.add(moves.archive_path(name))
-    }
-  }
-
-  paths
 }
 
 // This can itself be interrupted, and run again.
@@ -133,10 +121,7 @@ fn undo(top: io.Folder) -> Outcome {
 
   discard_copies(top, planned)  // This comes first, since the card may be full.
   put_back(top, planned.filter(move => not move.is_of_copy()))
-
-  // What the player would skip is a computer's, now that the journal's recordings have left.
-  left = hidden_in_draft(top).filter(path => not names.is_hidden(names.last_in(path)))
-  refuse_stranded(left, "{top.name_of(journal_path)} leaves some recordings out")
+  refuse_stranded(top, planned, "{top.name_of(journal_path)} leaves some recordings out")
   work_folder.clear_away(top, draft)
   work_folder.clean_up(top)
   check_card(top, journal.old_paths(planned), :undo)
@@ -170,7 +155,7 @@ fn compare(top: io.Folder, due: Set<Text>) -> Comparison {
 // A draft's journal, or none if that's lost and the draft has no recordings that need it.
 fn journal_unless_lost(top: io.Folder) -> List<Move>? {
   journal.load(top) catch e {
-    refuse_stranded(hidden_in_draft(top), "{e}")
+    refuse_stranded(top, planned: none, reason: "{e}")
 
     // A disk that fails now may work later, and only the journal lets the copies be deleted.
     if e is io.Error(failed) and (failed.reason is :other or failed.reason.is_transient()) {
@@ -181,34 +166,31 @@ fn journal_unless_lost(top: io.Folder) -> List<Move>? {
   }
 }
 
-fn refuse_stranded(hidden: [Text], reason: LogLine) {
-  if not hidden.is_empty() { fail Problem.stranded(hidden, reason) }
-}
-
-// The present paths of the draft's recordings, without other files among the withdrawn ones.
-fn hidden_in_draft(top: io.Folder) -> List<Text> {
-  drafted_paths(top)
-    .keys()
-    .filter(path => names.is_audio(path) or not path.starts_with(moves.drafted_archive))
-    .map(path => "{draft}/{path}")
+// Fails if the draft still has recordings. Nothing says where they belong, so the owner has to move
+// them.
+fn refuse_stranded(top: io.Folder, planned: [Move]?, reason: LogLine) {
+  hidden = work_folder.hidden_recordings(top, draft, planned)
+  if not hidden.is_empty() {
+    fail Problem.stranded(hidden.map(path => "{draft}/{path}"), reason)
+  }
 }
 
 fn discard_copies(top: io.Folder, planned: [Move]) {
   claim before io.Folder.remove(_, path, _) { journal.is_a_copy(path, planned) }
 
-  drafted = drafted_paths(top)
+  hidden = work_folder.hidden_recordings(top, draft, planned)
   for move in planned {
     if not move.is_of_copy() { continue }
-    if not drafted.has(move.to) {
+    if not hidden.has(move.to) {
       top.remove(move.from)
     } else if not top.exists(move.from) {
       top.remove("{draft}/{move.to}")
     } else {
-      // A power cut left it under both names, so neither can be deleted. See `move_out`.
+      // A power cut left it under both names, so neither can be deleted. See
+      // `work_folder.move_out`.
       for path in ["{draft}/{move.to}", move.from] {
-        Log.line(
-          "A copy had two names, and one is now {work_folder.set_aside(top, path)}. Don't delete it."
-        )
+        spare = work_folder.set_aside(top, path)
+        Log.line("A copy had two names, and one is now {spare}. Don't delete it.")
       }
     }
   }
@@ -216,12 +198,12 @@ fn discard_copies(top: io.Folder, planned: [Move]) {
 
 fn put_back(top: io.Folder, planned: [Move]) {
   // A planned name may be too long for the disk, and then even asking for it fails.
-  drafted = drafted_paths(top)
+  hidden = work_folder.hidden_recordings(top, draft, planned)
   in_old_order = planned.sorted_by(move => move.from.split('/').map(name => names.sort_key(name)))
   var taken = List<Text>()
   for run in in_old_order.chunks_by(move => names.folder_of(move.from)) {
     folder = names.folder_of(run[0].from)
-    returning = run.filter(move => drafted.has(move.to))
+    returning = run.filter(move => hidden.has(move.to))
     if file_in_way_of(top, folder) is some(path) {
       if not returning.is_empty() { taken.push_unique(path) }
       continue

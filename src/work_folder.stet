@@ -4,6 +4,8 @@ import error
 import io
 import sockets
 import ./card
+import ./moves { Move, drafted_archive }
+import ./names
 
 pub const work = ".renest"
 pub const journal_path = ".renest/moves.json"
@@ -32,26 +34,45 @@ pub fn without_interruption<R, E>(change: fn() -> R fails E) -> R {
 }
 
 // The path of the work folder or the journal, if something of the wrong kind is there.
-pub fn taken_path(top: io.Folder) -> Text? {
+pub fn path_of_wrong_kind(top: io.Folder) -> Text? {
   stat = try top.stat(work)
   if stat.kind is not :folder { return work }
   if top.stat(journal_path)?.kind == :folder { journal_path } else { none }
 }
 
-// Ends a draft or a ready one, once its recordings have left. A computer that opened it may have
-// put files of its own there, and those are kept.
-pub fn clear_away(top: io.Folder, folder: Str) {
-  if card.recording_paths(top, folder).first() is some(path) {
-    fail error.other("{top.name_of("{folder}/{path}")} has no place to go back to")
+// The recordings that are hidden in `stage`, which is the draft or the ready one, by their paths in
+// it. `planned` is none if the journal is lost.
+pub fn hidden_recordings(top: io.Folder, stage: Str, planned: [Move]?) -> Set<Text> {
+  var paths = Set.of(card.recording_paths(top, stage))
+  if top.stat("{stage}/{drafted_archive}")?.kind != :folder { return paths }
+
+  // A withdrawn recording has lost its place, so its name may start with a dot, as a computer's own
+  // files do. Only the journal tells them apart, so without it any audio file counts.
+  retiring = (planned else []).filter(move => move.to.starts_with(drafted_archive))
+  journaled = Set.of(retiring.map(move => move.to))
+  for name in top.list_names("{stage}/{drafted_archive}") {
+    path = moves.archive_path(name)
+    may_be_one = names.is_audio(name) and (planned is none or not names.is_hidden(name))
+    if may_be_one or journaled.has(path) { paths.add(path) }
   }
 
-  entries = top.walk(folder, _ => true)
+  paths
+}
+
+// Ends a draft or a ready one, once the journal's recordings have left. A computer that opened it
+// may have put files of its own there, and those are kept.
+pub fn clear_away(top: io.Folder, stage: Str) {
+  if hidden_recordings(top, stage, planned: []).keys().first() is some(path) {
+    fail error.other("{top.name_of("{stage}/{path}")} has no place to go back to")
+  }
+
+  entries = top.walk(stage, _ => true)
   if entries.any(entry => entry.stat.kind is not :folder) {
-    return top.rename_new(folder, free_path(top, leftovers))
+    return top.rename_new(stage, free_path(top, leftovers))
   }
 
-  for entry in entries.reversed() { remove_empty_folder(top, "{folder}/{entry.name}") }
-  remove_empty_folder(top, folder)
+  for entry in entries.reversed() { remove_empty_folder(top, "{stage}/{entry.name}") }
+  remove_empty_folder(top, stage)
 }
 
 // Moves an entry out of the work folder, or returns false if something different has taken `to`.
@@ -93,7 +114,7 @@ fn has_same_contents(top: io.Folder, first: Str, second: Str) -> Bool {
 
 // The player skips the work folder, so it can stay if something else has been put in it.
 pub fn clean_up(top: io.Folder) {
-  if taken_path(top) is none { top.remove(journal_path) }
+  if path_of_wrong_kind(top) is none { top.remove(journal_path) }
   _ = top.remove_folder_if_empty(work)
 }
 
