@@ -2,7 +2,6 @@ import cli
 import error
 import io
 import sockets
-import system
 import ./card
 import ./changes { Lineup }
 import ./counts
@@ -259,14 +258,16 @@ fn make_plans(lineup: Lineup, table: Str, terms: Terms) -> Choice {
 }
 
 // All that plan and apply decide is decided here, so that they can't disagree. It prints the sums,
-// refuses a plan that's chosen but can't be carried out, and lists the folders' names that it
+// refuses a plan that's chosen but can't be carried out, and lists the folders whose titles it
 // drops.
 fn decide(top: io.Folder, lineup: Lineup, table: Str, terms: Terms) -> Choice {
   claim if succeeds { keeps_limit(lineup, result, terms) }
   claim if succeeds and result.plan(terms.threshold) is some(picked) {
-    last list_lost_names(listed, new_routes) returned _
-      and listed == lineup
+    last moves.lost_titles(seen, new_routes) returned lost
+      and seen == lineup
       and new_routes == picked.new_routes
+      and last report.list_lost_titles(listed) returned _
+      and listed == lost
   }
 
   claim never uses files except [files.read]
@@ -284,17 +285,11 @@ fn decide(top: io.Folder, lineup: Lineup, table: Str, terms: Terms) -> Choice {
   chosen = choice.plan(terms.threshold) else return choice
 
   found = obstacles.find(top, lineup, chosen)
-  for obstacle in found { io.print_error(obstacle.line()) }
+  report.list_obstacles(found)
   if not found.is_empty() { fail error.other("clear what's listed above, and try again") }
 
-  list_lost_names(lineup, chosen.new_routes)
+  report.list_lost_titles(moves.lost_titles(lineup, chosen.new_routes))
   choice
-}
-
-fn list_lost_names(lineup: Lineup, new_routes: [routes.Route]) {
-  for path in moves.lost_titles(lineup, new_routes) {
-    io.print_error("{system.unquoted_line(path)} loses its name")
-  }
 }
 
 fn preview(path: Path, counts_path: Path, terms: Terms) {

@@ -1,6 +1,5 @@
 // Finds what the owner has to clear before the card can be given a new nesting.
 import io
-import system
 import unicode
 import ./card { Recording }
 import ./changes { Lineup }
@@ -88,6 +87,3 @@ fn takes(top: io.Folder, name: Str, new_name: Str) -> Bool {
 fn is_unlisted(top: io.Folder, path: Str) -> Bool {
   top.exists(path) and not top.list_names(names.folder_of(path)).has(names.last_in(path))
 }
-
-// A line break in the path is escaped, so that this is always one line.
-pub fn Obstacle.line(self) -> Text { "{system.unquoted_line(@path)} {@reason.advice}" }

@@ -1,9 +1,11 @@
-// What the program writes out. The tables are CSV, which a spreadsheet or a screen reader can take.
+// The tables, the sums and the lists that the program writes out, and what it says of a recovery.
+// The tables are CSV, which a spreadsheet or a screen reader can take.
 import csv
 import io
 import system
 import ./card { Recording }
 import ./changes { Item }
+import ./obstacles { Obstacle }
 import ./outcome { Outcome, Problem }
 import ./plan { Choice, Plan }
 import ./routes { Route }
@@ -160,6 +162,14 @@ fn disturbance(plan: Plan) -> Text {
 
   staying = plan.notices.count(notice => notice.route is not none)
   "changes {moved} of {staying} routes, which cost {plan.saving.relearning} presses to relearn"
+}
+
+pub fn list_obstacles(found: [Obstacle]) {
+  print_list(found.map(obstacle => "{obstacle.path} {obstacle.reason.advice}"))
+}
+
+pub fn list_lost_titles(folders: [Text]) {
+  print_list(folders.map(path => "{path} loses its name"))
 }
 
 pub fn print_outcome(ended: Outcome) {
