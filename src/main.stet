@@ -3,20 +3,17 @@ import error
 import io
 import sockets
 import ./card
-import ./changes { Lineup }
 import ./counts
+import ./decision { asks_for_changes, decide, is_for_the_inputs, keeps_limit, shows_decision }
 import ./journal
-import ./moves
-import ./names
 import ./obstacles
-import ./plan { Choice }
 import ./rearrange
 import ./recovery
 import ./report
 import ./routes
 import ./saving
 import ./search
-import ./sources
+import ./terms { Terms }
 import ./work_folder
 
 // The only files that are ever written or deleted are the journal and the copies in a draft.
@@ -92,21 +89,7 @@ type Command =
   | apply(card: cli.File, counts: cli.File, Terms)  // rearrange the card, if that saves enough
   | recover(card: cli.File)                         // finish or undo an interrupted apply
 
-data Terms {
-  threshold: Size,     // rearrange only to save more presses than this, after relearning
-  relearn: u32 = 5,    // the presses that one wrong try at a changed route wastes
-  changes: cli.File?,  // a table of recordings to add, replace and withdraw
-  max_depth: Size?,    // the most folders that a recording may be inside
-}
-
 Options is cli.Cli { command as "COMMAND" }
-
-Terms is cli.Cli {
-  threshold as "--threshold PRESSES",
-  relearn as "--relearn PRESSES",
-  changes as "--changes FILE",
-  max_depth as "--max-depth N"
-}
 
 // The caller holds the card's lock.
 fn read_finished(top: io.Folder) -> card.Contents {
@@ -145,153 +128,6 @@ fn print_blank_counts(path: Path) {
   io.write_stdout(counts.blank(contents.recordings))
 }
 
-// The plans are the search's answers for the card that was last read, and for the changes, plays
-// and pins in the owner's files. That leaves no choice, so plan and apply get the same ones from
-// the same inputs.
-spec fn is_for_the_inputs(choice: Choice, lineup: Lineup, counts_path: Path, terms: Terms) -> Bool {
-  last card.read returned found
-    and last read_changes(given) returned rows
-    and given == terms
-    and Lineup.new(found, rows) returns listed
-    and listed == lineup
-    and last io.read_text(path, _) returned table
-    and path == counts_path
-    and is_for_the_counts(choice, lineup, table, terms)
-}
-
-spec fn is_for_the_counts(choice: Choice, lineup: Lineup, table: Str, terms: Terms) -> Bool {
-  counts.are_notices_of(choice.best.notices, lineup.items, table)
-    and counts.keeps_pins(choice.best.new_routes, lineup.items, table)
-    and (if choice.gentle is some(gentle) {
-      counts.keeps_pins(gentle.new_routes, lineup.items, table)
-    })
-    and plan.is_searched(
-      choice,
-      choice.best.notices,
-      terms.relearn,
-      asks_for_changes(lineup, terms),
-      terms.max_depth,
-    )
-}
-
-// Giving a limit that the card is deeper than counts as asking for changes.
-spec fn asks_for_changes(lineup: Lineup, terms: Terms) -> Bool {
-  lineup.has_changes or any recording in lineup.contents.recordings {
-    not routes.stays_within(recording.route, terms.max_depth)
-  }
-}
-
-// The table gives the chosen plan's buttons if there is one, and otherwise those that the card has.
-spec fn shows_decision(table: [u8], lineup: Lineup, choice: Choice, threshold: Size) -> Bool {
-  if choice.plan(threshold) is some(chosen) {
-    report.shows_changes(table, lineup.items, lineup.withdrawn, chosen.new_routes)
-  } else {
-    report.shows_no_changes(table, lineup.contents.recordings)
-  }
-}
-
-// None of the routes that `shows_decision` gives for the card as it will be enters more folders
-// than the limit allows. The last enter plays the recording.
-spec fn keeps_limit(lineup: Lineup, choice: Choice, terms: Terms) -> Bool {
-  most = terms.max_depth else return true
-  if choice.plan(terms.threshold) is some(chosen) {
-    every route in chosen.new_routes { route.size <= most + 1 }
-  } else {
-    every recording in lineup.contents.recordings { recording.route.size <= most + 1 }
-  }
-}
-
-fn read_changes(terms: Terms) -> List<changes.Row> {
-  claim if succeeds {
-    if terms.changes is some(named) {
-      last io.read_text(path, _) returned table
-        and path == named.path()
-        and changes.read_rows(table) returns rows
-        and result == rows
-    } else {
-      result.is_empty()
-    }
-  }
-
-  file = terms.changes else return []
-  text = io.read_text(file.path())
-  changes.read_rows(text) catch e { fail error.other("in the changes, {e}") }
-}
-
-fn make_lineup(contents: card.Contents, rows: [changes.Row]) -> Lineup {
-  claim if succeeds {
-    Lineup.new(contents, rows) returns listed and result == listed
-  }
-
-  claim never uses files except [files.read]
-
-  {
-    lineup = Lineup.new(contents, rows)
-    for item in lineup.items {
-      if item.source is some(source) { sources.check(source) }
-    }
-
-    lineup
-  } catch e {
-    fail error.other("in the changes, {e}")
-  }
-}
-
-fn make_plans(lineup: Lineup, table: Str, terms: Terms) -> Choice {
-  claim if succeeds { is_for_the_counts(result, lineup, table, terms) }
-
-  notices = counts.notices_for(lineup.items, table) catch e {
-    if lineup.has_changes {
-      fail error.other("in the counts, once the changes are made, {e}")
-    }
-
-    fail error.other("in the counts, {e}")
-  }
-
-  must_change = lineup.has_changes or lineup.contents.is_deeper_than(terms.max_depth)
-  Choice.new(notices, terms.relearn, must_change, terms.max_depth) catch search.LostPin(lost) {
-    name = lineup.items[lost.index].name
-    when: LogLine = if lineup.has_changes { "after these changes, " } else { "" }
-    nesting: LogLine = if terms.max_depth is none { "nesting" } else { "nesting within the limit" }
-    fail error.other("{when}no {nesting} keeps the pin of {name} and those before it")
-  }
-}
-
-// All that plan and apply decide is decided here, so that they can't disagree. It prints the sums,
-// refuses a plan that's chosen but can't be carried out, and lists the folders whose titles it
-// drops.
-fn decide(top: io.Folder, lineup: Lineup, table: Str, terms: Terms) -> Choice {
-  claim if succeeds { keeps_limit(lineup, result, terms) }
-  claim if succeeds and result.plan(terms.threshold) is some(picked) {
-    last moves.lost_titles(seen, new_routes) returned lost
-      and seen == lineup
-      and new_routes == picked.new_routes
-      and last report.list_lost_titles(listed) returned _
-      and listed == lost
-  }
-
-  claim never uses files except [files.read]
-
-  if lineup.items.size > names.max_recordings {
-    fail error.other("a card of over {names.max_recordings} recordings can't be rearranged")
-  }
-
-  if terms.max_depth is some(most) and lineup.contents.is_deeper_than(most) {
-    io.print_error("The card is deeper than the limit of {most}.")
-  }
-
-  choice = make_plans(lineup, table, terms)
-  io.print_error(report.summary(choice, terms.threshold))
-  chosen = choice.plan(terms.threshold) else return choice
-
-  found = obstacles.find(top, lineup, chosen)
-  report.list_obstacles(found)
-  if not found.is_empty() { fail error.other("clear what's listed above, and try again") }
-
-  report.list_lost_titles(moves.lost_titles(lineup, chosen.new_routes))
-  choice
-}
-
 fn preview(path: Path, counts_path: Path, terms: Terms) {
   // It prints one table, of what it decided for a card that has no recordings hidden in a draft.
   claim before io.write_stdout(table) {
@@ -321,11 +157,11 @@ fn preview(path: Path, counts_path: Path, terms: Terms) {
   claim never uses files except [files.read, io.Folder.lock]
 
   top = io.Folder.open_to_read(path)
-  rows = read_changes(terms)
+  rows = decision.read_changes(terms)
   counted = io.read_text(counts_path)
   lock = top.lock(shared: true)
   contents = read_finished(top)
-  lineup = make_lineup(contents, rows)
+  lineup = decision.make_lineup(contents, rows)
   choice = decide(top, lineup, counted, terms)
   drop(lock)  // Whatever reads the table may want a turn too.
 
@@ -419,13 +255,13 @@ fn apply(path: Path, counts_path: Path, terms: Terms) {
   ]
 
   top = io.Folder.open_to_edit(path)
-  rows = read_changes(terms)
+  rows = decision.read_changes(terms)
   counted = io.read_text(counts_path)
   lock = top.lock()
   if work_folder.is_unfinished(top) { recovery.recover(top) }
 
   contents = card.read(top)
-  lineup = make_lineup(contents, rows)
+  lineup = decision.make_lineup(contents, rows)
   choice = decide(top, lineup, counted, terms)
   recovery.clear_work_folder(top)
   if choice.plan(terms.threshold) is some(chosen) {

@@ -4,6 +4,7 @@ import sim
 import tasks
 import ./least
 import ./model
+import ./names
 import server/scenarios {
   CommandResult, check_all_or_nothing, check_concurrent, start_command, main_host, run_command,
   read_file, write_file,
