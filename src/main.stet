@@ -3,10 +3,12 @@ import error
 import io
 import sockets
 import ./card
+import ./changes { Lineup }
 import ./counts
 import ./decision { asks_for_changes, decide, is_for_the_inputs, keeps_limit, shows_decision }
 import ./journal
 import ./obstacles
+import ./plan { Plan }
 import ./rearrange
 import ./recovery
 import ./report
@@ -264,25 +266,29 @@ fn apply(path: Path, counts_path: Path, terms: Terms) {
   lineup = decision.make_lineup(contents, rows)
   choice = decide(top, lineup, counted, terms)
   recovery.clear_work_folder(top)
-  if choice.plan(terms.threshold) is some(chosen) {
-    work_folder.without_interruption(() => {
-      rearrange.carry_out(top, lineup, chosen) catch e {
-        recovery.recover_after_failure(top)
-        fail e
-      }
 
-      io.print_error("The card has been rearranged.")
-    })
-  }
-
-  drop(lock)  // Whatever reads the table may want a turn too.
-  if choice.plan(terms.threshold) is some(chosen) {
-    io.write_stdout(report.changes_table(lineup.items, lineup.withdrawn, chosen.new_routes))
+  buttons = if choice.plan(terms.threshold) is some(chosen) {
+    rearrange_or_recover(top, lineup, chosen)
+    report.changes_table(lineup.items, lineup.withdrawn, chosen.new_routes)
   } else {
     io.print_error("The card stays as it is.")
     prove lineup.contents.recordings == contents.recordings
-    io.write_stdout(report.no_changes_table(contents.recordings))
+    report.no_changes_table(contents.recordings)
   }
+
+  drop(lock)  // Whatever reads the table may want a turn too.
+  io.write_stdout(buttons)
+}
+
+fn rearrange_or_recover(top: io.Folder, lineup: Lineup, chosen: Plan) {
+  work_folder.without_interruption(() => {
+    rearrange.carry_out(top, lineup, chosen) catch e {
+      recovery.recover_after_failure(top)
+      fail e
+    }
+
+    io.print_error("The card has been rearranged.")
+  })
 }
 
 fn recover(path: Path) {
