@@ -2,9 +2,11 @@
 import file_details
 import sim
 import tasks
+import ./card
 import ./least
 import ./model
 import ./names
+import ./saving
 import server/scenarios {
   CommandResult, check_all_or_nothing, check_concurrent, start_command, main_host, run_command,
   read_file, write_file,
