@@ -50,7 +50,7 @@ Both give the sums on standard error, and the buttons on standard output:
   out. A number of six digits or more before `__` is yours, so `20270109__sorteo.mp3` becomes
   `001__20270109__sorteo.mp3`, and its row in the counts needs the date too. A shorter number is taken
   for a place and replaced: `2026__navidad.mp3` loses its year, and `2026-navidad.mp3` keeps it.
-- Your name for a folder is kept while some folder holds just the same recordings. With new buttons, `plan`
+- Your name for a folder, its *title*, is kept while some folder holds just the same recordings. With new buttons, `plan`
   and `apply` list each one that isn't, by its path before the run, as in `1 Avisos loses its name`.
 - If `apply` is cut off, some recordings may be hidden from the player. `renest recover card` brings
   them back, with all of the old routes or all of the new ones. The next `apply` does that too.
@@ -239,7 +239,7 @@ Below, you *ask for changes* by giving a table of them, or a limit that the card
 - The counts and the changes are read before a run waits for other runs on the card.
 
 **Checked on every run**, with a proof that the check is right and can't be skipped
-- The new routes give each recording one place of its own, in order, and leave no place empty. Every
+- The new routes give each recording one position of its own, in order, and leave none empty. Every
   pinned recording that's already on the card keeps its route. No route goes deeper than your limit.
 - The new folders are read back before they go to the top of the card. They have to hold just the
   recordings that the card should have, in order, each at its new route and with its own name. Each has

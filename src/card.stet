@@ -62,7 +62,7 @@ fn Contents.add_folder(edit self, top: io.Folder, folder: Str, route_here: [Size
       @add_folder(top, path, route)
     } else {
       stamp = stamp_of(entry.stat)
-      @recordings.push(Recording { name: names.without_number(entry.name), path, route, stamp })
+      @recordings.push(Recording { name: names.without_place(entry.name), path, route, stamp })
     }
   }
 }
@@ -106,5 +106,5 @@ pub fn recording_paths(top: io.Folder, folder: Str) -> List<Text> {
 }
 
 fn is_shown(entry: io.Entry) -> Bool {
-  not names.is_hidden(entry.name) and (entry.stat.kind is not :file or names.is_audio(entry.name))
+  not names.is_skipped(entry.name) and (entry.stat.kind is not :file or names.is_audio(entry.name))
 }

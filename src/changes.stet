@@ -164,7 +164,7 @@ spec fn is_followed(row: Row, before: [Item], after: [Item]) -> Bool {
 
   any at in 0..after.size {
     after[at].source == row.recording
-      and after[at].name == names.without_number(names.last_in(row.recording))
+      and after[at].name == names.without_place(names.last_in(row.recording))
       and if row.change == "add" {
         after[at].present is none
           and after[..at] + after[at + 1..] == before
@@ -202,10 +202,10 @@ fn follow(edit items: List<Item>, edit changed: Set<Text>, row: Row, recordings:
   changed.add(name)
   if change is :add { return add(edit items, name, row) }
 
-  place = items.find_where(item => item.name == name)
+  index = items.find_where(item => item.name == name)
     else fail error.other("there's no {name} on the card for the row of {row.recording}")
   if change is :replace {
-    items[place].source = row.recording
+    items[index].source = row.recording
   } else {
     items.retain(item => item.name != name)
   }
@@ -229,11 +229,11 @@ pub fn Lineup.retired(self) -> List<Recording> {
 // The name that a file will be known by on the card.
 fn source_name(path: Str) -> Str {
   file = names.last_in(path)
-  if names.is_hidden(file) or not names.is_audio(file) {
+  if names.is_skipped(file) or not names.is_audio(file) {
     fail error.other("{path} isn't a recording")
   }
 
-  names.without_number(file)
+  names.without_place(file)
 }
 
 fn add(edit items: List<Item>, name: Str, row: Row) {
@@ -241,13 +241,13 @@ fn add(edit items: List<Item>, name: Str, row: Row) {
     fail error.other("{row.recording} can't be added, since {name} is on the card")
   }
 
-  var place = 0
+  var index = 0
   if not row.after.is_empty() {
     before = items.find_where(item => item.name == row.after) else fail error.other(
       "{row.recording} can't follow {row.after}, which isn't on the card by then"
     )
-    place = before + 1
+    index = before + 1
   }
 
-  items.insert(place, Item { name, present: none, source: row.recording })
+  items.insert(index, Item { name, present: none, source: row.recording })
 }

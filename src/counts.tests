@@ -32,14 +32,14 @@ table Pin    | cell: Str | is_pinned: Bool {
   from_sheet | "TRUE"    | true
 }
 
-data DrawnRow { plays: u32, pin: Pin, place: u8 }
+data DrawnRow { plays: u32, pin: Pin, sort_key: u8 }
 
 // The claims begin where the cells have been read, so this covers the reading.
 test "each row's plays and pin reach its own recording" (drawn: List<DrawnRow>) {
   separator = each(",", ";")
   var lines = List<(u8, Text)>(), expected = List<Notice>()
   for index, row in drawn {
-    lines.push((row.place, "{row.pin.cell}{separator}{index}.mp3{separator}{row.plays}\n"))
+    lines.push((row.sort_key, "{row.pin.cell}{separator}{index}.mp3{separator}{row.plays}\n"))
     expected.push(Notice { route: [index], plays: row.plays, is_pinned: row.pin.is_pinned })
   }
 

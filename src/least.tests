@@ -1,6 +1,6 @@
 // The least score of any nesting, at any depth or within a limit, for cards whose nestings are too
 // many to list. It calls none of the program's code, and takes none of the search's short cuts: it
-// tries every run of recordings at every place, and never packs a score into one number.
+// tries every run of recordings at every slot, and never packs a score into one number.
 import ./model
 import ./saving { Notice }
 
@@ -14,7 +14,7 @@ pub fn ranked(parts: Score, is_gentle: Bool) -> Score {
 }
 
 // The least score of each run, by its first recording and its end, as the entries of a folder from
-// some place on. It's none if the run can't go there.
+// some slot on. It's none if the run can't go there.
 type Runs = List<List<Score?>>
 
 type Card {
@@ -22,7 +22,7 @@ type Card {
   relearn: Int,
   is_gentle: Bool,
   max_depth: Size?,
-  far_runs: Map<(Int, Int), Runs>,  // by `far_key`, for a place that's past every old route
+  far_runs: Map<(Int, Int), Runs>,  // by `far_key`, for a slot that's past every old route
 }
 
 // It's none if no nesting keeps the pins.
@@ -49,7 +49,7 @@ pub fn score(
   card.runs_at([0])[0][notices.size]
 }
 
-// `depth` is the number of folders that the place is inside, which only matters under a limit.
+// `depth` is the number of folders that the slot is inside, which only matters under a limit.
 fn Card.far_key(self, presses: Int, depth: Int) -> (Int, Int) {
   (presses, if @max_depth is none { 0 } else { depth })
 }
@@ -59,30 +59,30 @@ fn Card.far(self, presses: Int, depth: Int) -> Runs {
   @far_runs.get(@far_key(presses, depth)) else no_runs(@notices.size)
 }
 
-fn Card.runs_at(self, place: List<Size>) -> Runs {
-  (presses, depth) = (model.count_presses(place), place.size - 1)
+fn Card.runs_at(self, slot: List<Size>) -> Runs {
+  (presses, depth) = (model.count_presses(slot), slot.size - 1)
   if @max_depth is some(most) and depth > most { return no_runs(@notices.size) }
-  if not @notices.any(notice => notice.route is some(route) and leads_to(place, route)) {
+  if not @notices.any(notice => notice.route is some(route) and leads_to(slot, route)) {
     return @far(presses, depth)
   }
 
   alone = @notices.map(notice => {
-    if notice.route == place {
+    if notice.route == slot {
       some(ranked((notice.plays * presses, 0, presses), @is_gentle))
     } else {
       @moved(notice, presses)
     }
   })
 
-  var next = copy place
-  next[place.size - 1] += 1
-  best_of(alone, @runs_at(place + [0]), @runs_at(next))
+  var next = copy slot
+  next[slot.size - 1] += 1
+  best_of(alone, @runs_at(slot + [0]), @runs_at(next))
 }
 
-// Whether next and enter can go on from this place to the end of the route.
-fn leads_to(place: [Size], route: [Size]) -> Bool {
-  level = place.size - 1
-  route.size > level and route[..level] == place[..level] and route[level] >= place[level]
+// Whether next and enter can go on from this slot to the end of the route.
+fn leads_to(slot: [Size], route: [Size]) -> Bool {
+  level = slot.size - 1
+  route.size > level and route[..level] == slot[..level] and route[level] >= slot[level]
 }
 
 fn Card.moved(self, notice: Notice, presses: Int) -> Score? {
@@ -94,7 +94,7 @@ fn Card.moved(self, notice: Notice, presses: Int) -> Score? {
   ranked((notice.plays * presses + @relearn * min(Int(notice.plays), 10), 1, presses), @is_gentle)
 }
 
-// A place holds one recording `alone`, or a folder with a run `inside`. The rest come `after` it.
+// A slot holds one recording `alone`, or a folder with a run `inside`. The rest come `after` it.
 fn best_of(alone: [Score?], inside: Runs, after: Runs) -> Runs {
   count = alone.size
   var runs = no_runs(count)

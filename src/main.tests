@@ -523,7 +523,7 @@ type Oddities = List<Oddity> where it.size <= 4
 
 table Litter | entry: Str  | file: Str {
   picture    | "cover.jpg" | "cover.jpg"
-  hidden     | "._x.mp3"   | "._x.mp3"
+  dot_file   | "._x.mp3"   | "._x.mp3"
   trash      | ".Trashes"  | ".Trashes/501/x.mp3"
 }
 
@@ -2511,7 +2511,7 @@ test "an apply that's undone for a recording that was added meanwhile lists it" 
   )
 }
 
-fn lost_names(done: CommandResult) -> List<Text> { listed_before(" loses its name", done) }
+fn lost_titles(done: CommandResult) -> List<Text> { listed_before(" loses its name", done) }
 
 test "plan and apply list the folders that lose their names" with scenarios {
   command = each("plan", "apply")
@@ -2521,10 +2521,10 @@ test "plan and apply list the folders that lose their names" with scenarios {
       "",
       "apertura.mp3,12,no cierre.mp3,8,no navidad.mp3,3,no oro.mp3,2,no cupon.mp3,400,no",
     )
-    expect lost_names(run_command("{command} card counts --threshold 1000")).is_empty()
+    expect lost_titles(run_command("{command} card counts --threshold 1000")).is_empty()
 
     done = run_command("{command} card counts --threshold 0")
-    expect lost_names(done) == ["1 Avisos", "2 Rascas"]
+    expect lost_titles(done) == ["1 Avisos", "2 Rascas"]
     expect done.exit_code == 0 and done.stdout == """
       recording,presses,buttons,old buttons
       apertura.mp3,2,"enter, enter",
@@ -2604,8 +2604,8 @@ test "each name that the owner gave a folder is either kept or listed" (
       }
     })
 
-    expect lost_names(applied) == lost.sorted().map(path => path.replace("\n", "\\x0a"))
-    expect lost_names(planned) == lost_names(applied)
+    expect lost_titles(applied) == lost.sorted().map(path => path.replace("\n", "\\x0a"))
+    expect lost_titles(planned) == lost_titles(applied)
   })
 }
 
@@ -2619,7 +2619,7 @@ test "a folder's name is listed before it's dropped, in case apply is cut off" w
       applied = run_command(with_limit("apply", 0, 0))
       is_past_the_end = mend_disk(stays_broken: true)
       expect run_command("recover card").exit_code == 0
-      expect paths_in_play() == ["Avisos/a.mp3"] or lost_names(applied) == ["Avisos"]
+      expect paths_in_play() == ["Avisos/a.mp3"] or lost_titles(applied) == ["Avisos"]
     })
 
     calls += 1

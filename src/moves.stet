@@ -62,7 +62,7 @@ pub fn to_routes(lineup: Lineup, new_routes: [Route]) -> List<Move> {
   moves
 }
 
-// There's one move for each recording, which takes its file to its own name and number. If it's
+// There's one move for each recording, which takes its file to its own name and place. If it's
 // added or replaced, that's its own copy.
 pub spec fn keep_their_names(moves: [Move], items: [Item]) -> Bool {
   moves.size == items.size

@@ -3,7 +3,7 @@ import ./card { Contents }
 import ./changes
 import ./model
 
-test "a recording is numbered, in folders that are named for their ranges" {
+test "a recording gets its place, in folders that are named for their ranges" {
   recordings = List.filled_by(4, index => {
     name = ["d.mp3", "c.mp3", "b.mp3", "a.mp3"][index]
     Recording { name, path: "{index}__{name}", route: [index] }

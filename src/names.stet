@@ -1,4 +1,6 @@
-// What the names on a card mean to the player.
+// What the names on a card mean to the player and to the program. In
+// `002-005__Rascas/004__oro.mp3`, 004 is the recording's place, 002-005 is the folder's range of
+// places, and Rascas is its title.
 import system
 
 const audio_extensions: List<Text> = [
@@ -16,8 +18,8 @@ const system_folders: List<Text> = [
 
 const digits = ascii_set("0123456789")
 
-// Separates the number that keeps an entry in its place from the entry's own name.
-const number_mark = "__"
+// Separates a place from a recording's name, or a range from a folder's title.
+const place_mark = "__"
 const least_digits = 3
 
 // A longer number is the owner's, such as a date, so no recording can be given a longer place.
@@ -31,17 +33,18 @@ pub fn is_audio(name: Str) -> Bool {
   audio_extensions.has(extension.lower_ascii())
 }
 
-pub fn is_hidden(name: Str) -> Bool {
+// The player shows no entry with such a name, whatever it holds.
+pub fn is_skipped(name: Str) -> Bool {
   name.starts_with(".") or system_folders.has(name.lower_ascii())
 }
 
 // A recording is known by this name wherever it's moved to.
-pub fn without_number(name: Str) -> Str {
+pub fn without_place(name: Str) -> Str {
   claim result == name or is_place_before(name, result)
 
-  number_end = name.skip(0, digits)
-  if not (1 <= number_end <= most_digits) { return name }
-  name[number_end..].strip_prefix(number_mark) else name
+  place_end = name.skip(0, digits)
+  if not (1 <= place_end <= most_digits) { return name }
+  name[place_end..].strip_prefix(place_mark) else name
 }
 
 // `name` is a number of up to five digits, then the mark, and then `rest`.
@@ -52,23 +55,22 @@ spec fn is_place_before(name: [u8], rest: [u8]) -> Bool {
     and every byte in name[..size] { '0' <= byte <= '9' }
 }
 
-// Names the recording at `index` among `count`. A recording's number is its place on the whole
-// card, and a folder's name is the range that it holds, so any nesting sorts in the recordings'
-// order.
+// Names the recording at `index` among `count`. Places count along the whole card, and a folder's
+// name is the range that it holds, so any nesting sorts in the recordings' order.
 pub fn for_recording(name: Str, index: Size, count: Size) -> Text {
-  "{number(index, count)}{number_mark}{name}"
+  "{place_of(index, count)}{place_mark}{name}"
 }
 
 // However often a recording is moved, it's known by the same name, and so keeps its row and its
 // pin.
 pub proof fn name_survives_a_move(name: Str, index: Size, count: Size) {
   require index < count <= max_recordings
-  claim without_number(for_recording(name, index, count)) == name
+  claim without_place(for_recording(name, index, count)) == name
 }
 
 pub fn for_folder(title: Str, first: Size, last: Size, count: Size) -> Text {
-  range = "{number(first, count)}-{number(last, count)}"
-  if title.is_empty() { range } else { "{range}{number_mark}{title}" }
+  range = "{place_of(first, count)}-{place_of(last, count)}"
+  if title.is_empty() { range } else { "{range}{place_mark}{title}" }
 }
 
 // Counts the bytes that the disk gets, which are fewer than the text's if the name isn't UTF-8.
@@ -76,16 +78,16 @@ pub fn fits(name: Str) -> Bool { system.raw_name_bytes(name).size <= max_name_by
 
 // The part of a folder's name that the owner chose, which may be empty. An owner's name can look
 // like a range too, as 2026-2027 does. So ours has to be the range that the folder holds now, or
-// one that covers the number of a file in it.
+// one that covers the place of a file in it.
 pub fn folder_title(name: Str, range_now: Str, files: [Text]) -> Str {
-  (range, title) = name.cut_text(number_mark)
+  (range, title) = name.cut_text(place_mark)
   if range != range_now and not files.any(file => covers(range, file)) { return name }
   title else ""
 }
 
 fn covers(range: Str, file: Str) -> Bool {
   (first, some(last)) = range.cut('-') else return false
-  (place, some(_)) = file.cut_text(number_mark) else return false
+  (place, some(_)) = file.cut_text(place_mark) else return false
   least_digits <= place.size <= most_digits
     and [first, place, last].all(part => part.size == place.size and part.to_u64() is not none)
     and first <= place <= last
@@ -98,7 +100,7 @@ pub fn folder_of(path: Str) -> Str {
   folder
 }
 
-fn number(index: Size, count: Size) -> Text {
+fn place_of(index: Size, count: Size) -> Text {
   (index + 1).zero_pad(max("{count}".size, least_digits))
 }
 
@@ -150,12 +152,12 @@ fn with_padded_numbers(name: Str, width: Size) -> List<u8> {
 expect is_audio("Cupón.MP3") and not is_audio("mp3") and not is_audio("cupón.mp3.txt")
 
 test "only a short number with the mark is dropped from a name" {
-  expect without_number("012__sorteo.mp3") == "sorteo.mp3"
-  expect without_number("012__2027__sorteo.mp3") == "2027__sorteo.mp3"
-  expect without_number("99999__sorteo.mp3") == "sorteo.mp3"
-  expect without_number("000001__sorteo.mp3") == "000001__sorteo.mp3"
-  expect without_number("2027 sorteo.mp3") == "2027 sorteo.mp3"
-  expect without_number("__sorteo.mp3") == "__sorteo.mp3"
+  expect without_place("012__sorteo.mp3") == "sorteo.mp3"
+  expect without_place("012__2027__sorteo.mp3") == "2027__sorteo.mp3"
+  expect without_place("99999__sorteo.mp3") == "sorteo.mp3"
+  expect without_place("000001__sorteo.mp3") == "000001__sorteo.mp3"
+  expect without_place("2027 sorteo.mp3") == "2027 sorteo.mp3"
+  expect without_place("__sorteo.mp3") == "__sorteo.mp3"
 }
 
 test "an order is plain unless it depends on case or on how numbers are compared" {
@@ -174,7 +176,7 @@ test "each of Spanish's accented letters may be read as its plain one" {
   expect not is_plainly_before("{plain} 10.mp3", "{accented} 2.mp3")
 }
 
-test "numbers are all as wide as the largest" {
+test "places are all as wide as the largest" {
   expect for_recording("a.mp3", 0, 999) == "001__a.mp3"
   expect for_recording("a.mp3", 0, 1000) == "0001__a.mp3"
   expect for_folder("", 8, 999, 1000) == "0009-1000"

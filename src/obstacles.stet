@@ -61,7 +61,7 @@ fn in_way_of_archive(top: io.Folder, retired: [Recording]) -> List<Obstacle> {
     found.push(Obstacle { path: moves.archive, reason: :name_needed })
   }
 
-  // They lose their folders and their numbers there, which may be all that kept them apart.
+  // They lose their folders and their places there, which may be all that kept them apart.
   for _, alike in retired.group_by(recording => unicode.name_key(recording.name)) {
     for index, recording in alike {
       if alike[..index].any(other => answers_to(top, recording, other.name)) {

@@ -1,12 +1,13 @@
 // Changes the card. Its recordings are only ever renamed, so it needs room just for the sources
 // that are copied in, and it uses no links or swaps, which a card's file system lacks.
 //
-// The recordings are first moved into a hidden draft of the new nesting. Until the draft has been
+// The recordings are first hidden in a draft of the new nesting. Until the draft has been
 // checked they can be put back. Renaming the draft to "ready" commits to it, and its entries then
 // move to the top. So after an interruption, a draft is undone and a ready one is finished.
 //
-// Withdrawn and replaced files go into a hidden folder of the draft, so the same rename commits to
-// them. Sources are copied into another before anything moves, and undoing deletes those copies.
+// Withdrawn and replaced files go into a folder of the draft that the player would skip, so the
+// same rename commits to them. Sources are copied into another before anything moves, and undoing
+// deletes those copies.
 import error
 import io
 import ./card { Recording, Stamp }
@@ -143,7 +144,7 @@ fn build_draft(top: io.Folder, planned: [Move], old_folders: [Text]) {
 // Reads the draft as the player would, and sees that nothing at the top is in its way.
 fn is_draft_right(top: io.Folder, lineup: Lineup, stamps: [Stamp], plan: Plan) -> Bool {
   for name in top.list_names(draft) {
-    if not names.is_hidden(name) and top.exists(name) { fail top.error(name, :exists) }
+    if not names.is_skipped(name) and top.exists(name) { fail top.error(name, :exists) }
   }
 
   drafted = card.read(top.subfolder(draft)).recordings

@@ -55,7 +55,7 @@ fn refuse_repeats(top: io.Folder) {
 
   var firsts = Map<Text, Text>(), repeats = List<Repeat>()
   for path, present in present_paths {
-    name = names.without_number(names.last_in(path))
+    name = names.without_place(names.last_in(path))
     first = firsts.get_or_insert(name, present)
     if first != present { repeats.push(Repeat { name, first, second: present }) }
   }

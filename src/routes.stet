@@ -53,7 +53,7 @@ pub spec fn stays_within(route: [Size], max_depth: Size?) -> Bool {
 }
 
 // The routes part in some folder, where `first` takes an earlier entry. So they lead to different
-// places, and neither goes through the other's recording.
+// entries, and neither goes through the other's recording.
 pub spec fn comes_before(first: [Size], second: [Size]) -> Bool {
   any level in 0..min(first.size, second.size) { parts_at(first, second, level) }
 }

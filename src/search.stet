@@ -30,7 +30,7 @@ data Slot { route: Route, shape: Shape, room: Room }
 // Puts the recordings in first..end in a slot, which is an index into the search's slots.
 data Step { previous: Size?, slot: Size, first: Size, end: Size }
 
-// A recording that's on the card already. `index` is its place among the notices.
+// A recording that's on the card already. `index` is that of its notice.
 data OldRoute { index: Size, route: Route }
 
 // No nesting within the limit keeps the pin of the notice at `index` along with the pins before it.

@@ -52,7 +52,7 @@ pub fn hidden_recordings(top: io.Folder, stage: Str, planned: [Move]?) -> Set<Te
   journaled = Set.of(retiring.map(move => move.to))
   for name in top.list_names("{stage}/{drafted_archive}") {
     path = moves.archive_path(name)
-    may_be_one = names.is_audio(name) and (planned is none or not names.is_hidden(name))
+    may_be_one = names.is_audio(name) and (planned is none or not names.is_skipped(name))
     if may_be_one or journaled.has(path) { paths.add(path) }
   }
 

@@ -152,7 +152,7 @@ def check_odd_sources(card, names):
 
 
 def check_obstacles(card, names):
-    """Gives each recording the hidden file that a Mac would, and has the last one played most."""
+    """Gives each recording the ._ file that a Mac would, and has the last one played most."""
     litter = [path.with_name(f"._{path.name}") for path in card.rglob("*.mp3")]
     for path in litter:
         path.touch()
@@ -198,8 +198,8 @@ def listed(ending, done):
     return re.findall(f"^(.*) {ending}$", done.stderr, re.MULTILINE)
 
 
-def check_lost_names(card, names):
-    """Each recording is given a named folder of its own, which a limit of 0 then takes away."""
+def check_lost_titles(card, names):
+    """Each recording is given a titled folder of its own, which a limit of 0 then takes away."""
     folders = [name.removesuffix(".mp3") for name in names]
     for folder, name in zip(folders, names):
         (card / folder).mkdir()
@@ -289,6 +289,6 @@ assert outcomes == {False, True}
 card, names = make_card(3)
 check_link(card, names[0])
 
-check_lost_names(*make_card(300))
+check_lost_titles(*make_card(300))
 check_recovery(*make_card(2000))
 check_too_many(*make_card(100_000))
