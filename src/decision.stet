@@ -5,7 +5,6 @@ import io
 import ./card
 import ./changes { Lineup }
 import ./counts
-import ./moves
 import ./names
 import ./obstacles
 import ./plan { Choice }
@@ -14,6 +13,7 @@ import ./routes
 import ./search
 import ./sources
 import ./terms { Terms }
+import ./titles
 
 pub fn read_changes(terms: Terms) -> List<changes.Row> {
   claim if succeeds {
@@ -57,7 +57,7 @@ pub fn make_lineup(contents: card.Contents, rows: [changes.Row]) -> Lineup {
 pub fn decide(top: io.Folder, lineup: Lineup, table: Str, terms: Terms) -> Choice {
   claim if succeeds { keeps_limit(lineup, result, terms) }
   claim if succeeds and result.plan(terms.threshold) is some(picked) {
-    last moves.lost_titles(seen, new_routes) returned lost
+    last titles.lost_titles(seen, new_routes) returned lost
       and seen == lineup
       and new_routes == picked.new_routes
       and last report.list_lost_titles(listed) returned _
@@ -82,7 +82,7 @@ pub fn decide(top: io.Folder, lineup: Lineup, table: Str, terms: Terms) -> Choic
   report.list_obstacles(found)
   if not found.is_empty() { fail error.other("clear what's listed above, and try again") }
 
-  report.list_lost_titles(moves.lost_titles(lineup, chosen.new_routes))
+  report.list_lost_titles(titles.lost_titles(lineup, chosen.new_routes))
   choice
 }
 

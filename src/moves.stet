@@ -1,9 +1,10 @@
-// Works out the path that gives each recording its new route.
+// Works out the path that gives each recording its new route, or keeps it once it's out of play.
 import json { Json }
-import ./card { Recording }
+import ./card
 import ./changes { Item, Lineup }
 import ./names
 import ./routes { Route }
+import ./titles
 
 // A source is first copied into this folder, and moves from there like any recording.
 pub const copies = ".renest/draft/.copies"
@@ -17,12 +18,6 @@ pub const drafted_archive = ".renest-withdrawn/1"
 pub data Move { from: Text, to: Text }
 pub Move is Json { is_saved = true }
 
-// The first and last recordings that a folder holds.
-data Span { first: Size, last: Size }
-
-// An old folder whose name has a part that the owner chose.
-data TitledFolder { path: Text, route: Route, title: Text }
-
 pub fn copy_path(index: Size) -> Text { "{copies}/{index}" }
 
 pub fn Move.is_of_copy(self) -> Bool { @from.starts_with("{copies}/") }
@@ -33,9 +28,8 @@ pub fn to_routes(lineup: Lineup, new_routes: [Route]) -> List<Move> {
   claim keep_their_names(result, lineup.items)
 
   count = new_routes.size
-
-  spans = folder_spans(new_routes)
-  kept = kept_titles(lineup, new_routes)
+  spans = routes.folder_spans(new_routes)
+  kept = titles.kept_titles(lineup, new_routes)
   var moves = List<Move>()
   for index, item in lineup.items {
     invariant moves.size == index
@@ -96,77 +90,12 @@ pub fn new_names(lineup: Lineup, new_routes: [Route]) -> List<(Text, Text)> {
     renamed.push((path, names.for_recording(item.name, index, count)))
   }
 
-  kept = kept_titles(lineup, new_routes)
-  for route, span in folder_spans(new_routes) {
+  kept = titles.kept_titles(lineup, new_routes)
+  for route, span in routes.folder_spans(new_routes) {
     if kept.get(route) is some(folder) {
       renamed.push((folder.path, names.for_folder(folder.title, span.first, span.last, count)))
     }
   }
 
   renamed
-}
-
-// Returns the old path of each folder whose title no new one takes, sorted.
-pub fn lost_titles(lineup: Lineup, new_routes: [Route]) -> List<Text> {
-  kept = Set.of(kept_titles(lineup, new_routes).map((_, folder) => copy folder.path))
-  titled_folders(lineup.contents.recordings)
-    .map(folder => folder.path)
-    .filter(path => not kept.has(path))
-    .sorted()
-}
-
-// Finds the old folder whose title each new one takes, by the new one's route. A title still fits a
-// folder that holds the same recordings. Where several do, they're paired from the innermost out.
-// Only the recordings that stay are compared, so an added one is given no route here.
-fn kept_titles(lineup: Lineup, new_routes: [Route]) -> Map<Route, TitledFolder> {
-  var staying_routes = copy new_routes
-  for index, item in lineup.items {
-    if item.present is none { staying_routes[index].clear() }
-  }
-
-  var titled = titled_by_span(lineup), kept = Map<Route, TitledFolder>()
-  for folder in folder_spans(staying_routes).entry_list().reversed() {
-    edit unclaimed = titled.get(folder.value) else continue
-    if unclaimed.pop() is some(innermost) { kept[folder.key] = innermost }
-  }
-
-  kept
-}
-
-// Groups the old folders that have titles by the span that their staying recordings will have.
-fn titled_by_span(lineup: Lineup) -> Map<Span, List<TitledFolder>> {
-  staying_spans = folder_spans(lineup.items.map(item => item.present?.route else []))
-  var titled = Map<Span, List<TitledFolder>>()
-  for folder in titled_folders(lineup.contents.recordings) {
-    staying = staying_spans.get(folder.route) else continue
-    titled.get_or_insert(staying, []).push(folder)
-  }
-
-  titled
-}
-
-// Finds the old folders that have titles, each before those that it holds.
-fn titled_folders(recordings: [Recording]) -> List<TitledFolder> {
-  files = recordings.map(recording => copy names.last_in(recording.path))
-  var titled = List<TitledFolder>()
-  for route, span in folder_spans(recordings.map(recording => recording.route)) {
-    path = recordings[span.first].path.split('/').list()[..route.size].join("/")
-    range = names.for_folder("", span.first, span.last, recordings.size)
-    title = names.folder_title(names.last_in(path), range, files[span.first..span.last + 1])
-    if not title.is_empty() { titled.push(TitledFolder { path, route, title }) }
-  }
-
-  titled
-}
-
-// Finds each folder's span, by the route to that folder. Each comes before those that it holds.
-fn folder_spans(nesting: [Route]) -> Map<Route, Span> {
-  var spans = Map<Route, Span>()
-  for index, route in nesting {
-    for depth in 1..route.size {
-      spans.get_or_insert(route[..depth], Span { first: index, last: index }).last = index
-    }
-  }
-
-  spans
 }

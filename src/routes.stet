@@ -107,3 +107,18 @@ fn directly_follows(previous: [Size], route: [Size]) -> Bool {
   if route[..level] != previous[..level] { return false }
   true
 }
+
+// The first and last recordings that a folder holds.
+pub data Span { first: Size, last: Size }
+
+// Finds each folder's span, by the route to that folder. Each comes before those that it holds.
+pub fn folder_spans(nesting: [Route]) -> Map<Route, Span> {
+  var spans = Map<Route, Span>()
+  for index, route in nesting {
+    for depth in 1..route.size {
+      spans.get_or_insert(route[..depth], Span { first: index, last: index }).last = index
+    }
+  }
+
+  spans
+}
