@@ -179,6 +179,16 @@ spec fn is_followed(row: Row, before: [Item], after: [Item]) -> Bool {
   }
 }
 
+// The recordings whose files go out of play, because they're withdrawn or replaced.
+pub fn Lineup.retired(self) -> List<Recording> {
+  claim every recording in @withdrawn { result.has(recording) }
+  claim every item in @items {
+    if item.source is not none and item.present is some(recording) { result.has(recording) }
+  }
+
+  @withdrawn + @items.filter(item => item.source is not none).filter_map(item => copy item.present)
+}
+
 // `changed` has the names that earlier rows changed, and `recordings` are those on the card now.
 fn follow(edit items: List<Item>, edit changed: Set<Text>, row: Row, recordings: [Recording]) {
   claim if succeeds { is_followed(row, old items, items) }
@@ -190,12 +200,10 @@ fn follow(edit items: List<Item>, edit changed: Set<Text>, row: Row, recordings:
     fail error.other("{row.recording} isn't being added, so leave its after empty")
   }
 
-  name = if change is :withdraw { row.recording[..] } else { source_name(row.recording) }
-  file = names.last_in(row.recording)
-  if change is not :withdraw and file != name and is_known(file, recordings, changed) {
-    fail error.other(
-      "{row.recording} could mean {file} or {name}: call it 001__ followed by the name that you mean"
-    )
+  name = if change is :withdraw {
+    row.recording[..]
+  } else {
+    source_name(row.recording, items, recordings)
   }
 
   if changed.has(name) { fail error.other("{row.recording} is changed twice") }
@@ -211,29 +219,30 @@ fn follow(edit items: List<Item>, edit changed: Set<Text>, row: Row, recordings:
   }
 }
 
-// Whether a recording on the card has this name, even a withdrawn one, or an earlier row adds it.
-fn is_known(name: Str, recordings: [Recording], changed: Set<Text>) -> Bool {
-  changed.has(name) or recordings.any(recording => recording.name == name)
-}
+// The name that a source will be known by on the card, which is its own without any place. It's
+// refused if its own is a recording's too, since it could then mean either.
+fn source_name(path: Str, items: [Item], recordings: [Recording]) -> Str {
+  from path
 
-// The recordings whose files go out of play, because they're withdrawn or replaced.
-pub fn Lineup.retired(self) -> List<Recording> {
-  claim every recording in @withdrawn { result.has(recording) }
-  claim every item in @items {
-    if item.source is not none and item.present is some(recording) { result.has(recording) }
-  }
-
-  @withdrawn + @items.filter(item => item.source is not none).filter_map(item => copy item.present)
-}
-
-// The name that a file will be known by on the card.
-fn source_name(path: Str) -> Str {
   file = names.last_in(path)
   if names.is_skipped(file) or not names.is_audio(file) {
     fail error.other("{path} isn't a recording")
   }
 
-  names.without_place(file)
+  name = names.without_place(file)
+  if name != file and is_known(file, items, recordings) {
+    fail error.other(
+      "{path} could mean {file} or {name}: call it 001__ followed by the name that you mean"
+    )
+  }
+
+  name
+}
+
+// Whether a recording on the card has this name, even a withdrawn one, or an earlier row adds it.
+fn is_known(name: Str, items: [Item], recordings: [Recording]) -> Bool {
+  recordings.any(recording => recording.name == name)
+    or items.any(item => item.present is none and item.name == name)
 }
 
 fn add(edit items: List<Item>, name: Str, row: Row) {
