@@ -123,15 +123,52 @@ test "plan needs a threshold, and counts that match the card" with scenarios {
   })
 }
 
-// Lists each file on the card, with what it holds.
-fn card_files() -> List<Text> {
+const journal_path = ".renest/moves.json"
+const spares = ".renest-spares/"
+
+// Lists each file on the card as "path < contents", but for those whose paths start as in `but`.
+fn card_files(but: [Str] = []) -> List<Text> {
   main_host()
     .edit_disk(disk => {
       disk.files.filter_map(
         (path, bytes) => "{try path.strip_prefix("card/")} < {bytes.utf8_lossy()}"
       )
     })
+    .filter(file => not but.any(start => file.starts_with(start)))
     .sorted()
+}
+
+fn path_of(file: Str) -> Text { copy file.cut_text(" < ").0 }
+
+fn contents_of(file: Str) -> Text {
+  copy file.cut_text(" < ").1 else panic("a file has contents")
+}
+
+// The paths of these files, but for those in a top entry that starts with a dot.
+fn paths_in_play(files: [Text]) -> List<Text> {
+  files.map(file => path_of(file)).filter(path => not path.starts_with("."))
+}
+
+// The tests spell the format themselves, so that an older run's journal has to stay readable.
+fn journal_of(moves: [(Text, Text)]) -> Text {
+  spelled = moves.map(((from, to)) => "\{\"from\":\"{from}\",\"to\":\"{to}\"}")
+  "[{spelled.join(",")}]"
+}
+
+fn write_journal(moves: [(Text, Text)]) { write_file("card/{journal_path}", journal_of(moves)) }
+
+fn make_unreadable(path: Path) {
+  main_host().edit_disk(disk => {
+    with Fs, Disk, FileInfo, FileControl = edit disk { file_details.chmod(path, 0) }
+  })
+}
+
+// A card's file system has neither links nor swaps.
+fn make_disk_like_a_card() {
+  main_host().edit_disk(disk => {
+    disk.supports_links = false
+    disk.supports_swaps = false
+  })
 }
 
 test "apply rearranges the card only above the threshold, and only once" with scenarios {
@@ -182,11 +219,7 @@ test "a card is left as it was if another file is in the way" with scenarios {
 fn with_nested_card(scene: fn()) {
   with_card(["001-003/001-002/a.mp3", "001-003/001-002/b.mp3", "001-003/c.mp3", "d.mp3"], () => {
     write_file("counts", "recording,plays,pinned\na.mp3,500,\nb.mp3,0,\nc.mp3,0,\nd.mp3,0,yes\n")
-    main_host().edit_disk(disk => {
-      disk.supports_links = false
-      disk.supports_swaps = false
-    })
-
+    make_disk_like_a_card()
     scene()
   })
 }
@@ -221,7 +254,7 @@ test "whatever fails, no recording is lost and no wrong route is printed" with s
     routes_meanwhile = run_command("routes card")
 
     expect run_command("recover card").exit_code == 0
-    files = card_files().filter(file => not file.starts_with(".renest-spares/"))
+    files = card_files(but: [spares])
     expect files == nested_after or (files == nested_before and applied.exit_code != 0)
     routes_now = run_command("routes card")
     expect routes_now.exit_code == 0 and (routes_now == routes_before) == (files == nested_before)
@@ -232,12 +265,12 @@ test "whatever fails, no recording is lost and no wrong route is printed" with s
 test "recover deletes no recording that it can't put back" with scenarios {
   journal = each(
     `[{`,
-    "[]",
-    `[{"from":"a.mp3","to":"001__a.mp3"}]`,
-    `[{"from":"../a.mp3","to":"001__a.mp3"}]`,
+    journal_of([]),
+    journal_of([("a.mp3", "001__a.mp3")]),
+    journal_of([("../a.mp3", "001__a.mp3")]),
   )
   with_card(["a.mp3", ".renest/draft/001__a.mp3"], () => {
-    write_file("card/.renest/moves.json", journal)
+    write_file("card/{journal_path}", journal)
     before = card_files()
     expect run_command("recover card").exit_code == 1
     expect card_files() == before
@@ -378,10 +411,7 @@ test "a file that takes a new folder's name during apply has the rearrangement u
 test "recover undoes a draft that stopped at a name that's too long for the disk" with scenarios {
   long = "{"b".repeat(250)}.mp3"
   with_card([".renest/draft/001__a.mp3", long], () => {
-    write_file(
-      "card/.renest/moves.json",
-      `[{"from":"a.mp3","to":"001__a.mp3"},{"from":"B","to":"002__B"}]`.replace("B", long),
-    )
+    write_journal([("a.mp3", "001__a.mp3"), (long, "002__{long}")])
     recovered = run_command("recover card")
     expect recovered.exit_code == 0 and recovered.stderr.contains("has been undone")
     expect card_files() == ["a.mp3 < .renest/draft/001__a.mp3", "{long} < {long}"]
@@ -606,7 +636,7 @@ fn odd_card(plain: [Text], nested: [Text], oddities: [Oddity]) -> OddCard {
     } else if oddity is :litter_in_work_folder(litter) {
       odd.others.push(".renest/{litter.file}")
     } else if oddity is :leftover_journal {
-      odd.others.push(".renest/moves.json")
+      odd.others.push(journal_path)
     }
   }
 
@@ -635,11 +665,10 @@ test "apply gives the buttons that plan showed, or both refuse and name every ob
       return expect_obstacles(odd.obstacles.keys())
     }
 
-    before = card_files()
+    kept = card_files(but: [journal_path])
     planned = run_command("plan card counts --threshold 0")
     applied = run_command(apply_any_saving)
     expect planned.exit_code == 0 and applied.exit_code == 0 and applied.stdout == planned.stdout
-    kept = before.filter(file => not file.starts_with(".renest/moves.json"))
     expect (card_files() != kept) == is_worthwhile
   })
 }
@@ -673,11 +702,11 @@ test "what has the work folder's name, or the journal's, is an obstacle" with sc
 test "a journal that was left behind is removed, unless the card is refused" with scenarios {
   with_favorite_last(() => {
     before = card_files()
-    write_file("card/.renest/moves.json", "[]")
+    write_journal([])
     expect run_command("apply card counts --threshold 26").exit_code == 0
     expect card_files() == before
 
-    write_file("card/.renest/moves.json", "[]")
+    write_journal([])
     write_file("card/001-002", "mine")
     expect_obstacles(["001-002"])
   })
@@ -756,12 +785,11 @@ test "wherever the disk fails, the owner is told of new routes just if there are
 
 test "wherever the disk fails, a recovery that finishes the moves says so" with scenarios {
   stays_broken = each(false, true)
-  journal =
-    each(cut_short, `[{"from":"a.mp3","to":"001__a.mp3"},{"from":"b.mp3","to":"002__b.mp3"}]`)
+  journal = each(cut_short, journal_of([("a.mp3", "001__a.mp3"), ("b.mp3", "002__b.mp3")]))
   var calls = 0, is_past_the_end = false
   while not is_past_the_end {
     with_card([".renest/ready/002__b.mp3", "001__a.mp3"], () => {
-      write_file("card/.renest/moves.json", journal)
+      write_file("card/{journal_path}", journal)
       fail_disk_after(calls, stays_broken)
       first = run_command("recover card")
       is_past_the_end = mend_disk(stays_broken)
@@ -825,7 +853,7 @@ test "whatever was copied back, recovery leaves each recording there once, or mo
 
   // The copy is of the card as it was, or from before it had any folders.
   is_as_it_was = each(true, false)
-  paths = if is_as_it_was { nested_before.map(file => copy file.cut(' ').0) } else { all_four }
+  paths = if is_as_it_was { paths_in_play(nested_before) } else { all_four }
   copies = paths[..each(1, 4)]
   with_interrupted_card(() => {
     can_be_undone = main_host().edit_disk(disk => disk.is_folder("card/.renest/draft"))
@@ -860,16 +888,13 @@ test "whatever the player skips, in any folder, recovery keeps it and shows ever
     expect run_command("recover card").exit_code == 0
     expect listed_recordings() == all_four
     files = card_files()
-    expect littered.all(folder => files.any(file => file.ends_with("< litter of {folder}")))
+    expect littered.all(folder => files.any(file => contents_of(file) == "litter of {folder}"))
   })
 }
 
 test "undoing doesn't bring back a folder that the owner has renamed" with scenarios {
   with_card([".renest/draft/001__a.mp3", "Cupones/b.mp3", "c.mp3"], () => {
-    write_file(
-      "card/.renest/moves.json",
-      `[{"from":"a.mp3","to":"001__a.mp3"},{"from":"Bote/b.mp3","to":"002__b.mp3"}]`,
-    )
+    write_journal([("a.mp3", "001__a.mp3"), ("Bote/b.mp3", "002__b.mp3")])
     recovered = run_command("recover card")
     expect recovered.exit_code == 1
     expect differences(recovered)
@@ -896,27 +921,24 @@ test "whatever was taken off an interrupted card, recovery shows just the record
   })
 }
 
-// The paths that a run told the owner to move away, each on a line of its own.
-fn named_taken_paths(done: CommandResult) -> List<Text> {
-  advice = " is in a hidden recording's way: move it away, and run renest recover"
-  done.stderr.lines().filter_map(line => copy (try line.strip_suffix(advice)))
+fn listed_as_taken(done: CommandResult) -> List<Text> {
+  listed_before(" is in a hidden recording's way: move it away, and run renest recover", done)
 }
 
 test "a replaced file keeps only its own recording hidden" with scenarios {
   with_card(["1.mp3", "z.mp3"], () => {
-    journal = [
-      `{"from":"1.mp3","to":"001-003/001__1.mp3"}`,
-      `{"from":"2/b.mp3","to":"001-003/002__b.mp3"}`,
-      `{"from":"2/c.mp3","to":"001-003/003__c.mp3"}`,
-      `{"from":"z.mp3","to":"004__z.mp3"}`,
-    ]
-    write_file("card/.renest/moves.json", "[{journal.join(",")}]")
+    write_journal([
+      ("1.mp3", "001-003/001__1.mp3"),
+      ("2/b.mp3", "001-003/002__b.mp3"),
+      ("2/c.mp3", "001-003/003__c.mp3"),
+      ("z.mp3", "004__z.mp3"),
+    ])
     for path in ["001-003/001__1.mp3", "001-003/002__b.mp3", "001-003/003__c.mp3", "004__z.mp3"] {
       write_file("card/.renest/draft/{path}", "older {path}")
     }
 
     recovered = run_command("recover card")
-    expect files_but_journal() == [
+    expect card_files(but: [journal_path]) == [
       ".renest/draft/001-003/001__1.mp3 < older 001-003/001__1.mp3",
       ".renest/draft/004__z.mp3 < older 004__z.mp3",
       "1.mp3 < 1.mp3",
@@ -925,7 +947,7 @@ test "a replaced file keeps only its own recording hidden" with scenarios {
       "z.mp3 < z.mp3",
     ]
     expect recovered.exit_code == 1 and recovered.stdout == ""
-    expect named_taken_paths(recovered) == ["1.mp3", "z.mp3"]
+    expect listed_as_taken(recovered) == ["1.mp3", "z.mp3"]
     expect run_command("routes card/2") == CommandResult {
       stdout: "recording,presses,buttons\nb.mp3,1,enter\nc.mp3,2,\"next, enter\"\n",
     }
@@ -948,6 +970,14 @@ data Interrupted {
   before: Map<Text, Text> = Map(),
   after: Map<Text, Text> = Map(),
   taken: Set<Text> = Set(),
+}
+
+fn Interrupted.write_card(self) {
+  for path, contents in @before { write_file("card/{path}", contents) }
+}
+
+fn Interrupted.files_after(self) -> List<Text> {
+  @after.map((path, contents) => "{path} < {contents}").sorted()
 }
 
 fn Interrupted.stays(edit self, path: Str, contents: Str) {
@@ -989,10 +1019,10 @@ fn card_to_undo(paths: [Text], fates: [Fate; 4]) -> Interrupted {
     }
   }
 
-  var drawn = Interrupted {}, journal = List<Text>()
+  var drawn = Interrupted {}, moves = List<(Text, Text)>()
   for index, path in paths {
     drafted = "001-004/00{index + 1}__{letters[index]}.mp3"
-    journal.push(`{"from":"FROM","to":"TO"}`.replace("FROM", path).replace("TO", drafted))
+    moves.push((path, drafted))
     if replaced_folders.sorted().first_where(folder => path.starts_with("{folder}/")) is some(top) {
       drawn.add(path, ".renest/draft/{drafted}", top, :taken_by_file)
     } else {
@@ -1000,7 +1030,7 @@ fn card_to_undo(paths: [Text], fates: [Fate; 4]) -> Interrupted {
     }
   }
 
-  drawn.before[".renest/moves.json"] = "[{journal.join(",")}]"
+  drawn.before[journal_path] = journal_of(moves)
   drawn
 }
 
@@ -1013,10 +1043,6 @@ fn card_to_finish(paths: [Text], fates: [Fate; 4]) -> Interrupted {
   }
 
   drawn
-}
-
-fn files_but_journal() -> List<Text> {
-  card_files().filter(file => not file.starts_with(".renest/moves.json"))
 }
 
 fn remove_from_card(entry: Str) {
@@ -1039,13 +1065,13 @@ test "whatever has taken some paths, recovery names them and keeps hidden only w
   command = if is_apply { "apply card counts --threshold 1000000" } else { "recover card" }
   with_card([], () => {
     write_file("counts", drawn_counts(nesting, paths))
-    for path, contents in drawn.before { write_file("card/{path}", contents) }
+    drawn.write_card()
 
     // Trying again changes nothing more.
     for _ in 0..2 {
       done = run_command(command)
-      expect files_but_journal() == drawn.after.map((path, held) => "{path} < {held}").sorted()
-      expect named_taken_paths(done) == drawn.taken.keys().sorted()
+      expect card_files(but: [journal_path]) == drawn.files_after()
+      expect listed_as_taken(done) == drawn.taken.keys().sorted()
       expect done.exit_code == if drawn.taken.is_empty() { 0 } else { 1 }
       if drawn.taken.is_empty() { continue }
 
@@ -1056,8 +1082,7 @@ test "whatever has taken some paths, recovery names them and keeps hidden only w
     for path in drawn.taken { remove_from_card(path) }
     expect run_command(command).exit_code == 0
     expect listed_recordings() == all_four
-    expect card_files().filter(file => not file.starts_with(".renest-spares/"))
-      == paths.map(path => "{path} < {path}").sorted()
+    expect card_files(but: [spares]) == paths.map(path => "{path} < {path}").sorted()
   })
 }
 
@@ -1092,9 +1117,9 @@ test "a path that's taken during apply keeps only what goes there hidden" with s
       }
 
       hidden = ".renest/{stage}/001-002/001__a.mp3 < a.mp3"
-      expect files_but_journal() == (others + [hidden, "{taken} < new"]).sorted()
+      expect card_files(but: [journal_path]) == (others + [hidden, "{taken} < new"]).sorted()
       expect applied.exit_code == 1 and applied.stdout == ""
-      expect named_taken_paths(applied) == [taken]
+      expect listed_as_taken(applied) == [taken]
       expect tells_of_new_routes(applied) == (stage == "ready")
     })
 
@@ -1109,12 +1134,11 @@ test "whatever fails while a path is taken, recovery loses no file" with scenari
   fates: [Fate; 4] = [:taken_by_file, :free, :free, :free]
   drawn = each(card_to_undo(paths, fates), card_to_finish(paths, fates))
   with_card([], () => {
-    for path, contents in drawn.before { write_file("card/{path}", contents) }
+    drawn.write_card()
     expect simulate(() => run_command("recover card")).exit_code != 0
 
-    expect named_taken_paths(run_command("recover card")) == ["a.mp3"]
-    expect files_but_journal().filter(file => not file.starts_with(".renest-spares/"))
-      == drawn.after.map((path, held) => "{path} < {held}").sorted()
+    expect listed_as_taken(run_command("recover card")) == ["a.mp3"]
+    expect card_files(but: [journal_path, spares]) == drawn.files_after()
   })
 }
 
@@ -1122,16 +1146,16 @@ test "a link, or a file that can't be read, takes a path like any other file" wi
   paths: List<Text> = ["A/a.mp3", "b.mp3", "c.mp3", "d.mp3"]
   drawn = card_to_undo(paths, [:free, :free, :taken_by_file, :free])
   with_card([], () => {
-    for path, contents in drawn.before { write_file("card/{path}", contents) }
+    drawn.write_card()
     main_host().edit_disk(disk => {
       with Fs, Disk, FileInfo, FileControl = edit disk {
         file_details.make_symlink("elsewhere", "card/A")
         file_details.make_symlink("elsewhere", "card/b.mp3")
-        file_details.chmod("card/c.mp3", 0)
       }
     })
 
-    expect named_taken_paths(run_command("recover card")) == ["A", "b.mp3", "c.mp3"]
+    make_unreadable("card/c.mp3")
+    expect listed_as_taken(run_command("recover card")) == ["A", "b.mp3", "c.mp3"]
     expect card_files().has("d.mp3 < d.mp3")
   })
 }
@@ -1492,12 +1516,7 @@ test "the best nesting is used if its saving exceeds the threshold" with scenari
 test "a source that's missing, unreadable or not a recording is refused" with scenarios {
   source = each("nuevos/missing.mp3", "nuevos/locked.mp3", "nuevos/folder.mp3", "nuevos/x.txt")
   with_sources(["a.mp3"], ["locked.mp3", "folder.mp3/a.mp3", "x.txt"], () => {
-    main_host().edit_disk(disk => {
-      with Fs, Disk, FileInfo, FileControl = edit disk {
-        file_details.chmod("nuevos/locked.mp3", 0)
-      }
-    })
-
+    make_unreadable("nuevos/locked.mp3")
     write_tables("add,{source},", "a.mp3,1, {names.last_in(source)},1,")
     said = refusal_of_changes().stderr
     expect said.starts_with("renest: in the changes, ") and said.contains(source)
@@ -1559,11 +1578,7 @@ fn with_each_change(scene: fn()) {
       "withdraw,a.mp3, add,nuevos/x.mp3,b.mp3 replace,nuevos/c.mp3,",
       "b.mp3,1, x.mp3,1, c.mp3,1,yes",
     )
-    main_host().edit_disk(disk => {
-      disk.supports_links = false
-      disk.supports_swaps = false
-    })
-
+    make_disk_like_a_card()
     scene()
     expect read_file("nuevos/x.mp3") == "newer x.mp3" and read_file("nuevos/c.mp3") == "newer c.mp3"
   })
@@ -1592,8 +1607,7 @@ test "whatever fails, recovery leaves all of the changes or none" with scenarios
 
     expect run_command("recover card").exit_code == 0
     expect card_files().has(".renest-withdrawn/2/z.mp3 < earlier") == has_archive
-    files = card_files()
-      .filter(file => not file.starts_with(".renest-spares/") and not file.ends_with("< earlier"))
+    files = card_files(but: [spares]).filter(file => contents_of(file) != "earlier")
     expect files == each_change or (files == no_change and applied.exit_code != 0)
     expect listed_recordings().size == 3
   })
@@ -1662,15 +1676,15 @@ fn during_changes(meddle: fn() -> Bool, check: fn(CommandResult)) {
   expect tries > 0
 }
 
-fn is_hidden_on_card(ending: Str) -> Bool {
-  card_files().any(file => file.starts_with(".renest/draft/") and file.ends_with(ending))
+fn is_in_draft(contents: Str) -> Bool {
+  card_files().any(file => file.starts_with(".renest/draft/") and contents_of(file) == contents)
 }
 
 test "a recording that's rewritten as it's being withdrawn has the changes undone" with scenarios {
   set_time_limit(120s)
   during_changes(
     () => {
-      is_in_time = is_hidden_on_card("< newer x.mp3") and card_files().has("A/a.mp3 < A/a.mp3")
+      is_in_time = is_in_draft("newer x.mp3") and card_files().has("A/a.mp3 < A/a.mp3")
       if is_in_time {
         replace_file("card/A/a.mp3", "another notice", is_newer: false)
       }
@@ -1689,8 +1703,7 @@ test "a replaced recording stays hidden while its path is taken, and only the co
   set_time_limit(120s)
   during_changes(
     () => {
-      is_in_time =
-        is_hidden_on_card("< c.mp3") and main_host().edit_disk(disk => disk.is_folder("card/A"))
+      is_in_time = is_in_draft("c.mp3") and main_host().edit_disk(disk => disk.is_folder("card/A"))
       if is_in_time {
         write_file("card/c.mp3", "mine")
         write_file("card/.renest/draft/.copies/mine.mp3", "mine too")
@@ -1699,8 +1712,8 @@ test "a replaced recording stays hidden while its path is taken, and only the co
       is_in_time
     },
     applied => {
-      expect applied.exit_code == 1 and named_taken_paths(applied) == ["c.mp3"]
-      expect is_hidden_on_card("< c.mp3") and card_files().has("c.mp3 < mine")
+      expect applied.exit_code == 1 and listed_as_taken(applied) == ["c.mp3"]
+      expect is_in_draft("c.mp3") and card_files().has("c.mp3 < mine")
 
       remove_from_card("c.mp3")
       expect run_command("recover card").exit_code == 0
@@ -1712,7 +1725,7 @@ test "a replaced recording stays hidden while its path is taken, and only the co
 test "a file in the way of the withdrawn recordings keeps only those hidden" with scenarios {
   waiting = ".renest/ready/.renest-withdrawn/1/b.mp3"
   with_card([".renest-withdrawn", waiting, ".renest/ready/001__a.mp3"], () => {
-    expect named_taken_paths(run_command("recover card")) == [".renest-withdrawn"]
+    expect listed_as_taken(run_command("recover card")) == [".renest-withdrawn"]
     expect card_files().has("001__a.mp3 < .renest/ready/001__a.mp3")
 
     remove_from_card(".renest-withdrawn")
@@ -1724,10 +1737,7 @@ test "a file in the way of the withdrawn recordings keeps only those hidden" wit
 
 test "a copy that a power cut left with two names isn't deleted" with scenarios {
   with_card(["a.mp3"], () => {
-    write_file(
-      "card/.renest/moves.json",
-      `[{"from":".renest/draft/.copies/0","to":"001__x.mp3"},{"from":"a.mp3","to":"002__a.mp3"}]`,
-    )
+    write_journal([(".renest/draft/.copies/0", "001__x.mp3"), ("a.mp3", "002__a.mp3")])
     for path in [".copies/0", "001__x.mp3"] { write_file("card/.renest/draft/{path}", "x") }
     expect run_command("recover card").exit_code == 0
     expect card_files() == [".renest-spares/1 < x", ".renest-spares/2 < x", "a.mp3 < a.mp3"]
@@ -1736,10 +1746,7 @@ test "a copy that a power cut left with two names isn't deleted" with scenarios 
 
 test "undoing brings back a withdrawn recording whose name starts with a dot" with scenarios {
   with_card(["a.mp3", ".renest/draft/.renest-withdrawn/1/.b.mp3"], () => {
-    write_file(
-      "card/.renest/moves.json",
-      `[{"from":"a.mp3","to":"001__a.mp3"},{"from":"1__.b.mp3","to":".renest-withdrawn/1/.b.mp3"}]`,
-    )
+    write_journal([("a.mp3", "001__a.mp3"), ("1__.b.mp3", ".renest-withdrawn/1/.b.mp3")])
     expect run_command("recover card").exit_code == 0
     expect listed_recordings() == [".b.mp3", "a.mp3"]
   })
@@ -1844,12 +1851,12 @@ test "drawn changes are refused by name, or made as asked with the fewest routes
     applied = run_command(with_changes("apply", 1_000_000))
     expect applied.exit_code == 0 and applied.stdout == planned.stdout
 
-    in_play = card_files().filter(file => not file.starts_with("."))
-    expect in_play.map(file => copy file.cut_text(" < ").1 else "") == order.map(name => {
+    in_play = card_files(but: ["."])
+    expect in_play.map(file => contents_of(file)) == order.map(name => {
       if done.has(name) { "newer {name}" } else { copy paths[Int(name[0] - 'a')] }
     })
 
-    new_routes = routes_to(in_play.map(file => copy file.cut(' ').0))
+    new_routes = routes_to(paths_in_play(in_play))
     var moved = 0
     for index, notice in notices {
       if notice.route is none or notice.route == new_routes[index] { continue }
@@ -2081,12 +2088,9 @@ test "the limit isn't remembered" with scenarios {
   })
 }
 
-// The paths of the recordings that are in play.
-fn paths_in_play() -> List<Text> {
-  card_files().filter(file => not file.starts_with(".")).map(file => copy file.cut_text(" < ").0)
+fn depth_on_card() -> Int {
+  paths_in_play(card_files()).map(path => path.count("/")).max() else 0
 }
-
-fn depth_on_card() -> Int { paths_in_play().map(path => path.count("/")).max() else 0 }
 
 test "a card that's too deep has its obstacles named, whatever the threshold" with scenarios {
   with_card(["1/a.mp3", "1/Thumbs.db", "b.mp3"], () => {
@@ -2154,7 +2158,8 @@ test "a drawn card ends up within the limit, with the nesting that the threshold
     if not is_too_deep and not is_worthwhile {
       expect card_files() == before
     } else {
-      expect scores.get(routes_to(paths_in_play())) == if is_worthwhile { best } else { gentle }
+      expect scores.get(routes_to(paths_in_play(card_files())))
+        == if is_worthwhile { best } else { gentle }
     }
   })
 }
@@ -2253,7 +2258,7 @@ test "with a damaged journal, recovery moves nothing and lists the hidden record
     with scenarios {
   hidden: List<Text> = [".renest/draft/001-002/001__a.mp3", ".renest/draft/001-002/002__b.mp3"]
   with_card(hidden + ["c.mp3"], () => {
-    write_file("card/.renest/moves.json", cut_short)
+    write_file("card/{journal_path}", cut_short)
     before = card_files()
     refused = run_command("recover card")
     expect refused.exit_code == 1 and refused.stdout == "" and card_files() == before
@@ -2267,7 +2272,7 @@ test "with a damaged journal, recovery moves nothing and lists the hidden record
 test "with a damaged journal, apply goes on once the hidden recordings are out" with scenarios {
   thumbnails = ".renest/draft/001-002/Thumbs.db"
   with_card([thumbnails, "001__a.mp3", "002__b.mp3", "c.mp3"], () => {
-    write_file("card/.renest/moves.json", cut_short)
+    write_file("card/{journal_path}", cut_short)
     write_tables("", "a.mp3,30,no b.mp3,20,no c.mp3,10,no")
     applied = run_command(apply_any_saving)
     expect applied.exit_code == 0 and applied.stdout == favorite_left
@@ -2306,31 +2311,25 @@ fn after_each_kill(step: Int, scene: fn(Bool)) {
 type Damage = cut_short | emptied | no_moves | wrong_paths | deleted | unreadable | now_a_folder
 
 fn damage_journal(damage: Damage) {
-  path = "card/.renest/moves.json"
+  path = "card/{journal_path}"
   saved = read_file(path) else panic("an unfinished card has a journal")
   match damage {
     :cut_short => write_file(path, saved[..saved.size - 1])
     :emptied => write_file(path, "")
-    :no_moves => write_file(path, "[]")
+    :no_moves => write_journal([])
     :wrong_paths => write_file(path, saved.replace("A/b.mp3", "../b.mp3"))
-    :deleted => remove_from_card(".renest/moves.json")
-    :unreadable => main_host().edit_disk(disk => {
-      with Fs, Disk, FileInfo, FileControl = edit disk {
-        file_details.chmod("card/.renest/moves.json", 0)
-      }
-    })
+    :deleted => remove_from_card(journal_path)
+    :unreadable => make_unreadable("card/.renest/moves.json")
     :now_a_folder => {
-      remove_from_card(".renest/moves.json")
+      remove_from_card(journal_path)
       write_file("{path}/Thumbs.db", "mine")
     }
   }
 }
 
-fn path_of(file: Str) -> Text { copy file.cut_text(" < ").0 }
-
 // What the files on the card hold, wherever they are.
 fn contents_but_journal() -> List<Text> {
-  files_but_journal().filter_map(file => copy (try file.cut_text(" < ").1)).sorted()
+  card_files(but: [journal_path]).map(file => contents_of(file)).sorted()
 }
 
 fn recordings_in_work_folder() -> List<Text> {
@@ -2370,7 +2369,7 @@ test "the recordings that a journal leaves out are listed, once the rest are bac
   hidden = left_out[..each(1, 2)]
   litter = ".renest/draft/.renest-withdrawn/1/._c.mp3"
   with_card(hidden + [litter, ".renest/draft/001__a.mp3"], () => {
-    write_file("card/.renest/moves.json", `[{"from":"a.mp3","to":"001__a.mp3"}]`)
+    write_journal([("a.mp3", "001__a.mp3")])
     refused = run_command("recover card")
     expect refused.exit_code == 1 and card_files().has("a.mp3 < .renest/draft/001__a.mp3")
     expect listed_as_hidden(refused) == hidden.map(path => path.replace("\n", "\\x0a"))
@@ -2397,12 +2396,11 @@ test "recovery lists what was changed meanwhile, and doesn't say which routes th
   command = each("recover card", apply_any_saving)
   hidden: List<Text> = [".renest/draft/001-002/001__a.mp3", ".renest/draft/001-002/002__b.mp3"]
   with_card(hidden + ["x.mp3", "y.mp3"], () => {
-    journal = [
-      `{"from":"a.mp3","to":"001-002/001__a.mp3"}`,
-      `{"from":"b.mp3","to":"001-002/002__b.mp3"}`,
-      `{"from":"c.mp3","to":"003__c.mp3"}`,
-    ]
-    write_file("card/.renest/moves.json", "[{journal.join(",")}]")
+    write_journal([
+      ("a.mp3", "001-002/001__a.mp3"),
+      ("b.mp3", "001-002/002__b.mp3"),
+      ("c.mp3", "003__c.mp3"),
+    ])
     write_tables("", "a.mp3,1, b.mp3,1, x.mp3,1, y.mp3,1,")
     done = run_command(command)
     expect done.exit_code == 1 and done.stdout == "" and not says_which_routes(done)
@@ -2432,15 +2430,8 @@ type Meddling =
   | add_folder_of_photos
   | lose_journal
 
-// The paths of the recordings that the player shows.
-fn shown_among(files: [Text]) -> List<Text> {
-  files
-    .map(file => path_of(file))
-    .filter(path => not path.starts_with(".") and path.ends_with(".mp3"))
-}
-
 fn meddle(meddling: Meddling) {
-  (hidden, shown) = (recordings_in_work_folder().last(), shown_among(card_files()).first())
+  (hidden, shown) = (recordings_in_work_folder().last(), paths_in_play(card_files()).first())
   match meddling {
     :nothing => {}
     :delete_hidden => if hidden is some(path) { remove_from_card(path) }
@@ -2454,7 +2445,7 @@ fn meddle(meddling: Meddling) {
     :add_at_top => write_file("card/000.mp3", "added")
     :add_litter => write_file("card/.Trashes/x.mp3", "mine")
     :add_folder_of_photos => write_file("card/000/cover.jpg", "mine")
-    :lose_journal => remove_from_card(".renest/moves.json")
+    :lose_journal => remove_from_card(journal_path)
   }
 }
 
@@ -2482,8 +2473,8 @@ test "whatever was done to an interrupted card, it's said to have routes only if
     expect says_which_routes(done) == has_its_routes
     expect tells_of_new_routes(done) == (has_its_routes and is_committed)
 
-    due = shown_among(if is_committed { each_change } else { no_change })
-    found = shown_among(card_files())
+    due = paths_in_play(if is_committed { each_change } else { no_change })
+    found = paths_in_play(card_files()).filter(path => path.ends_with(".mp3"))
     differing = (due + found).filter(path => due.has(path) != found.has(path)).sorted()
     expect differences(done) == differing.map(path => {
       "{path.replace("\n", "\\x0a")} is {if due.has(path) { "missing" } else { "extra" }}"
@@ -2499,7 +2490,7 @@ test "an apply that's undone for a recording that was added meanwhile lists it" 
   set_time_limit(120s)
   during_changes(
     () => {
-      is_in_time = is_hidden_on_card("< newer x.mp3") and card_files().has("c.mp3 < c.mp3")
+      is_in_time = is_in_draft("newer x.mp3") and card_files().has("c.mp3 < c.mp3")
       if is_in_time { write_file("card/0.mp3", "added") }
       is_in_time
     },
@@ -2595,7 +2586,7 @@ test "each name that the owner gave a folder is either kept or listed" (
     applied = run_command("{with_changes("apply", 0)} --max-depth {max_depth}")
     expect planned.exit_code == 0 and applied.exit_code == 0
 
-    folders = paths_in_play().flat_map(path => path.split('/').map(name => copy name))
+    folders = paths_in_play(card_files()).flat_map(path => path.split('/').map(name => copy name))
     lost = titles.filter_map((path, title) => {
       if folders.any(name => name == title or name.ends_with("__{title}")) {
         none
@@ -2619,7 +2610,7 @@ test "a folder's name is listed before it's dropped, in case apply is cut off" w
       applied = run_command(with_limit("apply", 0, 0))
       is_past_the_end = mend_disk(stays_broken: true)
       expect run_command("recover card").exit_code == 0
-      expect paths_in_play() == ["Avisos/a.mp3"] or lost_titles(applied) == ["Avisos"]
+      expect paths_in_play(card_files()) == ["Avisos/a.mp3"] or lost_titles(applied) == ["Avisos"]
     })
 
     calls += 1
