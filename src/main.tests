@@ -2,14 +2,15 @@
 import file_details
 import sim
 import tasks
+import unix
 import ./card
 import ./least
 import ./model
 import ./names
 import ./saving
 import server/scenarios {
-  CommandResult, check_all_or_nothing, check_concurrent, start_command, main_host, run_command,
-  read_file, write_file,
+  CommandResult, HostProcess, check_all_or_nothing, check_concurrent, start_command, main_host,
+  run_command, read_file, write_file,
 }
 
 // Runs a scene on a machine whose folder "card" has these files. Each holds its own first path.
@@ -241,6 +242,106 @@ const nested_after: List<Text> = [
   "004__d.mp3 < d.mp3",
 ]
 
+// Runs a scene on a fresh card with `first`, and then with every `step`th number after that, until
+// the scene returns true to say that it's past the end.
+fn sweep(with_fresh_card: fn(fn()), first: Int, step: Int, scene: fn(Int) -> Bool) {
+  var number = first, is_past_the_end = false
+  while not is_past_the_end {
+    with_fresh_card(() => { is_past_the_end = scene(number) })
+    number += step
+  }
+}
+
+// Pauses a command before one of its file operations, to call `meddle`. It also returns what that
+// returned, which is none if the command ended first.
+fn run_with_pause(
+  command: Str,
+  operation: Int,
+  meddle: fn(HostProcess) -> Bool,
+) -> (CommandResult, Bool?) {
+  process = start_command(command)
+  (ended, meddled) = sim.pause_at_file_operation(
+    operation,
+    1m,
+    () => process.wait_for_exit(1m),
+    _ => meddle(process),
+  )
+  exit_code = ended else panic("a command ends within a minute")
+  (CommandResult { exit_code, stdout: process.stdout(), stderr: process.stderr() }, meddled)
+}
+
+// Calls `meddle` at every `step`th file operation of a command, each time on a fresh card, and then
+// `check` with the command's result. `meddle` returns false at a moment that needs no check.
+fn at_each_pause(
+  with_fresh_card: fn(fn()),
+  command: Str,
+  step: Int,
+  meddle: fn(HostProcess) -> Bool,
+  check: fn(CommandResult),
+) {
+  var checks = 0
+  sweep(with_fresh_card, 1, step, operation => {
+    (done, meddled) = run_with_pause(command, operation, meddle)
+    if meddled == true {
+      checks += 1
+      check(done)
+    }
+
+    meddled is none
+  })
+
+  expect checks > 0
+}
+
+// Runs a scene after each kill, at every `step`th file operation, that leaves the card needing
+// recovery. The scene is told whether the run was committed to.
+fn after_each_kill(with_fresh_card: fn(fn()), command: Str, step: Int, scene: fn(Bool)) {
+  var stages = Set<Bool>()
+  at_each_pause(
+    with_fresh_card,
+    command,
+    step,
+    process => send(process, :kill),
+    _ => {
+      shown = run_command("routes card")
+      if shown.exit_code == 0 { return }
+      expect shown == refusal(interrupted)
+
+      is_committed = main_host().edit_disk(disk => disk.is_folder("card/.renest/ready"))
+      stages.add(is_committed)
+      scene(is_committed)
+    },
+  )
+
+  expect stages.size == 2
+}
+
+// Any moment is worth a check after a signal.
+fn send(process: HostProcess, signal: unix.SignalKind) -> Bool {
+  process.signal(signal)
+  true
+}
+
+// Fails each of a command's calls to the disk in turn, and if it `stays_broken`, the rest too. The
+// disk is then mended and the card recovered, and `check` gets the results of both runs.
+fn after_each_disk_failure(
+  with_fresh_card: fn(fn()),
+  command: Str,
+  stays_broken: Bool,
+  check: fn(CommandResult, CommandResult),
+) {
+  later_failures = List.filled(if stays_broken { 1000 } else { 0 }, Size(0))
+  sweep(with_fresh_card, 0, 1, calls => {
+    main_host().edit_disk(disk => { disk.failing_calls = [Size(calls)] + later_failures })
+    done = run_command(command)
+    still_to_come = main_host().edit_disk(disk => replace(edit disk.failing_calls, []))
+    recovered = run_command("recover card")
+    expect recovered.exit_code == 0
+    check(done, recovered)
+    still_to_come.size > later_failures.size
+  })
+}
+
 test "whatever fails, the routes are the old ones or the new ones" with scenarios {
   with_nested_card(() => check_all_or_nothing(apply_any_saving, reads: [
     "recover card", "routes card",
@@ -302,79 +403,75 @@ test "two commands at once act as if one ran after the other" with scenarios {
 }
 
 test "Ctrl-C never leaves the card half rearranged" with scenarios {
-  with_nested_card(() => {
-    process = start_command(apply_any_saving)
-    operation = 1 + 10 * each(0..=40)
-    (_, signaled) = sim.pause_at_file_operation(
-      operation,
-      1m,
-      () => process.wait_for_exit(1m),
-      _ => process.signal(:int),
-    )
-    if operation > 400 { expect signaled is none }  // So the whole run was covered.
-    expect card_files() == nested_before or card_files() == nested_after
-  })
+  set_time_limit(120s)
+  at_each_pause(
+    with_nested_card,
+    apply_any_saving,
+    10,
+    process => send(process, :int),
+    _ => {
+      expect card_files() == nested_before or card_files() == nested_after
+    },
+  )
 }
 
 test "no other request to stop cuts the moves short" with scenarios {
-  with_nested_card(() => {
-    process = start_command(apply_any_saving)
-    (_, was_moving) = sim.pause_at_file_operation(
-      1 + 40 * each(0..=10),
-      1m,
-      () => process.wait_for_exit(1m),
-      _ => {
-        is_moving = card_files().any(file => file.starts_with(".renest/"))
-        process.signal(each(:term, :hup, :quit))
-        is_moving
-      },
-    )
-    if was_moving == true { expect card_files() == nested_after }
-  })
+  set_time_limit(120s)
+  signal: unix.SignalKind = each(:term, :hup, :quit)
+  at_each_pause(
+    with_nested_card,
+    apply_any_saving,
+    40,
+    process => {
+      is_moving = card_files().any(file => file.starts_with(".renest/"))
+      process.signal(signal)
+      is_moving
+    },
+    _ => { expect card_files() == nested_after },
+  )
 }
 
 test "a recording that's added during apply is neither lost nor left out of the routes"
     with scenarios {
-  with_nested_card(() => {
-    folder = each("", "001-003/")
-    (applied, added) = sim.pause_at_file_operation(
-      1 + 5 * each(0..=80),
-      1m,
-      () => run_command(apply_any_saving),
-      _ => {
-        // Once the draft is being checked, it's too late to notice.
-        is_in_time = card_files().has("d.mp3 < d.mp3")
-        if is_in_time { write_file("card/{folder}0.mp3", "new") }
-        is_in_time
-      },
-    )
-    if added == true {
+  set_time_limit(120s)
+  folder = each("", "001-003/")
+  at_each_pause(
+    with_nested_card,
+    apply_any_saving,
+    5,
+    _ => {
+      // Once the draft is being checked, it's too late to notice.
+      is_in_time = card_files().has("d.mp3 < d.mp3")
+      if is_in_time { write_file("card/{folder}0.mp3", "new") }
+      is_in_time
+    },
+    applied => {
       expect applied.exit_code == 1
       expect card_files() == (nested_before + ["{folder}0.mp3 < new"]).sorted()
-    }
-  })
+    },
+  )
 }
 
 test "a recording that's replaced during apply has the rearrangement undone" with scenarios {
+  set_time_limit(120s)
+
   // One differs from the old recording only in its size, and the other only in its time.
   (other, is_newer) = each(("another notice", false), ("e.mp3", true))
-  with_nested_card(() => {
-    (applied, replaced) = sim.pause_at_file_operation(
-      1 + 20 * each(0..=20),
-      1m,
-      () => run_command(apply_any_saving),
-      _ => {
-        files = card_files()
-        is_moving = files.has("d.mp3 < d.mp3") and files.any(file => file.starts_with(".renest/"))
-        if is_moving { replace_file("card/d.mp3", other, is_newer) }
-        is_moving
-      },
-    )
-    if replaced == true {
+  at_each_pause(
+    with_nested_card,
+    apply_any_saving,
+    20,
+    _ => {
+      files = card_files()
+      is_moving = files.has("d.mp3 < d.mp3") and files.any(file => file.starts_with(".renest/"))
+      if is_moving { replace_file("card/d.mp3", other, is_newer) }
+      is_moving
+    },
+    applied => {
       expect applied.exit_code == 1 and applied.stdout == ""
       expect card_files() == nested_before[..3] + ["d.mp3 < {other}"]
-    }
-  })
+    },
+  )
 }
 
 fn replace_file(path: Str, contents: Str, is_newer: Bool) {
@@ -388,24 +485,22 @@ fn replace_file(path: Str, contents: Str, is_newer: Bool) {
 
 test "a file that takes a new folder's name during apply has the rearrangement undone"
     with scenarios {
-  with_favorite_last(() => {
-    before = card_files()
-    (applied, added) = sim.pause_at_file_operation(
-      1 + 5 * each(0..=40),
-      1m,
-      () => run_command(apply_any_saving),
-      _ => {
-        is_moving = card_files().has("c.mp3 < c.mp3") and not card_files().has("a.mp3 < a.mp3")
-        if is_moving { write_file("card/001-002", "new") }
-        is_moving
-      },
-    )
-    if added == true {
+  set_time_limit(120s)
+  at_each_pause(
+    with_favorite_last,
+    apply_any_saving,
+    5,
+    _ => {
+      is_moving = card_files().has("c.mp3 < c.mp3") and not card_files().has("a.mp3 < a.mp3")
+      if is_moving { write_file("card/001-002", "new") }
+      is_moving
+    },
+    applied => {
       expect applied.exit_code == 1 and applied.stdout == ""
       expect applied.stderr.contains("has been undone")
-      expect card_files() == ["001-002 < new"] + before
-    }
-  })
+      expect card_files() == ["001-002 < new", "a.mp3 < a.mp3", "b.mp3 < b.mp3", "c.mp3 < c.mp3"]
+    },
+  )
 }
 
 test "recover undoes a draft that stopped at a name that's too long for the disk" with scenarios {
@@ -751,56 +846,42 @@ test "an apply that fails at its very last change says that the routes are new" 
   })
 }
 
-// Lets that many calls to the disk through, and then fails one, or all the rest.
-fn fail_disk_after(calls: Size, stays_broken: Bool) {
-  failing = [calls] + List.filled(if stays_broken { 1000 } else { 0 }, 0)
-  main_host().edit_disk(disk => { disk.failing_calls = copy failing })
-}
-
-// Returns whether every failure that was planned is still to come.
-fn mend_disk(stays_broken: Bool) -> Bool {
-  left = main_host().edit_disk(disk => replace(edit disk.failing_calls, []))
-  left.size > if stays_broken { 1000 } else { 0 }
+// Fails the disk throughout an apply. The card has to end with the files `after` if the owner was
+// told of new routes, and otherwise with those `before`.
+fn expect_told_of_new_routes(with_fresh_card: fn(fn()), apply: Str, before: [Text], after: [Text]) {
+  after_each_disk_failure(with_fresh_card, apply, each(false, true), (applied, recovered) => {
+    is_told = tells_of_new_routes(applied) or tells_of_new_routes(recovered)
+    expect card_files() == if is_told { after } else { before }
+  })
 }
 
 test "wherever the disk fails, the owner is told of new routes just if there are some"
     with scenarios {
   set_time_limit(120s)
-  stays_broken = each(false, true)
-  var calls = 0, is_past_the_end = false
-  while not is_past_the_end {
-    with_nested_card(() => {
-      fail_disk_after(calls, stays_broken)
-      applied = run_command(apply_any_saving)
-      is_past_the_end = mend_disk(stays_broken)
-      recovered = run_command("recover card")
-      expect recovered.exit_code == 0
-      is_told = tells_of_new_routes(applied) or tells_of_new_routes(recovered)
-      expect card_files() == if is_told { nested_after } else { nested_before }
-    })
+  expect_told_of_new_routes(with_nested_card, apply_any_saving, nested_before, nested_after)
+}
 
-    calls += 1
-  }
+// Runs a scene on a card whose run was cut off with one entry left to go to the top.
+fn with_nearly_finished_card(journal: Str, scene: fn()) {
+  with_card([".renest/ready/002__b.mp3", "001__a.mp3"], () => {
+    write_file("card/{journal_path}", journal)
+    scene()
+  })
 }
 
 test "wherever the disk fails, a recovery that finishes the moves says so" with scenarios {
   stays_broken = each(false, true)
   journal = each(cut_short, journal_of([("a.mp3", "001__a.mp3"), ("b.mp3", "002__b.mp3")]))
-  var calls = 0, is_past_the_end = false
-  while not is_past_the_end {
-    with_card([".renest/ready/002__b.mp3", "001__a.mp3"], () => {
-      write_file("card/{journal_path}", journal)
-      fail_disk_after(calls, stays_broken)
-      first = run_command("recover card")
-      is_past_the_end = mend_disk(stays_broken)
-      second = run_command("recover card")
-      expect second.exit_code == 0 and [first, second].any(done => {
+  after_each_disk_failure(
+    scene => with_nearly_finished_card(journal, scene),
+    "recover card",
+    stays_broken,
+    (first, second) => {
+      expect [first, second].any(done => {
         tells_of_new_routes(done) or done.stderr.contains("has been finished. Ask renest routes")
       })
-    })
-
-    calls += 1
-  }
+    },
+  )
 }
 
 test "recover doesn't add hidden recordings to a card that was refilled from a copy"
@@ -822,22 +903,6 @@ test "recover doesn't add hidden recordings to a card that was refilled from a c
   })
 }
 
-// Runs a scene on the nested card for each point at which a kill leaves it needing recovery.
-fn with_interrupted_card(scene: fn()) {
-  operation = 1 + 7 * each(0..=58)
-  with_nested_card(() => {
-    process = start_command(apply_any_saving)
-    (_, killed) = sim.pause_at_file_operation(
-      operation,
-      1m,
-      () => process.wait_for_exit(1m),
-      _ => process.signal(:kill),
-    )
-    if operation > 400 { expect killed is none }  // So the whole run was covered.
-    if run_command("routes card").exit_code != 0 { scene() }
-  })
-}
-
 // The recordings in the player's order. It expects a card that the program accepts.
 fn listed_recordings() -> List<Text> {
   listed = run_command("routes card")
@@ -855,14 +920,13 @@ test "whatever was copied back, recovery leaves each recording there once, or mo
   is_as_it_was = each(true, false)
   paths = if is_as_it_was { paths_in_play(nested_before) } else { all_four }
   copies = paths[..each(1, 4)]
-  with_interrupted_card(() => {
-    can_be_undone = main_host().edit_disk(disk => disk.is_folder("card/.renest/draft"))
+  after_each_kill(with_nested_card, apply_any_saving, 7, is_committed => {
     for path in copies { write_file("card/{path}", path) }
     before = card_files()
     if run_command("recover card").exit_code == 0 {
       expect listed_recordings() == all_four
     } else {
-      expect card_files() == before and not (can_be_undone and is_as_it_was)
+      expect card_files() == before and (is_committed or not is_as_it_was)
     }
   })
 }
@@ -879,7 +943,7 @@ test "whatever the player skips, in any folder, recovery keeps it and shows ever
     with scenarios {
   set_time_limit(120s)
   litter = each(Litter.all)
-  with_interrupted_card(() => {
+  after_each_kill(with_nested_card, apply_any_saving, 7, _ => {
     folders = main_host().edit_disk(disk => disk.folders.keys())
     littered = folders.filter(folder => folder == "card" or folder.starts_with("card/.renest"))
     expect littered.size >= 3
@@ -907,7 +971,7 @@ test "whatever was taken off an interrupted card, recovery shows just the record
     with scenarios {
   set_time_limit(120s)
   taken = each("card/001-003/001-002", "card/001-003", "card/d.mp3")
-  with_interrupted_card(() => {
+  after_each_kill(with_nested_card, apply_any_saving, 7, _ => {
     main_host().edit_disk(disk => {
       disk.files.retain((path, _) => not path.starts_with(taken))
       disk.folders.retain((path, _) => not path.starts_with(taken))
@@ -1091,42 +1155,30 @@ test "a path that's taken during apply keeps only what goes there hidden" with s
 
   // The first is an old path, which stops the undoing, and the second stops the finishing.
   (taken, stage) = each(("a.mp3", "draft"), ("001-002", "ready"))
-  var operation = 1, is_past_the_end = false, tries = 0
-  while not is_past_the_end {
-    with_favorite_last(() => {
-      (applied, added) = sim.pause_at_file_operation(
-        operation,
-        1m,
-        () => run_command(apply_any_saving),
-        _ => {
-          files = card_files()
-          is_in_time = files.has(".renest/{stage}/001-002/001__a.mp3 < a.mp3")
-            and (stage == "ready" or files.has("c.mp3 < c.mp3"))
-          if is_in_time { write_file("card/{taken}", "new") }
-          is_in_time
-        },
-      )
-      is_past_the_end = added is none
-      if added != true { return }
+  hidden = ".renest/{stage}/001-002/001__a.mp3 < a.mp3"
+  others: List<Text> = if stage == "draft" {
+    ["b.mp3 < b.mp3", "c.mp3 < c.mp3"]
+  } else {
+    [".renest/ready/001-002/002__b.mp3 < b.mp3", "003__c.mp3 < c.mp3"]
+  }
 
-      tries += 1
-      others: List<Text> = if stage == "draft" {
-        ["b.mp3 < b.mp3", "c.mp3 < c.mp3"]
-      } else {
-        [".renest/ready/001-002/002__b.mp3 < b.mp3", "003__c.mp3 < c.mp3"]
-      }
-
-      hidden = ".renest/{stage}/001-002/001__a.mp3 < a.mp3"
+  at_each_pause(
+    with_favorite_last,
+    apply_any_saving,
+    3,
+    _ => {
+      files = card_files()
+      is_in_time = files.has(hidden) and (stage == "ready" or files.has("c.mp3 < c.mp3"))
+      if is_in_time { write_file("card/{taken}", "new") }
+      is_in_time
+    },
+    applied => {
       expect card_files(but: [journal_path]) == (others + [hidden, "{taken} < new"]).sorted()
       expect applied.exit_code == 1 and applied.stdout == ""
       expect listed_as_taken(applied) == [taken]
       expect tells_of_new_routes(applied) == (stage == "ready")
-    })
-
-    operation += 3
-  }
-
-  expect tries > 0
+    },
+  )
 }
 
 test "whatever fails while a path is taken, recovery loses no file" with scenarios {
@@ -1616,64 +1668,20 @@ test "whatever fails, recovery leaves all of the changes or none" with scenarios
 test "wherever the disk fails, the changes are made just if the owner is told of new routes"
     with scenarios {
   set_time_limit(120s)
-  stays_broken = each(false, true)
-  var calls = 0, is_past_the_end = false
-  while not is_past_the_end {
-    with_each_change(() => {
-      fail_disk_after(calls, stays_broken)
-      applied = run_command(with_changes("apply"))
-      is_past_the_end = mend_disk(stays_broken)
-      recovered = run_command("recover card")
-      expect recovered.exit_code == 0
-      is_told = tells_of_new_routes(applied) or tells_of_new_routes(recovered)
-      expect card_files() == if is_told { each_change } else { no_change }
-    })
-
-    calls += 1
-  }
+  expect_told_of_new_routes(with_each_change, with_changes("apply"), no_change, each_change)
 }
 
 test "changes that fill the card are undone, with no copy left behind" with scenarios {
   set_time_limit(120s)
-  var room = 0, fits = false
-  while not fits {
-    with_each_change(() => {
-      main_host().edit_disk(disk => { disk.free_bytes = room })
-      applied = run_command(with_changes("apply"))
-      fits = applied.exit_code == 0
-      expect card_files() == if fits { each_change } else { no_change }
-      expect fits == (applied.stdout != "") and listed_recordings().size == 3
-    })
-
-    room += 5
-  }
-
-  expect room > 100
-}
-
-// Calls `meddle` at every fourth file operation of an apply with each change, and then `check` with
-// the apply's result. `meddle` returns false if it's the wrong moment, and did nothing.
-fn during_changes(meddle: fn() -> Bool, check: fn(CommandResult)) {
-  var operation = 1, is_past_the_end = false, tries = 0
-  while not is_past_the_end {
-    with_each_change(() => {
-      (applied, meddled) = sim.pause_at_file_operation(
-        operation,
-        1m,
-        () => run_command(with_changes("apply")),
-        _ => meddle(),
-      )
-      is_past_the_end = meddled is none
-      if meddled == true {
-        tries += 1
-        check(applied)
-      }
-    })
-
-    operation += 4
-  }
-
-  expect tries > 0
+  sweep(with_each_change, 0, 5, room => {
+    main_host().edit_disk(disk => { disk.free_bytes = room })
+    applied = run_command(with_changes("apply"))
+    fits = applied.exit_code == 0
+    expect card_files() == if fits { each_change } else { no_change }
+    expect fits == (applied.stdout != "") and listed_recordings().size == 3
+    if fits { expect room >= 100 }
+    fits
+  })
 }
 
 fn is_in_draft(contents: Str) -> Bool {
@@ -1682,8 +1690,11 @@ fn is_in_draft(contents: Str) -> Bool {
 
 test "a recording that's rewritten as it's being withdrawn has the changes undone" with scenarios {
   set_time_limit(120s)
-  during_changes(
-    () => {
+  at_each_pause(
+    with_each_change,
+    with_changes("apply"),
+    4,
+    _ => {
       is_in_time = is_in_draft("newer x.mp3") and card_files().has("A/a.mp3 < A/a.mp3")
       if is_in_time {
         replace_file("card/A/a.mp3", "another notice", is_newer: false)
@@ -1701,8 +1712,11 @@ test "a recording that's rewritten as it's being withdrawn has the changes undon
 test "a replaced recording stays hidden while its path is taken, and only the copies are deleted"
     with scenarios {
   set_time_limit(120s)
-  during_changes(
-    () => {
+  at_each_pause(
+    with_each_change,
+    with_changes("apply"),
+    4,
+    _ => {
       is_in_time = is_in_draft("c.mp3") and main_host().edit_disk(disk => disk.is_folder("card/A"))
       if is_in_time {
         write_file("card/c.mp3", "mine")
@@ -2220,23 +2234,17 @@ test "an empty recording that's already on the card still counts" with scenarios
 test "whenever a source is emptied, no empty file is put in play" with scenarios {
   set_time_limit(120s)
   name = each("x.mp3", "c.mp3")
-  var operation = 1, is_past_the_end = false
-  while not is_past_the_end {
-    with_each_change(() => {
-      (applied, emptied) = sim.pause_at_file_operation(
-        operation,
-        1m,
-        () => run_command(with_changes("apply")),
-        _ => replace_file("nuevos/{name}", "", is_newer: false),
-      )
-      is_past_the_end = emptied is none or applied.exit_code == 0  // It's been copied by now.
-      expect card_files() == if applied.exit_code == 0 { each_change } else { no_change }
-      expect applied.exit_code == 0 or applied.stderr.contains("nuevos/{name}")
-      write_file("nuevos/{name}", "newer {name}")
+  sweep(with_each_change, 1, 1, operation => {
+    (applied, emptied) = run_with_pause(with_changes("apply"), operation, _ => {
+      replace_file("nuevos/{name}", "", is_newer: false)
+      true
     })
 
-    operation += 1
-  }
+    expect card_files() == if applied.exit_code == 0 { each_change } else { no_change }
+    expect applied.exit_code == 0 or applied.stderr.contains("nuevos/{name}")
+    write_file("nuevos/{name}", "newer {name}")
+    emptied is none or applied.exit_code == 0  // It's been copied by now.
+  })
 }
 
 // The paths that begin the lines of standard error that end with `ending`.
@@ -2281,33 +2289,6 @@ test "with a damaged journal, apply goes on once the hidden recordings are out" 
   })
 }
 
-// Runs a scene on the card with each change, for each `step`th file operation at which a kill
-// leaves it needing recovery. The scene is told whether the run was committed to.
-fn after_each_kill(step: Int, scene: fn(Bool)) {
-  var operation = 1, is_past_the_end = false, stages = Set<Bool>()
-  while not is_past_the_end {
-    with_each_change(() => {
-      process = start_command(with_changes("apply"))
-      (_, killed) = sim.pause_at_file_operation(
-        operation,
-        1m,
-        () => process.wait_for_exit(1m),
-        _ => process.signal(:kill),
-      )
-      is_past_the_end = killed is none
-      if run_command("routes card") != refusal(interrupted) { return }
-
-      is_committed = main_host().edit_disk(disk => disk.is_folder("card/.renest/ready"))
-      stages.add(is_committed)
-      scene(is_committed)
-    })
-
-    operation += step
-  }
-
-  expect stages.size == 2
-}
-
 type Damage = cut_short | emptied | no_moves | wrong_paths | deleted | unreadable | now_a_folder
 
 fn damage_journal(damage: Damage) {
@@ -2342,7 +2323,7 @@ test "whatever became of the journal, doing as recovery says leaves no recording
     with scenarios {
   set_time_limit(120s)
   damage = each(Damage.all)
-  after_each_kill(11, is_committed => {
+  after_each_kill(with_each_change, with_changes("apply"), 11, is_committed => {
     damage_journal(damage)
     write_file("card/.renest/{if is_committed { "ready" } else { "draft" }}/Thumbs.db", "mine")
     contents = contents_but_journal()
@@ -2460,7 +2441,7 @@ test "whatever was done to an interrupted card, it's said to have routes only if
   })
 
   (meddling, other) = (each(Meddling.all), each(Meddling.nothing, Meddling.add_at_top))
-  after_each_kill(17, is_committed => {
+  after_each_kill(with_each_change, with_changes("apply"), 17, is_committed => {
     meddle(meddling)
     meddle(other)
     done = run_command("recover card")
@@ -2488,8 +2469,11 @@ test "whatever was done to an interrupted card, it's said to have routes only if
 
 test "an apply that's undone for a recording that was added meanwhile lists it" with scenarios {
   set_time_limit(120s)
-  during_changes(
-    () => {
+  at_each_pause(
+    with_each_change,
+    with_changes("apply"),
+    4,
+    _ => {
       is_in_time = is_in_draft("newer x.mp3") and card_files().has("c.mp3 < c.mp3")
       if is_in_time { write_file("card/0.mp3", "added") }
       is_in_time
@@ -2600,19 +2584,17 @@ test "each name that the owner gave a folder is either kept or listed" (
   })
 }
 
+fn with_one_titled_folder(scene: fn()) {
+  with_card(["Avisos/a.mp3"], () => {
+    write_tables("", "a.mp3,1,")
+    scene()
+  })
+}
+
 test "a folder's name is listed before it's dropped, in case apply is cut off" with scenarios {
   set_time_limit(120s)
-  var calls = 0, is_past_the_end = false
-  while not is_past_the_end {
-    with_card(["Avisos/a.mp3"], () => {
-      write_tables("", "a.mp3,1,")
-      fail_disk_after(calls, stays_broken: true)
-      applied = run_command(with_limit("apply", 0, 0))
-      is_past_the_end = mend_disk(stays_broken: true)
-      expect run_command("recover card").exit_code == 0
-      expect paths_in_play(card_files()) == ["Avisos/a.mp3"] or lost_titles(applied) == ["Avisos"]
-    })
-
-    calls += 1
-  }
+  flatten = with_limit("apply", 0, 0)
+  after_each_disk_failure(with_one_titled_folder, flatten, stays_broken: true, (applied, _) => {
+    expect paths_in_play(card_files()) == ["Avisos/a.mp3"] or lost_titles(applied) == ["Avisos"]
+  })
 }
