@@ -513,21 +513,22 @@ test "recover undoes a draft that stopped at a name that's too long for the disk
   })
 }
 
-// The paths that begin the lines between the three lines of sums and the closing message.
-fn named_obstacles(refused: CommandResult) -> List<Text> {
-  lines = refused.stderr.lines().filter(line => not line.starts_with("renest: "))
-  lines[3..].map(line => copy line.cut(' ').0).sorted()
+// Expects plan and apply to refuse these terms alike, and to leave the card alone. Returns what
+// they say.
+fn shared_refusal(terms: Str) -> CommandResult {
+  before = card_files()
+  planned = run_command("plan card counts {terms}")
+  expect planned.exit_code == 1 and planned.stdout == ""
+  expect not planned.stderr.contains("rearranged")
+  expect run_command("apply card counts {terms}") == planned
+  expect card_files() == before
+  planned
 }
 
-// Expects plan and apply to refuse alike, to name just these paths, and to leave the card alone.
-fn expect_obstacles(paths: [Text]) {
-  before = card_files()
-  planned = run_command("plan card counts --threshold 0")
-  expect planned.exit_code == 1 and planned.stdout == ""
-  expect named_obstacles(planned) == paths.sorted()
-  expect not planned.stderr.contains("rearranged")
-  expect run_command(apply_any_saving) == planned
-  expect card_files() == before
+// Expects just these paths to begin the lines between the three of sums and the closing one.
+fn expect_obstacles(paths: [Text], terms: Str = "--threshold 0") {
+  lines = shared_refusal(terms).stderr.lines().filter(line => not line.starts_with("renest: "))
+  expect lines[3..].map(line => copy line.cut(' ').0).sorted() == paths.sorted()
 }
 
 // Runs a scene with these other files, on a card where the best nesting saves 950 presses.
@@ -1369,24 +1370,16 @@ fn write_tables(change_rows: Str, count_rows: Str) {
   write_file("counts", "recording,plays,pinned\n{count_rows.replace(" ", "\n")}\n")
 }
 
-fn with_changes(command: Str, threshold: Int = 10_000) -> Text {
-  "{command} card counts --changes changes --threshold {threshold}"
-}
+const changes_terms = "--changes changes --threshold 0"
 
-// Expects plan and apply to refuse alike, and to leave the card alone. Returns what they say.
-fn refusal_of_changes() -> CommandResult {
-  before = card_files()
-  planned = run_command(with_changes("plan", 0))
-  expect planned.exit_code == 1 and planned.stdout == ""
-  expect run_command(with_changes("apply", 0)) == planned
-  expect card_files() == before
-  planned
+fn changes_command(verb: Str, threshold: Int = 10_000) -> Text {
+  "{verb} card counts --changes changes --threshold {threshold}"
 }
 
 test "a recording is withdrawn whatever the threshold, and is kept" with scenarios {
   with_card(["aviso.mp3", "bote.mp3", "cupon.mp3", "Rascas/7__rasca.mp3"], () => {
     write_tables("withdraw,rasca.mp3,", "aviso.mp3,1, bote.mp3,1, cupon.mp3,1,yes")
-    applied = run_command(with_changes("apply"))
+    applied = run_command(changes_command("apply"))
     expect applied.exit_code == 0 and applied.stderr.contains("card/.renest-withdrawn/1")
     expect applied.stdout == """
       recording,presses,buttons,old buttons
@@ -1409,7 +1402,7 @@ test "a recording is withdrawn whatever the threshold, and is kept" with scenari
 test "withdrawn recordings get the lowest free number" with scenarios {
   with_card(["a.mp3", "b.mp3", ".renest-withdrawn/1", ".renest-withdrawn/3/b.mp3"], () => {
     write_tables("withdraw,b.mp3,", "a.mp3,1,")
-    expect run_command(with_changes("apply")).exit_code == 0
+    expect run_command(changes_command("apply")).exit_code == 0
     expect card_files() == [
       ".renest-withdrawn/1 < .renest-withdrawn/1",
       ".renest-withdrawn/2/b.mp3 < b.mp3",
@@ -1424,9 +1417,9 @@ test "a table of changes without rows is like none" with scenarios {
   with_favorite_last(() => {
     write_file("changes", "change,recording,after\n")
     before = card_files()
-    expect run_command(with_changes("plan", threshold))
+    expect run_command(changes_command("plan", threshold))
       == run_command("plan card counts --threshold {threshold}")
-    expect run_command(with_changes("apply", threshold)).exit_code == 0
+    expect run_command(changes_command("apply", threshold)).exit_code == 0
     expect (card_files() == before) == (threshold == 26)
   })
 }
@@ -1434,7 +1427,7 @@ test "a table of changes without rows is like none" with scenarios {
 test "changes that can't keep the pins are refused, by the first pin that's lost" with scenarios {
   with_card(four_notices, () => {
     write_tables("withdraw,bote.mp3,", "aviso.mp3,9,yes cupon.mp3,9,yes rasca.mp3,9,yes")
-    expect refusal_of_changes().stderr
+    expect shared_refusal(changes_terms).stderr
       == "renest: after these changes, no nesting keeps the pin of cupon.mp3 and those before it\n"
   })
 }
@@ -1445,7 +1438,7 @@ test "the counts have no row for a withdrawn recording" with scenarios {
       "withdraw,rasca.mp3,",
       "aviso.mp3,9,no bote.mp3,9,no cupon.mp3,9,no rasca.mp3,9,yes",
     )
-    expect refusal_of_changes().stderr.contains("rasca.mp3")
+    expect shared_refusal(changes_terms).stderr.contains("rasca.mp3")
   })
 }
 
@@ -1464,7 +1457,7 @@ test "an added recording shares a folder with a neighbor, to keep a pin" with sc
       "aviso.mp3,50,no verano.mp3,20,no bote.mp3,5,no cupon.mp3,100,yes rasca.mp3,10,no",
     )
     before = card_files()
-    planned = run_command(with_changes("plan"))
+    planned = run_command(changes_command("plan"))
     expect planned.exit_code == 0 and card_files() == before
     expect planned.stdout == """
       recording,presses,buttons,old buttons
@@ -1486,7 +1479,7 @@ test "one run adds, replaces and withdraws, and loses no file" with scenarios {
       "withdraw,navidad.mp3, add,nuevos/verano.mp3,cierre.mp3 replace,nuevos/cupon.mp3,",
       "apertura.mp3,30,no cierre.mp3,30,no verano.mp3,60,no oro.mp3,20,no cupon.mp3,100,yes",
     )
-    applied = run_command(with_changes("apply"))
+    applied = run_command(changes_command("apply"))
     expect applied.exit_code == 0 and applied.stdout == """
       recording,presses,buttons,old buttons
       apertura.mp3,2,"enter, enter",
@@ -1529,7 +1522,7 @@ fn with_added_favorite(scene: fn()) {
 test "the gentle nesting is used if the best one's saving only reaches the threshold"
     with scenarios {
   with_added_favorite(() => {
-    applied = run_command(with_changes("apply", 560))
+    applied = run_command(changes_command("apply", 560))
     expect applied.exit_code == 0 and applied.stdout == """
       recording,presses,buttons,old buttons
       zona.mp3,1,enter,new
@@ -1550,7 +1543,7 @@ test "the gentle nesting is used if the best one's saving only reaches the thres
 
 test "the best nesting is used if its saving exceeds the threshold" with scenarios {
   with_added_favorite(() => {
-    applied = run_command(with_changes("apply", 559))
+    applied = run_command(changes_command("apply", 559))
     expect applied.exit_code == 0 and applied.stdout == """
       recording,presses,buttons,old buttons
       zona.mp3,2,"enter, enter",new
@@ -1570,7 +1563,7 @@ test "a source that's missing, unreadable or not a recording is refused" with sc
   with_sources(["a.mp3"], ["locked.mp3", "folder.mp3/a.mp3", "x.txt"], () => {
     make_unreadable("nuevos/locked.mp3")
     write_tables("add,{source},", "a.mp3,1, {names.last_in(source)},1,")
-    said = refusal_of_changes().stderr
+    said = shared_refusal(changes_terms).stderr
     expect said.starts_with("renest: in the changes, ") and said.contains(source)
   })
 }
@@ -1578,7 +1571,7 @@ test "a source that's missing, unreadable or not a recording is refused" with sc
 test "a withdrawn recording can be added again from where it's kept" with scenarios {
   with_card(["a.mp3", ".renest-withdrawn/1/b.mp3"], () => {
     write_tables("add,card/.renest-withdrawn/1/b.mp3,", "a.mp3,1, b.mp3,1,")
-    expect run_command(with_changes("apply")).exit_code == 0
+    expect run_command(changes_command("apply")).exit_code == 0
     expect card_files() == [
       ".renest-withdrawn/1/b.mp3 < .renest-withdrawn/1/b.mp3",
       "001__b.mp3 < .renest-withdrawn/1/b.mp3",
@@ -1593,8 +1586,7 @@ test "changes have their obstacles named, even if the best nesting saves nothing
   others: List<Text> = ["B/Thumbs.db", ".renest-withdrawn"]
   with_sources(["a.mp3", "B/{withdrawn}"] + others, [added], () => {
     write_tables("add,nuevos/{added},a.mp3 withdraw,{withdrawn},", "a.mp3,0, {added},0,")
-    expect named_obstacles(refusal_of_changes())
-      == [".renest-withdrawn", "B/Thumbs.db", "nuevos/{added}"]
+    expect_obstacles([".renest-withdrawn", "B/Thumbs.db", "nuevos/{added}"], changes_terms)
   })
 }
 
@@ -1602,7 +1594,7 @@ test "a file with the name of the withdrawn recordings' folder doesn't stop an a
     with scenarios {
   with_sources(["a.mp3", ".renest-withdrawn"], ["x.mp3"], () => {
     write_tables("add,nuevos/x.mp3,", "a.mp3,0, x.mp3,0,")
-    expect run_command(with_changes("apply")).exit_code == 0
+    expect run_command(changes_command("apply")).exit_code == 0
     expect card_files().has(".renest-withdrawn < .renest-withdrawn")
   })
 }
@@ -1613,12 +1605,9 @@ test "withdrawn names that differ only in case are an obstacle if the disk ignor
   with_card(["1__oro.mp3", "B/2__Oro.mp3", "c.mp3"], () => {
     main_host().edit_disk(disk => { disk.ignores_case = ignores_case })
     write_tables("withdraw,oro.mp3, withdraw,Oro.mp3,", "c.mp3,0,")
-    if ignores_case {
-      expect named_obstacles(refusal_of_changes()) == ["B/2__Oro.mp3"]
-      return
-    }
+    if ignores_case { return expect_obstacles(["B/2__Oro.mp3"], changes_terms) }
 
-    expect run_command(with_changes("apply")).exit_code == 0
+    expect run_command(changes_command("apply")).exit_code == 0
     expect card_files().count(file => file.starts_with(".renest-withdrawn/1/")) == 2
   })
 }
@@ -1652,7 +1641,7 @@ test "whatever fails, recovery leaves all of the changes or none" with scenarios
   with_each_change(() => {
     if has_archive { write_file("card/.renest-withdrawn/2/z.mp3", "earlier") }
     applied = simulate(() => {
-      done = run_command(with_changes("apply"))
+      done = run_command(changes_command("apply"))
       _ = run_command("recover card")
       done
     })
@@ -1668,14 +1657,14 @@ test "whatever fails, recovery leaves all of the changes or none" with scenarios
 test "wherever the disk fails, the changes are made just if the owner is told of new routes"
     with scenarios {
   set_time_limit(120s)
-  expect_told_of_new_routes(with_each_change, with_changes("apply"), no_change, each_change)
+  expect_told_of_new_routes(with_each_change, changes_command("apply"), no_change, each_change)
 }
 
 test "changes that fill the card are undone, with no copy left behind" with scenarios {
   set_time_limit(120s)
   sweep(with_each_change, 0, 5, room => {
     main_host().edit_disk(disk => { disk.free_bytes = room })
-    applied = run_command(with_changes("apply"))
+    applied = run_command(changes_command("apply"))
     fits = applied.exit_code == 0
     expect card_files() == if fits { each_change } else { no_change }
     expect fits == (applied.stdout != "") and listed_recordings().size == 3
@@ -1692,7 +1681,7 @@ test "a recording that's rewritten as it's being withdrawn has the changes undon
   set_time_limit(120s)
   at_each_pause(
     with_each_change,
-    with_changes("apply"),
+    changes_command("apply"),
     4,
     _ => {
       is_in_time = is_in_draft("newer x.mp3") and card_files().has("A/a.mp3 < A/a.mp3")
@@ -1714,7 +1703,7 @@ test "a replaced recording stays hidden while its path is taken, and only the co
   set_time_limit(120s)
   at_each_pause(
     with_each_change,
-    with_changes("apply"),
+    changes_command("apply"),
     4,
     _ => {
       is_in_time = is_in_draft("c.mp3") and main_host().edit_disk(disk => disk.is_folder("card/A"))
@@ -1768,8 +1757,8 @@ test "undoing brings back a withdrawn recording whose name starts with a dot" wi
 
 test "changes and another command at once act as if one ran after the other" with scenarios {
   set_time_limit(120s)
-  other = each(with_changes("apply"), with_changes("plan"))
-  with_each_change(() => check_concurrent(with_changes("apply"), other))
+  other = each(changes_command("apply"), changes_command("plan"))
+  with_each_change(() => check_concurrent(changes_command("apply"), other))
 }
 
 // An index is one of the four letters. An added recording's name has an x before its letter.
@@ -1852,17 +1841,17 @@ test "drawn changes are refused by name, or made as asked with the fewest routes
   with_sources(paths, all_four + all_four.map(name => "x{name}"), () => {
     write_tables(rows.join(" "), count_rows.join(" "))
     if faulty is some(name) {
-      expect refusal_of_changes().stderr.contains(name)
+      expect shared_refusal(changes_terms).stderr.contains(name)
       return
     }
 
     (fewest, _, _) = least.score(notices, 5, is_gentle: true) else {
-      expect refusal_of_changes().stderr.contains("no nesting keeps the pin")
+      expect shared_refusal(changes_terms).stderr.contains("no nesting keeps the pin")
       return
     }
 
-    planned = run_command(with_changes("plan", 1_000_000))
-    applied = run_command(with_changes("apply", 1_000_000))
+    planned = run_command(changes_command("plan", 1_000_000))
+    applied = run_command(changes_command("apply", 1_000_000))
     expect applied.exit_code == 0 and applied.stdout == planned.stdout
 
     in_play = card_files(but: ["."])
@@ -1887,8 +1876,8 @@ test "drawn changes are refused by name, or made as asked with the fewest routes
   })
 }
 
-fn with_limit(command: Str, threshold: Int, max_depth: Int) -> Text {
-  "{command} card counts --threshold {threshold} --max-depth {max_depth}"
+fn limit_command(verb: Str, threshold: Int, max_depth: Int) -> Text {
+  "{verb} card counts --threshold {threshold} --max-depth {max_depth}"
 }
 
 // Runs a scene with a flat card whose best nesting goes more than one folder deep.
@@ -1903,7 +1892,7 @@ fn with_eight_notices(scene: fn()) {
 
 test "the best nesting is chosen among those within the limit" with scenarios {
   with_eight_notices(() => {
-    expect run_command(with_limit("plan", 4939, 1)) == CommandResult {
+    expect run_command(limit_command("plan", 4939, 1)) == CommandResult {
       stdout: """
         recording,presses,buttons,old buttons
         aviso.mp3,2,"enter, enter",enter
@@ -1928,7 +1917,7 @@ test "the best nesting is chosen among those within the limit" with scenarios {
 }
 
 test "a card that's within the limit still needs a saving over the threshold" with scenarios {
-  command = each(with_limit("apply", 4940, 1), with_limit("plan", 0, 0))
+  command = each(limit_command("apply", 4940, 1), limit_command("plan", 0, 0))
   with_eight_notices(() => {
     before = card_files()
     done = run_command(command)
@@ -1973,7 +1962,7 @@ fn with_deep_card(scene: fn()) {
 test "a card that's too deep gets the best nesting if its saving exceeds the threshold"
     with scenarios {
   with_deep_card(() => {
-    expect run_command(with_limit("plan", 314, 1)) == CommandResult {
+    expect run_command(limit_command("plan", 314, 1)) == CommandResult {
       stdout: """
         recording,presses,buttons,old buttons
         apertura.mp3,2,"enter, enter","enter, enter, enter"
@@ -2002,7 +1991,7 @@ test "a card that's too deep gets the best nesting if its saving exceeds the thr
 test "a card that's too deep otherwise gets the gentle nesting, and then stays as it is"
     with scenarios {
   with_deep_card(() => {
-    applied = run_command(with_limit("apply", 315, 1))
+    applied = run_command(limit_command("apply", 315, 1))
     expect applied.exit_code == 0 and applied.stdout == """
       recording,presses,buttons,old buttons
       apertura.mp3,2,"enter, enter","enter, enter, enter"
@@ -2022,7 +2011,7 @@ test "a card that's too deep otherwise gets the gentle nesting, and then stays a
       "006__cupon.mp3 < cupon.mp3",
     ]
 
-    planned = run_command(with_limit("plan", 315, 1))
+    planned = run_command(limit_command("plan", 315, 1))
     expect planned.exit_code == 0 and not planned.stderr.contains("deeper")
     expect planned.stdout == """
       recording,presses,buttons,old buttons
@@ -2043,7 +2032,7 @@ test "changes are made within the limit" with scenarios {
       "add,nuevos/verano.mp3,aviso.mp3",
       "aviso.mp3,50,no verano.mp3,20,no bote.mp3,5,no cupon.mp3,100,no rasca.mp3,10,no",
     )
-    applied = run_command("{with_changes("apply")} --max-depth 0")
+    applied = run_command("{changes_command("apply")} --max-depth 0")
     expect applied.exit_code == 0 and applied.stdout == """
       recording,presses,buttons,old buttons
       aviso.mp3,1,enter,
@@ -2070,7 +2059,7 @@ test "a limit that can't keep the pins is refused, by the first pin that's lost"
   with_card(["1/a.mp3", "1/b.mp3", "c.mp3"], () => {
     write_tables("", "a.mp3,1,no b.mp3,1,{pinned == "b.mp3"} c.mp3,1,yes")
     before = card_files()
-    expect run_command(with_limit(command, 0, 0)) == CommandResult {
+    expect run_command(limit_command(command, 0, 0)) == CommandResult {
       exit_code: 1,
       stderr: """
         The card is deeper than the limit of 0.
@@ -2088,14 +2077,14 @@ test "what the player skips doesn't count toward the limit" with scenarios {
   with_card(["a.mp3", "b.mp3", skipped], () => {
     write_tables("", "a.mp3,1, b.mp3,1,")
     before = card_files()
-    expect run_command(with_limit("apply", 0, 0)) == run_command(apply_any_saving)
+    expect run_command(limit_command("apply", 0, 0)) == run_command(apply_any_saving)
     expect card_files() == before
   })
 }
 
 test "the limit isn't remembered" with scenarios {
   with_eight_notices(() => {
-    expect run_command(with_limit("apply", 0, 1)).exit_code == 0
+    expect run_command(limit_command("apply", 0, 1)).exit_code == 0
     expect depth_on_card() == 1
     expect run_command(apply_any_saving).exit_code == 0
     expect depth_on_card() > 1
@@ -2109,18 +2098,15 @@ fn depth_on_card() -> Int {
 test "a card that's too deep has its obstacles named, whatever the threshold" with scenarios {
   with_card(["1/a.mp3", "1/Thumbs.db", "b.mp3"], () => {
     write_tables("", "a.mp3,1, b.mp3,1,")
-    before = card_files()
-    planned = run_command(with_limit("plan", 1000, 0))
-    expect planned.exit_code == 1 and planned.stdout == ""
-    expect planned.stderr.contains("\n1/Thumbs.db isn't a recording")
-    expect run_command(with_limit("apply", 1000, 0)) == planned and card_files() == before
+    said = shared_refusal("--threshold 1000 --max-depth 0").stderr
+    expect said.contains("\n1/Thumbs.db isn't a recording")
   })
 }
 
 test "a withdrawn recording's old buttons may be deeper than the limit" with scenarios {
   with_card(["a.mp3", "b/b.mp3"], () => {
     write_tables("withdraw,b.mp3,", "a.mp3,1,yes")
-    applied = run_command("{with_changes("apply")} --max-depth 0")
+    applied = run_command("{changes_command("apply")} --max-depth 0")
     expect applied.stderr.starts_with("The card is deeper than the limit of 0.\n")
     expect applied.exit_code == 0 and applied.stdout == """
       recording,presses,buttons,old buttons
@@ -2157,8 +2143,8 @@ test "a drawn card ends up within the limit, with the nesting that the threshold
   with_card(paths, () => {
     write_file("counts", drawn_counts(drawn, paths))
     before = card_files()
-    planned = run_command(with_limit("plan", threshold, max_depth))
-    applied = run_command(with_limit("apply", threshold, max_depth))
+    planned = run_command(limit_command("plan", threshold, max_depth))
+    applied = run_command(limit_command("apply", threshold, max_depth))
     expect applied.exit_code == planned.exit_code and applied.stdout == planned.stdout
     expect applied.stderr.contains("deeper than the limit") == is_too_deep
     best = scores.values().min() else {
@@ -2189,14 +2175,14 @@ fn with_two_draws(source_name: Text, scene: fn()) {
 test "a source that has one recording's name, and another's after its place, is refused"
     with scenarios {
   with_two_draws("2027__sorteo.mp3", () => {
-    said = refusal_of_changes().stderr
+    said = shared_refusal(changes_terms).stderr
     expect said.starts_with("renest: in the changes, ") and said.contains("nuevos/2027__sorteo.mp3")
   })
 }
 
 test "a source with a place before a recording's whole name replaces that one" with scenarios {
   with_two_draws("001__2027__sorteo.mp3", () => {
-    applied = run_command(with_changes("apply", 0))
+    applied = run_command(changes_command("apply", 0))
     expect applied.exit_code == 0 and applied.stdout == """
       recording,presses,buttons,old buttons
       2027__sorteo.mp3,1,enter,
@@ -2218,7 +2204,7 @@ test "an empty source is refused" with scenarios {
   with_card(["aviso.mp3", "cupon.mp3"], () => {
     write_file(source, "")
     write_tables(row, "aviso.mp3,30,no cupon.mp3,20,no {added}")
-    expect refusal_of_changes() == refusal("in the changes, \"{source}\" is empty")
+    expect shared_refusal(changes_terms) == refusal("in the changes, \"{source}\" is empty")
   })
 }
 
@@ -2226,7 +2212,7 @@ test "an empty recording that's already on the card still counts" with scenarios
   with_sources(["a.mp3"], ["x.mp3"], () => {
     write_file("card/b.mp3", "")
     write_tables("add,nuevos/x.mp3,b.mp3", "a.mp3,1, b.mp3,1, x.mp3,1,")
-    expect run_command(with_changes("apply")).exit_code == 0
+    expect run_command(changes_command("apply")).exit_code == 0
     expect card_files() == ["001__a.mp3 < a.mp3", "002__b.mp3 < ", "003__x.mp3 < newer x.mp3"]
   })
 }
@@ -2235,7 +2221,7 @@ test "whenever a source is emptied, no empty file is put in play" with scenarios
   set_time_limit(120s)
   name = each("x.mp3", "c.mp3")
   sweep(with_each_change, 1, 1, operation => {
-    (applied, emptied) = run_with_pause(with_changes("apply"), operation, _ => {
+    (applied, emptied) = run_with_pause(changes_command("apply"), operation, _ => {
       replace_file("nuevos/{name}", "", is_newer: false)
       true
     })
@@ -2323,7 +2309,7 @@ test "whatever became of the journal, doing as recovery says leaves no recording
     with scenarios {
   set_time_limit(120s)
   damage = each(Damage.all)
-  after_each_kill(with_each_change, with_changes("apply"), 11, is_committed => {
+  after_each_kill(with_each_change, changes_command("apply"), 11, is_committed => {
     damage_journal(damage)
     write_file("card/.renest/{if is_committed { "ready" } else { "draft" }}/Thumbs.db", "mine")
     contents = contents_but_journal()
@@ -2436,12 +2422,12 @@ test "whatever was done to an interrupted card, it's said to have routes only if
   var tables = List<CommandResult>()
   with_each_change(() => {
     tables.push(run_command("routes card"))
-    expect run_command(with_changes("apply")).exit_code == 0
+    expect run_command(changes_command("apply")).exit_code == 0
     tables.push(run_command("routes card"))
   })
 
   (meddling, other) = (each(Meddling.all), each(Meddling.nothing, Meddling.add_at_top))
-  after_each_kill(with_each_change, with_changes("apply"), 17, is_committed => {
+  after_each_kill(with_each_change, changes_command("apply"), 17, is_committed => {
     meddle(meddling)
     meddle(other)
     done = run_command("recover card")
@@ -2471,7 +2457,7 @@ test "an apply that's undone for a recording that was added meanwhile lists it" 
   set_time_limit(120s)
   at_each_pause(
     with_each_change,
-    with_changes("apply"),
+    changes_command("apply"),
     4,
     _ => {
       is_in_time = is_in_draft("newer x.mp3") and card_files().has("c.mp3 < c.mp3")
@@ -2517,7 +2503,7 @@ type Naming = by_owner | by_owner_with_line_break | by_range | by_range_and_owne
 
 // Renames each folder on these paths. Returns the new paths, and each owner's name by its folder's
 // path.
-fn with_namings(paths: [Text], namings: [Naming; 4]) -> (List<Text>, Map<Text, Text>) {
+fn rename_folders(paths: [Text], namings: [Naming; 4]) -> (List<Text>, Map<Text, Text>) {
   var renamed = List<Text>(), titles = Map<Text, Text>()
   for index, path in paths {
     var folder = ""
@@ -2549,7 +2535,7 @@ test "each name that the owner gave a folder is either kept or listed" (
   max_depth: Index,
 ) with scenarios {
   set_time_limit(120s)
-  (paths, titles) = with_namings(drawn_paths(drawn), namings)
+  (paths, titles) = rename_folders(drawn_paths(drawn), namings)
   var rows = List<Text>(), count_rows = List<Text>()
   if is_adding or withdrawn.all(is_withdrawn => is_withdrawn) {
     rows.push("add,nuevos/x.mp3,a.mp3")
@@ -2566,8 +2552,8 @@ test "each name that the owner gave a folder is either kept or listed" (
 
   with_sources(paths, ["x.mp3"], () => {
     write_tables(rows.join(" "), count_rows.join(" "))
-    planned = run_command("{with_changes("plan", 0)} --max-depth {max_depth}")
-    applied = run_command("{with_changes("apply", 0)} --max-depth {max_depth}")
+    planned = run_command("{changes_command("plan", 0)} --max-depth {max_depth}")
+    applied = run_command("{changes_command("apply", 0)} --max-depth {max_depth}")
     expect planned.exit_code == 0 and applied.exit_code == 0
 
     folders = paths_in_play(card_files()).flat_map(path => path.split('/').map(name => copy name))
@@ -2593,7 +2579,7 @@ fn with_one_titled_folder(scene: fn()) {
 
 test "a folder's name is listed before it's dropped, in case apply is cut off" with scenarios {
   set_time_limit(120s)
-  flatten = with_limit("apply", 0, 0)
+  flatten = limit_command("apply", 0, 0)
   after_each_disk_failure(with_one_titled_folder, flatten, stays_broken: true, (applied, _) => {
     expect paths_in_play(card_files()) == ["Avisos/a.mp3"] or lost_titles(applied) == ["Avisos"]
   })
