@@ -1,5 +1,12 @@
 #!/usr/bin/env python3
-"""Runs the built program on real folders, and presses its buttons on a model of the player."""
+"""Runs the built program on real folders, for what the simulated disk can't show.
+
+- It presses the printed buttons on a model of the player, after rearranging, changing and limiting
+  cards of up to 1,000 recordings, and cards that were nested by hand.
+- It gives the program a pipe and links, as sources and on the card.
+- It reads the lists of obstacles, lost titles, hidden recordings and differences on large cards.
+- It has a card of 100,000 recordings refused.
+"""
 import csv
 import io
 import json
@@ -9,17 +16,36 @@ import re
 import subprocess
 from pathlib import Path
 
-SKIPPED = ("._aviso.mp3", "léeme.txt", "System Volume Information", ".renest-withdrawn")
+SKIPPED_FILES = ("._aviso.mp3", "léeme.txt")
+SYSTEM_FOLDER = "System Volume Information"
+WITHDRAWN = ".renest-withdrawn"
+SKIPPED = (*SKIPPED_FILES, SYSTEM_FOLDER, WITHDRAWN)
 
 
 def run(*arguments):
     return subprocess.run([os.environ["PROGRAM"], *arguments], capture_output=True, text=True)
 
 
-def renest(*arguments):
-    done = run(*arguments)
+def printed_rows(done):
     assert done.returncode == 0, done.stderr
     return list(csv.DictReader(io.StringIO(done.stdout)))
+
+
+def renest(*arguments):
+    return printed_rows(run(*arguments))
+
+
+def write_table(path, heading, rows):
+    with open(path, "w", newline="") as file:
+        csv.writer(file).writerows([heading, *rows])
+
+
+def write_counts(rows):
+    write_table("counts.csv", ("recording", "plays", "pinned"), rows)
+
+
+def write_changes(rows):
+    write_table("changes.csv", ("change", "recording", "after"), rows)
 
 
 def read_tree(path):
@@ -50,9 +76,7 @@ def in_order(tree):
 def check_apply(card, names, rng, pin_chance, threshold, most_plays=10_000):
     plays = {name: most_plays // rng.randint(1, 20_000) for name in names}
     pins = {name for name in names if rng.random() < pin_chance}
-    with open("counts.csv", "w", newline="") as file:
-        rows = [(name, plays[name], "yes" if name in pins else "no") for name in names]
-        csv.writer(file).writerows([("recording", "plays", "pinned"), *rows])
+    write_counts((name, plays[name], "yes" if name in pins else "no") for name in names)
 
     old_files, old_tree = sorted(card.rglob("*")), read_tree(card)
     old_buttons = {row["recording"]: row["buttons"] for row in renest("routes", card)}
@@ -78,11 +102,6 @@ def check_apply(card, names, rng, pin_chance, threshold, most_plays=10_000):
     return is_rearranged
 
 
-def write_table(path, *rows):
-    with open(path, "w", newline="") as file:
-        csv.writer(file).writerows(rows)
-
-
 def check_changes(card, names, rng, threshold):
     """Adds, replaces and withdraws a tenth of the recordings each. Returns the new names."""
     count = len(names) // 10
@@ -99,9 +118,8 @@ def check_changes(card, names, rng, threshold):
         changes.append(("add" if after else "replace", rng.choice(ways_there) / name, after))
         if after:
             order.insert(order.index(after) + 1, name)
-    write_table("changes.csv", ("change", "recording", "after"), *changes)
-    counts = [(name, 10_000 // rng.randint(1, 20_000), "no") for name in order]
-    write_table("counts.csv", ("recording", "plays", "pinned"), *counts)
+    write_changes(changes)
+    write_counts((name, 10_000 // rng.randint(1, 20_000), "no") for name in order)
 
     old_buttons = {row["recording"]: row["buttons"] for row in renest("routes", card)}
     rows = renest("apply", card, "counts.csv", "--changes=changes.csv", f"--threshold={threshold}")
@@ -111,7 +129,7 @@ def check_changes(card, names, rng, threshold):
     for name, row in zip(order, rows):
         assert press(tree, row["buttons"]) == (name, int(row["presses"]))
         assert (row["old buttons"] or row["buttons"]) == old_buttons.get(name, "new")
-    kept = max((card / SKIPPED[3]).iterdir())
+    kept = max((card / WITHDRAWN).iterdir())
     assert {path.name: path.read_text() for path in kept.iterdir()} == {it: it for it in chosen}
     assert len(os.listdir(folder)) == 2 * count
     return order
@@ -126,8 +144,8 @@ def check_limit(card, names, max_depth, threshold):
     """Uses the counts that were written last. Returns how many folders deep the card then is."""
     was_too_deep = depth_of(read_tree(card)) > max_depth
     done = run("apply", card, "counts.csv", f"--threshold={threshold}", f"--max-depth={max_depth}")
-    assert done.returncode == 0 and ("deeper than the limit" in done.stderr) == was_too_deep
-    rows = list(csv.DictReader(io.StringIO(done.stdout)))
+    rows = printed_rows(done)
+    assert ("deeper than the limit" in done.stderr) == was_too_deep
     tree = read_tree(card)
     assert in_order(tree) == names == [row["recording"] for row in rows]
     for name, row in zip(names, rows):
@@ -142,9 +160,8 @@ def check_odd_sources(card, names):
     Path("sound").write_bytes(sound)
     Path("link.mp3").symlink_to("sound")
     for source, exit_code in (("pipe.mp3", 1), ("link.mp3", 0)):
-        write_table("changes.csv", ("change", "recording", "after"), ("add", source, ""))
-        counts = [(name, 1, "no") for name in [source, *names]]
-        write_table("counts.csv", ("recording", "plays", "pinned"), *counts)
+        write_changes([("add", source, "")])
+        write_counts((name, 1, "no") for name in [source, *names])
         done = run("apply", card, "counts.csv", "--changes=changes.csv", "--threshold=0")
         assert done.returncode == exit_code and (exit_code == 0 or source in done.stderr)
     [copy] = card.rglob("001__link.mp3")
@@ -156,9 +173,7 @@ def check_obstacles(card, names):
     litter = [path.with_name(f"._{path.name}") for path in card.rglob("*.mp3")]
     for path in litter:
         path.touch()
-    rows = [(name, 10**6 if name == names[-1] else 0, "no") for name in names]
-    with open("counts.csv", "w", newline="") as file:
-        csv.writer(file).writerows([("recording", "plays", "pinned"), *rows])
+    write_counts((name, 10**6 if name == names[-1] else 0, "no") for name in names)
 
     old_files = sorted(card.rglob("*"))
     obstacles = sorted(str(path.relative_to(card)) for path in litter if path.parent != card)
@@ -189,7 +204,7 @@ def check_too_many(card, names):
     assert sorted(os.listdir(card)) == names
 
     (card / names[0]).rename(names[0])
-    write_table("changes.csv", ("change", "recording", "after"), ("add", names[0], ""))
+    write_changes([("add", names[0], "")])
     done = run("apply", card, "counts.csv", "--changes=changes.csv", "--threshold=0")
     assert (done.returncode, done.stdout) == (1, "") and "over 99999" in done.stderr
 
@@ -279,9 +294,9 @@ outcomes = set()
 for number in range(25):
     card, names = Path(f"card by hand {number}"), []
     fill_by_hand(card, names, rng, 4)
-    for name in SKIPPED[:2]:
+    for name in SKIPPED_FILES:
         (card / name).touch()
-    (card / SKIPPED[2]).mkdir()
+    (card / SYSTEM_FOLDER).mkdir()
     for _ in range(2):
         outcomes.add(check_apply(card, names, rng, 0.1, 0, most_plays=10**6))
 assert outcomes == {False, True}
