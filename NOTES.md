@@ -15,12 +15,10 @@
 ## Other rules
 
 ### The card
-- The player starts every play on the first entry of the top folder. Next moves on by one entry, and enter plays a recording or opens a folder at its first entry. Back is in no sequence.
-- The player sorts a folder by name, and the card's present order is the proper one.
 - A recording is a file with an audio extension (listed in src/names.stet). The player is taken to skip other files, names that start with a dot, and system folders such as System Volume Information. What it skips at the top stays there.
 - A card is refused if it has a link, a folder without recordings, or two recordings with one name. It's also refused if two names would swap only when numbers are compared by value and accents are dropped too, as `cupon 10.mp3` and `cupón 2.mp3` would.
 - Leading zeros count among the five digits that a place may have.
-- A folder is named for the range of places that it holds, as in `002-005`, and its title follows that. A name such as `2026-2027` is a title, unless it's the folder's range or covers the place of a recording in it. A number of six digits or more is never a place, so `20270101-20270131` is always a title.
+- A folder's name such as `2026-2027` is a title, unless it's the folder's range or covers the place of a recording in it. A number of six digits or more is never a place, so `20270101-20270131` is always a title.
 - Added and withdrawn recordings are left out when deciding whether a folder holds the same recordings, and a folder with only added ones has no title. If several titled folders held the same recordings and fewer folders do now, the innermost titles stay.
 
 ### The tables and the options
@@ -48,7 +46,7 @@
 - `apply` fails and undoes the rearrangement if a source changes while it's being copied, or has been emptied by then. It does the same if a recording is added, or changes its size or its time, while the others are moving. So the card's file system has to keep a file's time when it's renamed.
 
 ### Recovery
-- `routes`, `counts` and `plan` refuse a card that needs `recover`.
+- `counts` refuses a card that needs `recover`, as `routes` and `plan` do.
 - Recovering an interrupted card moves nothing if that would leave two recordings with one name, as when the hidden ones have been copied back. It names each pair.
 - A link takes a path just as a file does, and a file that can't be read counts as a different one.
 - What the player skips among the hidden recordings goes with its folder if that's brought back, and otherwise to `.renest/leftovers-1` and so on.

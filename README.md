@@ -1,19 +1,42 @@
 # renest
 
-Renests a card of spoken notices for a player that has only next, enter and back buttons. The
-recordings stay in their order, and the most played ones come within the fewest presses. Routes that
-people have memorized change only where that's worth the relearning.
+Blind lottery vendors in Spain hear product notices and instructions on a player that has only next,
+enter and back buttons. A notice near the end of its memory card can take dozens of presses to reach.
 
-Build it with `stet release -o out/renest`.
+renest is a Linux command for the person who prepares those cards. You tell it how often each recording
+is played, and it nests the recordings in folders, so that the most played come within the fewest
+presses. It then prints the buttons for each one. The recordings stay in their order, and a *route*, or
+sequence of buttons, that people have memorized changes only where that's worth the relearning.
 
-## Using it
+The player is taken to show each folder sorted by name, and to start every play on the first entry of
+the top folder. Next moves on by one entry, and enter plays a recording or opens a folder at its first
+entry. No route needs back.
 
-Say that the folder `card` has six recordings. Print a table for them:
+## Rearranging a card
+
+Build the program from the top of this project. That takes a few minutes, since it also proves and tests
+it.
+
+    stet release -o out/renest
+    export PATH="$PWD/out:$PATH"
+
+A card is any folder of recordings, and the order that it has now is taken as the proper one. Make a small
+one to try:
+
+    cd "$(mktemp -d)"
+    mkdir card
+    for name in 1-bienvenida 2-cupon 3-eurojackpot 4-rasca 5-sueldazo 6-cierre; do
+      echo "$name" > "card/$name.mp3"
+    done
+
+Print a table of counts, which has a row for each recording:
 
     renest counts card > counts.csv
 
-Fill in how often each is played, and pin those whose buttons mustn't change:
+Fill in how often each is played, and *pin* those whose buttons mustn't change. You can do that in a
+spreadsheet, or like this:
 
+    cat > counts.csv <<END
     recording,plays,pinned
     1-bienvenida.mp3,20,yes
     2-cupon.mp3,40,no
@@ -21,19 +44,18 @@ Fill in how often each is played, and pin those whose buttons mustn't change:
     4-rasca.mp3,15,no
     5-sueldazo.mp3,3,no
     6-cierre.mp3,300,no
+    END
 
-See what would change, and then rearrange the card if that saves more than 100 presses:
+Ask what would change, if the card is to be rearranged only to save more than 100 presses:
 
     renest plan card counts.csv --threshold 100
-    renest apply card counts.csv --threshold 100 > buttons.csv
 
-Both give the sums on standard error, and the buttons on standard output:
+That changes nothing. It gives the sums on standard error, and the buttons on standard output:
 
     The counted plays take 1981 presses, and the best nesting takes 1141.
     It changes 5 of 6 routes, which cost 175 presses to relearn.
     The saving of 665 exceeds the threshold of 100.
-    The card has been rearranged.
-
+    The card would be rearranged.
     recording,presses,buttons,old buttons
     1-bienvenida.mp3,1,enter,
     2-cupon.mp3,3,"next, enter, enter","next, enter"
@@ -42,39 +64,71 @@ Both give the sums on standard error, and the buttons on standard output:
     5-sueldazo.mp3,6,"next, enter, next 3 times, enter","next 4 times, enter"
     6-cierre.mp3,3,"next 2 times, enter","next 5 times, enter"
 
-- Every sequence starts on the first entry of the top folder.
-- A changed route is taken to go wrong on its first 10 plays, or on all of them if it has fewer. Each
-  wrong try costs 5 presses, or what you give as `--relearn`. Raise that to disturb fewer routes.
-- `renest routes card` prints the buttons for the card as it is.
-- `apply` puts each recording's place before its name, as in `004__rasca.mp3`, and the tables leave it
-  out. A number of six digits or more before `__` is yours, so `20270109__sorteo.mp3` becomes
-  `001__20270109__sorteo.mp3`, and its row in the counts needs the date too. A shorter number is taken
-  for a place and replaced: `2026__navidad.mp3` loses its year, and `2026-navidad.mp3` keeps it.
-- Your name for a folder, its *title*, is kept while some folder holds just the same recordings. With new buttons, `plan`
-  and `apply` list each one that isn't, by its path before the run, as in `1 Avisos loses its name`.
-- If `apply` is cut off, some recordings may be hidden from the player. `renest recover card` brings
-  them back, with all of the old routes or all of the new ones. The next `apply` does that too.
-  Run it before you refill the card from a copy, or it may ask you to take the copies off again.
-- Recovery brings back every recording whose way is free, and overwrites nothing. When it undoes, one
-  stays hidden only if a different file or a folder has its old path, or a file has the path of one of
-  its old folders. When it finishes, a top entry stays hidden only if its name is taken. The run then
-  exits with 1, prints no buttons and names each taken path. Move those away, and run `recover`.
-- Recovery says that the card has its old routes, or its new ones, only after checking it against the
-  journal. If recordings were added, moved or deleted meanwhile, it still brings the hidden ones back, but
-  says that the card was changed, and lists each path, as in `c.mp3 is missing` or `x.mp3 is extra`. The
-  run then exits with 1 and prints no buttons, and the next one finds nothing to recover.
-- Undoing needs the journal, `.renest/moves.json`. If that's damaged or missing, recovery moves nothing,
-  exits with 1 and lists every hidden recording, withdrawn and replaced ones too. Don't delete `.renest`,
-  which holds them. Move them out by hand, and recovery then succeeds, but can't say which routes the card
-  has. The list may include a copy of a source, beside the recording that it was to replace.
-- If `apply` fails after the routes have changed, it or `recover` says so, and `routes` prints the new
-  buttons. One that's killed can't say, so ask `routes` even if there was nothing to recover.
-- The exit code is 0 whether or not the card was rearranged, 1 for a failure, and 2 for a wrong
-  command line.
+Now rearrange the card, keep the same table for the vendors, and look at the result:
+
+    renest apply card counts.csv --threshold 100 > buttons.csv
+    find card -type f | sort
+
+The four in the middle now share a folder, so the favorite at the end takes three presses and not six:
+
+    card/001__1-bienvenida.mp3
+    card/002-005/002__2-cupon.mp3
+    card/002-005/003__3-eurojackpot.mp3
+    card/002-005/004__4-rasca.mp3
+    card/002-005/005__5-sueldazo.mp3
+    card/006__6-cierre.mp3
+
+At any time, `renest routes card` prints the buttons for the card as it is. The exit code is 0 whether or
+not the card was rearranged, 1 for a failure, and 2 for a wrong command line.
+
+### What relearning costs
+
+A changed route is taken to go wrong on its first 10 plays, or on all of them if it has fewer. Each wrong
+try costs 5 presses, or what you give as `--relearn`. Raise that to disturb fewer routes. The threshold is
+compared with the saving that's left after relearning.
+
+### What happens to your names
+
+`apply` puts each recording's *place* on the card before its name, as in `004__rasca.mp3`, and the tables
+leave it out. A number of six digits or more before `__` is yours, so `20270109__sorteo.mp3` becomes
+`001__20270109__sorteo.mp3`, and its row in the counts needs the date too. A shorter number is taken for a
+place and replaced, so `2026__navidad.mp3` loses its year, while `2026-navidad.mp3` keeps it.
+
+A folder is named for the range of places that it holds. Your own name for it, its *title*, follows that,
+as in `002-005__Rascas`, for as long as some folder holds just the same recordings. With new buttons,
+`plan` and `apply` list each folder whose title is dropped, by its path before the run, as in
+`1 Avisos loses its name`.
+
+### How long it takes
 
 The time grows with the cube of the number of recordings. It's a fraction of a second for 300, up to
 5 seconds for 1,000, and up to 3 minutes and 650 MB for 3,000, plus the card's own time to rename them.
 `plan` and `apply` refuse a card of over 99,999 recordings, whose places would need six digits.
+
+## If `apply` is cut off
+
+While `apply` works, recordings are *hidden* from the player, in the card's folder `.renest`. If it's cut
+off, some may stay there, so don't delete that folder. `renest recover card` brings them back, with all of
+the old routes or all of the new ones, and the next `apply` does that too. Recover before you refill the
+card from a copy, or you may be asked to take the copies off again.
+
+If `apply` fails after the routes have changed, it or `recover` says so, and `routes` prints the new
+buttons. One that's killed can't say, so ask `routes` even if there was nothing to recover.
+
+In these three cases, recovery lists some paths, exits with 1 and prints no buttons:
+
+- **A path is taken.** Recovery overwrites nothing, and brings back every recording whose way is free.
+  When it undoes the run, one stays hidden only if a different file or a folder has its old path, or a
+  file has the path of one of its old folders. When it finishes the run, a top entry stays hidden only if
+  its name is taken. Move away what's at each listed path, and run `recover` again.
+- **The card was changed meanwhile.** Recovery checks the card against its journal of moves before it says
+  which routes the card has. If recordings were added, moved or deleted, it still brings the hidden ones
+  back, but lists each difference, as in `c.mp3 is missing` or `x.mp3 is extra`. The next run finds
+  nothing to recover.
+- **The journal is damaged or missing.** Undoing needs `.renest/moves.json`. Without it, recovery moves
+  nothing and lists every hidden recording, withdrawn and replaced ones too. The list may include a copy
+  of a source, beside the recording that it was to replace. Move them out by hand, and recovery then
+  succeeds, but can't say which routes the card has.
 
 ## Adding, replacing and withdrawing
 
@@ -177,7 +231,7 @@ present path on the card, or an added recording by its source's, one to a line:
 
     1/Thumbs.db isn't a recording: move it to the top of the card, or off it
 
-## Limits
+## Known limits
 
 - `aviso 2.mp3` sorts before `aviso.mp3`, since a space comes before a dot.
 - Pins aren't remembered. A pin keeps the route that the card has when the program runs, so copying a
@@ -189,99 +243,106 @@ present path on the card, or an added recording by its source's, one to a line:
 - Keep `plan`'s table, since a killed `apply` can lose the old buttons.
 - An interrupted card inside another has to be recovered by its own path, as in `renest recover card/1`.
 - A folder such as `2026-2027` that holds `2026__navidad.mp3` is taken for one of the program's own. So it
-  can lose its name without being listed.
+  can lose its title without being listed.
 
 ## How sure it is
 
-The proofs begin with the card as the program read it, and with the rows that it decoded from the
-counts and the changes. They take Stet's libraries on trust, and are about runs that don't crash. They
-don't say that a run will succeed: which cards, changes and limits are refused is only tested.
+Each promise below is checked in one of three ways. What's **proved** holds for every input. What's
+**checked on every run** is tested by the program itself, with a proof that the check is right and can't
+be skipped. What's **only tested** has held on the cards that were tried, many of them drawn at random.
 
-Below, you *ask for changes* by giving a table of them, or a limit that the card is deeper than.
-
-**Proved**
-- Your changes are followed from the top. An added recording goes just where its row says, only the
-  withdrawn ones go out of play, and the rest keep their order.
-- A source that has the very name of a recording on the card never goes in as another recording.
-- Copying a source succeeds only if at least one byte was written. That `plan` refuses an empty one is only
-  tested.
-- The counts are accepted exactly when they have one row for each recording that the card will have,
-  and no other. Each recording gets its own row's plays and pin, though an added one isn't pinned yet.
-- Unless you ask for changes, the card is rearranged only if the presses saved, less the relearning,
-  exceed your threshold. If you do ask, the gentle nesting is used unless the best one is cheaper by
-  more than that. That the best one is the cheapest, and that the gentle one changes the fewest routes,
-  is only tested.
-- `plan` and `apply` choose the same routes from the same card, counts, changes and options.
-- When `routes`, `plan` or `apply` succeeds, it has printed one table, with each recording's name,
-  presses and buttons, in order. They're the new buttons if you ask for changes or the saving exceeds
-  the threshold, and otherwise the card's present ones. New buttons have the old ones beside them where
-  they differ, added recordings are marked `new`, and withdrawn ones come last.
-- `plan` and `apply` never answer that a card can stay as it is when it's deeper than your limit.
-- `apply` prints new buttons only after rearranging the card to them without a failure, and prints the
-  present ones only if it started no rearrangement.
-- A recording goes into the new folders only under its own name, with its place in front, and that reads
-  back as the same name. No rearrangement starts with over 99,999 recordings.
-- Taking the place off a name drops nothing but a number of up to five digits and its `__`.
-- The program overwrites no file, and removes a folder only if it's empty. It writes and deletes only
-  its journal of moves and its copies of your sources. The journal says which files are copies, and
-  that it's right about that is only tested.
-- `routes`, `counts` and `plan` change nothing. `routes` and `plan` print no buttons for a card that
-  needs `recover`.
-- `apply` changes nothing on a card that it refuses for an obstacle, its changes or the limit, apart from
-  first recovering a rearrangement that was cut off.
-- Two checks can't be skipped, though what they find is only tested. One has to find no obstacle before
-  `plan` prints new buttons or `apply` starts to rearrange. The other has to find each withdrawn or
-  replaced file safely kept, by its name, size and time, before the new routes take effect.
-- Listing the folders that lose their names can't be skipped either, before `plan` prints new buttons or
-  `apply` starts to rearrange. What's in the list is only tested.
-- Requests to stop are ignored throughout a rearrangement or a recovery, and between a failed
-  rearrangement and its recovery. That Ctrl-C is one of them is only tested. `kill -9` still stops a run.
-- The counts and the changes are read before a run waits for other runs on the card.
-
-**Checked on every run**, with a proof that the check is right and can't be skipped
-- The new routes give each recording one position of its own, in order, and leave none empty. Every
-  pinned recording that's already on the card keeps its route. No route goes deeper than your limit.
-- The new folders are read back before they go to the top of the card. They have to hold just the
-  recordings that the card should have, in order, each at its new route and with its own name. Each has
-  its old size and time of last change, or those that its copy had when it was made.
-  The sound isn't compared, so a file that another program swaps in with the same size and time goes
-  unnoticed. So does anything that happens to the card after this check.
-- Recovery says that the card has its old routes, or its new ones, only after reading it back and finding
-  recordings at just the paths that it took from the journal. That those are the right paths is only tested.
-
-**Only tested**
-- Reading the card and its names as the player shows them, which the check above relies on too. The
-  printed buttons are pressed on a model of the player, with up to 1,000 recordings, and on cards that
-  were nested by hand.
-- Refusing names whose order depends on the player. That's on drawn folders of three entries.
-- Decoding the cells of the counts and the changes, the tables' headings, and the sums on standard error.
-- No nesting is cheaper. That's compared with a slow model that allows any depth, on drawn cards of up
-  to 80 recordings, and on eight cards of 80 or 120 before and after their counts change. The model
-  and the search are both compared with every nesting of up to five recordings and four levels.
-- After changes, no nesting is gentler than the gentle one or cheaper than the best, and a pin is given up
-  on only if no nesting keeps it. That's compared with the same model, on drawn cards of up to 50.
-- The same holds among the nestings within a limit. That's on drawn cards of up to 40 with limits of 0
-  to 5, and on cards of 80. A real card of 1,000 is brought within a limit, and its buttons are pressed.
-- Refusing faulty changes, copying the sources, and keeping the withdrawn files. That's on drawn cards of
-  four recordings, and on real folders of up to 500.
-- Just which sources are refused for a name that could mean two recordings. That's on every two rows with five
-  such names.
-- Recovery leaves all of the changes or none, after a kill, a power cut, or a full or failing disk. That's
-  on a simulated disk, with one change of each kind.
-- `plan` and `apply` refuse alike, name every obstacle and leave the card untouched. That's on drawn
-  cards of four recordings.
-- Moving the checked folders to the top, and undoing or finishing a rearrangement. No recording is lost
-  to a kill, a power cut, a full or failing disk, Ctrl-C or a second run at the same time. That's on a
-  simulated disk.
-- Recovering a card that was refilled, littered or partly emptied after a kill, and telling you of new
-  routes when the disk fails. That's on one card of four recordings.
-- What recovery says and lists after a kill, when the card was changed meanwhile or the journal is damaged.
-  That's on one card with a change of each kind, and on a real one of 2,000.
-- Recovering past paths that are taken, and naming them. That's on drawn cards of four recordings, and
-  on one of 300.
-- Each name that you gave a folder is either kept or listed. That's on drawn cards of four recordings, with
-  changes and limits, and on a real card of 300.
-- Runs can be piped into each other.
+The proofs begin with the card as the program read it, and with the rows that it decoded from the counts
+and the changes. They take Stet's libraries on trust, and are about runs that don't crash. They don't say
+that a run will succeed, so which cards, changes and limits are refused is only tested. Below, you *ask
+for changes* by giving a table of them, or a limit that the card is deeper than.
 
 It hasn't been tried on a real player or a FAT card. FAT has no journal, so a card that's pulled out
 during a write can be damaged in ways that no program can prevent. Keep a copy of the recordings.
+
+### Do the recordings keep their order, and the pins their buttons?
+
+**Checked on every run.** The new routes give each recording one position of its own, in order, and leave
+none empty. Every pinned recording that's already on the card keeps its route, and no route goes deeper
+than your limit. The new folders are then read back before they go to the top of the card. They have to
+hold just the recordings that the card should have, in order, each at its new route and with its own name.
+Each has to have its old size and time of last change, or those of its copy. The sound isn't compared, so
+a file that's swapped in with the same size and time goes unnoticed, as does anything after this check.
+
+**Proved.** The counts are accepted exactly when they have one row for each recording that the card will
+have, and no other. Each recording gets its own row's plays and pin, though an added one isn't pinned yet.
+
+**Only tested.** Decoding the cells of your tables is only tested.
+
+### Are the printed buttons right?
+
+**Proved.** When `routes`, `plan` or `apply` succeeds, it has printed one table, with each recording's
+name, presses and buttons, in order. They're the new buttons if you ask for changes or the saving exceeds
+the threshold, and otherwise the card's present ones. New buttons have the old ones beside them where they
+differ, added recordings are marked `new`, and withdrawn ones come last.
+
+`plan` and `apply` choose the same routes from the same card, counts, changes and options. `apply` prints
+new buttons only after rearranging the card to them without a failure, and the present ones only if it
+started no rearrangement. `routes` and `plan` print none for a card that needs `recover`.
+
+**Only tested.** All of that, and the reading back above, relies on reading the card as the player shows
+it. So the tests press the printed buttons on a model of the player, with up to 1,000 recordings, and on
+cards that were nested by hand. Refusing names whose order depends on the player is tested on drawn
+folders of three entries. The tables' headings and the sums on standard error are only tested too.
+
+### Is the card rearranged only when that's worth it?
+
+**Proved.** Unless you ask for changes, the card is rearranged only if the presses saved, less the
+relearning, exceed your threshold. If you do ask, the gentle nesting is used unless the best one is
+cheaper by more than that. `plan` and `apply` never answer that a card can stay as it is when it's deeper
+than your limit.
+
+**Only tested.** It isn't proved that the best nesting is the cheapest, that the gentle one changes the
+fewest routes, or that a pin is given up on only if no nesting keeps it. Those are compared with a slow
+model, on drawn cards of up to 80 recordings, 50 with changes and 40 with a limit, and on some fixed cards
+of 80 or 120. The model and the search are both compared with every nesting of up to five recordings and
+four levels.
+
+### Are my changes made as I asked?
+
+**Proved.** Your changes are followed from the top. An added recording goes just where its row says, only
+the withdrawn ones go out of play, and the rest keep their order. A source that has the very name of a
+recording on the card never goes in as another recording. Copying a source succeeds only if at least one
+byte was written.
+
+**Only tested.** Copying the sources, and refusing faulty rows and empty or unclear sources, are tested on
+small cards, and the copying on real ones of up to 500 recordings too.
+
+### Can a recording or a name be lost?
+
+**Proved.** The program overwrites no file, and removes a folder only if it's empty. It writes and deletes
+only its journal, and the files that the journal calls its copies of your sources. `routes`, `counts` and
+`plan` change nothing. Nor does `apply`, on a card that it refuses for an obstacle, its changes or the
+limit, apart from first recovering a rearrangement that was cut off.
+
+A recording goes into the new folders only under its own name, with its place in front, and that reads
+back as the same name. Taking the place off drops nothing but a number of up to five digits and its `__`,
+and no rearrangement starts with over 99,999 recordings.
+
+Three steps can't be skipped. Before `plan` prints new buttons or `apply` starts to rearrange, a search
+for obstacles has to find none, and the folders that lose their titles are listed. Before the new routes
+take effect, a check has to find each withdrawn or replaced file safely kept.
+
+**Only tested.** What those three steps find is only tested, as is that the journal is right about which
+files are copies. That's on drawn cards of four recordings, and on real ones of 300 to 1,000.
+
+### What if a run is cut off, or meets another?
+
+**Proved.** Requests to stop are ignored while a rearrangement or a recovery is changing the card, and
+between a failed rearrangement and its recovery, though `kill -9` still stops a run. The counts and the
+changes are read before a run waits for other runs on the card.
+
+**Checked on every run.** Recovery says that the card has its old routes, or its new ones, only after
+reading it back and finding recordings at just the paths that it took from the journal.
+
+**Only tested.** The rest of recovery is only tested, including that those are the right paths, and so is
+moving the checked folders to the top. On a simulated disk, with cards of three or four recordings, none
+is lost to a kill, a power cut, a full or failing disk, Ctrl-C or a second run at the same time. Recovery
+leaves all of the changes or none, and you're told of new routes when the disk fails. It's also tried on
+cards that were refilled, littered or changed meanwhile, or that have taken paths or a damaged journal,
+and on real ones of 300 and 2,000. Which signals count as requests to stop, and piping one run into
+another, are only tested too.
