@@ -115,7 +115,7 @@ card from a copy, or you may be asked to take the copies off again.
 If `apply` fails after the routes have changed, it or `recover` says so, and `routes` prints the new
 buttons. One that's killed can't say, so ask `routes` even if there was nothing to recover.
 
-In these three cases, recovery lists some paths, exits with 1 and prints no buttons:
+Recovery also lists some paths, exits with 1 and prints no buttons in these three cases:
 
 - **A path is taken.** Recovery overwrites nothing, and brings back every recording whose way is free.
   When it undoes the run, one stays hidden only if a different file or a folder has its old path, or a
